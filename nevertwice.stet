@@ -1,0 +1,3 @@
+// A pair of link endpoints that replace byte runs already carried with short references.
+
+pub module
