@@ -1,0 +1,87 @@
+// Positions in a link's stream, which is all of its packets laid end to end, and sets of them.
+
+// A position has seven bytes on the wire, so it never wraps, and always means the same byte.
+pub type Position = Int where 0 <= it < 1 << 56
+
+// The positions from start up to, but not including, end.
+pub data Span { start: Position, end: Position } where start <= end
+
+pub fn Span.size(self) -> Size { @end - @start }
+
+pub fn Span.covers(self, other: Span) -> Bool { @start <= other.start and other.end <= @end }
+
+// The number of separate spans that a set has room for.
+pub const max_spans = 4096
+
+// A set of positions, in a fixed amount of memory. When it's full, it forgets its earliest span.
+// That's always safe here, since a position that isn't in a set is only sent again.
+pub type SpanSet { pub readonly spans: List<Span> }
+  // The spans are in order, and don't touch.
+  claim every j in 0..@spans.size {
+    every i in 0..j { @spans[i].end < @spans[j].start }
+  }
+
+  claim @spans.size <= max_spans
+
+pub fn SpanSet.new() -> SpanSet {
+  var spans = List<Span>()
+  spans.reserve_exact(max_spans + 1)
+  SpanSet { spans }
+}
+
+// Returns the longest span of the set that includes the position.
+pub fn SpanSet.around(self, position: Position) -> Span? {
+  span = try @spans.get(@spans.partition_point(each => each.end <= position))
+  if span.start <= position { span } else { none }
+}
+
+pub fn SpanSet.covers(self, span: Span) -> Bool {
+  span.size() == 0 or (@around(span.start) is some(found) and found.covers(span))
+}
+
+pub fn SpanSet.add(edit self, span: Span) {
+  if span.size() == 0 { return }
+
+  // The spans from first up to last touch the new one, and are merged with it.
+  first = @spans.partition_point(each => each.end < span.start)
+  last = @spans.partition_point(each => each.start <= span.end)
+  if first < last {
+    @spans[first] = Span {
+      start: min(span.start, @spans[first].start),
+      end: max(span.end, @spans[last - 1].end),
+    }
+
+    @spans.remove_range(first + 1, last)
+  } else {
+    @spans.insert(first, span)
+    if @spans.size > max_spans { @spans.remove(0) }
+  }
+}
+
+// Removes every position that's outside the bounds.
+pub fn SpanSet.keep_within(edit self, bounds: Span) {
+  if bounds.size() == 0 { return @clear() }
+
+  @spans.truncate(@spans.partition_point(each => each.start < bounds.end))
+  @spans.remove_range(0, @spans.partition_point(each => each.end <= bounds.start))
+  if @spans.is_empty() { return }
+
+  last = @spans.size - 1
+  @spans[0].start = max(@spans[0].start, bounds.start)
+  @spans[last].end = min(@spans[last].end, bounds.end)
+}
+
+pub fn SpanSet.clear(edit self) { @spans.clear() }
+
+// Returns the parts of the bounds that aren't in the set, in order.
+pub fn SpanSet.gaps(self, bounds: Span) -> List<Span> {
+  var gaps = List<Span>(), start = bounds.start
+  for span in @spans {
+    if span.start >= bounds.end { break }
+    if span.start > start { gaps.push(Span { start, end: span.start }) }
+    start = max(start, span.end)
+  }
+
+  if start < bounds.end { gaps.push(Span { start, end: bounds.end }) }
+  gaps
+}
