@@ -1,0 +1,48 @@
+// The header that begins every message, in either direction. Its numbers are little-endian.
+//
+//   4 bytes  the CRC-32C of the rest of the message
+//   1 byte   the message's kind
+//   7 bytes  a position in the stream. A frame has the position of its packet's first byte
+//   4 bytes  the session, which says whose stream it is
+
+import crc
+import ./spans { Position }
+
+// A frame is never longer than its packet by more than this.
+pub const header_size = 16
+
+// A kind's number on the wire is its place in this list.
+pub type Kind =
+  | opening  // A literal frame, from a sender that hasn't had a report yet.
+  | literal  // A frame whose body is the packet itself.
+
+pub data Header { kind: Kind, session: u32, position: Position }
+pub data Message { header: Header, body: [u8] }
+
+pub fn seal(header: Header, body: [u8]) -> List<u8> {
+  claim result.size == header_size + body.size
+
+  var message = List<u8>()
+  message.reserve_exact(header_size + body.size)
+  message.put_le32(0)
+  message.put_le64((u64(header.position) << 8) | u64(Int(header.kind)))
+  message.put_le32(header.session)
+  message.extend(body)
+  message.store_le32(0, crc.crc32c(0, message[4..]))
+  message
+}
+
+// Returns none if the message is damaged.
+pub fn open(message: [u8]) -> Message? {
+  if message.size < header_size or message.load_le32(0) != crc.crc32c(0, message[4..]) {
+    return none
+  }
+
+  header = Header {
+    kind: try Kind.all.get(message[4]),
+    session: message.load_le32(12),
+    position: Int(message.load_le64(4) >> 8),
+  }
+
+  Message { header, body: message[header_size..] }
+}
