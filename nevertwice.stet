@@ -1,3 +1,30 @@
 // A pair of link endpoints that replace byte runs already carried with short references.
 
 pub module
+
+import ./link/history
+import ./link/receiver
+import ./link/sender
+import ./link/spans
+import ./link/wire
+
+// Where a byte is in the stream.
+pub type Position = spans.Position
+
+// Turns packets into frames.
+pub type Sender = sender.Sender
+
+// Turns frames back into packets.
+pub type Receiver = receiver.Receiver
+
+// How many bytes an end remembers: a power of two from 1 KiB to 4 GiB.
+pub type HistorySize = history.HistorySize
+
+// Part of the stream, which is all of a sender's packets laid end to end.
+pub type Span = spans.Span
+
+// Why a frame gave no packet.
+pub type Undelivered = receiver.Undelivered
+
+// A frame is never longer than its packet by more than this.
+pub const header_size = wire.header_size

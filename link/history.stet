@@ -17,6 +17,9 @@ pub fn History.new(size: HistorySize) -> History {
 // Returns the positions that haven't been overwritten.
 pub fn History.window(self) -> Span { Span { start: max(0, @end - @size), end: @end } }
 
+// Empties the window, for a stream that starts again.
+pub fn History.rewind(edit self) { @end = 0 }
+
 // Stores bytes from a position on, and moves the window forward if they end past it. Any that are
 // before the window are left out, since they would overwrite later ones.
 pub fn History.write(edit self, start: Position, bytes: [u8]) {

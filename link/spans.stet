@@ -39,8 +39,9 @@ pub fn SpanSet.covers(self, span: Span) -> Bool {
   span.size() == 0 or (@around(span.start) is some(found) and found.covers(span))
 }
 
-pub fn SpanSet.add(edit self, span: Span) {
-  if span.size() == 0 { return }
+// Returns the span that was forgotten to make room, if there was one.
+pub fn SpanSet.add(edit self, span: Span) -> ignorable Span? {
+  if span.size() == 0 { return none }
 
   // The spans from first up to last touch the new one, and are merged with it.
   first = @spans.partition_point(each => each.end < span.start)
@@ -54,8 +55,10 @@ pub fn SpanSet.add(edit self, span: Span) {
     @spans.remove_range(first + 1, last)
   } else {
     @spans.insert(first, span)
-    if @spans.size > max_spans { @spans.remove(0) }
+    if @spans.size > max_spans { return @spans.remove(0) }
   }
+
+  none
 }
 
 // Removes every position that's outside the bounds.

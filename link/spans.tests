@@ -48,7 +48,11 @@ test "a set agrees with a flag for each position" (steps: List<Step>, from: Smal
 
 test "a full set forgets its earliest span" {
   var set = SpanSet.new()
-  for n in 0..=max_spans { set.add(Span { start: 2 * n, end: 2 * n + 1 }) }
+  for n in 0..max_spans {
+    expect set.add(Span { start: 2 * n, end: 2 * n + 1 }) is none
+  }
+
+  expect set.add(Span { start: 2 * max_spans, end: 2 * max_spans + 1 }) == between(0, 1)
   expect set.spans.size == max_spans
   expect set.around(0) is none and set.around(2) is not none
   expect set.around(2 * max_spans) is not none

@@ -1,0 +1,83 @@
+// The end of a link that turns frames back into packets.
+
+import ./history { History, HistorySize }
+import ./spans { Position, Span, SpanSet }
+import ./wire
+
+// Why a frame gave no packet.
+pub type Undelivered =
+  | damaged    // It isn't a frame that a sender made.
+  | duplicate  // Its packet has already been delivered.
+
+Undelivered is Shown {
+  fn text(self) -> Text {
+    match self {
+      :damaged => "the frame is damaged"
+      :duplicate => "the frame's packet has already been delivered"
+    }
+  }
+}
+
+pub unique type Receiver {
+  session: u32?,
+  history: History,
+  // The positions whose bytes are in the history.
+  held: SpanSet,
+  // Packets before this may have been delivered and forgotten, so they don't count as gaps.
+  gaps_from: Position,
+}
+
+pub fn Receiver.new(history_size: HistorySize) -> Receiver {
+  Receiver { session: none, history: History.new(history_size), held: SpanSet.new(), gaps_from: 0 }
+}
+
+// Returns the packet that a frame stands for. Frames may be lost, repeated or out of order.
+pub fn Receiver.decode(edit self, frame: [u8]) -> List<u8> fails Undelivered {
+  wire.Message { header, body } = wire.open(frame) else fail :damaged
+  end = Position.of(header.position + body.size) else fail :damaged
+  span = Span { start: header.position, end }
+  @join(header)
+
+  if span.size() > 0 and @held.covers(span) {
+    var earlier = List<u8>()
+    @history.read(span, edit earlier)
+    if earlier == body { fail :duplicate }
+
+    // Only a new sender that has reused the session can put other bytes at the same position.
+    @start_over(span.start)
+  }
+
+  @store(span, body)
+  copy body
+}
+
+// Returns the spans of the packets that are missing from the history, oldest first. A lost packet
+// shows here once a later frame has arrived.
+pub fn Receiver.gaps(self) -> List<Span> {
+  window = @history.window()
+  if @gaps_from >= window.end { return [] }
+  @held.gaps(Span { start: max(@gaps_from, window.start), end: window.end })
+}
+
+// Follows a frame's session, if it isn't the current one.
+fn Receiver.join(edit self, header: wire.Header) {
+  if @session == header.session { return }
+  @session = header.session
+
+  // If the sender has had a report, then another receiver has delivered the earlier packets.
+  @start_over(if header.kind == :opening { 0 } else { header.position })
+}
+
+fn Receiver.start_over(edit self, gaps_from: Position) {
+  @held.clear()
+  @history.rewind()
+  @gaps_from = gaps_from
+}
+
+fn Receiver.store(edit self, span: Span, packet: [u8]) {
+  require packet.size == span.size()
+
+  @history.write(span.start, packet)
+  if @held.add(span) is some(forgotten) { @gaps_from = max(@gaps_from, forgotten.end) }
+  @held.keep_within(@history.window())
+}

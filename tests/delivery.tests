@@ -1,0 +1,51 @@
+// Packets cross the link, and the receiver knows which of them it has missed.
+
+import nevertwice { Receiver, Sender, Span, header_size }
+
+test "packets of any size arrive as they were sent" (packets: List<List<u8>>) {
+  var sender = Sender.new(1, 1024), receiver = Receiver.new(1024)
+  for packet in packets + [[], List.filled_by(3000, i => u8(i % 251))] {
+    frame = sender.encode(packet)
+    expect frame.size <= packet.size + header_size
+    expect receiver.decode(frame) == packet
+  }
+
+  expect receiver.gaps().is_empty()
+}
+
+test "lost packets are gaps until they arrive, even the first" {
+  var sender = Sender.new(1, 1024), receiver = Receiver.new(1024)
+  frames = ["uno", "dos", "tres", "cuatro"].map(word => sender.encode(word))
+  _ = receiver.decode(frames[1])
+  _ = receiver.decode(frames[3])
+  expect receiver.gaps() == [Span { start: 0, end: 3 }, Span { start: 6, end: 10 }]
+
+  expect receiver.decode(frames[2]) == "tres".bytes
+  expect receiver.gaps() == [Span { start: 0, end: 3 }]
+}
+
+test "a repeated frame or a damaged one gives no packet" {
+  var sender = Sender.new(1, 1024), receiver = Receiver.new(1024)
+  frame = sender.encode("uno")
+  expect receiver.decode(frame[..frame.size - 1]) fails :damaged
+  expect receiver.decode(frame) == "uno".bytes
+  expect receiver.decode(frame) fails :duplicate
+}
+
+test "a new sender's packets aren't taken for repeats, even if it reuses the session" {
+  var first = Sender.new(1, 1024), second = Sender.new(each(1, 2), 1024)
+  var receiver = Receiver.new(1024)
+  expect receiver.decode(first.encode("uno")) == "uno".bytes
+  expect receiver.decode(second.encode("dos")) == "dos".bytes
+}
+
+test "after more losses than it can list, the receiver never calls a delivered packet a gap" {
+  var sender = Sender.new(1, 1 << 16), receiver = Receiver.new(1 << 16)
+  for _ in 0..5000 {
+    _ = sender.encode("x")
+    _ = receiver.decode(sender.encode("y"))
+  }
+
+  expect receiver.gaps().size == 4096
+  expect receiver.gaps().all(gap => gap.start % 2 == 0 and gap.size() == 1)
+}
