@@ -26,5 +26,8 @@ pub type Span = spans.Span
 // Why a frame gave no packet.
 pub type Undelivered = receiver.Undelivered
 
+// Why a message from the receiver was refused.
+pub type BadFeedback = sender.BadFeedback
+
 // A frame is never longer than its packet by more than this.
 pub const header_size = wire.header_size

@@ -1,6 +1,7 @@
 // The end of a link that turns frames back into packets.
 
 import ./history { History, HistorySize }
+import ./report { Report }
 import ./spans { Position, Span, SpanSet }
 import ./wire
 
@@ -34,6 +35,7 @@ pub fn Receiver.new(history_size: HistorySize) -> Receiver {
 // Returns the packet that a frame stands for. Frames may be lost, repeated or out of order.
 pub fn Receiver.decode(edit self, frame: [u8]) -> List<u8> fails Undelivered {
   wire.Message { header, body } = wire.open(frame) else fail :damaged
+  if header.kind == :report { fail :damaged }
   end = Position.of(header.position + body.size) else fail :damaged
   span = Span { start: header.position, end }
   @join(header)
@@ -59,12 +61,26 @@ pub fn Receiver.gaps(self) -> List<Span> {
   @held.gaps(Span { start: max(@gaps_from, window.start), end: window.end })
 }
 
+// Returns a message that tells the sender which bytes it may refer to, and which are missing. It
+// describes the history back to just after the gap that would be one too many.
+pub fn Receiver.report(self, max_gaps: Size = 32) -> List<u8> {
+  held = @held.spans
+  report = Report {
+    history_size: @history.size,
+    bounds: Span { start: held.first()?.start else @history.end, end: @history.end },
+    latest: held.last_items(max_gaps + 1),
+  }
+
+  // Before its first frame a receiver holds nothing, which is true of any session.
+  report.seal(@session else 0)
+}
+
 // Follows a frame's session, if it isn't the current one.
 fn Receiver.join(edit self, header: wire.Header) {
   if @session == header.session { return }
   @session = header.session
 
-  // If the sender has had a report, then another receiver has delivered the earlier packets.
+  // Past the opening frames, another receiver has been delivering the earlier packets.
   @start_over(if header.kind == :opening { 0 } else { header.position })
 }
 

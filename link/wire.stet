@@ -6,6 +6,7 @@
 //   4 bytes  the session, which says whose stream it is
 
 import crc
+import leb128
 import ./spans { Position }
 
 // A frame is never longer than its packet by more than this.
@@ -13,8 +14,9 @@ pub const header_size = 16
 
 // A kind's number on the wire is its place in this list.
 pub type Kind =
-  | opening  // A literal frame, from a sender that hasn't had a report yet.
+  | opening  // A literal frame, from a sender none of whose bytes have been reported yet.
   | literal  // A frame whose body is the packet itself.
+  | report   // What the receiver holds (report.stet).
 
 pub data Header { kind: Kind, session: u32, position: Position }
 pub data Message { header: Header, body: [u8] }
@@ -45,4 +47,12 @@ pub fn open(message: [u8]) -> Message? {
   }
 
   Message { header, body: message[header_size..] }
+}
+
+// Reads a LEB128 number from a body. Returns none if it's cut short or is over the limit.
+pub fn read_number(body: [u8], edit at: Int, limit: Size) -> Size? {
+  claim if result is some(number) { number <= limit and 0 <= old at < at <= body.size }
+
+  number = try leb128.read(body, edit at)
+  if number <= u64(limit) { Int(number) } else { none }
 }

@@ -1,0 +1,51 @@
+// A receiver's report of what it holds. Each one stands alone, so reports can be lost too.
+//
+// Its header has the end of the receiver's window as its position. Its body is LEB128 numbers:
+//
+//   the size of the receiver's history
+//   how far the oldest byte that it holds is from the end
+//   for each of its latest spans, newest first, the size of the gap after it and then its own size
+
+import leb128
+import ./history { HistorySize }
+import ./spans { Span }
+import ./wire { Header, Message }
+
+pub data Report {
+  history_size: HistorySize,
+  // The receiver holds nothing outside this.
+  bounds: Span,
+  // All that it holds from the first of these on, oldest first. It may hold more before them.
+  latest: List<Span>,
+}
+
+pub fn Report.seal(self, session: u32) -> List<u8> {
+  var body = List<u8>(), position = @bounds.end
+  leb128.put(edit body, u64(@history_size))
+  leb128.put(edit body, u64(@bounds.size()))
+  for span in reverse @latest {
+    leb128.put(edit body, u64(position - span.end))
+    leb128.put(edit body, u64(span.size()))
+    position = span.start
+  }
+
+  wire.seal(Header { kind: :report, session, position: @bounds.end }, body)
+}
+
+// Returns none if the message's body isn't a report's.
+pub fn Report.parse(message: Message) -> Report? {
+  Message { header, body } = message
+  var at = 0
+  history_size = try HistorySize.of(try wire.read_number(body, edit at, Size.largest()))
+  oldest = header.position - (try wire.read_number(body, edit at, header.position))
+
+  var latest = List<Span>(), position = header.position
+  while at < body.size {
+    end = position - (try wire.read_number(body, edit at, position - oldest))
+    position = end - (try wire.read_number(body, edit at, end - oldest))
+    latest.push(Span { start: position, end })
+  }
+
+  latest.reverse()
+  Report { history_size, bounds: Span { start: oldest, end: header.position }, latest }
+}
