@@ -31,3 +31,9 @@ pub type BadFeedback = sender.BadFeedback
 
 // A frame is never longer than its packet by more than this.
 pub const header_size = wire.header_size
+
+// Says whether a message is for a Sender, on a line that carries a link in each direction. Give any
+// other message to the Receiver, which refuses it if it's damaged.
+pub fn is_feedback(message: [u8]) -> Bool {
+  wire.open(message) is some(opened) and wire.is_feedback(opened.header.kind)
+}

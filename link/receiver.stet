@@ -2,6 +2,7 @@
 
 import ./history { History, HistorySize }
 import ./report { Report }
+import ./request
 import ./spans { Position, Span, SpanSet }
 import ./wire
 
@@ -35,7 +36,7 @@ pub fn Receiver.new(history_size: HistorySize) -> Receiver {
 // Returns the packet that a frame stands for. Frames may be lost, repeated or out of order.
 pub fn Receiver.decode(edit self, frame: [u8]) -> List<u8> fails Undelivered {
   wire.Message { header, body } = wire.open(frame) else fail :damaged
-  if header.kind == :report { fail :damaged }
+  if wire.is_feedback(header.kind) { fail :damaged }
   end = Position.of(header.position + body.size) else fail :damaged
   span = Span { start: header.position, end }
   @join(header)
@@ -74,6 +75,9 @@ pub fn Receiver.report(self, max_gaps: Size = 32) -> List<u8> {
   // Before its first frame a receiver holds nothing, which is true of any session.
   report.seal(@session else 0)
 }
+
+// Returns a message that asks the sender for the packets that begin in a span, as literal frames.
+pub fn Receiver.request(self, wanted: Span) -> List<u8> { request.seal(@session else 0, wanted) }
 
 // Follows a frame's session, if it isn't the current one.
 fn Receiver.join(edit self, header: wire.Header) {

@@ -1,20 +1,24 @@
 // The end of a link that turns packets into frames.
 
+import ./boundaries { Boundaries }
 import ./history { History, HistorySize }
 import ./report { Report }
+import ./request
 import ./spans { Position, Span, SpanSet }
 import ./wire { Header }
 
 // Why a message from the receiver was refused.
 pub type BadFeedback =
-  | damaged     // It isn't a message that a receiver made.
-  | never_sent  // It's about bytes that this sender hasn't sent, so the session has been reused.
+  | damaged      // It isn't a message that a receiver made.
+  | never_sent   // It's about bytes that this sender hasn't sent, so the session has been reused.
+  | overwritten  // It asks for packets that have all left the history.
 
 BadFeedback is Shown {
   fn text(self) -> Text {
     match self {
       :damaged => "the feedback is damaged"
       :never_sent => "the feedback is about bytes that were never sent"
+      :overwritten => "the requested packets are no longer in the history"
     }
   }
 }
@@ -22,6 +26,7 @@ BadFeedback is Shown {
 pub unique type Sender {
   session: u32,
   history: History,
+  boundaries: Boundaries,
   // The positions that the receiver has said that it holds.
   confirmed: SpanSet,
   // Where the latest report ended. The packets after it are still on their way.
@@ -35,6 +40,7 @@ pub fn Sender.new(session: u32, history_size: HistorySize) -> Sender {
   Sender {
     session,
     history: History.new(history_size),
+    boundaries: Boundaries.new(history_size),
     confirmed: SpanSet.new(),
     reported_end: 0,
     reach: history_size,
@@ -46,20 +52,43 @@ pub fn Sender.encode(edit self, packet: [u8]) -> List<u8> {
   claim result.size <= packet.size + wire.header_size
 
   start = @history.end
-  if Position.of(start + packet.size) is none { panic("a session can't carry 2^56 bytes") }
+  end = Position.of(start + packet.size) else panic("a session can't carry 2^56 bytes")
 
   @history.write(start, packet)
+  @boundaries.add(Span { start, end })
   @literal_frame(start, packet)
 }
 
-// Acts on a report from the receiver. One that's out of date, or is for another session, is
-// ignored.
-pub fn Sender.handle_feedback(edit self, feedback: [u8]) fails BadFeedback {
+// Acts on a report or a request from the receiver, and returns any frames to send in answer.
+// Feedback that's out of date, or is for another session, is ignored.
+pub fn Sender.handle_feedback(edit self, feedback: [u8]) -> List<List<u8>> fails BadFeedback {
   message = wire.open(feedback) else fail :damaged
-  if message.header.kind != :report { fail :damaged }
-  if message.header.session != @session { return }
+  if not wire.is_feedback(message.header.kind) { fail :damaged }
+  if message.header.session != @session { return [] }
   if message.header.position > @history.end { fail :never_sent }
+  if message.header.kind == :request { return @resend(request.parse(message) else fail :damaged) }
+
   @confirm(Report.parse(message) else fail :damaged)
+  []
+}
+
+// Returns a literal frame for each packet that begins in the span and is still in the history.
+fn Sender.resend(self, wanted: Span) -> List<List<u8>> fails BadFeedback {
+  require wanted.start <= @history.end
+
+  window = @history.window()
+  var frames = List<List<u8>>(), packet = List<u8>()
+  var start = @boundaries.first_in(Span { start: max(wanted.start, window.start), end: window.end })
+  while start < min(wanted.end, window.end) {
+    end = @boundaries.first_in(Span { start: start + 1, end: window.end })
+    packet.clear()
+    @history.read(Span { start, end }, edit packet)
+    frames.push(@literal_frame(start, packet))
+    start = end
+  }
+
+  if frames.is_empty() and wanted.start < window.start { fail :overwritten }
+  frames
 }
 
 fn Sender.confirm(edit self, report: Report) {

@@ -14,16 +14,16 @@ test "a report confirms what arrived, and not the gaps" {
   var sender = Sender.new(1, 1024), receiver = Receiver.new(1024)
   send(edit sender, edit receiver, "-++-+-")
   expect sender.confirmed.spans.is_empty()
-  sender.handle_feedback(receiver.report())
+  _ = sender.handle_feedback(receiver.report())
   expect sender.confirmed.spans == [span(10, 30), span(40, 50)]
 }
 
 test "a short report leaves alone what's before the part that it lists" {
   var sender = Sender.new(1, 1024), receiver = Receiver.new(1024)
   send(edit sender, edit receiver, "+")
-  sender.handle_feedback(receiver.report())
+  _ = sender.handle_feedback(receiver.report())
   send(edit sender, edit receiver, "-+-+-+")
-  sender.handle_feedback(receiver.report(max_gaps: 1))
+  _ = sender.handle_feedback(receiver.report(max_gaps: 1))
   expect sender.confirmed.spans == [span(0, 10), span(40, 50), span(60, 70)]
 }
 
@@ -31,15 +31,15 @@ test "a restarted receiver's report takes back what was confirmed" {
   var sender = Sender.new(1, 1024), receiver = Receiver.new(1024)
   send(edit sender, edit receiver, "++")
   earlier = receiver.report()
-  sender.handle_feedback(earlier)
+  _ = sender.handle_feedback(earlier)
 
   receiver = Receiver.new(1024)
   send(edit sender, edit receiver, "+")
-  sender.handle_feedback(receiver.report())
+  _ = sender.handle_feedback(receiver.report())
   expect sender.confirmed.spans == [span(20, 30)]
 
   // A late copy of the old report doesn't bring it back.
-  sender.handle_feedback(earlier)
+  _ = sender.handle_feedback(earlier)
   expect sender.confirmed.spans == [span(20, 30)]
 }
 
@@ -49,7 +49,7 @@ test "a report of another sender's stream confirms nothing" {
 
   var sender = Sender.new(2, 1024)
   _ = sender.encode("twenty different bytes")
-  sender.handle_feedback(receiver.report())
+  _ = sender.handle_feedback(receiver.report())
   expect sender.confirmed.spans.is_empty()
 
   var reuser = Sender.new(1, 1024)

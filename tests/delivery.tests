@@ -53,7 +53,7 @@ test "after more losses than it can list, the receiver never calls a delivered p
 test "a new receiver doesn't count what an earlier one delivered as a gap" {
   var sender = Sender.new(1, 1024), first = Receiver.new(1024), second = Receiver.new(1024)
   _ = first.decode(sender.encode("uno"))
-  sender.handle_feedback(first.report())
+  _ = sender.handle_feedback(first.report())
   _ = second.decode(sender.encode("dos"))
   expect second.gaps().is_empty()
 }

@@ -1,0 +1,24 @@
+const history_size = 1024
+
+type PacketSize = Int where 0 <= it <= history_size + 1
+
+test "it agrees with a list of every packet's start" (sizes: List<PacketSize>) {
+  var boundaries = Boundaries.new(history_size), starts = List<Position>(), end: Position = 0
+  for size in sizes {
+    boundaries.add(Span { start: end, end: end + size })
+    if size > 0 { starts.push(end) }
+    end += size
+  }
+
+  for start in max(0, end - history_size)..=end {
+    expect boundaries.first_in(Span { start, end })
+      == (starts.first_where(at => at >= start) else end)
+  }
+}
+
+test "a packet that begins past the span isn't found" {
+  var boundaries = Boundaries.new(history_size)
+  boundaries.add(Span { start: 0, end: 20 })
+  boundaries.add(Span { start: 20, end: 30 })
+  expect boundaries.first_in(Span { start: 1, end: 10 }) == 10
+}
