@@ -26,6 +26,9 @@ pub type Span = spans.Span
 // Why a frame gave no packet.
 pub type Undelivered = receiver.Undelivered
 
+// Why a frame's references can't be followed.
+pub type Cause = receiver.Cause
+
 // Why a message from the receiver was refused.
 pub type BadFeedback = sender.BadFeedback
 

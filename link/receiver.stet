@@ -1,6 +1,8 @@
 // The end of a link that turns frames back into packets.
 
+import crc
 import ./history { History, HistorySize }
+import ./packed { Packed }
 import ./report { Report }
 import ./request
 import ./spans { Position, Span, SpanSet }
@@ -8,14 +10,24 @@ import ./wire
 
 // Why a frame gave no packet.
 pub type Undelivered =
-  | damaged    // It isn't a frame that a sender made.
-  | duplicate  // Its packet has already been delivered.
+  | damaged                     // It isn't a frame that a sender made.
+  | duplicate                   // Its packet has already been delivered.
+  | needs_literal(Span, Cause)  // Its references can't be followed. Pass the span to `request`.
+
+// Why a frame's references can't be followed.
+pub table Cause | reason: Str {
+  missing       | "it refers to bytes that this receiver doesn't have"
+  overwritten   | "it refers to bytes that have been overwritten"
+  different     | "the two ends' histories differ"
+  too_large     | "it's larger than this receiver's history"
+}
 
 Undelivered is Shown {
   fn text(self) -> Text {
     match self {
       :damaged => "the frame is damaged"
       :duplicate => "the frame's packet has already been delivered"
+      :needs_literal(_, cause) => "the packet has to be sent again, since {cause.reason}"
     }
   }
 }
@@ -37,20 +49,25 @@ pub fn Receiver.new(history_size: HistorySize) -> Receiver {
 pub fn Receiver.decode(edit self, frame: [u8]) -> List<u8> fails Undelivered {
   wire.Message { header, body } = wire.open(frame) else fail :damaged
   if wire.is_feedback(header.kind) { fail :damaged }
-  end = Position.of(header.position + body.size) else fail :damaged
-  span = Span { start: header.position, end }
-  @join(header)
 
-  if span.size() > 0 and @held.covers(span) {
-    var earlier = List<u8>()
-    @history.read(span, edit earlier)
-    if earlier == body { fail :duplicate }
+  if header.kind == :packed {
+    parsed = packed.parse(header.position, body) else fail :damaged
+    @join(header)
+    packet = @expand(parsed) catch cause {
+      if cause == :different { @start_over(parsed.span.start) }
 
-    // Only a new sender that has reused the session can put other bytes at the same position.
-    @start_over(span.start)
+      // This leaves a gap where the packet belongs.
+      @store(parsed.span.end, [])
+      fail :needs_literal(parsed.span, cause)
+    }
+
+    @accept(header.position, packet)
+    return packet
   }
 
-  @store(span, body)
+  if Position.of(header.position + body.size) is none { fail :damaged }
+  @join(header)
+  @accept(header.position, body)
   copy body
 }
 
@@ -94,10 +111,53 @@ fn Receiver.start_over(edit self, gaps_from: Position) {
   @gaps_from = gaps_from
 }
 
-fn Receiver.store(edit self, span: Span, packet: [u8]) {
-  require packet.size == span.size()
+// Rebuilds a packet from its pieces.
+fn Receiver.expand(self, parsed: Packed) -> List<u8> fails Cause {
+  // Otherwise a few bytes of references could stand for more than fits in memory.
+  if parsed.span.size() > @history.size { fail :too_large }
 
-  @history.write(span.start, packet)
-  if @held.add(span) is some(forgotten) { @gaps_from = max(@gaps_from, forgotten.end) }
+  var packet = List<u8>()
+  packet.reserve_exact(parsed.span.size())
+  for piece in parsed.pieces {
+    match piece {
+      :literal(bytes) => packet.extend(bytes)
+      :reference(source) => {
+        if source.start < @history.window().start { fail :overwritten }
+        if source.end > @history.end or not @held.covers(source) { fail :missing }
+        @history.read(source, edit packet)
+      }
+    }
+  }
+
+  // Positions alone make the packet right, unless a sender has reused a session.
+  if crc.crc32c(0, packet) != parsed.checksum { fail :different }
+  packet
+}
+
+// Adds a packet to the history, unless it's there already.
+fn Receiver.accept(edit self, start: Position, packet: [u8]) fails Undelivered {
+  require start + packet.size < 1 << 56
+
+  span = Span { start, end: start + packet.size }
+  if span.size() > 0 and @held.covers(span) {
+    var earlier = List<u8>()
+    @history.read(span, edit earlier)
+    if earlier == packet { fail :duplicate }
+
+    // Only a new sender that has reused the session can put other bytes at the same position.
+    @start_over(start)
+  }
+
+  @store(start, packet)
+}
+
+fn Receiver.store(edit self, start: Position, bytes: [u8]) {
+  require start + bytes.size < 1 << 56
+
+  @history.write(start, bytes)
+  if @held.add(Span { start, end: start + bytes.size }) is some(forgotten) {
+    @gaps_from = max(@gaps_from, forgotten.end)
+  }
+
   @held.keep_within(@history.window())
 }

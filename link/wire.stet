@@ -16,13 +16,14 @@ pub const header_size = 16
 pub type Kind =
   | opening  // A literal frame, from a sender none of whose bytes have been reported yet.
   | literal  // A frame whose body is the packet itself.
+  | packed   // A frame with references in it (packed.stet).
   | report   // What the receiver holds (report.stet).
   | request  // What the receiver wants to have sent again (request.stet).
 
 // Whether a kind of message goes from a receiver to a sender.
 pub table is_feedback(kind: Kind) -> Bool {
-  :opening or :literal => false
-  :report or :request  => true
+  :opening or :literal or :packed => false
+  :report or :request             => true
 }
 
 pub data Header { kind: Kind, session: u32, position: Position }

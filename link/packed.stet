@@ -1,0 +1,63 @@
+// The body of a frame that has references in it.
+//
+// It begins with the packet's own CRC-32C, in 4 bytes. Then literals and references take turns,
+// starting with a literal, until the body ends. Their numbers are LEB128.
+//
+//   a literal    its size, which may be 0, and then its bytes
+//   a reference  how far its first byte is before the packet's first, and then its size
+//
+// A reference is always to earlier packets, and may run across several.
+
+import crc
+import leb128
+import ./spans { Position, Span }
+import ./wire
+
+// Says that a packet's bytes from an offset on are the same as a span of the stream.
+pub data Repeat { offset: Size, source: Span }
+
+pub type Piece = literal([u8]) | reference(Span)
+
+pub data Packed { span: Span, checksum: u32, pieces: List<Piece> }
+
+// Returns the body for a packet at a position. The repeats are in order, and don't overlap.
+pub fn pack(start: Position, packet: [u8], repeats: [Repeat]) -> List<u8> {
+  var body = List<u8>(), done = 0
+  body.reserve(packet.size)
+  body.put_le32(crc.crc32c(0, packet))
+  for repeat in repeats {
+    put_literal(edit body, packet[done..repeat.offset])
+    leb128.put(edit body, u64(start - repeat.source.start))
+    leb128.put(edit body, u64(repeat.source.size()))
+    done = repeat.offset + repeat.source.size()
+  }
+
+  if done < packet.size { put_literal(edit body, packet[done..]) }
+  body
+}
+
+fn put_literal(edit body: List<u8>, bytes: [u8]) {
+  leb128.put(edit body, u64(bytes.size))
+  body.extend(bytes)
+}
+
+// Returns none if the body isn't one that a packet at this position could have.
+pub fn parse(start: Position, body: [u8]) -> Packed? {
+  checksum = try body.le32(0)
+  var pieces = List<Piece>(), at = 4, end = start
+  while at < body.size {
+    literal_size = try wire.read_number(body, edit at, body.size)
+    literal = try body.slice(at, at + literal_size)
+    at += literal_size
+    end = try Position.of(end + literal_size)
+    if literal_size > 0 { pieces.push(:literal(literal)) }
+    if at == body.size { break }
+
+    distance = try wire.read_number(body, edit at, start)
+    size = try wire.read_number(body, edit at, distance)
+    end = try Position.of(end + size)
+    pieces.push(:reference(Span { start: start - distance, end: start - distance + size }))
+  }
+
+  Packed { span: Span { start, end }, checksum, pieces }
+}
