@@ -46,4 +46,20 @@ pub fn History.read(self, span: Span, edit out: List<u8>) {
   out.extend(@ring[..span.size() - before_seam])
 }
 
+// Returns the part of the window that's on the same side of the ring's seam as a position.
+pub fn History.lap_of(self, position: Position) -> Span {
+  require @window().start <= position < @end
+
+  seam = position - @offset(position)
+  Span { start: max(seam, @window().start), end: min(seam + @size, @end) }
+}
+
+// Borrows the bytes of a span that's within one lap.
+pub fn History.slice(self, span: Span) -> [u8] {
+  require @window().covers(span), @offset(span.start) + span.size() <= @size
+
+  at = @offset(span.start)
+  @ring[at..at + span.size()]
+}
+
 fn History.offset(self, position: Position) -> Size { position & (@size - 1) }

@@ -2,6 +2,8 @@
 
 import ./boundaries { Boundaries }
 import ./history { History, HistorySize }
+import ./matcher { Known, Matcher }
+import ./packed
 import ./report { Report }
 import ./request
 import ./spans { Position, Span, SpanSet }
@@ -27,6 +29,7 @@ pub unique type Sender {
   session: u32,
   history: History,
   boundaries: Boundaries,
+  matcher: Matcher,
   // The positions that the receiver has said that it holds.
   confirmed: SpanSet,
   // Where the latest report ended. The packets after it are still on their way.
@@ -41,6 +44,7 @@ pub fn Sender.new(session: u32, history_size: HistorySize) -> Sender {
     session,
     history: History.new(history_size),
     boundaries: Boundaries.new(history_size),
+    matcher: Matcher.new(history_size),
     confirmed: SpanSet.new(),
     reported_end: 0,
     reach: history_size,
@@ -54,8 +58,27 @@ pub fn Sender.encode(edit self, packet: [u8]) -> List<u8> {
   start = @history.end
   end = Position.of(start + packet.size) else panic("a session can't carry 2^56 bytes")
 
+  known = Known {
+    history: @history,
+    confirmed: @confirmed,
+    reachable: Span { start: max(0, start - @reach), end: start },
+    reported_end: @reported_end,
+  }
+
+  repeats = @matcher.find_repeats(packet, known)
+
+  // This comes after the search, since the packet may overwrite the bytes that it repeats.
   @history.write(start, packet)
   @boundaries.add(Span { start, end })
+
+  // A receiver won't expand a packet that's larger than its history.
+  if not repeats.is_empty() and packet.size <= @reach {
+    body = packed.pack(start, packet, repeats)
+    if body.size < packet.size {
+      return wire.seal(Header { kind: :packed, session: @session, position: start }, body)
+    }
+  }
+
   @literal_frame(start, packet)
 }
 

@@ -1,0 +1,95 @@
+// Finds the runs of a packet that the receiver already has.
+
+import ./anchors { Anchor, Scanner }
+import ./history { History, HistorySize }
+import ./index { Fate, Index }
+import ./packed { Repeat }
+import ./spans { Position, Span, SpanSet }
+
+// A shorter run would save little or nothing, after the bytes that its reference takes.
+const min_repeat_size = 12
+
+// What the sender knows as it encodes a packet, which begins where the history ends.
+pub data Known {
+  history: read History,
+  confirmed: read SpanSet,
+  // The positions that both ends' histories still have room for.
+  reachable: Span,
+  // Where the latest report ended.
+  reported_end: Position,
+}
+
+pub type Matcher { scanner: Scanner, index: Index }
+
+pub fn Matcher.new(history_size: HistorySize) -> Matcher {
+  Matcher { scanner: Scanner.new(), index: Index.new(history_size) }
+}
+
+// Returns the packet's repeats in order, and adds its anchors to the index.
+pub fn Matcher.find_repeats(edit self, packet: [u8], known: Known) -> List<Repeat> {
+  var repeats = List<Repeat>(), done: Size = 0
+  @scanner.scan(packet, batch => {
+    for anchor in batch { @index.prefetch(anchor.fingerprint) }
+
+    for anchor in batch {
+      if anchor.end > done and longest_repeat(@index, packet, done, anchor, known) is some(repeat) {
+        repeats.push(repeat)
+        done = repeat.offset + repeat.source.size()
+      }
+
+      // Anchors inside a repeat are added too, so that a page that stays popular is still found
+      // after its first copy has been overwritten.
+      @index.add(anchor.fingerprint, known.history.end + anchor.end, end => known.fate_before(end))
+    }
+  })
+
+  repeats
+}
+
+// Returns the longest repeat around an anchor that leaves the packet's first bytes alone.
+fn longest_repeat(index: Index, packet: [u8], done: Size, anchor: Anchor, known: Known) -> Repeat? {
+  var best: Repeat? = none, best_size = min_repeat_size - 1
+  index.each_candidate(anchor.fingerprint, candidate => {
+    if repeat_at(packet, done, anchor.end, candidate, known) is some(repeat)
+        and repeat.source.size() > best_size {
+      best = repeat
+      best_size = repeat.source.size()
+    }
+  })
+
+  best
+}
+
+// Lines up an offset in the packet with a position in the history, and returns the run around them
+// whose bytes are equal. The fingerprint counts for nothing here, so a collision does no harm.
+fn repeat_at(packet: [u8], done: Size, offset: Size, position: Position, known: Known) -> Repeat? {
+  require done <= offset <= packet.size
+
+  usable = try known.usable_before(position)
+  bytes = known.history.slice(usable)
+  at = position - usable.start
+  behind = packet[done..offset].common_suffix(bytes[..at]).size
+  ahead = packet[offset..].common_prefix(bytes[at..]).size
+  Repeat {
+    offset: offset - behind,
+    source: Span { start: position - behind, end: position + ahead },
+  }
+}
+
+// Returns the longest span that a reference could use, and that has the byte before a position.
+fn Known.usable_before(self, position: Position) -> Span? {
+  if not (@reachable.start < position <= @reachable.end) { return none }
+  confirmed = try @confirmed.around(position - 1)
+  lap = @history.lap_of(position - 1)
+  Span {
+    start: max(max(confirmed.start, @reachable.start), lap.start),
+    end: min(min(confirmed.end, @reachable.end), lap.end),
+  }
+}
+
+// Returns what has become of the byte before a position.
+fn Known.fate_before(self, position: Position) -> Fate {
+  if position <= @reachable.start { return :lost }
+  if position > @reported_end { return :on_its_way }
+  if @confirmed.around(position - 1) is none { :lost } else { :confirmed }
+}

@@ -1,0 +1,89 @@
+// Bytes that the receiver has confirmed aren't sent again.
+
+import nevertwice { HistorySize, Receiver, Sender, header_size }
+import random
+
+unique type Link { sender: Sender, receiver: Receiver }
+
+fn Link.new(sender_size: HistorySize, receiver_size: HistorySize) -> Link {
+  Link { sender: Sender.new(1, sender_size), receiver: Receiver.new(receiver_size) }
+}
+
+// Carries a page, and returns how many bytes that took, apart from headers.
+fn Link.carry(edit self, page: [u8], packet_size: Int) -> Int {
+  var carried = 0
+  for packet in page.chunks(packet_size) {
+    frame = @sender.encode(packet)
+    expect @receiver.decode(frame) == packet
+    carried += frame.size - header_size
+  }
+
+  carried
+}
+
+fn Link.confirm(edit self) { _ = @sender.handle_feedback(@receiver.report()) }
+
+fn noise(seed: Int, size: Size) -> List<u8> {
+  var rng = random.new(seed)
+  rng.bytes(size)
+}
+
+test "a page is only replaced once it's confirmed, and then however it's cut into packets" {
+  var link = Link.new(1 << 16, 1 << 16)
+  page = noise(1, 6000)
+  expect link.carry(page, 1000) == 6000
+  expect link.carry(page, 1000) == 6000
+  link.confirm()
+
+  // Each packet takes its checksum and one reference.
+  packet_size = each(300, 777, 1000, 6000)
+  expect link.carry(page, packet_size) <= 10 * page.size.ceil_div(packet_size)
+}
+
+test "a page with a few changes costs little more than the changes" {
+  var link = Link.new(1 << 16, 1 << 16)
+  page = noise(2, 6000)
+  _ = link.carry(page, 1400)
+  link.confirm()
+  changed = concat(["Hola, Nayra", page[..2000], "lunes", page[2003..4500], page[4600..]])
+  expect link.carry(changed, 1400) < 100
+}
+
+test "short packets and runs of one byte are replaced too" {
+  var link = Link.new(1 << 16, 1 << 16)
+  for packet in List.filled_by(20, n => noise(n, 32 + n)) + [List.filled(1400, u8(0))] {
+    _ = link.carry(packet, 1400)
+    link.confirm()
+    expect link.carry(packet, 1400) <= 10
+  }
+}
+
+test "a popular page is still replaced after its first copy is overwritten, while reports lag" {
+  var link = Link.new(1 << 14, 1 << 14)
+  page = noise(3, 2000)
+  _ = link.carry(page, 1000)
+  link.confirm()
+  packet_size = each(1000, 700)
+  for fetch in 0..40 {
+    expect link.carry(page, packet_size) < 100
+    if fetch % 2 == 1 { link.confirm() }
+  }
+}
+
+test "what either end has overwritten is sent in full" {
+  (sender_size, receiver_size) = each((1 << 12, 1 << 16), (1 << 16, 1 << 12))
+  var link = Link.new(sender_size, receiver_size)
+  page = noise(4, 1000)
+  _ = link.carry(page, 1000)
+  link.confirm()
+  _ = link.carry(noise(5, 1 << 12), 1000)
+  expect link.carry(page, 1000) == 1000
+}
+
+test "a packet that's larger than the history is sent in full" {
+  var link = Link.new(1024, 1024)
+  page = noise(6, 600)
+  _ = link.carry(page, 600)
+  link.confirm()
+  expect link.carry(page + page, 1200) == 1200
+}
