@@ -40,26 +40,40 @@ pub fn History.write(edit self, start: Position, bytes: [u8]) {
 pub fn History.read(self, span: Span, edit out: List<u8>) {
   require @window().covers(span)
 
+  (first, second) = @parts(span)
+  out.extend(first)
+  out.extend(second)
+}
+
+// Returns how many of the span's first bytes are the same as the first of these bytes.
+pub fn History.common_prefix_size(self, span: Span, bytes: [u8]) -> Size {
+  require @window().covers(span)
+
+  (first, second) = @parts(span)
+  same = bytes.common_prefix(first).size
+  if same < first.size { same } else { same + bytes[same..].common_prefix(second).size }
+}
+
+// Returns how many of the span's last bytes are the same as the last of these bytes.
+pub fn History.common_suffix_size(self, span: Span, bytes: [u8]) -> Size {
+  require @window().covers(span)
+
+  (first, second) = @parts(span)
+  same = bytes.common_suffix(second).size
+  if same < second.size {
+    same
+  } else {
+    same + bytes[..bytes.size - same].common_suffix(first).size
+  }
+}
+
+// Borrows a span's bytes before the ring's seam, and those after it.
+fn History.parts(self, span: Span) -> ([u8], [u8]) {
+  require span.size() <= @size
+
   at = @offset(span.start)
   before_seam = min(span.size(), @size - at)
-  out.extend(@ring[at..at + before_seam])
-  out.extend(@ring[..span.size() - before_seam])
-}
-
-// Returns the part of the window that's on the same side of the ring's seam as a position.
-pub fn History.lap_of(self, position: Position) -> Span {
-  require @window().start <= position < @end
-
-  seam = position - @offset(position)
-  Span { start: max(seam, @window().start), end: min(seam + @size, @end) }
-}
-
-// Borrows the bytes of a span that's within one lap.
-pub fn History.slice(self, span: Span) -> [u8] {
-  require @window().covers(span), @offset(span.start) + span.size() <= @size
-
-  at = @offset(span.start)
-  @ring[at..at + span.size()]
+  (@ring[at..at + before_seam], @ring[..span.size() - before_seam])
 }
 
 fn History.offset(self, position: Position) -> Size { position & (@size - 1) }

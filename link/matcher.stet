@@ -34,7 +34,7 @@ pub fn Matcher.find_repeats(edit self, packet: [u8], known: Known) -> List<Repea
     for anchor in batch {
       if anchor.end > done and longest_repeat(@index, packet, done, anchor, known) is some(repeat) {
         repeats.push(repeat)
-        done = repeat.offset + repeat.source.size()
+        done = repeat.end()
       }
 
       // Anchors inside a repeat are added too, so that a page that stays popular is still found
@@ -66,10 +66,8 @@ fn repeat_at(packet: [u8], done: Size, offset: Size, position: Position, known: 
   require done <= offset <= packet.size
 
   usable = try known.usable_before(position)
-  bytes = known.history.slice(usable)
-  at = position - usable.start
-  behind = packet[done..offset].common_suffix(bytes[..at]).size
-  ahead = packet[offset..].common_prefix(bytes[at..]).size
+  behind = known.history.common_suffix_size(Span { ..usable, end: position }, packet[done..offset])
+  ahead = known.history.common_prefix_size(Span { ..usable, start: position }, packet[offset..])
   Repeat {
     offset: offset - behind,
     source: Span { start: position - behind, end: position + ahead },
@@ -80,11 +78,7 @@ fn repeat_at(packet: [u8], done: Size, offset: Size, position: Position, known: 
 fn Known.usable_before(self, position: Position) -> Span? {
   if not (@reachable.start < position <= @reachable.end) { return none }
   confirmed = try @confirmed.around(position - 1)
-  lap = @history.lap_of(position - 1)
-  Span {
-    start: max(max(confirmed.start, @reachable.start), lap.start),
-    end: min(min(confirmed.end, @reachable.end), lap.end),
-  }
+  Span { start: max(confirmed.start, @reachable.start), end: min(confirmed.end, @reachable.end) }
 }
 
 // Returns what has become of the byte before a position.

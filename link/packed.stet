@@ -16,12 +16,17 @@ import ./wire
 // Says that a packet's bytes from an offset on are the same as a span of the stream.
 pub data Repeat { offset: Size, source: Span }
 
+pub fn Repeat.end(self) -> Int { @offset + @source.size() }
+
 pub type Piece = literal([u8]) | reference(Span)
 
 pub data Packed { span: Span, checksum: u32, pieces: List<Piece> }
 
 // Returns the body for a packet at a position. The repeats are in order, and don't overlap.
 pub fn pack(start: Position, packet: [u8], repeats: [Repeat]) -> List<u8> {
+  require repeats.all(repeat => repeat.end() <= packet.size and repeat.source.end <= start)
+  require every i in 1..repeats.size { repeats[i - 1].end() <= repeats[i].offset }
+
   var body = List<u8>(), done = 0
   body.reserve(packet.size)
   body.put_le32(crc.crc32c(0, packet))
@@ -29,7 +34,7 @@ pub fn pack(start: Position, packet: [u8], repeats: [Repeat]) -> List<u8> {
     put_literal(edit body, packet[done..repeat.offset])
     leb128.put(edit body, u64(start - repeat.source.start))
     leb128.put(edit body, u64(repeat.source.size()))
-    done = repeat.offset + repeat.source.size()
+    done = repeat.end()
   }
 
   if done < packet.size { put_literal(edit body, packet[done..]) }

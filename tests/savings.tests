@@ -87,3 +87,12 @@ test "a packet that's larger than the history is sent in full" {
   link.confirm()
   expect link.carry(page + page, 1200) == 1200
 }
+
+test "a repeat is one reference wherever the ring's seam falls in it" {
+  var link = Link.new(1024, 1024)
+  _ = link.carry(noise(7, each(925, 950, 1000, 1023)), 1400)
+  packet = noise(8, 100)
+  _ = link.carry(packet, 100)
+  link.confirm()
+  expect link.carry(packet, 100) == 7
+}
