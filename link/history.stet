@@ -17,6 +17,13 @@ pub fn History.new(size: HistorySize) -> History {
 // Returns the positions that haven't been overwritten.
 pub fn History.window(self) -> Span { Span { start: max(0, @end - @size), end: @end } }
 
+pub spec fn History.byte_at(self, position: Int) -> u8 { @ring[position.floor_mod(@size)] }
+
+// Whether these are the bytes from a position on.
+pub spec fn History.has_at(self, position: Int, bytes: [u8]) -> Bool {
+  every i in 0..bytes.size { bytes[i] == @byte_at(position + i) }
+}
+
 // Empties the window, for a stream that starts again.
 pub fn History.rewind(edit self) { @end = 0 }
 
@@ -24,6 +31,17 @@ pub fn History.rewind(edit self) { @end = 0 }
 // before the window are left out, since they would overwrite later ones.
 pub fn History.write(edit self, start: Position, bytes: [u8]) {
   require start + bytes.size < 1 << 56
+
+  claim @end == max(old @end, start + bytes.size) and @size == old @size
+
+  // Within the window, it stores these bytes and changes no others.
+  claim every position in @window().start..@end {
+    if start <= position < start + bytes.size {
+      @byte_at(position) == bytes[position - start]
+    } else {
+      @byte_at(position) == (old self).byte_at(position)
+    }
+  }
 
   @end = max(@end, start + bytes.size)
   too_old = max(0, @window().start - start)
@@ -40,6 +58,9 @@ pub fn History.write(edit self, start: Position, bytes: [u8]) {
 pub fn History.read(self, span: Span, edit out: List<u8>) {
   require @window().covers(span)
 
+  claim out.size == old out.size + span.size() and out[..old out.size] == old out
+  claim @has_at(span.start, out[old out.size..])
+
   (first, second) = @parts(span)
   out.extend(first)
   out.extend(second)
@@ -49,6 +70,8 @@ pub fn History.read(self, span: Span, edit out: List<u8>) {
 pub fn History.common_prefix_size(self, span: Span, bytes: [u8]) -> Size {
   require @window().covers(span)
 
+  claim result <= min(span.size(), bytes.size) and @has_at(span.start, bytes[..result])
+
   (first, second) = @parts(span)
   same = bytes.common_prefix(first).size
   if same < first.size { same } else { same + bytes[same..].common_prefix(second).size }
@@ -57,6 +80,9 @@ pub fn History.common_prefix_size(self, span: Span, bytes: [u8]) -> Size {
 // Returns how many of the span's last bytes are the same as the last of these bytes.
 pub fn History.common_suffix_size(self, span: Span, bytes: [u8]) -> Size {
   require @window().covers(span)
+
+  claim result <= min(span.size(), bytes.size)
+  claim @has_at(span.end - result, bytes[bytes.size - result..])
 
   (first, second) = @parts(span)
   same = bytes.common_suffix(second).size
@@ -70,6 +96,9 @@ pub fn History.common_suffix_size(self, span: Span, bytes: [u8]) -> Size {
 // Borrows a span's bytes before the ring's seam, and those after it.
 fn History.parts(self, span: Span) -> ([u8], [u8]) {
   require span.size() <= @size
+
+  claim result.0.size + result.1.size == span.size()
+  claim @has_at(span.start, result.0) and @has_at(span.start + result.0.size, result.1)
 
   at = @offset(span.start)
   before_seam = min(span.size(), @size - at)

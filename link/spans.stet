@@ -10,6 +10,8 @@ pub fn Span.size(self) -> Size { @end - @start }
 
 pub fn Span.covers(self, other: Span) -> Bool { @start <= other.start and other.end <= @end }
 
+pub spec fn Span.has(self, position: Int) -> Bool { @start <= position < @end }
+
 // The number of separate spans that a set has room for.
 pub const max_spans = 4096
 
@@ -23,7 +25,17 @@ pub type SpanSet { pub readonly spans: List<Span> }
 
   claim @spans.size <= max_spans
 
+pub spec fn SpanSet.has(self, position: Int) -> Bool {
+  any span in @spans { span.has(position) }
+}
+
+pub spec fn SpanSet.has_all(self, span: Span) -> Bool {
+  every position in span.start..span.end { @has(position) }
+}
+
 pub fn SpanSet.new() -> SpanSet {
+  claim result.spans.is_empty()
+
   var spans = List<Span>()
   spans.reserve_exact(max_spans + 1)
   SpanSet { spans }
@@ -31,16 +43,29 @@ pub fn SpanSet.new() -> SpanSet {
 
 // Returns the longest span of the set that includes the position.
 pub fn SpanSet.around(self, position: Position) -> Span? {
+  claim (result is not none) == @has(position)
+  claim if result is some(found) { found.has(position) and @spans.has(found) }
+
   span = try @spans.get(@spans.partition_point(each => each.end <= position))
   if span.start <= position { span } else { none }
 }
 
 pub fn SpanSet.covers(self, span: Span) -> Bool {
+  claim result == @has_all(span)
+
   span.size() == 0 or (@around(span.start) is some(found) and found.covers(span))
 }
 
 // Returns the span that was forgotten to make room, if there was one.
 pub fn SpanSet.add(edit self, span: Span) -> ignorable Span? {
+  claim every position: Position {
+    @has(position)
+      == (((old self).has(position) or span.has(position))
+        and not (result is some(forgotten) and forgotten.has(position)))
+  }
+
+  claim if old @spans.size < max_spans { result is none }
+
   if span.size() == 0 { return none }
 
   // The spans from first up to last touch the new one, and are merged with it.
@@ -63,6 +88,10 @@ pub fn SpanSet.add(edit self, span: Span) -> ignorable Span? {
 
 // Removes every position that's outside the bounds.
 pub fn SpanSet.keep_within(edit self, bounds: Span) {
+  claim every position: Position {
+    @has(position) == ((old self).has(position) and bounds.has(position))
+  }
+
   if bounds.size() == 0 { return @clear() }
 
   @spans.truncate(@spans.partition_point(each => each.start < bounds.end))
