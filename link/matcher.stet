@@ -17,6 +17,18 @@ pub data Known {
   reachable: Span,
   // Where the latest report ended.
   reported_end: Position,
+} where history.window().covers(reachable)
+
+// Whether a reference can stand for a repeat: its bytes are the packet's, they're still in both
+// histories, and the receiver has confirmed each of them.
+pub spec fn Known.allows(self, packet: [u8], repeat: Repeat) -> Bool {
+  repeat.offset + repeat.source.size() <= packet.size
+    and @history.has_at(
+      repeat.source.start,
+      packet[repeat.offset..repeat.offset + repeat.source.size()],
+    )
+    and @reachable.covers(repeat.source)
+    and @confirmed.has_all(repeat.source)
 }
 
 pub type Matcher { scanner: Scanner, index: Index }
@@ -27,11 +39,22 @@ pub fn Matcher.new(history_size: HistorySize) -> Matcher {
 
 // Returns the packet's repeats in order, and adds its anchors to the index.
 pub fn Matcher.find_repeats(edit self, packet: [u8], known: Known) -> List<Repeat> {
+  require known.history.end + packet.size < 1 << 56
+
+  claim every repeat in result { known.allows(packet, repeat) }
+  claim every i in 1..result.size { result[i - 1].end() <= result[i].offset }
+
   var repeats = List<Repeat>(), done: Size = 0
   @scanner.scan(packet, batch => {
+    invariant every repeat in repeats { known.allows(packet, repeat) and repeat.end() <= done }
+    invariant every i in 1..repeats.size { repeats[i - 1].end() <= repeats[i].offset }
+
     for anchor in batch { @index.prefetch(anchor.fingerprint) }
 
     for anchor in batch {
+      invariant every repeat in repeats { known.allows(packet, repeat) and repeat.end() <= done }
+      invariant every i in 1..repeats.size { repeats[i - 1].end() <= repeats[i].offset }
+
       if anchor.end > done and longest_repeat(@index, packet, done, anchor, known) is some(repeat) {
         repeats.push(repeat)
         done = repeat.end()
@@ -48,6 +71,10 @@ pub fn Matcher.find_repeats(edit self, packet: [u8], known: Known) -> List<Repea
 
 // Returns the longest repeat around an anchor that leaves the packet's first bytes alone.
 fn longest_repeat(index: Index, packet: [u8], done: Size, anchor: Anchor, known: Known) -> Repeat? {
+  require done <= anchor.end <= packet.size
+
+  claim if result is some(repeat) { known.allows(packet, repeat) and done <= repeat.offset }
+
   var best: Repeat? = none, best_size = min_repeat_size - 1
   index.each_candidate(anchor.fingerprint, candidate => {
     if repeat_at(packet, done, anchor.end, candidate, known) is some(repeat)
@@ -65,6 +92,8 @@ fn longest_repeat(index: Index, packet: [u8], done: Size, anchor: Anchor, known:
 fn repeat_at(packet: [u8], done: Size, offset: Size, position: Position, known: Known) -> Repeat? {
   require done <= offset <= packet.size
 
+  claim if result is some(repeat) { known.allows(packet, repeat) and done <= repeat.offset }
+
   usable = try known.usable_before(position)
   behind = known.history.common_suffix_size(Span { ..usable, end: position }, packet[done..offset])
   ahead = known.history.common_prefix_size(Span { ..usable, start: position }, packet[offset..])
@@ -76,6 +105,10 @@ fn repeat_at(packet: [u8], done: Size, offset: Size, position: Position, known: 
 
 // Returns the longest span that a reference could use, and that has the byte before a position.
 fn Known.usable_before(self, position: Position) -> Span? {
+  claim if result is some(usable) {
+    usable.has(position - 1) and @reachable.covers(usable) and @confirmed.has_all(usable)
+  }
+
   if not (@reachable.start < position <= @reachable.end) { return none }
   confirmed = try @confirmed.around(position - 1)
   Span { start: max(confirmed.start, @reachable.start), end: min(confirmed.end, @reachable.end) }

@@ -24,8 +24,9 @@ pub data Packed { span: Span, checksum: u32, pieces: List<Piece> }
 
 // Returns the body for a packet at a position. The repeats are in order, and don't overlap.
 pub fn pack(start: Position, packet: [u8], repeats: [Repeat]) -> List<u8> {
-  require repeats.all(repeat => repeat.end() <= packet.size and repeat.source.end <= start)
-  require every i in 1..repeats.size { repeats[i - 1].end() <= repeats[i].offset }
+  require (repeats.last()?.end() else 0) <= packet.size
+  proved require repeats.all(repeat => repeat.end() <= packet.size and repeat.source.end <= start)
+  proved require every i in 1..repeats.size { repeats[i - 1].end() <= repeats[i].offset }
 
   var body = List<u8>(), done = 0
   body.reserve(packet.size)

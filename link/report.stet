@@ -19,6 +19,10 @@ pub data Report {
   latest: List<Span>,
 }
 
+pub spec fn Report.lists(self, position: Int) -> Bool {
+  any span in @latest { span.has(position) }
+}
+
 pub fn Report.seal(self, session: u32) -> List<u8> {
   var body = List<u8>(), position = @bounds.end
   leb128.put(edit body, u64(@history_size))

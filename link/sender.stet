@@ -36,10 +36,12 @@ pub unique type Sender {
   reported_end: Position,
   // The smaller of the two ends' histories, once a report has said what the other is.
   reach: HistorySize,
-}
+} where reach <= history.size
 
 // The session tells this sender's stream from an earlier one's, so choose it at random.
 pub fn Sender.new(session: u32, history_size: HistorySize) -> Sender {
+  claim result.confirmed.spans.is_empty()
+
   Sender {
     session,
     history: History.new(history_size),
@@ -54,6 +56,30 @@ pub fn Sender.new(session: u32, history_size: HistorySize) -> Sender {
 // Returns the frame to send in place of a packet.
 pub fn Sender.encode(edit self, packet: [u8]) -> List<u8> {
   claim result.size <= packet.size + wire.header_size
+
+  // The history gets the packet, as far as it fits, and keeps the earlier bytes that still fit.
+  claim @history.end == old @history.end + packet.size
+  claim every position in @history.window().start..@history.end {
+    @history.byte_at(position)
+      == if position < old @history.end {
+        (old @history).byte_at(position)
+      } else {
+        packet[position - old @history.end]
+      }
+  }
+
+  // A reference only replaces bytes that are equal to the ones that it points to, and only points
+  // to history that the receiver has confirmed and that hasn't been overwritten.
+  claim before packed.pack(start, packed_bytes, repeats) {
+    start == old @history.end and packed_bytes == packet and every repeat in repeats {
+      (old @history).has_at(repeat.source.start, packet[repeat.offset..repeat.end()])
+        and (old @confirmed).has_all(repeat.source)
+        and start - old @reach <= repeat.source.start
+        and repeat.source.end <= start
+    }
+  }
+
+  claim identical(@confirmed, old @confirmed)
 
   start = @history.end
   end = Position.of(start + packet.size) else panic("a session can't carry 2^56 bytes")
@@ -85,6 +111,19 @@ pub fn Sender.encode(edit self, packet: [u8]) -> List<u8> {
 // Acts on a report or a request from the receiver, and returns any frames to send in answer.
 // Feedback that's out of date, or is for another session, is ignored.
 pub fn Sender.handle_feedback(edit self, feedback: [u8]) -> List<List<u8>> fails BadFeedback {
+  // A position is only confirmed by an undamaged report of this session that lists it.
+  claim every position: Position {
+    if @confirmed.has(position) and not (old @confirmed).has(position) {
+      wire.open(feedback) is some(message)
+        and message.header.kind == :report
+        and message.header.session == @session
+        and Report.parse(message) is some(report)
+        and report.lists(position)
+    }
+  }
+
+  claim identical(@history, old @history)
+
   message = wire.open(feedback) else fail :damaged
   if not wire.is_feedback(message.header.kind) { fail :damaged }
   if message.header.session != @session { return [] }
@@ -115,6 +154,10 @@ fn Sender.resend(self, wanted: Span) -> List<List<u8>> fails BadFeedback {
 }
 
 fn Sender.confirm(edit self, report: Report) {
+  claim every position: Position {
+    if @confirmed.has(position) { (old @confirmed).has(position) or report.lists(position) }
+  }
+
   if report.bounds.end < @reported_end { return }
   @reported_end = report.bounds.end
   @reach = min(@history.size, report.history_size)
@@ -123,7 +166,13 @@ fn Sender.confirm(edit self, report: Report) {
   // restarted holds less than it once confirmed.
   listed_from = report.latest.first()?.start else report.bounds.start
   @confirmed.keep_within(Span { start: report.bounds.start, end: listed_from })
-  for span in report.latest { @confirmed.add(span) }
+  for span in report.latest {
+    invariant every position: Position {
+      if @confirmed.has(position) { (old @confirmed).has(position) or report.lists(position) }
+    }
+
+    @confirmed.add(span)
+  }
 }
 
 fn Sender.literal_frame(self, position: Position, packet: [u8]) -> List<u8> {
