@@ -15,7 +15,11 @@ pub fn History.new(size: HistorySize) -> History {
 }
 
 // Returns the positions that haven't been overwritten.
-pub fn History.window(self) -> Span { Span { start: max(0, @end - @size), end: @end } }
+pub fn History.window(self) -> Span {
+  claim every position: Position { result.has(position) == (1 <= @end - position <= @size) }
+
+  Span { start: max(0, @end - @size), end: @end }
+}
 
 pub spec fn History.byte_at(self, position: Int) -> u8 { @ring[position.floor_mod(@size)] }
 

@@ -47,6 +47,20 @@ pub fn Receiver.new(history_size: HistorySize) -> Receiver {
 
 // Returns the packet that a frame stands for. Frames may be lost, repeated or out of order.
 pub fn Receiver.decode(edit self, frame: [u8]) -> List<u8> fails Undelivered {
+  // Whatever the receiver holds afterward is either this packet, in its place, or something that it
+  // held before, from the same session, and hasn't overwritten.
+  claim every position: Position {
+    if @held.has(position) {
+      if succeeds
+          and wire.open(frame) is some(message)
+          and 0 <= position - message.header.position < result.size {
+        @history.byte_at(position) == result[position - message.header.position]
+      } else {
+        @session == old @session and @still_holds(old self, position)
+      }
+    }
+  }
+
   wire.Message { header, body } = wire.open(frame) else fail :damaged
   if wire.is_feedback(header.kind) { fail :damaged }
 
@@ -82,6 +96,13 @@ pub fn Receiver.gaps(self) -> List<Span> {
 // Returns a message that tells the sender which bytes it may refer to, and which are missing. It
 // describes the history back to just after the gap that would be one too many.
 pub fn Receiver.report(self, max_gaps: Size = 32) -> List<u8> {
+  // A report only lists what the receiver holds.
+  claim before Report.seal(sealed, _) {
+    every position: Position {
+      if sealed.lists(position) { @held.has(position) }
+    }
+  }
+
   held = @held.spans
   report = Report {
     history_size: @history.size,
@@ -113,6 +134,16 @@ fn Receiver.start_over(edit self, gaps_from: Position) {
 
 // Rebuilds a packet from its pieces.
 fn Receiver.expand(self, parsed: Packed) -> List<u8> fails Cause {
+  // No packet comes from a reference to bytes that never arrived, or that have been overwritten.
+  claim if succeeds {
+    every piece in parsed.pieces { @can_follow(piece) }
+  }
+
+  // Nor is a packet refused for that when all of its bytes are there.
+  claim if fails :missing or fails :overwritten {
+    not every piece in parsed.pieces { @can_follow(piece) }
+  }
+
   // Otherwise a few bytes of references could stand for more than fits in memory.
   if parsed.span.size() > @history.size { fail :too_large }
 
@@ -138,6 +169,9 @@ fn Receiver.expand(self, parsed: Packed) -> List<u8> fails Cause {
 fn Receiver.accept(edit self, start: Position, packet: [u8]) fails Undelivered {
   require start + packet.size < 1 << 56
 
+  claim @session == old @session
+  claim if succeeds { @has_stored(old self, start, packet) } else { identical(self, old self) }
+
   span = Span { start, end: start + packet.size }
   if span.size() > 0 and @held.covers(span) {
     var earlier = List<u8>()
@@ -154,10 +188,38 @@ fn Receiver.accept(edit self, start: Position, packet: [u8]) fails Undelivered {
 fn Receiver.store(edit self, start: Position, bytes: [u8]) {
   require start + bytes.size < 1 << 56
 
+  claim @session == old @session and @has_stored(old self, start, bytes)
+
   @history.write(start, bytes)
   if @held.add(Span { start, end: start + bytes.size }) is some(forgotten) {
     @gaps_from = max(@gaps_from, forgotten.end)
   }
 
   @held.keep_within(@history.window())
+}
+
+// The claims above are written in terms of these definitions.
+
+spec fn Receiver.can_follow(self, piece: packed.Piece) -> Bool {
+  if piece is :reference(source) {
+    @history.window().covers(source) and @held.has_all(source)
+  } else {
+    true
+  }
+}
+
+spec fn Receiver.still_holds(self, earlier: Receiver, position: Int) -> Bool {
+  earlier.held.has(position) and @history.byte_at(position) == earlier.history.byte_at(position)
+}
+
+spec fn Receiver.has_stored(self, earlier: Receiver, start: Int, bytes: [u8]) -> Bool {
+  every position: Position {
+    if @held.has(position) {
+      if 0 <= position - start < bytes.size {
+        @history.byte_at(position) == bytes[position - start]
+      } else {
+        @still_holds(earlier, position)
+      }
+    }
+  }
 }

@@ -8,7 +8,13 @@ pub data Span { start: Position, end: Position } where start <= end
 
 pub fn Span.size(self) -> Size { @end - @start }
 
-pub fn Span.covers(self, other: Span) -> Bool { @start <= other.start and other.end <= @end }
+pub fn Span.covers(self, other: Span) -> Bool {
+  claim if result {
+    every position in other.start..other.end { @has(position) }
+  }
+
+  @start <= other.start and other.end <= @end
+}
 
 pub spec fn Span.has(self, position: Int) -> Bool { @start <= position < @end }
 
