@@ -2,6 +2,9 @@
 
 pub module
 
+// Every index and sum in the package has to be proved safe, so nothing on the line can crash it.
+must only panic explicitly
+
 import ./link/history
 import ./link/receiver
 import ./link/sender

@@ -48,9 +48,13 @@ pub inline fn Scanner.scan(edit self, packet: [u8], visit: fn([Anchor])) {
   for byte in packet[..window_size - 1] { fingerprint = roll(fingerprint, byte) }
 
   for batch_start in window_size - 1..packet.size by batch_size {
+    batch_end = min(batch_start + batch_size, packet.size)
     var count = 0
-    for start in batch_start..min(batch_start + batch_size, packet.size) by stretch_size {
-      stretch = packet[start..min(start + stretch_size, packet.size)]
+    for start in batch_start..batch_end by stretch_size {
+      invariant count <= start - batch_start
+      invariant every anchor in @batch[..count] { anchor.end <= packet.size }
+
+      stretch = packet[start..min(start + stretch_size, batch_end)]
       count += scan_stretch(stretch, start, edit fingerprint, edit @batch[count..])
     }
 
@@ -63,11 +67,15 @@ fn scan_stretch(stretch: [u8], start: Size, edit carried: u64, edit found: [Anch
   require 1 <= stretch.size <= found.size, start + stretch.size <= Size.largest()
 
   claim 1 <= result <= stretch.size
+  claim every anchor in found[..result] { anchor.end <= start + stretch.size }
 
   // Every place is stored, and only an anchor is counted, since a branch here can't be predicted.
   var fingerprint = carried, count: Size = 0
   for i, byte in stretch {
     invariant count <= i
+    invariant every anchor in found[..if i == 0 { 0 } else { max(count, 1) }] {
+      anchor.end <= start + i
+    }
 
     fingerprint = roll(fingerprint, byte)
     found[count] = Anchor { end: start + i + 1, fingerprint }

@@ -20,7 +20,19 @@ pub fn Repeat.end(self) -> Int { @offset + @source.size() }
 
 pub type Piece = literal([u8]) | reference(Span)
 
-pub data Packed { span: Span, checksum: u32, pieces: List<Piece> }
+pub spec fn Piece.size(self) -> Int {
+  match self {
+    :literal(bytes) => bytes.size
+    :reference(source) => source.size()
+  }
+}
+
+pub type Packed {
+  pub readonly span: Span,
+  pub readonly checksum: u32,
+  pub readonly pieces: List<Piece>,
+}
+  claim @span.size() == @pieces.sum(piece => piece.size())
 
 // Returns the body for a packet at a position. The repeats are in order, and don't overlap.
 pub fn pack(start: Position, packet: [u8], repeats: [Repeat]) -> List<u8> {
@@ -49,9 +61,13 @@ fn put_literal(edit body: List<u8>, bytes: [u8]) {
 
 // Returns none if the body isn't one that a packet at this position could have.
 pub fn parse(start: Position, body: [u8]) -> Packed? {
+  claim if result is some(parsed) { parsed.span.start == start }
+
   checksum = try body.le32(0)
   var pieces = List<Piece>(), at = 4, end = start
   while at < body.size {
+    invariant end - start == pieces.sum(piece => piece.size())
+
     literal_size = try wire.read_number(body, edit at, body.size)
     literal = try body.slice(at, at + literal_size)
     at += literal_size

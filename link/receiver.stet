@@ -40,6 +40,8 @@ pub unique type Receiver {
   // Packets before this may have been delivered and forgotten, so they don't count as gaps.
   gaps_from: Position,
 }
+  // Nothing that has been overwritten counts as held.
+  claim every span in @held.spans { @history.window().covers(span) }
 
 pub fn Receiver.new(history_size: HistorySize) -> Receiver {
   Receiver { session: none, history: History.new(history_size), held: SpanSet.new(), gaps_from: 0 }
@@ -47,6 +49,9 @@ pub fn Receiver.new(history_size: HistorySize) -> Receiver {
 
 // Returns the packet that a frame stands for. Frames may be lost, repeated or out of order.
 pub fn Receiver.decode(edit self, frame: [u8]) -> List<u8> fails Undelivered {
+  claim never panics
+  claim terminates
+
   // Whatever the receiver holds afterward is either this packet, in its place, or something that it
   // held before, from the same session, and hasn't overwritten.
   claim every position: Position {
@@ -94,7 +99,7 @@ pub fn Receiver.gaps(self) -> List<Span> {
 }
 
 // Returns a message that tells the sender which bytes it may refer to, and which are missing. It
-// describes the history back to just after the gap that would be one too many.
+// lists the latest gaps, up to max_gaps, and confirms nothing that's before an older one.
 pub fn Receiver.report(self, max_gaps: Size = 32) -> List<u8> {
   // A report only lists what the receiver holds.
   claim before Report.seal(sealed, _) {
@@ -103,15 +108,8 @@ pub fn Receiver.report(self, max_gaps: Size = 32) -> List<u8> {
     }
   }
 
-  held = @held.spans
-  report = Report {
-    history_size: @history.size,
-    bounds: Span { start: held.first()?.start else @history.end, end: @history.end },
-    latest: held.last_items(max_gaps + 1),
-  }
-
   // Before its first frame a receiver holds nothing, which is true of any session.
-  report.seal(@session else 0)
+  Report.of(@history, @held, max_gaps).seal(@session else 0)
 }
 
 // Returns a message that asks the sender for the packets that begin in a span, as literal frames.
@@ -134,6 +132,8 @@ fn Receiver.start_over(edit self, gaps_from: Position) {
 
 // Rebuilds a packet from its pieces.
 fn Receiver.expand(self, parsed: Packed) -> List<u8> fails Cause {
+  claim if succeeds { result.size == parsed.span.size() }
+
   // No packet comes from a reference to bytes that never arrived, or that have been overwritten.
   claim if succeeds {
     every piece in parsed.pieces { @can_follow(piece) }
@@ -149,7 +149,9 @@ fn Receiver.expand(self, parsed: Packed) -> List<u8> fails Cause {
 
   var packet = List<u8>()
   packet.reserve_exact(parsed.span.size())
-  for piece in parsed.pieces {
+  for at, piece in parsed.pieces {
+    invariant packet.size == parsed.pieces[..at].sum(each => each.size())
+
     match piece {
       :literal(bytes) => packet.extend(bytes)
       :reference(source) => {

@@ -7,16 +7,29 @@
 //   for each of its latest spans, newest first, the size of the gap after it and then its own size
 
 import leb128
-import ./history { HistorySize }
-import ./spans { Span }
+import ./history { History, HistorySize }
+import ./spans { Span, SpanSet }
 import ./wire { Header, Message }
 
-pub data Report {
-  history_size: HistorySize,
+pub type Report {
+  pub readonly history_size: HistorySize,
   // The receiver holds nothing outside this.
-  bounds: Span,
+  pub readonly bounds: Span,
   // All that it holds from the first of these on, oldest first. It may hold more before them.
-  latest: List<Span>,
+  pub readonly latest: List<Span>,
+}
+  claim every span in @latest { @bounds.covers(span) }
+  claim every i in 1..@latest.size { @latest[i - 1].end <= @latest[i].start }
+
+// Describes the latest spans of a history that are held, with at most so many gaps between them.
+pub fn Report.of(history: History, held: SpanSet, max_gaps: Size) -> Report {
+  proved require every span in held.spans { span.end <= history.end }
+
+  Report {
+    history_size: history.size,
+    bounds: Span { start: held.spans.first()?.start else history.end, end: history.end },
+    latest: held.spans.last_items(max_gaps + 1),
+  }
 }
 
 pub spec fn Report.lists(self, position: Int) -> Bool {
@@ -45,6 +58,10 @@ pub fn Report.parse(message: Message) -> Report? {
 
   var latest = List<Span>(), position = header.position
   while at < body.size {
+    invariant oldest <= position <= header.position
+    invariant every span in latest { position <= span.start and span.end <= header.position }
+    invariant every i in 1..latest.size { latest[i].end <= latest[i - 1].start }
+
     end = position - (try wire.read_number(body, edit at, position - oldest))
     position = end - (try wire.read_number(body, edit at, end - oldest))
     latest.push(Span { start: position, end })

@@ -111,6 +111,9 @@ pub fn Sender.encode(edit self, packet: [u8]) -> List<u8> {
 // Acts on a report or a request from the receiver, and returns any frames to send in answer.
 // Feedback that's out of date, or is for another session, is ignored.
 pub fn Sender.handle_feedback(edit self, feedback: [u8]) -> List<List<u8>> fails BadFeedback {
+  claim never panics
+  claim terminates
+
   // A position is only confirmed by an undamaged report of this session that lists it.
   claim every position: Position {
     if @confirmed.has(position) and not (old @confirmed).has(position) {

@@ -9,9 +9,7 @@ pub data Span { start: Position, end: Position } where start <= end
 pub fn Span.size(self) -> Size { @end - @start }
 
 pub fn Span.covers(self, other: Span) -> Bool {
-  claim if result {
-    every position in other.start..other.end { @has(position) }
-  }
+  claim if other.start < other.end { result == (@has(other.start) and @has(other.end - 1)) }
 
   @start <= other.start and other.end <= @end
 }
@@ -94,6 +92,7 @@ pub fn SpanSet.add(edit self, span: Span) -> ignorable Span? {
 
 // Removes every position that's outside the bounds.
 pub fn SpanSet.keep_within(edit self, bounds: Span) {
+  claim every span in @spans { bounds.covers(span) }
   claim every position: Position {
     @has(position) == ((old self).has(position) and bounds.has(position))
   }
