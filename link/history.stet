@@ -75,6 +75,7 @@ pub fn History.common_prefix_size(self, span: Span, bytes: [u8]) -> Size {
   require @window().covers(span)
 
   claim result <= min(span.size(), bytes.size) and @has_at(span.start, bytes[..result])
+  claim result == min(span.size(), bytes.size) or bytes[result] != @byte_at(span.start + result)
 
   (first, second) = @parts(span)
   same = bytes.common_prefix(first).size
@@ -87,6 +88,8 @@ pub fn History.common_suffix_size(self, span: Span, bytes: [u8]) -> Size {
 
   claim result <= min(span.size(), bytes.size)
   claim @has_at(span.end - result, bytes[bytes.size - result..])
+  claim result == min(span.size(), bytes.size)
+    or bytes[bytes.size - result - 1] != @byte_at(span.end - result - 1)
 
   (first, second) = @parts(span)
   same = bytes.common_suffix(second).size

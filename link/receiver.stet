@@ -52,6 +52,14 @@ pub fn Receiver.decode(edit self, frame: [u8]) -> List<u8> fails Undelivered {
   claim never panics
   claim terminates
 
+  // A damaged frame changes nothing, and a literal one is delivered unless it's a repeat.
+  claim if wire.open(frame) is none { fails :damaged and identical(self, old self) }
+  claim if wire.open(frame) is some(message)
+      and message.header.kind is :opening | :literal
+      and message.header.position + message.body.size < 1 << 56 {
+    fails :duplicate or (succeeds and result == message.body)
+  }
+
   // Whatever the receiver holds afterward is either this packet, in its place, or something that it
   // held before, from the same session, and hasn't overwritten.
   claim every position: Position {

@@ -114,6 +114,8 @@ pub fn Sender.handle_feedback(edit self, feedback: [u8]) -> List<List<u8>> fails
   claim never panics
   claim terminates
 
+  claim if wire.open(feedback) is none { fails :damaged and identical(self, old self) }
+
   // A position is only confirmed by an undamaged report of this session that lists it.
   claim every position: Position {
     if @confirmed.has(position) and not (old @confirmed).has(position) {

@@ -6,7 +6,11 @@ pub type Position = Int where 0 <= it < 1 << 56
 // The positions from start up to, but not including, end.
 pub data Span { start: Position, end: Position } where start <= end
 
-pub fn Span.size(self) -> Size { @end - @start }
+pub fn Span.size(self) -> Size {
+  claim @start + result == @end
+
+  @end - @start
+}
 
 pub fn Span.covers(self, other: Span) -> Bool {
   claim if other.start < other.end { result == (@has(other.start) and @has(other.end - 1)) }
