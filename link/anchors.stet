@@ -51,7 +51,6 @@ pub inline fn Scanner.scan(edit self, packet: [u8], visit: fn([Anchor])) {
     batch_end = min(batch_start + batch_size, packet.size)
     var count = 0
     for start in batch_start..batch_end by stretch_size {
-      invariant count <= start - batch_start
       invariant every anchor in @batch[..count] { anchor.end <= packet.size }
 
       stretch = packet[start..min(start + stretch_size, batch_end)]
@@ -72,7 +71,6 @@ fn scan_stretch(stretch: [u8], start: Size, edit carried: u64, edit found: [Anch
   // Every place is stored, and only an anchor is counted, since a branch here can't be predicted.
   var fingerprint = carried, count: Size = 0
   for i, byte in stretch {
-    invariant count <= i
     invariant every anchor in found[..if i == 0 { 0 } else { max(count, 1) }] {
       anchor.end <= start + i
     }

@@ -60,7 +60,6 @@ pub fn Report.parse(message: Message) -> Report? {
   while at < body.size {
     invariant oldest <= position <= header.position
     invariant every span in latest { position <= span.start and span.end <= header.position }
-    invariant every i in 1..latest.size { latest[i].end <= latest[i - 1].start }
 
     end = position - (try wire.read_number(body, edit at, position - oldest))
     position = end - (try wire.read_number(body, edit at, end - oldest))

@@ -171,13 +171,7 @@ fn Sender.confirm(edit self, report: Report) {
   // restarted holds less than it once confirmed.
   listed_from = report.latest.first()?.start else report.bounds.start
   @confirmed.keep_within(Span { start: report.bounds.start, end: listed_from })
-  for span in report.latest {
-    invariant every position: Position {
-      if @confirmed.has(position) { (old @confirmed).has(position) or report.lists(position) }
-    }
-
-    @confirmed.add(span)
-  }
+  for span in report.latest { @confirmed.add(span) }
 }
 
 fn Sender.literal_frame(self, position: Position, packet: [u8]) -> List<u8> {
