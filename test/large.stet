@@ -1,0 +1,56 @@
+// Runs the built package at full size: many laps of a large history, and packets as large as it.
+
+import nevertwice { Receiver, Sender, header_size }
+import random
+
+const history_size = 1 << 24
+
+// Returns how many bytes the packet took on the line.
+fn carry(edit sender: Sender, edit receiver: Receiver, packet: [u8]) -> Int {
+  frame = sender.encode(packet)
+  if frame.size > packet.size + header_size { panic("a packet grew by more than the header") }
+  if receiver.decode(frame) != packet { panic("a packet was changed") }
+  frame.size
+}
+
+fn main() {
+  var rng = random.new(1)
+  var sender = Sender.new(1, history_size)
+  var receiver = Receiver.new(history_size)
+
+  // Thirty pupils fetch each page, and one packet in fifty is lost for good.
+  var fetched = 0, carried = 0, count = 0
+  for _ in 0..8 {
+    page = rng.bytes(1 << 20)
+    for pupil in 0..30 {
+      for packet in page.chunks(1460 - 7 * pupil) {
+        fetched += packet.size
+        carried += if rng.chance(0.02) {
+          sender.encode(packet).size
+        } else {
+          carry(edit sender, edit receiver, packet)
+        }
+
+        count += 1
+        if count % 64 == 0 { _ = sender.handle_feedback(receiver.report()) }
+      }
+    }
+  }
+
+  Console.print("{fetched.with_commas()} bytes took {carried.with_commas()}")
+
+  // The first copies are a thirtieth of it, and a header and a reference are 2% of a packet.
+  if carried > fetched * 6 / 100 { panic("too little was saved") }
+
+  // A comparison that started again at each anchor would take hours on the runs.
+  runs = List.filled_by(history_size, i => u8(i >> 16))
+  for packet in [rng.bytes(history_size), runs] {
+    _ = carry(edit sender, edit receiver, packet)
+    _ = sender.handle_feedback(receiver.report())
+    again = carry(edit sender, edit receiver, packet)
+    Console.print("{packet.size.with_commas()} bytes in one packet took {again} the second time")
+    if again > 100 { panic("a large packet was sent twice") }
+  }
+
+  _ = carry(edit sender, edit receiver, rng.bytes(3 * history_size))
+}
