@@ -12,3 +12,16 @@
 5. A loss never stalls the link: the receiver reports the gap, and can ask for its bytes.
 6. Neither end's memory grows with the traffic, and a packet is scanned once.
 7. Nothing that arrives on the line can crash either end.
+
+## Other rules
+- Packets are delivered as their frames arrive, and aren't put back in order.
+- A packet of under 32 bytes, or one that's larger than either history, is always sent in full. A repeat inside one packet isn't replaced, since its first copy isn't confirmed.
+- A repeated frame is refused while its packet is in the receiver's history. It's delivered again if the packet has left it, if the receiver has restarted, or if the packet is empty.
+- An empty packet takes no room in the stream, so its loss leaves no gap.
+- A lost packet only shows as a gap once a later frame arrives. To get such packets sooner, request a span that runs past the end.
+- A gap is dropped once it's older than the receiver's history. Each end also remembers at most 4,096 separate spans, and forgets the earliest.
+- A request is answered with the whole packets that begin in its span and are still in the sender's history. It only fails if there are none and the span begins before that history.
+- A report lists the latest 32 gaps, unless the caller gives another `max_gaps`. Bytes that arrived before an older gap stay unconfirmed if no earlier report confirmed them.
+- A restarted receiver doesn't count the packets before its first frame as gaps, unless that frame was sent before the sender had any report.
+- A frame from another session empties the receiver's history, even if it's a late one from an old sender. The sender ignores feedback for another session, and a report that ends before the last one did.
+- If a new sender reuses a session, the receiver empties its history when it sees that their bytes differ. Until then it may take a new packet for a repeat, if it has the same bytes at the same position.
