@@ -60,6 +60,18 @@ pub fn Receiver.decode(edit self, frame: [u8]) -> List<u8> fails Undelivered {
     fails :duplicate or (succeeds and result == message.body)
   }
 
+  // A packet is only rebuilt from bytes of its own session that the receiver still held.
+  claim if succeeds
+      and wire.open(frame) is some(message)
+      and message.header.kind == :packed
+      and packed.parse(message.header.position, message.body) is some(parsed) {
+    every piece in parsed.pieces {
+      if piece is :reference(source) and source.start < source.end {
+        old @session == message.header.session and (old self).can_follow(piece)
+      }
+    }
+  }
+
   // Whatever the receiver holds afterward is either this packet, in its place, or something that it
   // held before, from the same session, and hasn't overwritten.
   claim every position: Position {
