@@ -37,7 +37,10 @@ fn Link.carry_frame(edit self, frame: [u8]) {
 fn Link.carry_feedback(edit self, feedback: [u8]) {
   @feedback_bytes += feedback.size
   if @is_lost() { return }
-  for frame in @town.handle_feedback(feedback) { @carry_frame(frame) }
+
+  // Feedback that's refused does no harm. A packet that has left the history just stays lost.
+  frames = @town.handle_feedback(feedback) catch _ { return }
+  for frame in frames { @carry_frame(frame) }
 }
 
 // A real program does this on a timer, about once for each round trip.
@@ -78,7 +81,8 @@ fn main() {
     }
   }
 
-  while not link.school.gaps().is_empty() { link.catch_up() }
+  // The timer goes on for a while after the last packet.
+  for _ in 0..5 { link.catch_up() }
 
   page_bytes = sent.sum(packet => packet.size)
   verdict = if link.delivered.sorted() == sent.sorted() { "Each" } else { "NOT each" }

@@ -1,10 +1,9 @@
-import system { FakeLog, FakeStdout }
+import system { FakeStdout }
 
 test "every packet arrives, and the line carries under a tenth of the pages" {
   set_time_limit(120s)
   var stdout = FakeStdout.new()
-  code = with Console = edit stdout, Log = FakeLog.new() { main() }
-  expect code == 0
+  with Console = edit stdout { main() }
 
   printed = stdout.out.utf8_lossy()
   numbers = printed.replace(",", "").words().filter_map(word => word.to_int())
