@@ -5,6 +5,11 @@ import ./spans { Position, Span }
 // How many bytes an end remembers: a power of two from 1 KiB to 4 GiB.
 pub type HistorySize = Int where 1 << 10 <= it <= 1 << 32 and it.is_power_of_two()
 
+const cache_line_size = 64
+
+// Past this many bytes in a row, the processor has started to load the rest by itself.
+const max_prefetch_size = 2048
+
 // The byte at a position is kept at that position modulo the size. A History doesn't know which
 // positions were ever written, so its owner keeps a SpanSet of those.
 pub type History { pub readonly size: HistorySize, ring: List<u8>, pub readonly end: Position }
@@ -56,6 +61,19 @@ pub fn History.write(edit self, start: Position, bytes: [u8]) {
   before_seam = min(kept.size, @size - at)
   @ring[at..at + before_seam].copy_from(kept[..before_seam])
   @ring[..kept.size - before_seam].copy_from(kept[before_seam..])
+
+  // A store to memory that isn't in the cache holds up the ones after it.
+  @prefetch(start + max_prefetch_size, bytes.size)
+}
+
+// Starts loading the bytes from a position on. A history is too large to stay in the cache, and
+// waiting for it is most of what either end does.
+pub fn History.prefetch(self, start: Int, size: Int) {
+  at = start & (@size - cache_line_size)
+  for ahead in 0
+      ..(start & (cache_line_size - 1)) + min(size, max_prefetch_size) by cache_line_size {
+    @ring.prefetch(at + ahead)
+  }
 }
 
 // Appends a span's bytes to out.

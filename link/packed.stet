@@ -34,14 +34,15 @@ pub type Packed {
 }
   claim @span.size() == @pieces.sum(piece => piece.size())
 
-// Returns the body for a packet at a position. The repeats are in order, and don't overlap.
-pub fn pack(start: Position, packet: [u8], repeats: [Repeat]) -> List<u8> {
+// Appends the body for a packet at a position. The repeats are in order, and don't overlap.
+pub fn pack(start: Position, packet: [u8], repeats: [Repeat], edit body: List<u8>) {
   require (repeats.last()?.end() else 0) <= packet.size
   proved require repeats.all(repeat => repeat.end() <= packet.size and repeat.source.end <= start)
   proved require every i in 1..repeats.size { repeats[i - 1].end() <= repeats[i].offset }
 
-  var body = List<u8>(), done = 0
-  body.reserve(packet.size)
+  claim body.size >= old body.size
+
+  var done = 0
   body.put_le32(crc.crc32c(0, packet))
   for repeat in repeats {
     put_literal(edit body, packet[done..repeat.offset])
@@ -51,7 +52,13 @@ pub fn pack(start: Position, packet: [u8], repeats: [Repeat]) -> List<u8> {
   }
 
   if done < packet.size { put_literal(edit body, packet[done..]) }
-  body
+}
+
+// Returns a size that the body seldom passes, so that its frame is only allocated once.
+pub fn expected_size(packet: [u8], repeats: [Repeat]) -> Size {
+  var size = packet.size
+  for repeat in repeats { size = max(0, size - max(0, repeat.source.size() - 14)) }
+  size
 }
 
 fn put_literal(edit body: List<u8>, bytes: [u8]) {
@@ -65,6 +72,7 @@ pub fn parse(start: Position, body: [u8]) -> Packed? {
 
   checksum = try body.le32(0)
   var pieces = List<Piece>(), at = 4, end = start
+  pieces.reserve_exact(8)
   while at < body.size {
     invariant end - start == pieces.sum(piece => piece.size())
 

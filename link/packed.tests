@@ -4,7 +4,8 @@ test "a body, worked by hand" {
     Repeat { offset: 5, source: Span { start: 98, end: 100 } },
   ]
 
-  body = pack(100, "ab-----c", repeats)
+  var body = List<u8>()
+  pack(100, "ab-----c", repeats, edit body)
   expect body.le32(0) == crc.crc32c(0, "ab-----c")
   expect body[4..] == [2, 'a', 'b', 90, 3, 0, 2, 2, 1, 'c']
 

@@ -167,6 +167,10 @@ fn Receiver.expand(self, parsed: Packed) -> List<u8> fails Cause {
   // Otherwise a few bytes of references could stand for more than fits in memory.
   if parsed.span.size() > @history.size { fail :too_large }
 
+  for piece in parsed.pieces {
+    if piece is :reference(source) { @history.prefetch(source.start, source.size()) }
+  }
+
   var packet = List<u8>()
   packet.reserve_exact(parsed.span.size())
   for at, piece in parsed.pieces {

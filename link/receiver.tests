@@ -7,7 +7,8 @@ fn literal(position: Position, packet: [u8]) -> List<u8> {
 // Returns a frame that says that the whole packet is a repeat of the stream from a source on.
 fn reference(position: Position, packet: [u8], source: Position) -> List<u8> {
   repeat = Repeat { offset: 0, source: Span { start: source, end: source + packet.size } }
-  body = packed.pack(position, packet, [repeat])
+  var body = List<u8>()
+  packed.pack(position, packet, [repeat], edit body)
   wire.seal(wire.Header { kind: :packed, session: 1, position }, body)
 }
 
@@ -54,7 +55,8 @@ test "a small frame can't stand for a packet that's larger than the history" {
   _ = receiver.decode(literal(0, List.filled(1024, u8(0))))
   repeats =
     List.filled_by(2, n => Repeat { offset: 1024 * n, source: Span { start: 0, end: 1024 } })
-  body = packed.pack(1024, List.filled(2048, u8(0)), repeats)
+  var body = List<u8>()
+  packed.pack(1024, List.filled(2048, u8(0)), repeats, edit body)
   frame = wire.seal(wire.Header { kind: :packed, session: 1, position: 1024 }, body)
   expect receiver.decode(frame) fails :needs_literal(_, :too_large)
 }

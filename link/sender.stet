@@ -70,7 +70,7 @@ pub fn Sender.encode(edit self, packet: [u8]) -> List<u8> {
 
   // A reference only replaces bytes that are equal to the ones that it points to, and only points
   // to history that the receiver has confirmed and that hasn't been overwritten.
-  claim before packed.pack(start, packed_bytes, repeats) {
+  claim before packed.pack(start, packed_bytes, repeats, _) {
     start == old @history.end and packed_bytes == packet and every repeat in repeats {
       (old @history).has_at(repeat.source.start, packet[repeat.offset..repeat.end()])
         and (old @confirmed).has_all(repeat.source)
@@ -99,10 +99,10 @@ pub fn Sender.encode(edit self, packet: [u8]) -> List<u8> {
 
   // A receiver won't expand a packet that's larger than its history.
   if not repeats.is_empty() and packet.size <= @reach {
-    body = packed.pack(start, packet, repeats)
-    if body.size < packet.size {
-      return wire.seal(Header { kind: :packed, session: @session, position: start }, body)
-    }
+    header = Header { kind: :packed, session: @session, position: start }
+    var frame = wire.begin(header, packed.expected_size(packet, repeats))
+    packed.pack(start, packet, repeats, edit frame)
+    if frame.size < wire.header_size + packet.size { return wire.finish(frame) }
   }
 
   @literal_frame(start, packet)

@@ -76,6 +76,13 @@ pub fn SpanSet.add(edit self, span: Span) -> ignorable Span? {
 
   if span.size() == 0 { return none }
 
+  // Most packets come right after the one before.
+  if @spans.last()?.end == span.start {
+    latest = @spans.size - 1
+    @spans[latest].end = span.end
+    return none
+  }
+
   // The spans from first up to last touch the new one, and are merged with it.
   first = @spans.partition_point(each => each.end < span.start)
   last = @spans.partition_point(each => each.start <= span.end)
@@ -103,8 +110,14 @@ pub fn SpanSet.keep_within(edit self, bounds: Span) {
 
   if bounds.size() == 0 { return @clear() }
 
-  @spans.truncate(@spans.partition_point(each => each.start < bounds.end))
-  @spans.remove_range(0, @spans.partition_point(each => each.end <= bounds.start))
+  if @spans.last() is some(latest) and latest.start >= bounds.end {
+    @spans.truncate(@spans.partition_point(each => each.start < bounds.end))
+  }
+
+  if @spans.first() is some(earliest) and earliest.end <= bounds.start {
+    @spans.remove_range(0, @spans.partition_point(each => each.end <= bounds.start))
+  }
+
   if @spans.is_empty() { return }
 
   last = @spans.size - 1

@@ -32,12 +32,28 @@ pub data Message { header: Header, body: [u8] }
 pub fn seal(header: Header, body: [u8]) -> List<u8> {
   claim result.size == header_size + body.size
 
+  var message = begin(header, body.size)
+  message.extend(body)
+  finish(message)
+}
+
+// Starts a message, for a caller that appends the body itself and then calls finish.
+pub fn begin(header: Header, expected_body_size: Size) -> List<u8> {
+  claim result.size == header_size
+
   var message = List<u8>()
-  message.reserve_exact(header_size + body.size)
+  message.reserve_exact(header_size + expected_body_size)
   message.put_le32(0)
   message.put_le64((u64(header.position) << 8) | u64(Int(header.kind)))
   message.put_le32(header.session)
-  message.extend(body)
+  message
+}
+
+pub fn finish(take message: List<u8>) -> List<u8> {
+  require message.size >= header_size
+
+  claim result.size == old message.size
+
   message.store_le32(0, crc.crc32c(0, message[4..]))
   message
 }
