@@ -3,17 +3,90 @@
 import ./history { HistorySize }
 import ./spans { Position, Span }
 
-// A ring with a bit for each byte of the history, which is set if a packet begins there.
-pub type Boundaries { words: List<u64> } where words.size > 0
+// The list of starts has room for a history of packets of this size.
+const usual_packet_size = 512
+
+// Packets are numbered from 0, leaving out the empty ones.
+pub type PacketNumber = Position
+
+pub type Boundaries {
+  // A ring of the latest packets' starts, by number. The last is where the next packet will start.
+  starts: List<Position>,
+  pub readonly count: PacketNumber,
+  // The packets that left that ring before they left the history. Unless packets are mostly small,
+  // this is never written, and so the system never has to find memory for it.
+  older: StartBits,
+} where starts.size > 0
 
 pub fn Boundaries.new(history_size: HistorySize) -> Boundaries {
-  Boundaries { words: List.filled(history_size / 64, u64(0)) }
+  Boundaries {
+    starts: List.filled(history_size / usual_packet_size, 0),
+    count: 0,
+    older: StartBits { words: List.filled(history_size / 64, u64(0)) },
+  }
 }
 
-// Records the stream's next packet, in place of whatever its bytes overwrite.
+// Records the stream's next packet.
 pub fn Boundaries.add(edit self, packet: Span) {
   if packet.size() == 0 { return }
 
+  oldest = @oldest()
+  @count = PacketNumber.of(@count + 1) else panic("there are more packets than bytes")
+  if oldest < @oldest() {
+    (start, end) = (@start_of(oldest), @start_of(oldest + 1))
+    is_in_history = packet.end - end < 64 * @older.words.size
+    if is_in_history and start < end { @older.add(Span { start, end }) }
+  }
+
+  at = @slot_of(@count)
+  @starts[at] = packet.end
+}
+
+// Returns where the first packet begins in a span of the history, or the span's end if none does.
+pub fn Boundaries.first_in(self, span: Span) -> Position {
+  claim span.start <= result <= span.end
+
+  number = @number_at(span.start) else {
+    listed_from = @start_of(@oldest())
+    return @older.first_in(Span { start: span.start, end: min(span.end, listed_from) })
+  }
+
+  if @start_of(number) == span.start { return span.start }
+  @start_of(number + 1).clamp(span.start, span.end)
+}
+
+// Returns the packet that has a position, or none if it's too old to be listed.
+pub fn Boundaries.number_at(self, position: Position) -> PacketNumber? {
+  claim (result is none) == (position < @start_of(@oldest()))
+
+  var number = @oldest(), choices = @count - @oldest()
+  if position < @start_of(number) { return none }
+
+  while choices > 1 {
+    invariant number + choices <= @count
+
+    half = choices / 2
+    number += half * Int(@start_of(number + half) <= position)
+    choices -= half
+  }
+
+  number
+}
+
+// Returns where a listed packet begins. For any other number, it's where some other packet does.
+pub fn Boundaries.start_of(self, number: Int) -> Position { @starts[@slot_of(number)] }
+
+// Returns the earliest packet that's listed.
+pub fn Boundaries.oldest(self) -> PacketNumber { max(0, @count + 1 - @starts.size) }
+
+// The ring's size is a power of two.
+fn Boundaries.slot_of(self, number: Int) -> Size { number & (@starts.size - 1) }
+
+// A ring with a bit for each byte of the history, which is set if a packet begins there.
+type StartBits { words: List<u64> } where words.size > 0
+
+// Records a packet, in place of whatever its bytes overwrite.
+fn StartBits.add(edit self, packet: Span) {
   // The start of so long a packet is overwritten by its own end.
   if packet.size() > 64 * @words.size { return @words.fill(0) }
 
@@ -29,8 +102,7 @@ pub fn Boundaries.add(edit self, packet: Span) {
   @words[first] |= u64(1) << (packet.start % 64)
 }
 
-// Returns where the first packet begins in a span of the history, or the span's end if none does.
-pub fn Boundaries.first_in(self, span: Span) -> Position {
+fn StartBits.first_in(self, span: Span) -> Position {
   claim span.start <= result <= span.end
 
   var position: Int = span.start
@@ -44,4 +116,4 @@ pub fn Boundaries.first_in(self, span: Span) -> Position {
 }
 
 // The number of words is a power of two.
-fn Boundaries.word_at(self, position: Position) -> Size { (position / 64) & (@words.size - 1) }
+fn StartBits.word_at(self, position: Position) -> Size { (position / 64) & (@words.size - 1) }

@@ -1,3 +1,5 @@
+import random
+
 const history_size = 1024
 
 type PacketSize = Int where 0 <= it <= history_size + 1
@@ -13,6 +15,23 @@ test "it agrees with a list of every packet's start" (sizes: List<PacketSize>) {
   for start in max(0, end - history_size)..=end {
     expect boundaries.first_in(Span { start, end })
       == (starts.first_where(at => at >= start) else end)
+  }
+}
+
+test "it agrees as packets become too small to list, and then large again" (seed: u64) {
+  var rng = random.new(seed), boundaries = Boundaries.new(1 << 13)
+  var starts = List<Position>(), end: Position = 0
+  for max_size in [20, 2000, 200, 9000, 3] {
+    for _ in 0..40 {
+      size = 1 + rng.below(max_size)
+      boundaries.add(Span { start: end, end: end + size })
+      starts.push(end)
+      end += size
+
+      start = end - rng.below(min(end, 1 << 13) + 1)
+      expect boundaries.first_in(Span { start, end })
+        == (starts.first_where(at => at >= start) else end)
+    }
   }
 }
 
