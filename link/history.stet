@@ -1,5 +1,6 @@
 // The latest bytes of a stream, in a ring.
 
+import ./compare
 import ./spans { Position, Span }
 
 // How many bytes an end remembers: a power of two from 1 KiB to 4 GiB.
@@ -61,18 +62,14 @@ pub fn History.write(edit self, start: Position, bytes: [u8]) {
   before_seam = min(kept.size, @size - at)
   @ring[at..at + before_seam].copy_from(kept[..before_seam])
   @ring[..kept.size - before_seam].copy_from(kept[before_seam..])
-
-  // A store to memory that isn't in the cache holds up the ones after it.
-  @prefetch(start + max_prefetch_size, bytes.size)
 }
 
 // Starts loading the bytes from a position on. A history is too large to stay in the cache, and
 // waiting for it is most of what either end does.
 pub fn History.prefetch(self, start: Int, size: Int) {
-  at = start & (@size - cache_line_size)
-  for ahead in 0
-      ..(start & (cache_line_size - 1)) + min(size, max_prefetch_size) by cache_line_size {
-    @ring.prefetch(at + ahead)
+  at = start & (@size - 1)
+  for line in at - at % cache_line_size..at + min(size, max_prefetch_size) by cache_line_size {
+    @ring.prefetch(line)
   }
 }
 
@@ -96,8 +93,8 @@ pub fn History.common_prefix_size(self, span: Span, bytes: [u8]) -> Size {
   claim result == min(span.size(), bytes.size) or bytes[result] != @byte_at(span.start + result)
 
   (first, second) = @parts(span)
-  same = bytes.common_prefix(first).size
-  if same < first.size { same } else { same + bytes[same..].common_prefix(second).size }
+  same = compare.prefix_size(bytes, first)
+  if same < first.size { same } else { same + compare.prefix_size(bytes[same..], second) }
 }
 
 // Returns how many of the span's last bytes are the same as the last of these bytes.
@@ -110,11 +107,11 @@ pub fn History.common_suffix_size(self, span: Span, bytes: [u8]) -> Size {
     or bytes[bytes.size - result - 1] != @byte_at(span.end - result - 1)
 
   (first, second) = @parts(span)
-  same = bytes.common_suffix(second).size
+  same = compare.suffix_size(bytes, second)
   if same < second.size {
     same
   } else {
-    same + bytes[..bytes.size - same].common_suffix(first).size
+    same + compare.suffix_size(bytes[..bytes.size - same], first)
   }
 }
 
