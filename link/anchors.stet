@@ -1,87 +1,110 @@
 // Picks the places in a packet at which to look for repeats.
 //
-// A rolling fingerprint (a gear hash) covers the last 32 bytes. An anchor is a place where its top
-// bits are zero. That only depends on those bytes, so the same text has the same anchors however
-// it's cut into packets.
+// At each byte, a rolling fingerprint is doubled and has the byte added to it. It has eight bits,
+// so it covers the last eight bytes, and a vector holds those of 32 places at once. An anchor is a
+// place where it has one of a few values. That only depends on those bytes, so the same text has
+// the same anchors however it's cut into packets.
 
-import splitmix
+import masks
 
-// How many bytes a fingerprint covers. Each byte shifts the earlier ones up by 2 of its 64 bits.
-pub const window_size = 32
-
-// On average, there's one anchor in this many bytes.
-pub const spacing = 32
-
-const threshold: u64 = (1 << 63) / spacing * 2
-
-// A stretch of this many places always has an anchor: its last place, if no other. Otherwise a
-// short packet, or a run of one byte, would often have none.
-const stretch_size = 256
-
-// The number of places whose anchors are handed over together.
-const batch_size = 8 * stretch_size
-
-// A random number for each byte.
-const gear: [u64; 256] = make_gear()
-
-fn make_gear() -> [u64; 256] {
-  var numbers = [u64(0); 256], state = u64(0)
-  for edit number in numbers { number = splitmix.next(edit state) }
-  numbers
+// An anchor is looked up by the window of bytes that ends at it. Major anchors are few and have
+// long windows, so they find long repeats cheaply. Minor ones find the short repeats in between.
+pub table Rank | window_size: Size {
+  minor        | min_window_size
+  major        | max_window_size
 }
 
-// The fingerprint of the window that ends just before an offset in the packet.
-pub data Anchor { end: Size, fingerprint: u64 }
+pub const min_window_size = 32
+pub const max_window_size = 64
 
-// Has room for a batch in which every place is an anchor.
-pub type Scanner { batch: List<Anchor> } where batch.size == batch_size
+// One place in 256 has this fingerprint, and one in 32 has the same top bits. A run of one byte has
+// minus that byte, so no run of zeros or of an ASCII character is all anchors.
+const major_fingerprint: u8 = 0x6b
+const minor_bits: u8 = 0xf8
 
-pub fn Scanner.new() -> Scanner {
-  Scanner { batch: List.filled(batch_size, Anchor { end: 0, fingerprint: 0 }) }
-}
+const fingerprint_size = 8
+const block_size = 64
 
-// Reads the packet once, and passes its anchors to visit in order, a batch at a time.
-pub inline fn Scanner.scan(edit self, packet: [u8], visit: fn([Anchor])) {
-  if packet.size < window_size { return }
+// How many bytes a block's fingerprints cover.
+const block_reach = block_size + fingerprint_size - 1
 
-  var fingerprint = u64(0)
-  for byte in packet[..window_size - 1] { fingerprint = roll(fingerprint, byte) }
+// A bit for each of 64 places, which is set if it's an anchor.
+data Block { minor: u64, major: u64 }
 
-  for batch_start in window_size - 1..packet.size by batch_size {
-    batch_end = min(batch_start + batch_size, packet.size)
-    var count = 0
-    for start in batch_start..batch_end by stretch_size {
-      invariant every anchor in @batch[..count] { anchor.end <= packet.size }
+// The anchors from one place to the end of a packet. A place is the offset where its window ends.
+pub type Anchors { first: Size, blocks: List<Block> }
 
-      stretch = packet[start..min(start + stretch_size, batch_end)]
-      count += scan_stretch(stretch, start, edit fingerprint, edit @batch[count..])
-    }
+// Finds the anchors after an offset, in one pass.
+pub simd fn scan(packet: [u8], after: Size) -> Anchors {
+  require after < packet.size
 
-    visit(@batch[..count])
-  }
-}
+  first = max(after + 1, min_window_size)
+  var blocks = List<Block>()
+  blocks.reserve_exact(packet.size / block_size + 1)
+  for place in first..=packet.size by block_size {
+    block = scan_block(packet, place)
 
-// Puts a stretch's anchors at the front of found, and returns how many there are.
-fn scan_stretch(stretch: [u8], start: Size, edit carried: u64, edit found: [Anchor]) -> Size {
-  require 1 <= stretch.size <= found.size, start + stretch.size <= Size.largest()
-
-  claim 1 <= result <= stretch.size
-  claim every anchor in found[..result] { anchor.end <= start + stretch.size }
-
-  // Every place is stored, and only an anchor is counted, since a branch here can't be predicted.
-  var fingerprint = carried, count: Size = 0
-  for i, byte in stretch {
-    invariant every anchor in found[..if i == 0 { 0 } else { max(count, 1) }] {
-      anchor.end <= start + i
-    }
-
-    fingerprint = roll(fingerprint, byte)
-    found[count] = Anchor { end: start + i + 1, fingerprint }
-    count += Int(fingerprint < threshold)
+    // A block always has a minor anchor, or a short packet or a run would often have none.
+    blocks.push(Block { ..block, minor: max(block.minor, 1) })
   }
 
-  carried = fingerprint
-  max(count, 1)
+  Anchors { first, blocks }
 }
 
-fn roll(fingerprint: u64, byte: u8) -> u64 { (fingerprint <<% 2) +% gear[byte] }
+// Returns the anchors from a place on, for a whole block or as far as the packet goes.
+inline fn scan_block(packet: [u8], place: Size) -> Block {
+  require fingerprint_size <= place <= packet.size
+
+  rest = packet[place - fingerprint_size..]
+  if rest.size >= block_reach { return scan_whole_block(rest[..block_reach]) }
+
+  var padded = [u8(0); block_reach]
+  missing = block_reach - rest.size
+  last = if packet.size >= block_reach {
+    scan_whole_block(packet[packet.size - block_reach..])
+  } else {
+    padded[missing..].copy_from(rest)
+    scan_whole_block(padded)
+  }
+
+  Block { minor: last.minor >> missing, major: last.major >> missing }
+}
+
+inline fn scan_whole_block(bytes: [u8]) -> Block {
+  require bytes.size == block_reach
+
+  var block = Block { minor: 0, major: 0 }
+  for half in 0..2 {
+    var fingerprints = [u8(0); 32]
+    for step in 0..fingerprint_size {
+      for k in 0..32 {
+        fingerprints[k] = roll(fingerprints[k], bytes[32 * half + step + k])
+      }
+    }
+
+    minor = masks.bitmask_x32(k => fingerprints[k] & minor_bits == major_fingerprint & minor_bits)
+    major = masks.bitmask_x32(k => fingerprints[k] == major_fingerprint)
+    block.minor |= u64(minor) << (32 * half)
+    block.major |= u64(major) << (32 * half)
+  }
+
+  block
+}
+
+inline fn roll(fingerprint: u8, byte: u8) -> u8 { fingerprint +% fingerprint +% byte }
+
+// Calls visit with each anchor of a rank that's after one offset and no later than another.
+pub inline fn Anchors.each(self, rank: Rank, after: Size, until: Size, visit: fn(Size)) {
+  from = max(max(after + 1, rank.window_size), @first)
+  if from > until { return }
+
+  for number in (from - @first) / block_size..=(until - @first) / block_size {
+    block = @blocks.get(number) else return
+    var mask = if rank == :minor { block.minor } else { block.major }
+    while mask != 0 {
+      place = @first + number * block_size + masks.first_set_bit(mask)
+      if from <= place <= until { visit(place) }
+      mask = masks.clear_first_set_bit(mask)
+    }
+  }
+}

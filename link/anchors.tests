@@ -1,52 +1,73 @@
 import random
 
-fn anchors_of(packet: [u8]) -> List<Anchor> {
-  var scanner = Scanner.new(), found = List<Anchor>()
-  scanner.scan(packet, batch => found.extend(batch))
+fn anchors_of(packet: [u8], rank: Rank, after: Size = 0) -> List<Size> {
+  var found = List<Size>()
+  scan(packet, after).each(rank, after, packet.size, place => found.push(place))
   found
 }
 
-// The plain version works out each window's fingerprint from nothing.
-fn plain_anchors_of(packet: [u8]) -> List<Anchor> {
-  var places = List<Anchor>(), found = List<Anchor>()
-  for end in 32..=packet.size {
-    var fingerprint = u64(0)
-    for age in 0..32 {
-      fingerprint = fingerprint +% (gear[packet[end - 1 - age]] <<% (2 * age))
-    }
+// The plain version works out each place's fingerprint from nothing.
+fn plain_fingerprint(packet: [u8], place: Size) -> Int {
+  var fingerprint = 0
+  for age in 0..8 { fingerprint += Int(packet[place - 1 - age]) << age }
+  fingerprint % 256
+}
 
-    places.push(Anchor { end, fingerprint })
+fn plain_anchors_of(packet: [u8], rank: Rank, after: Size = 0) -> List<Size> {
+  var places = List<Size>(), found = List<Size>()
+  for place in max(32, after + 1)..=packet.size { places.push(place) }
+  if rank == :major {
+    return places.filter(place => place >= 64 and plain_fingerprint(packet, place) == 0x6b)
   }
 
-  for stretch in places.chunks(256) {
-    chosen = stretch.filter(place => place.fingerprint >> 59 == 0)
-    if chosen.is_empty() { found.push(stretch[stretch.size - 1]) } else { found.extend(chosen) }
+  for block in places.chunks(64) {
+    chosen = block.filter(place => plain_fingerprint(packet, place) is 0x68..=0x6f)
+    if chosen.is_empty() { found.push(block[0]) } else { found.extend(chosen) }
   }
 
   found
 }
 
-test "the scanner agrees with the plain version" (seed: u64) {
+test "the scanner agrees with the plain version" (seed: u64, rank: Rank) {
   var rng = random.new(seed)
-  packet = rng.bytes(rng.below(2500))
-  expect anchors_of(packet) == plain_anchors_of(packet)
+  packet = rng.bytes(1 + rng.below(2500))
+  after = if rng.chance(0.5) { 0 } else { rng.below(packet.size) }
+  expected = plain_anchors_of(packet, rank, after)
+  expect anchors_of(packet, rank, after) == expected
+
+  (from, until) = (rng.below(packet.size), rng.below(packet.size))
+  var part = List<Size>()
+  scan(packet, after).each(rank, from, until, place => part.push(place))
+  expect part == expected.filter(place => from < place <= until)
 }
 
-test "it agrees at the edges of a window, a stretch and a batch" {
+test "it agrees at the edges of a window and a block" {
   var rng = random.new(1)
-  packet = rng.bytes(each(0, 31, 32, 33, 287, 288, 2079, 2080, 5000))
-  expect anchors_of(packet) == plain_anchors_of(packet)
+  size = each(1, 31, 32, 33, 63, 64, 70, 71, 72, 95, 96, 97, 5000)
+
+  // In the run, every place is an anchor.
+  packet = each(rng.bytes(size), List.filled(size, u8(0x95)))
+  rank = each(Rank.all)
+  expect anchors_of(packet, rank) == plain_anchors_of(packet, rank)
 }
 
-test "a run of one byte has anchors, at every place or once in each stretch" {
-  counts = List.filled_by(256, byte => anchors_of(List.filled(31 + 4096, u8(byte))).size)
-  expect Set.of(counts) == Set.of([16, 4096])
+test "a run of one byte has anchors, at every place or once in each block" {
+  counts = List.filled_by(256, byte => anchors_of(List.filled(31 + 4096, u8(byte)), :minor).size)
+  expect Set.of(counts) == Set.of([64, 4096])
 }
 
 test "the same text has the same anchors wherever it starts" {
   var rng = random.new(2)
   text = rng.bytes(4000)
-  whole = anchors_of(text).filter(anchor => anchor.end >= 1000 + 32)
-  part = anchors_of(text[1000..]).map(anchor => Anchor { ..anchor, end: anchor.end + 1000 })
-  expect part == whole and 70 < whole.size < 120
+  (rank, fewest, most) = each((Rank.minor, 70, 120), (Rank.major, 5, 20))
+
+  // This leaves out the stand-ins, in blocks that have no anchor of their own.
+  whole = anchors_of(text, rank).filter(place => {
+    place >= 1000 + rank.window_size and plain_fingerprint(text, place) is 0x68..=0x6f
+  })
+
+  part = anchors_of(text[1000..], rank)
+    .map(place => place + 1000)
+    .filter(place => plain_fingerprint(text, place) is 0x68..=0x6f)
+  expect part == whole and fewest < whole.size < most
 }

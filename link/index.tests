@@ -1,28 +1,45 @@
-fn candidates(index: Index, fingerprint: u64) -> List<Position> {
-  var found = List<Position>()
-  index.each_candidate(fingerprint, position => found.push(position))
-  found
+// Looks a key up from a later position, and leaves the index as it was.
+fn candidates(take index: Index, key: u64, from: Position) -> Candidates {
+  index.add(key, from, _ => :on_its_way)
 }
 
-test "the two latest confirmed copies are kept" (fingerprint: u64) {
-  var index = Index.new(1024)
-  expect candidates(index, fingerprint).is_empty()
-  for position in [100, 200, (1 << 56) - 1] { index.add(fingerprint, position, _ => :confirmed) }
-  expect candidates(index, fingerprint) == [(1 << 56) - 1, 200]
+test "the two latest confirmed copies are kept" (key: u64) {
+  start = each(0, (1 << 32) - 250, (1 << 56) - 401)
+  var index = Index.new(0)
+  for offset in [100, 200, 300] { index.add(key, start + offset, _ => :confirmed) }
+  expect candidates(index, key, start + 400)
+    == Candidates { newer: start + 300, older: start + 200 }
 }
 
 test "a copy that's on its way keeps its place, and a lost one displaces nothing" {
-  var index = Index.new(1024)
+  var index = Index.new(0)
   for position in [100, 200] { index.add(7, position, _ => :confirmed) }
   index.add(7, 300, _ => :on_its_way)
-  expect candidates(index, 7) == [200, 100]
+  expect candidates(index, 7, 500) == Candidates { newer: 200, older: 100 }
 
   index.add(7, 400, _ => :lost)
-  expect candidates(index, 7) == [400, 100]
+  expect candidates(index, 7, 500) == Candidates { newer: 400, older: 100 }
+}
+
+test "an empty entry, or another key's in the same bucket, is far out of reach" {
+  var index = Index.new(0)
+  empty = index.add(0x4000_0000, 100, _ => :out_of_reach)
+  expect empty.newer < 0 and empty.older < 0
+
+  index.add(0x8000_0000, 200, _ => :out_of_reach)
+  found = candidates(index, 0x4000_0000, 300)
+  expect found.newer < 0 and found.older == 100
+}
+
+test "a key depends on every byte of its window" {
+  size = each(32, 64)
+  keys =
+    List.filled_by(size + 1, changed => key_of(List.filled_by(size, i => u8(Int(i == changed)))))
+  expect Set.of(keys).size == size + 1
 }
 
 test "the index doesn't grow" {
-  var index = Index.new(1024)
-  for n in 1..1000 { index.add(u64(n), n, _ => :confirmed) }
-  expect index.buckets.size == 32
+  var index = Index.new(0)
+  for n in 1..3 * min_buckets { index.add(u64(n) << 32, n, _ => :confirmed) }
+  expect index.buckets.size == min_buckets
 }

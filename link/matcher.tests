@@ -1,4 +1,7 @@
 import random
+import ./history { History }
+import ./index
+import ./spans { Span, SpanSet }
 
 fn history_of(bytes: [u8]) -> History {
   var history = History.new(1024)
@@ -9,14 +12,8 @@ fn history_of(bytes: [u8]) -> History {
 fn repeats_in(edit matcher: Matcher, packet: [u8], history: History, span: Span) -> List<Repeat> {
   var confirmed = SpanSet.new()
   confirmed.add(span)
-  known = Known { history, confirmed, reachable: history.window(), reported_end: span.end }
-  matcher.find_repeats(packet, known)
-}
-
-fn fingerprints_of(packet: [u8]) -> List<u64> {
-  var scanner = Scanner.new(), found = List<u64>()
-  scanner.scan(packet, batch => found.extend(batch.map(anchor => anchor.fingerprint)))
-  found
+  known = Known { packet, history, confirmed, reachable: history.window(), reported_end: span.end }
+  matcher.find_repeats(known)
 }
 
 // Returns a matcher that has seen these bytes at the start of the stream.
@@ -27,18 +24,16 @@ fn matcher_after(bytes: [u8]) -> Matcher {
 }
 
 test "when fingerprints collide, only the bytes that are equal are a repeat" {
-  first = "Aunque la huella sea la misma..."
+  // These bytes make a key multiply the eight before them by zero.
+  cancelling = u64(0xbf58_476d_1ce4_e5b9).le_bytes()
+  first = concat(["primero:", cancelling, "la misma huella."])
+  for start in ["segunda;", "tercera,", "        "] {
+    twin = concat([start, first[8..]])
+    expect index.key_of(twin) == index.key_of(first)
 
-  // A window's oldest byte only has two bits of the fingerprint, so it's easy to find a twin.
-  twins = List
-    .filled_by(256, byte => concat([[u8(byte)], first[1..]]))
-    .filter(twin => twin != first.bytes and fingerprints_of(twin) == fingerprints_of(first))
-  expect twins.size > 10
-
-  for twin in twins {
     var matcher = matcher_after(first)
     expect repeats_in(edit matcher, twin, history_of(first), Span { start: 0, end: 32 })
-      == [Repeat { offset: 1, source: Span { start: 1, end: 32 } }]
+      == [Repeat { offset: 8, source: Span { start: 8, end: 32 } }]
   }
 }
 

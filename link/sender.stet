@@ -2,7 +2,8 @@
 
 import ./boundaries { Boundaries }
 import ./history { History, HistorySize }
-import ./matcher { Known, Matcher }
+import ./known { Known }
+import ./matcher { Matcher }
 import ./packed
 import ./report { Report }
 import ./request
@@ -85,13 +86,14 @@ pub fn Sender.encode(edit self, packet: [u8]) -> List<u8> {
   end = Position.of(start + packet.size) else panic("a session can't carry 2^56 bytes")
 
   known = Known {
+    packet,
     history: @history,
     confirmed: @confirmed,
     reachable: Span { start: max(0, start - @reach), end: start },
     reported_end: @reported_end,
   }
 
-  repeats = @matcher.find_repeats(packet, known)
+  repeats = @matcher.find_repeats(known)
 
   // This comes after the search, since the packet may overwrite the bytes that it repeats.
   @history.write(start, packet)

@@ -1,0 +1,70 @@
+// Looks up the anchors of one rank. Neither the index nor the history is in the cache, so each step
+// is done for a batch of anchors, and starts loading what the next step will read.
+
+import ./anchors { Anchors, Rank }
+import ./index { Candidates, Index }
+import ./known { Known }
+import ./packed { Repeat }
+
+// The number of places whose anchors are looked up together.
+pub const batch_size = 2048
+
+// An anchor whose window may be in the history.
+pub data Lead { place: Size, candidates: Candidates }
+
+data Keyed { place: Size, key: u64 }
+
+// The lists have room for a batch in which every place is an anchor.
+pub type Finder { index: Index, keyed: List<Keyed>, pub readonly leads: List<Lead> }
+
+pub fn Finder.new(buckets: Size) -> Finder {
+  var finder = Finder { index: Index.new(buckets), keyed: [], leads: [] }
+  finder.keyed.reserve_exact(batch_size)
+  finder.leads.reserve_exact(batch_size)
+  finder
+}
+
+// Adds a batch of anchors to the index, and leaves the promising ones in leads.
+pub inline fn Finder.look_up(
+  edit self,
+  known: Known,
+  found: Anchors,
+  rank: Rank,
+  after: Size,
+  until: Size,
+) {
+  require until <= known.packet.size
+
+  tested claim every lead in @leads { lead.place <= until }
+
+  @keyed.clear()
+  found.each(rank, after, min(after + batch_size, until), place => {
+    key = index.key_of(known.packet[place - rank.window_size..place])
+    @index.prefetch(key)
+    @keyed.push(Keyed { place, key })
+  })
+
+  @leads.clear()
+  for Keyed { place, key } in @keyed {
+    candidates = @index.add(key, known.history.end + place, end => known.fate_before(end))
+    if max(candidates.newer, candidates.older) <= known.reachable.start { continue }
+
+    @leads.push(Lead { place, candidates })
+    for end in [candidates.newer, candidates.older] {
+      if end > known.reachable.start { known.history.prefetch(end - 64, 128) }
+    }
+  }
+}
+
+// Returns the longest repeat around the anchor, within part of the packet.
+pub fn Lead.longest_repeat(self, known: Known, from: Size, until: Size) -> Repeat? {
+  require from <= @place <= until <= known.packet.size
+
+  tested claim if result is some(repeat) {
+    known.allows(repeat) and from <= repeat.offset and repeat.end() <= until
+  }
+
+  newer = known.repeat_at(@place, @candidates.newer, from, until)
+  older = known.repeat_at(@place, @candidates.older, from, until)
+  if (older?.source.size() else 0) > (newer?.source.size() else 0) { older } else { newer }
+}

@@ -1,0 +1,87 @@
+// Decides which runs of a packet a reference may stand for. Every repeat is made here, from the
+// bytes themselves, so nothing that suggests where to look can make one wrong.
+
+import ./history { History }
+import ./index { Fate }
+import ./packed { Repeat }
+import ./spans { Position, Span, SpanSet }
+
+// A shorter run would save little or nothing, after the bytes that its reference takes.
+pub const min_repeat_size = 12
+
+// What the sender knows as it encodes a packet, which begins where the history ends.
+pub data Known {
+  packet: [u8],
+  history: read History,
+  confirmed: read SpanSet,
+  // The positions that both ends' histories still have room for.
+  reachable: Span,
+  // Where the latest report ended.
+  reported_end: Position,
+} where history.window().covers(reachable) and history.end + packet.size < 1 << 56
+
+// Whether a reference can stand for a repeat: its bytes are the packet's, they're still in both
+// histories, and the receiver has confirmed each of them.
+pub spec fn Known.allows(self, repeat: Repeat) -> Bool {
+  repeat.offset + repeat.source.size() <= @packet.size
+    and @history.has_at(
+      repeat.source.start,
+      @packet[repeat.offset..repeat.offset + repeat.source.size()],
+    )
+    and @reachable.covers(repeat.source)
+    and @confirmed.has_all(repeat.source)
+}
+
+// Whether the repeats are all allowed, are in order, and end by an offset.
+pub spec fn Known.allows_all(self, repeats: [Repeat], end: Int) -> Bool {
+  (every repeat in repeats { @allows(repeat) and repeat.end() <= end })
+    and every i in 1..repeats.size { repeats[i - 1].end() <= repeats[i].offset }
+}
+
+// Lines up an offset in the packet with a position in the history, and returns the run around them
+// whose bytes are equal, within part of the packet. Returns none if it's too short to be of use.
+pub fn Known.repeat_at(self, offset: Size, position: Int, from: Size, until: Size) -> Repeat? {
+  require from <= offset <= until <= @packet.size
+
+  tested claim if result is some(repeat) {
+    @allows(repeat)
+      and from <= repeat.offset
+      and repeat.end() <= until
+      and repeat.source.size() >= min_repeat_size
+  }
+
+  if not (@reachable.start <= position <= @reachable.end) { return none }
+
+  // The run has the byte before the offset, unless it can only go forward.
+  usable = try @usable_around(if from < offset { position - 1 } else { position })
+  behind = if from < offset {
+    @history.common_suffix_size(Span { ..usable, end: position }, @packet[from..offset])
+  } else {
+    0
+  }
+
+  ahead = @history.common_prefix_size(Span { ..usable, start: position }, @packet[offset..until])
+  if behind + ahead < min_repeat_size { return none }
+  Repeat {
+    offset: offset - behind,
+    source: Span { start: position - behind, end: position + ahead },
+  }
+}
+
+// Returns the longest span that a reference could use, and that has a position.
+fn Known.usable_around(self, position: Int) -> Span? {
+  tested claim if result is some(usable) {
+    usable.has(position) and @reachable.covers(usable) and @confirmed.has_all(usable)
+  }
+
+  if not (@reachable.start <= position < @reachable.end) { return none }
+  confirmed = try @confirmed.around(position)
+  Span { start: max(confirmed.start, @reachable.start), end: min(confirmed.end, @reachable.end) }
+}
+
+// Returns what has become of the byte before a position.
+pub fn Known.fate_before(self, position: Int) -> Fate {
+  if position <= @reachable.start { return :out_of_reach }
+  if position > @reported_end { return :on_its_way }
+  if @confirmed.around(position - 1) is none { :lost } else { :confirmed }
+}
