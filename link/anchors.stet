@@ -48,7 +48,27 @@ pub simd fn scan(packet: [u8], after: Size) -> Anchors {
     blocks.push(Block { ..block, minor: max(block.minor, 1) })
   }
 
+  // A packet's first long window is a major anchor, for a later packet that's cut at the same
+  // place.
+  if first <= max_window_size <= packet.size {
+    blocks[0].major |= u64(1) << (max_window_size - first)
+  }
+
   Anchors { first, blocks }
+}
+
+// Returns the first major anchor after an offset, and scans no further.
+pub simd fn next_major(packet: [u8], after: Int) -> Size? {
+  require max_window_size <= after < 1 << 57
+
+  tested claim if result is some(place) { after < place <= packet.size }
+
+  for place in after + 1..=packet.size by block_size {
+    major = scan_block(packet, place).major
+    if major != 0 { return place + masks.first_set_bit(major) }
+  }
+
+  none
 }
 
 // Returns the anchors from a place on, for a whole block or as far as the packet goes.

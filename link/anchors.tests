@@ -17,7 +17,9 @@ fn plain_anchors_of(packet: [u8], rank: Rank, after: Size = 0) -> List<Size> {
   var places = List<Size>(), found = List<Size>()
   for place in max(32, after + 1)..=packet.size { places.push(place) }
   if rank == :major {
-    return places.filter(place => place >= 64 and plain_fingerprint(packet, place) == 0x6b)
+    return places.filter(
+      place => place == 64 or (place > 64 and plain_fingerprint(packet, place) == 0x6b)
+    )
   }
 
   for block in places.chunks(64) {
@@ -61,13 +63,20 @@ test "the same text has the same anchors wherever it starts" {
   text = rng.bytes(4000)
   (rank, fewest, most) = each((Rank.minor, 70, 120), (Rank.major, 5, 20))
 
-  // This leaves out the stand-ins, in blocks that have no anchor of their own.
+  // This leaves out the anchors that are only there for their place in a packet or a block.
   whole = anchors_of(text, rank).filter(place => {
-    place >= 1000 + rank.window_size and plain_fingerprint(text, place) is 0x68..=0x6f
+    place > 1064 and plain_fingerprint(text, place) is 0x68..=0x6f
   })
 
   part = anchors_of(text[1000..], rank)
     .map(place => place + 1000)
-    .filter(place => plain_fingerprint(text, place) is 0x68..=0x6f)
+    .filter(place => place > 1064 and plain_fingerprint(text, place) is 0x68..=0x6f)
   expect part == whole and fewest < whole.size < most
+}
+
+test "the next major anchor is the first of the plain version's" (seed: u64) {
+  var rng = random.new(seed)
+  packet = rng.bytes(64 + rng.below(700))
+  after = 64 + rng.below(packet.size)
+  expect next_major(packet, after) == plain_anchors_of(packet, :major, after).first()
 }

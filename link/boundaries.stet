@@ -4,7 +4,7 @@ import ./history { HistorySize }
 import ./spans { Position, Span }
 
 // The list of starts has room for a history of packets of this size.
-const usual_packet_size = 512
+pub const usual_packet_size = 512
 
 // Packets are numbered from 0, leaving out the empty ones.
 pub type PacketNumber = Position
@@ -73,11 +73,18 @@ pub fn Boundaries.number_at(self, position: Position) -> PacketNumber? {
   number
 }
 
+// Returns the packet that has a position, by counting on from one shortly before it.
+pub fn Boundaries.advance(self, from: PacketNumber, position: Position) -> PacketNumber {
+  var number = from
+  while number < @count and @start_of(number + 1) <= position { number += 1 }
+  number
+}
+
 // Returns where a listed packet begins. For any other number, it's where some other packet does.
 pub fn Boundaries.start_of(self, number: Int) -> Position { @starts[@slot_of(number)] }
 
 // Returns the earliest packet that's listed.
-pub fn Boundaries.oldest(self) -> PacketNumber { max(0, @count + 1 - @starts.size) }
+fn Boundaries.oldest(self) -> PacketNumber { max(0, @count + 1 - @starts.size) }
 
 // The ring's size is a power of two.
 fn Boundaries.slot_of(self, number: Int) -> Size { number & (@starts.size - 1) }

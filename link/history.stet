@@ -73,6 +73,9 @@ pub fn History.prefetch(self, start: Int, size: Int) {
   }
 }
 
+// Borrows the ring from a position to its seam. Any of it may be stale, so it's only for guesses.
+pub fn History.peek(self, position: Position) -> [u8] { @ring[@offset(position)..] }
+
 // Appends a span's bytes to out.
 pub fn History.read(self, span: Span, edit out: List<u8>) {
   require @window().covers(span)

@@ -1,35 +1,78 @@
 // Finds the runs of a packet that the receiver already has.
+//
+// The cheapest way goes first, and each leaves the rest to the next: the trail of the packet
+// before, then major anchors, and then minor ones.
 
 import ./anchors { Anchors }
+import ./boundaries { Boundaries, usual_packet_size }
 import ./finder { Finder, batch_size }
 import ./history { HistorySize }
 import ./known { Known, min_repeat_size }
 import ./packed { Repeat }
+import ./trails { Trails, long_repeat_size }
+
+// A copy that's within this fraction of the history will last nearly as long as a new one would.
+const young_fraction = 16
 
 // The major index has room for a whole history's anchors. The minor one only gets those of the
 // bytes between long repeats, and has room for a quarter of a history of them.
-pub type Matcher { major: Finder, minor: Finder }
+pub type Matcher { trails: Trails, major: Finder, minor: Finder }
 
 pub fn Matcher.new(history_size: HistorySize) -> Matcher {
-  Matcher { major: Finder.new(history_size / 512), minor: Finder.new(history_size / 256) }
+  Matcher {
+    trails: Trails.new(history_size / usual_packet_size),
+    major: Finder.new(history_size / 512),
+    minor: Finder.new(history_size / 256),
+  }
 }
 
 // Returns the packet's repeats in order, and adds its anchors to the indexes.
-pub fn Matcher.find_repeats(edit self, known: Known) -> List<Repeat> {
+pub fn Matcher.find_repeats(edit self, known: Known, boundaries: Boundaries) -> List<Repeat> {
   tested claim known.allows_all(result, known.packet.size)
 
   size = known.packet.size
+  waiting = @trails.add(known.packet, boundaries.count)
   var repeats = List<Repeat>(), done: Size = 0
   if size < anchors.min_window_size { return repeats }
 
-  // Major anchors inside a repeat are added too, so that a page that stays popular is still found
-  // after its first copy has been overwritten.
-  found = anchors.scan(known.packet, 0)
-  for after in 0..size by batch_size {
+  @major.catch_up(known)
+  if waiting is some(trail) and known.repeat_at(0, trail.position, 0, size) is some(first) {
+    repeats.reserve_exact(8)
+    done = @trails.follow(known, boundaries, first, trail.number, edit repeats)
+
+    // A page that stays popular has to be found after its earlier copy has been overwritten.
+    age = known.reachable.end - trail.position
+    if age > known.reachable.size() / young_fraction { @major.sample(known, done) }
+  }
+
+  if size - done >= min_repeat_size { @search(known, boundaries, done, edit repeats) }
+  repeats
+}
+
+// Appends the repeats that anchors find from an offset on.
+fn Matcher.search(
+  edit self,
+  known: Known,
+  boundaries: Boundaries,
+  from: Size,
+  edit repeats: List<Repeat>,
+) {
+  require from < known.packet.size
+
+  size = known.packet.size
+  found = anchors.scan(known.packet, from)
+  var done = from
+  for after in from..size by batch_size {
     @major.look_up(known, found, :major, after, size)
     for lead in @major.leads {
-      if lead.place > done and lead.longest_repeat(known, done, size) is some(repeat) {
-        add_short_repeats(edit @minor, known, found, done, repeat.offset, edit repeats)
+      if lead.place <= done { continue }
+      repeat = lead.longest_repeat(known, done, size) else continue
+      add_short_repeats(edit @minor, known, found, done, repeat.offset, edit repeats)
+
+      may_go_on = repeat.source.size() >= long_repeat_size or repeat.end() == size
+      if may_go_on and boundaries.number_at(repeat.source.start) is some(number) {
+        done = @trails.follow(known, boundaries, repeat, number, edit repeats)
+      } else {
         repeats.push(repeat)
         done = repeat.end()
       }
@@ -37,7 +80,6 @@ pub fn Matcher.find_repeats(edit self, known: Known) -> List<Repeat> {
   }
 
   add_short_repeats(edit @minor, known, found, done, size, edit repeats)
-  repeats
 }
 
 // Appends the repeats that the minor anchors find in part of the packet.

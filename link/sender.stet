@@ -93,7 +93,7 @@ pub fn Sender.encode(edit self, packet: [u8]) -> List<u8> {
     reported_end: @reported_end,
   }
 
-  repeats = @matcher.find_repeats(known)
+  repeats = @matcher.find_repeats(known, @boundaries)
 
   // This comes after the search, since the packet may overwrite the bytes that it repeats.
   @history.write(start, packet)
