@@ -6,6 +6,9 @@ import ./spans { Position, Span }
 // The list of starts has room for a history of packets of this size.
 pub const usual_packet_size = 512
 
+// A search for a position's packet starts from the stretch of this size that it's in.
+const stretch_size = 8192
+
 // Packets are numbered from 0, leaving out the empty ones.
 pub type PacketNumber = Position
 
@@ -13,15 +16,19 @@ pub type Boundaries {
   // A ring of the latest packets' starts, by number. The last is where the next packet will start.
   starts: List<Position>,
   pub readonly count: PacketNumber,
+  // A ring with the packet that each stretch of the history begins in.
+  stretches: List<PacketNumber>,
   // The packets that left that ring before they left the history. Unless packets are mostly small,
   // this is never written, and so the system never has to find memory for it.
   older: StartBits,
-} where starts.size > 0
+} where starts.size > 0 and stretches.size > 0
 
 pub fn Boundaries.new(history_size: HistorySize) -> Boundaries {
   Boundaries {
     starts: List.filled(history_size / usual_packet_size, 0),
     count: 0,
+    // The history can begin and end partway through a stretch, so this has room to spare.
+    stretches: List.filled(2 * history_size.ceil_div(stretch_size), 0),
     older: StartBits { words: List.filled(history_size / 64, u64(0)) },
   }
 }
@@ -29,6 +36,11 @@ pub fn Boundaries.new(history_size: HistorySize) -> Boundaries {
 // Records the stream's next packet.
 pub fn Boundaries.add(edit self, packet: Span) {
   if packet.size() == 0 { return }
+
+  for stretch in packet.start.ceil_div(stretch_size)..packet.end.ceil_div(stretch_size) {
+    slot = @stretch_slot(stretch)
+    @stretches[slot] = @count
+  }
 
   oldest = @oldest()
   @count = PacketNumber.of(@count + 1) else panic("there are more packets than bytes")
@@ -46,6 +58,7 @@ pub fn Boundaries.add(edit self, packet: Span) {
 pub fn Boundaries.first_in(self, span: Span) -> Position {
   claim span.start <= result <= span.end
 
+  if span.size() == 0 { return span.end }
   number = @number_at(span.start) else {
     listed_from = @start_of(@oldest())
     return @older.first_in(Span { start: span.start, end: min(span.end, listed_from) })
@@ -55,15 +68,18 @@ pub fn Boundaries.first_in(self, span: Span) -> Position {
   @start_of(number + 1).clamp(span.start, span.end)
 }
 
-// Returns the packet that has a position, or none if it's too old to be listed.
+// Returns the packet that has a position of the history, or none if it's too old to be listed.
 pub fn Boundaries.number_at(self, position: Position) -> PacketNumber? {
   claim (result is none) == (position < @start_of(@oldest()))
 
-  var number = @oldest(), choices = @count - @oldest()
-  if position < @start_of(number) { return none }
+  if position < @start_of(@oldest()) { return none }
 
+  stretch = position / stretch_size
+  is_last = (stretch + 1) * stretch_size >= @start_of(@count)
+  var number = max(@stretches[@stretch_slot(stretch)], @oldest())
+  var choices = (if is_last { @count } else { @stretches[@stretch_slot(stretch + 1)] + 1 }) - number
   while choices > 1 {
-    invariant number + choices <= @count
+    invariant number + choices <= 1 << 56
 
     half = choices / 2
     number += half * Int(@start_of(number + half) <= position)
@@ -86,8 +102,9 @@ pub fn Boundaries.start_of(self, number: Int) -> Position { @starts[@slot_of(num
 // Returns the earliest packet that's listed.
 fn Boundaries.oldest(self) -> PacketNumber { max(0, @count + 1 - @starts.size) }
 
-// The ring's size is a power of two.
+// Each ring's size is a power of two.
 fn Boundaries.slot_of(self, number: Int) -> Size { number & (@starts.size - 1) }
+fn Boundaries.stretch_slot(self, stretch: Int) -> Size { stretch & (@stretches.size - 1) }
 
 // A ring with a bit for each byte of the history, which is set if a packet begins there.
 type StartBits { words: List<u64> } where words.size > 0
