@@ -2,7 +2,7 @@
 
 import masks
 
-const width = 32
+const width = 64
 
 // Returns how many of the first bytes of two slices are the same.
 pub simd fn prefix_size(left: [u8], right: [u8]) -> Size {
@@ -53,8 +53,8 @@ pub simd fn suffix_size(left: [u8], right: [u8]) -> Size {
 }
 
 // Returns a bit for each byte, which is set if it differs.
-inline fn differences(left: [u8], right: [u8]) -> u32 {
+inline fn differences(left: [u8], right: [u8]) -> u64 {
   require left.size == width, right.size == width
 
-  masks.bitmask_x32(k => left[k] != right[k])
+  masks.bitmask_x64(k => left[k] != right[k])
 }

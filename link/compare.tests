@@ -1,5 +1,5 @@
 test "they agree with the plain versions, wherever the difference is" {
-  left = List.filled(each(0, 1, 31, 32, 33, 64, 70), u8(7))
+  left = List.filled(each(0, 1, 31, 32, 33, 63, 64, 65, 70, 128, 140), u8(7))
   size = left.size + each(0, 5)
   for changed in 0..=size {
     right = List.filled_by(size, i => if i == changed { u8(8) } else { u8(7) })

@@ -186,6 +186,11 @@ fn Receiver.expand(self, parsed: Packed) -> List<u8> fails Cause {
     }
   }
 
+  // The rest of the packet that this one ends in is likely to begin a later one.
+  if parsed.pieces.last() is some(:reference(last)) {
+    @history.prefetch(last.end, packet.size - last.size())
+  }
+
   // Positions alone make the packet right, unless a sender has reused a session.
   if crc.crc32c(0, packet) != parsed.checksum { fail :different }
   packet
