@@ -45,7 +45,7 @@ pub simd fn scan(packet: [u8], after: Size) -> Anchors {
     block = scan_block(packet, place)
 
     // A block always has a minor anchor, or a short packet or a run would often have none.
-    blocks.push(Block { ..block, minor: max(block.minor, 1) })
+    blocks.push(Block { minor: max(thinned(block.minor), 1), major: thinned(block.major) })
   }
 
   // A packet's first long window is a major anchor, for a later packet that's cut at the same
@@ -55,6 +55,11 @@ pub simd fn scan(packet: [u8], after: Size) -> Anchors {
   }
 
   Anchors { first, blocks }
+}
+
+// A block that's crowded with anchors has a short pattern over and over, so its first will do.
+inline fn thinned(anchors: u64) -> u64 {
+  if anchors.count_ones() <= 8 { anchors } else { anchors ^ masks.clear_first_set_bit(anchors) }
 }
 
 // Returns the first major anchor after an offset, and scans no further.

@@ -7,27 +7,24 @@ fn anchors_of(packet: [u8], rank: Rank, after: Size = 0) -> List<Size> {
 }
 
 // The plain version works out each place's fingerprint from nothing.
-fn plain_fingerprint(packet: [u8], place: Size) -> Int {
+fn is_plain_anchor(packet: [u8], rank: Rank, place: Size) -> Bool {
   var fingerprint = 0
   for age in 0..8 { fingerprint += Int(packet[place - 1 - age]) << age }
-  fingerprint % 256
+  if rank == :major { fingerprint % 256 == 0x6b } else { fingerprint % 256 is 0x68..=0x6f }
 }
 
 fn plain_anchors_of(packet: [u8], rank: Rank, after: Size = 0) -> List<Size> {
   var places = List<Size>(), found = List<Size>()
   for place in max(32, after + 1)..=packet.size { places.push(place) }
-  if rank == :major {
-    return places.filter(
-      place => place == 64 or (place > 64 and plain_fingerprint(packet, place) == 0x6b)
-    )
-  }
-
   for block in places.chunks(64) {
-    chosen = block.filter(place => plain_fingerprint(packet, place) is 0x68..=0x6f)
-    if chosen.is_empty() { found.push(block[0]) } else { found.extend(chosen) }
+    var chosen = block.filter(place => is_plain_anchor(packet, rank, place))
+    if chosen.size > 8 { chosen.truncate(1) }
+    if rank == :minor and chosen.is_empty() { chosen.push(block[0]) }
+    if rank == :major and block.has(64) { chosen.push_unique(64) }
+    found.extend(chosen.sorted())
   }
 
-  found
+  found.filter(place => rank == :minor or place >= 64)
 }
 
 test "the scanner agrees with the plain version" (seed: u64, rank: Rank) {
@@ -47,15 +44,15 @@ test "it agrees at the edges of a window and a block" {
   var rng = random.new(1)
   size = each(1, 31, 32, 33, 63, 64, 70, 71, 72, 95, 96, 97, 5000)
 
-  // In the run, every place is an anchor.
+  // In the run, every place has an anchor's fingerprint.
   packet = each(rng.bytes(size), List.filled(size, u8(0x95)))
   rank = each(Rank.all)
   expect anchors_of(packet, rank) == plain_anchors_of(packet, rank)
 }
 
-test "a run of one byte has anchors, at every place or once in each block" {
+test "a run of one byte has one minor anchor in each block" {
   counts = List.filled_by(256, byte => anchors_of(List.filled(31 + 4096, u8(byte)), :minor).size)
-  expect Set.of(counts) == Set.of([64, 4096])
+  expect Set.of(counts) == Set.of([64])
 }
 
 test "the same text has the same anchors wherever it starts" {
@@ -64,13 +61,12 @@ test "the same text has the same anchors wherever it starts" {
   (rank, fewest, most) = each((Rank.minor, 70, 120), (Rank.major, 5, 20))
 
   // This leaves out the anchors that are only there for their place in a packet or a block.
-  whole = anchors_of(text, rank).filter(place => {
-    place > 1064 and plain_fingerprint(text, place) is 0x68..=0x6f
-  })
+  whole =
+    anchors_of(text, rank).filter(place => { place > 1064 and is_plain_anchor(text, rank, place) })
 
   part = anchors_of(text[1000..], rank)
     .map(place => place + 1000)
-    .filter(place => place > 1064 and plain_fingerprint(text, place) is 0x68..=0x6f)
+    .filter(place => place > 1064 and is_plain_anchor(text, rank, place))
   expect part == whole and fewest < whole.size < most
 }
 
@@ -78,5 +74,7 @@ test "the next major anchor is the first of the plain version's" (seed: u64) {
   var rng = random.new(seed)
   packet = rng.bytes(64 + rng.below(700))
   after = 64 + rng.below(packet.size)
-  expect next_major(packet, after) == plain_anchors_of(packet, :major, after).first()
+  places = List.filled_by(packet.size + 1, place => place)
+  expect next_major(packet, after)
+    == places.find_where(place => place > after and is_plain_anchor(packet, :major, place))
 }

@@ -59,21 +59,19 @@ pub fn Boundaries.first_in(self, span: Span) -> Position {
   claim span.start <= result <= span.end
 
   if span.size() == 0 { return span.end }
-  number = @number_at(span.start) else {
-    listed_from = @start_of(@oldest())
+
+  listed_from = @start_of(@oldest())
+  if span.start < listed_from {
     return @older.first_in(Span { start: span.start, end: min(span.end, listed_from) })
   }
 
+  number = @number_at(span.start)
   if @start_of(number) == span.start { return span.start }
   @start_of(number + 1).clamp(span.start, span.end)
 }
 
-// Returns the packet that has a position of the history, or none if it's too old to be listed.
-pub fn Boundaries.number_at(self, position: Position) -> PacketNumber? {
-  claim (result is none) == (position < @start_of(@oldest()))
-
-  if position < @start_of(@oldest()) { return none }
-
+// Returns the packet that has a position of the history, or else the earliest that's listed.
+pub fn Boundaries.number_at(self, position: Position) -> PacketNumber {
   stretch = position / stretch_size
   is_last = (stretch + 1) * stretch_size >= @start_of(@count)
   var number = max(@stretches[@stretch_slot(stretch)], @oldest())

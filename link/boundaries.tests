@@ -42,10 +42,10 @@ test "a packet that begins past the span isn't found" {
   expect boundaries.first_in(Span { start: 1, end: 10 }) == 10
 }
 
-test "a position's packet is found by its number, if it's listed" {
+test "a position's packet is found by its number, or else the earliest that's listed" {
   var boundaries = Boundaries.new(2048)
   for start in 0..50 by 10 { boundaries.add(Span { start, end: start + 10 }) }
-  expect boundaries.number_at(19) is none
+  expect boundaries.number_at(19) == 2
   expect boundaries.number_at(20) == 2 and boundaries.number_at(49) == 4
   expect boundaries.advance(2, 39) == 3 and boundaries.advance(2, 40) == 4
   expect boundaries.advance(2, 99) == 5

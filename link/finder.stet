@@ -11,7 +11,7 @@ import ./spans { Position }
 pub const batch_size = 2048
 
 // How far apart the anchors are that `sample` adds, at the least.
-const sample_spacing = 1024
+const sample_spacing = 256
 
 const max_postponed = 16
 

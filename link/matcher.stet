@@ -14,15 +14,15 @@ import ./trails { Trails, long_repeat_size }
 // A copy that's within this fraction of the history will last nearly as long as a new one would.
 const young_fraction = 16
 
-// The major index has room for a whole history's anchors. The minor one only gets those of the
-// bytes between long repeats, and has room for a quarter of a history of them.
+// Each index has room for a whole history's anchors, at two to a bucket. Smaller ones are about 3%
+// faster on a school's pages, but forget short repeats when most of the traffic is new.
 pub type Matcher { trails: Trails, major: Finder, minor: Finder }
 
 pub fn Matcher.new(history_size: HistorySize) -> Matcher {
   Matcher {
     trails: Trails.new(history_size / usual_packet_size),
-    major: Finder.new(history_size / 512),
-    minor: Finder.new(history_size / 256),
+    major: Finder.new(history_size / 256),
+    minor: Finder.new(history_size / 64),
   }
 }
 
@@ -69,8 +69,8 @@ fn Matcher.search(
       repeat = lead.longest_repeat(known, done, size) else continue
       add_short_repeats(edit @minor, known, found, done, repeat.offset, edit repeats)
 
-      may_go_on = repeat.source.size() >= long_repeat_size or repeat.end() == size
-      if may_go_on and boundaries.number_at(repeat.source.start) is some(number) {
+      if repeat.source.size() >= long_repeat_size or repeat.end() == size {
+        number = boundaries.number_at(repeat.source.start)
         done = @trails.follow(known, boundaries, repeat, number, edit repeats)
       } else {
         repeats.push(repeat)
