@@ -1,0 +1,132 @@
+// Compares the package with what it was before it was tuned.
+
+import codec
+import leb128
+import nevertwice { HistorySize, Receiver, Sender, header_size }
+import random { Rng }
+
+// The plain matcher fingerprints every byte of every packet with a gear hash, and looks up and
+// records every anchor. Nothing is ever lost here, so a report confirms the whole stream.
+type Plain {
+  history_size: Int,
+  stream: List<u8> = [],
+  confirmed_end: Int = 0,
+  // The ends of each fingerprint's windows, in order.
+  seen: Map<u64, List<Int>> = Map(),
+}
+
+const gear: List<u64> = make_gear()
+
+fn make_gear() -> List<u64> {
+  var rng = random.new(0)
+  rng.bytes(8 * 256).load_le64s(number => number)
+}
+
+// Returns the size of the packet's frame.
+fn Plain.encode(edit self, packet: [u8]) -> Int {
+  start = @stream.size
+  oldest = max(0, start - @history_size)
+  var body = List.filled(4, u8(0)), done = 0, fingerprint = u64(0)
+  for end in 1..=packet.size {
+    fingerprint = (fingerprint <<% 2) +% gear[packet[end - 1]]
+    if end < 32 or (fingerprint >> 59 != 0 and end < packet.size) { continue }
+
+    edit earlier = @seen.get_or_insert(fingerprint, [])
+    earlier.push(start + end)
+    if end <= done { continue }
+
+    source = earlier.last_where(at => oldest < at <= @confirmed_end) else continue
+    behind = packet[done..end].common_suffix(@stream[oldest..source]).size
+    ahead = packet[end..].common_prefix(@stream[source..@confirmed_end]).size
+    if behind + ahead < 12 { continue }
+
+    literal = packet[done..end - behind]
+    body.extend(literal)
+    for number in [literal.size, start - source + behind, behind + ahead] {
+      leb128.put(edit body, u64(number))
+    }
+
+    done = end + ahead
+  }
+
+  if done < packet.size { leb128.put(edit body, u64(packet.size - done)) }
+  body.extend(packet[done..])
+  @stream.extend(packet)
+  header_size + min(body.size, packet.size)
+}
+
+// Returns the packets of pupils who each begin a page when the one before is partway through it.
+fn class_reading(page: [u8], pupils: Int, edit rng: Rng) -> List<List<u8>> {
+  var timed = List<(Int, List<u8>)>()
+  for pupil in 0..pupils {
+    changed = rng.below(page.size)
+    own = concat([page[..changed], "{pupil}", page[changed..]])
+    var sent = 0
+    while sent < own.size {
+      time = pupil * page.size / 3 + sent
+      packet = own[sent..].first_items(if rng.chance(0.3) { 1 + rng.below(1460) } else { 1460 })
+      timed.push((time, packet))
+      if rng.chance(0.25) { timed.push((time, rng.bytes(40 + rng.below(61)))) }
+      sent += packet.size
+    }
+  }
+
+  timed.sorted_by(each => each.0).map(each => each.1)
+}
+
+// The two choose different references, so it's what they put on the line that is compared.
+fn expect_as_good_as_plain(packets: [List<u8>], history_size: HistorySize) {
+  var sender = Sender.new(1, history_size), receiver = Receiver.new(history_size)
+  var plain = Plain { history_size }, carried = 0, plain_carried = 0
+  for n, packet in packets {
+    frame = sender.encode(packet)
+    expect receiver.decode(frame) == packet
+    carried += frame.size
+    plain_carried += plain.encode(packet)
+    if n % 2 == 1 {
+      _ = sender.handle_feedback(receiver.report())
+      plain.confirmed_end = plain.stream.size
+    }
+  }
+
+  expect plain_carried < plain.stream.size / 2
+  expect carried <= plain_carried + plain.stream.size / 50
+}
+
+const real_text: [u8] = embed "../link/receiver.stet"
+
+test "real text saves what the plain matcher does, to within 2% of its size" {
+  set_time_limit(120s)
+  var rng = random.new(1)
+  expect_as_good_as_plain(class_reading(real_text, 30, edit rng), each(1 << 15, 1 << 20))
+}
+
+test "so do generated pages, of few letters or many" {
+  set_time_limit(120s)
+  var rng = random.new(each(0..4))
+  letters = each(2, 4, 26, 256)
+  page = List.filled_by(8000, _ => u8(rng.below(letters)))
+  expect_as_good_as_plain(class_reading(page, 12, edit rng), 1 << 15)
+}
+
+fn hex(digits: Str) -> List<u8> { codec.from_hex(digits) else panic("it isn't hex") }
+
+test "messages that were made before the tuning still mean the same" {
+  opening = hex("c98b7cc6000000000000000007000000")
+  report = hex("711895b20325000000000000070000008008250025")
+  literal = hex("960ee0af0125000000000000070000007065726469646f")
+  packed = hex("8fbddf0a022c0000000000000700000062eee66c02c2a12c25")
+  request = hex("091a4ac504250000000000000700000007")
+
+  var sender = Sender.new(7, 1024), receiver = Receiver.new(1024)
+  line = "El lago Titicaca está a 3812 metros."
+  expect receiver.decode(concat([opening, line])) == line.bytes
+  expect receiver.report() == report
+  expect receiver.decode(packed) == "¡{line}".bytes
+  expect receiver.request(receiver.gaps()[0]) == request
+
+  expect sender.encode(line) == concat([opening, line])
+  expect sender.handle_feedback(report).is_empty()
+  expect sender.encode("perdido") == literal
+  expect sender.handle_feedback(request) == [literal]
+}
