@@ -66,7 +66,7 @@ inline fn thinned(anchors: u64) -> u64 {
 pub simd fn next_major(packet: [u8], after: Int) -> Size? {
   require max_window_size <= after < 1 << 57
 
-  tested claim if result is some(place) { after < place <= packet.size }
+  claim if result is some(place) { after < place <= packet.size }
 
   for place in after + 1..=packet.size by block_size {
     major = scan_block(packet, place).major

@@ -6,9 +6,9 @@ const width = 64
 
 // Returns how many of the first bytes of two slices are the same.
 pub simd fn prefix_size(left: [u8], right: [u8]) -> Size {
-  tested claim result <= min(left.size, right.size)
-  tested claim every i in 0..result { left[i] == right[i] }
-  tested claim result == min(left.size, right.size) or left[result] != right[result]
+  claim result <= min(left.size, right.size)
+  claim every i in 0..result { left[i] == right[i] }
+  claim result == min(left.size, right.size) or left[result] != right[result]
 
   size = min(left.size, right.size)
   var same: Size = 0
@@ -30,9 +30,9 @@ pub simd fn prefix_size(left: [u8], right: [u8]) -> Size {
 
 // Returns how many of the last bytes of two slices are the same.
 pub simd fn suffix_size(left: [u8], right: [u8]) -> Size {
-  tested claim result <= min(left.size, right.size)
-  tested claim every i in 1..=result { left[left.size - i] == right[right.size - i] }
-  tested claim result == min(left.size, right.size)
+  claim result <= min(left.size, right.size)
+  claim every i in 1..=result { left[left.size - i] == right[right.size - i] }
+  claim result == min(left.size, right.size)
     or left[left.size - result - 1] != right[right.size - result - 1]
 
   size = min(left.size, right.size)

@@ -49,10 +49,12 @@ pub inline fn Finder.look_up(
 ) {
   require until <= known.packet.size
 
-  tested claim every lead in @leads { lead.place <= until }
+  claim every lead in @leads { lead.place <= until }
 
   @keyed.clear()
   found.each(rank, after, min(after + batch_size, until), place => {
+    invariant every anchor in @keyed { anchor.place <= until }
+
     key = index.key_of(known.packet[place - rank.window_size..place])
     @index.prefetch(key)
     @keyed.push(Keyed { place, key })
@@ -60,6 +62,8 @@ pub inline fn Finder.look_up(
 
   @leads.clear()
   for Keyed { place, key } in @keyed {
+    invariant every lead in @leads { lead.place <= until }
+
     candidates = @index.add(key, known.history.end + place, end => known.fate_before(end))
     if max(candidates.newer, candidates.older) <= known.reachable.start { continue }
 
@@ -99,7 +103,7 @@ pub fn Finder.catch_up(edit self, known: Known) {
 pub fn Lead.longest_repeat(self, known: Known, from: Size, until: Size) -> Repeat? {
   require from <= @place <= until <= known.packet.size
 
-  tested claim if result is some(repeat) {
+  claim if result is some(repeat) {
     known.allows(repeat) and from <= repeat.offset and repeat.end() <= until
   }
 

@@ -43,7 +43,7 @@ pub spec fn Known.allows_all(self, repeats: [Repeat], end: Int) -> Bool {
 pub fn Known.repeat_at(self, offset: Size, position: Int, from: Size, until: Size) -> Repeat? {
   require from <= offset <= until <= @packet.size
 
-  tested claim if result is some(repeat) {
+  claim if result is some(repeat) {
     @allows(repeat)
       and from <= repeat.offset
       and repeat.end() <= until
@@ -70,7 +70,7 @@ pub fn Known.repeat_at(self, offset: Size, position: Int, from: Size, until: Siz
 
 // Returns the longest span that a reference could use, and that has a position.
 fn Known.usable_around(self, position: Int) -> Span? {
-  tested claim if result is some(usable) {
+  claim if result is some(usable) {
     usable.has(position) and @reachable.covers(usable) and @confirmed.has_all(usable)
   }
 

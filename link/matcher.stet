@@ -28,7 +28,7 @@ pub fn Matcher.new(history_size: HistorySize) -> Matcher {
 
 // Returns the packet's repeats in order, and adds its anchors to the indexes.
 pub fn Matcher.find_repeats(edit self, known: Known, boundaries: Boundaries) -> List<Repeat> {
-  tested claim known.allows_all(result, known.packet.size)
+  claim known.allows_all(result, known.packet.size)
 
   size = known.packet.size
   waiting = @trails.add(known.packet, boundaries.count)
@@ -58,13 +58,20 @@ fn Matcher.search(
   edit repeats: List<Repeat>,
 ) {
   require from < known.packet.size
+  proved require known.allows_all(repeats, from)
+
+  claim known.allows_all(repeats, known.packet.size)
 
   size = known.packet.size
   found = anchors.scan(known.packet, from)
   var done = from
   for after in from..size by batch_size {
+    invariant known.allows_all(repeats, done) and done <= size
+
     @major.look_up(known, found, :major, after, size)
     for lead in @major.leads {
+      invariant known.allows_all(repeats, done) and done <= size
+
       if lead.place <= done { continue }
       repeat = lead.longest_repeat(known, done, size) else continue
       add_short_repeats(edit @minor, known, found, done, repeat.offset, edit repeats)
@@ -92,13 +99,20 @@ fn add_short_repeats(
   edit repeats: List<Repeat>,
 ) {
   require from <= until <= known.packet.size
+  proved require known.allows_all(repeats, from)
+
+  claim known.allows_all(repeats, until)
 
   if until - from < min_repeat_size { return }
 
   var done = from
   for after in from..until by batch_size {
+    invariant known.allows_all(repeats, done) and done <= until
+
     minor.look_up(known, found, :minor, after, until)
     for lead in minor.leads {
+      invariant known.allows_all(repeats, done) and done <= until
+
       if lead.place > done and lead.longest_repeat(known, done, until) is some(repeat) {
         repeats.push(repeat)
         done = repeat.end()

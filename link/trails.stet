@@ -68,8 +68,16 @@ pub fn Trails.follow(
   first_number: PacketNumber,
   edit repeats: List<Repeat>,
 ) -> Size {
+  proved require known.allows(first) and known.allows_all(repeats, first.offset)
+
+  claim known.allows_all(repeats, result) and first.end() <= result <= known.packet.size
+
   var repeat = first, number = first_number
   loop {
+    invariant known.allows(repeat) and known.allows_all(repeats, repeat.offset)
+    invariant first.end() <= repeat.end()
+    decreases known.packet.size - repeat.end()
+
     repeats.push(repeat)
     done = repeat.end()
     number = boundaries.advance(number, repeat.source.end)
@@ -110,7 +118,7 @@ fn Trails.in_later_packet(
 ) -> (Repeat, PacketNumber)? {
   require offset <= known.packet.size
 
-  tested claim if result is some((repeat, _)) {
+  claim if result is some((repeat, _)) {
     known.allows(repeat) and offset <= repeat.offset < repeat.end()
   }
 
@@ -139,7 +147,7 @@ fn Trails.in_later_packet(
 
 // Returns the repeat after a few bytes that were changed, added or removed at an offset.
 fn past_change(known: Known, offset: Size, position: Position) -> Repeat? {
-  tested claim if result is some(repeat) {
+  claim if result is some(repeat) {
     known.allows(repeat) and offset <= repeat.offset < repeat.end()
   }
 
