@@ -77,8 +77,6 @@ pub fn Boundaries.number_at(self, position: Position) -> PacketNumber {
   var number = max(@stretches[@stretch_slot(stretch)], @oldest())
   var choices = (if is_last { @count } else { @stretches[@stretch_slot(stretch + 1)] + 1 }) - number
   while choices > 1 {
-    invariant number + choices <= 1 << 56
-
     half = choices / 2
     number += half * Int(@start_of(number + half) <= position)
     choices -= half

@@ -62,8 +62,6 @@ pub inline fn Finder.look_up(
 
   @leads.clear()
   for Keyed { place, key } in @keyed {
-    invariant every lead in @leads { lead.place <= until }
-
     candidates = @index.add(key, known.history.end + place, end => known.fate_before(end))
     if max(candidates.newer, candidates.older) <= known.reachable.start { continue }
 

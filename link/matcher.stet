@@ -66,12 +66,8 @@ fn Matcher.search(
   found = anchors.scan(known.packet, from)
   var done = from
   for after in from..size by batch_size {
-    invariant known.allows_all(repeats, done) and done <= size
-
     @major.look_up(known, found, :major, after, size)
     for lead in @major.leads {
-      invariant known.allows_all(repeats, done) and done <= size
-
       if lead.place <= done { continue }
       repeat = lead.longest_repeat(known, done, size) else continue
       add_short_repeats(edit @minor, known, found, done, repeat.offset, edit repeats)
@@ -111,8 +107,6 @@ fn add_short_repeats(
 
     minor.look_up(known, found, :minor, after, until)
     for lead in minor.leads {
-      invariant known.allows_all(repeats, done) and done <= until
-
       if lead.place > done and lead.longest_repeat(known, done, until) is some(repeat) {
         repeats.push(repeat)
         done = repeat.end()

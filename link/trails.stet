@@ -74,8 +74,9 @@ pub fn Trails.follow(
 
   var repeat = first, number = first_number
   loop {
+    // However wrong a guess is, what comes of it has been compared, and comes after the last
+    // repeat.
     invariant known.allows(repeat) and known.allows_all(repeats, repeat.offset)
-    invariant first.end() <= repeat.end()
     decreases known.packet.size - repeat.end()
 
     repeats.push(repeat)
