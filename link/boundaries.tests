@@ -19,7 +19,9 @@ test "it agrees with a list of every packet's start" (sizes: List<PacketSize>) {
 }
 
 test "it agrees as packets become too small to list, and then large again" (seed: u64) {
-  var rng = random.new(seed), boundaries = Boundaries.new(1 << 13)
+  var rng = random.new(seed)
+  kept = 1 << (13 + rng.below(4))
+  var boundaries = Boundaries.new(kept)
   var starts = List<Position>(), end: Position = 0
   for max_size in [20, 2000, 200, 9000, 3] {
     for _ in 0..40 {
@@ -28,7 +30,7 @@ test "it agrees as packets become too small to list, and then large again" (seed
       starts.push(end)
       end += size
 
-      start = end - rng.below(min(end, 1 << 13) + 1)
+      start = end - rng.below(min(end, kept) + 1)
       expect boundaries.first_in(Span { start, end })
         == (starts.first_where(at => at >= start) else end)
     }

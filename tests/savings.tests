@@ -96,3 +96,11 @@ test "a repeat is one reference wherever the ring's seam falls in it" {
   link.confirm()
   expect link.carry(packet, 100) == 7
 }
+
+test "a page is followed through packets that are too small and too many to list" {
+  var link = Link.new(1 << 14, 1 << 14)
+  page = noise(9, 6000)
+  _ = link.carry(page, 100)
+  link.confirm()
+  expect link.carry(page, 75) <= 10 * page.size / 75
+}
