@@ -3,6 +3,7 @@
 ## Open questions
 - **Should a lost packet be sent again without being asked for?** SPEC.md says that the receiver "can request" bytes. So nothing is resent until the caller asks, since TCP above the link would resend it too.
 - **Can anyone forge messages on the line?** SPEC.md only speaks of loss, so messages have checksums and no signatures. A line that strangers can write to needs a tunnel around it.
+- **May a faster sender choose other references?** The tuning ticket is taken to allow it, as long as the format and the delivered packets stay the same. It puts fewer bytes on the line for web pages, but more for short pieces of a popular page that come out of order (see the rules below).
 
 ## Rules that must always hold
 1. A packet that's delivered is the one that was sent, byte for byte, even when fingerprints collide.
@@ -16,6 +17,7 @@
 ## Other rules
 - Packets are delivered as their frames arrive, and aren't put back in order.
 - A packet of under 32 bytes, or one that's larger than either history, is always sent in full. A repeat inside one packet isn't replaced, since its first copy isn't confirmed.
+- Not every repeat is found. Bytes that were sent as part of a long repeat are only indexed every few hundred bytes. So once their first copy has left the history, a shorter piece of them that comes by itself is often sent in full once more.
 - A repeated frame is refused while its packet is in the receiver's history. It's delivered again if the packet has left it, if the receiver has restarted, or if the packet is empty.
 - An empty packet takes no room in the stream, so its loss leaves no gap.
 - A lost packet only shows as a gap once a later frame arrives. To get such packets sooner, request a span that runs past the end.

@@ -1,4 +1,5 @@
-// Where the packets in a history begin, so that the sender can send them again as they were.
+// Where the packets in a history begin, so that the sender can send them again as they were, and
+// follow a repeat from one to another.
 
 import ./history { HistorySize }
 import ./spans { Position, Span }
@@ -18,7 +19,7 @@ pub type Boundaries {
   pub readonly count: PacketNumber,
   // A ring with the packet that each stretch of the history begins in.
   stretches: List<PacketNumber>,
-  // The packets that left that ring before they left the history. Unless packets are mostly small,
+  // The packets that left `starts` before they left the history. Unless packets are mostly small,
   // this is never written, and so the system never has to find memory for it.
   older: StartBits,
 } where starts.size > 0 and stretches.size > 0

@@ -89,6 +89,7 @@ pub fn Finder.sample(edit self, known: Known, until: Size) {
   }
 }
 
+// Adds the postponed anchors to the index.
 pub fn Finder.catch_up(edit self, known: Known) {
   for Postponed { position, key } in @postponed {
     @index.add(key, position, end => known.fate_before(end))
