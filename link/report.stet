@@ -36,11 +36,32 @@ pub spec fn Report.lists(self, position: Int) -> Bool {
   any span in @latest { span.has(position) }
 }
 
+// The body of a report's message.
+spec fn Report.body(self) -> [u8] {
+  leb128.encoding(@history_size) + leb128.encoding(@bounds.size()) + listing(@latest, @bounds.end)
+}
+
+// The part of a body that lists some spans, going back from a position.
+spec fn listing(spans: [Span], position: Int) -> [u8] {
+  newest = spans.last() else return []
+  leb128.encoding(max(0, position - newest.end))
+    + leb128.encoding(newest.size())
+    + listing(spans[..spans.size - 1], newest.start)
+}
+
 pub fn Report.seal(self, session: u32) -> List<u8> {
+  claim wire.open(result) is some(message)
+    and message.header.kind == :report
+    and message.header.session == session
+    and Report.parse(message) == self
+
   var body = List<u8>(), position = @bounds.end
   leb128.put(edit body, u64(@history_size))
   leb128.put(edit body, u64(@bounds.size()))
-  for span in reverse @latest {
+  for left, span in reverse @latest {
+    invariant position == if left < @latest.size { @latest[left].start } else { @bounds.end }
+    invariant body + listing(@latest[..left], position) == @body()
+
     leb128.put(edit body, u64(position - span.end))
     leb128.put(edit body, u64(span.size()))
     position = span.start
@@ -51,6 +72,12 @@ pub fn Report.seal(self, session: u32) -> List<u8> {
 
 // Returns none if the message's body isn't a report's.
 pub fn Report.parse(message: Message) -> Report? {
+  claim every report: Report {
+    if message.header.position == report.bounds.end and message.body == report.body() {
+      result == report
+    }
+  }
+
   Message { header, body } = message
   var at = 0
   history_size = try HistorySize.of(try wire.read_number(body, edit at, Size.largest()))
@@ -60,6 +87,18 @@ pub fn Report.parse(message: Message) -> Report? {
   while at < body.size {
     invariant oldest <= position <= header.position
     invariant every span in latest { position <= span.start and span.end <= header.position }
+    invariant every report: Report {
+      if header.position == report.bounds.end and body == report.body() {
+        left = report.latest.size - latest.size
+        left >= 0
+          and history_size == report.history_size
+          and oldest == report.bounds.start
+          and position
+            == (if latest.size > 0 { report.latest[left].start } else { header.position })
+          and body[at..] == listing(report.latest[..left], position)
+          and every i, span in latest { span == report.latest[report.latest.size - 1 - i] }
+      }
+    }
 
     end = position - (try wire.read_number(body, edit at, position - oldest))
     position = end - (try wire.read_number(body, edit at, end - oldest))

@@ -29,8 +29,16 @@ pub table is_feedback(kind: Kind) -> Bool {
 pub data Header { kind: Kind, session: u32, position: Position }
 pub data Message { header: Header, body: [u8] }
 
+// Whether some bytes have a header's fields in their places, whatever their checksum is.
+pub spec fn begins_with(message: [u8], header: Header) -> Bool {
+  message.size >= header_size
+    and message.load_le64(4) == 256 * header.position + Int(header.kind)
+    and message.load_le32(12) == header.session
+}
+
 pub fn seal(header: Header, body: [u8]) -> List<u8> {
   claim result.size == header_size + body.size
+  claim open(result) is some(opened) and opened.header == header and opened.body == body
 
   var message = begin(header, body.size)
   message.extend(body)
@@ -39,7 +47,7 @@ pub fn seal(header: Header, body: [u8]) -> List<u8> {
 
 // Starts a message, for a caller that appends the body itself and then calls finish.
 pub fn begin(header: Header, expected_body_size: Size) -> List<u8> {
-  claim result.size == header_size
+  claim result.size == header_size and begins_with(result, header)
 
   var message = List<u8>()
   message.reserve_exact(header_size + expected_body_size)
@@ -54,12 +62,24 @@ pub fn finish(take message: List<u8>) -> List<u8> {
 
   claim result.size == old message.size
 
+  // It opens as the header that it was begun with, and all that was appended to that.
+  claim every header: Header {
+    if begins_with(old message, header) {
+      open(result) is some(opened)
+        and opened.header == header
+        and opened.body == (old message)[header_size..]
+    }
+  }
+
   message.store_le32(0, crc.crc32c(0, message[4..]))
   message
 }
 
 // Returns none if the message is damaged.
 pub fn open(message: [u8]) -> Message? {
+  claim never panics
+  claim terminates
+
   if message.size < header_size or message.load_le32(0) != crc.crc32c(0, message[4..]) {
     return none
   }
@@ -76,6 +96,15 @@ pub fn open(message: [u8]) -> Message? {
 // Reads a LEB128 number from a body. Returns none if it's cut short or is over the limit.
 pub fn read_number(body: [u8], edit at: Int, limit: Size) -> Size? {
   claim if result is some(number) { number <= limit and 0 <= old at < at <= body.size }
+
+  // It reads what leb128.put wrote, and stops where that did.
+  claim every number: Size {
+    if number <= limit and appears_at(body, leb128.encoding(number), old at) {
+      result == number and at == old at + leb128.encoding(number).size
+    }
+  } by {
+    leb128.reads_back(body[old at..], u64(number))
+  }
 
   number = try leb128.read(body, edit at)
   if number <= u64(limit) { Int(number) } else { none }
