@@ -23,7 +23,8 @@ pub data Known {
 // Whether a reference can stand for a repeat: its bytes are the packet's, they're still in both
 // histories, and the receiver has confirmed each of them.
 pub spec fn Known.allows(self, repeat: Repeat) -> Bool {
-  repeat.offset + repeat.source.size() <= @packet.size
+  repeat.source.size() > 0
+    and repeat.offset + repeat.source.size() <= @packet.size
     and @history.has_at(
       repeat.source.start,
       @packet[repeat.offset..repeat.offset + repeat.source.size()],

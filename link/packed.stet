@@ -8,8 +8,11 @@
 //
 // A reference is always to earlier packets, and may run across several.
 
+part proofs/packed
+
 import crc
 import leb128
+import ./origins { Origin, copied, from_literal, given }
 import ./spans { Position, Span }
 import ./wire
 
@@ -27,6 +30,13 @@ pub spec fn Piece.size(self) -> Int {
   }
 }
 
+pub spec fn Piece.origins(self) -> List<Origin> {
+  match self {
+    :literal(bytes) => given(bytes)
+    :reference(source) => copied(source.start, source.size())
+  }
+}
+
 pub type Packed {
   pub readonly span: Span,
   pub readonly checksum: u32,
@@ -34,17 +44,28 @@ pub type Packed {
 }
   claim @span.size() == @pieces.sum(piece => piece.size())
 
+pub spec fn Packed.origins(self) -> List<Origin> { @pieces.flat_map(piece => piece.origins()) }
+
 // Appends the body for a packet at a position. The repeats are in order, and don't overlap.
 pub fn pack(start: Position, packet: [u8], repeats: [Repeat], edit body: List<u8>) {
   require (repeats.last()?.end() else 0) <= packet.size
   proved require repeats.all(repeat => repeat.end() <= packet.size and repeat.source.end <= start)
   proved require every i in 1..repeats.size { repeats[i - 1].end() <= repeats[i].offset }
+  proved require repeats.all(repeat => repeat.source.size() > 0)
 
-  claim body.size >= old body.size
+  claim body.size >= old body.size + 4 and body[..old body.size] == old body
+  claim body.load_le32(old body.size) == crc.crc32c(0, packet)
+  claim origins.of_packed(start, body[old body.size..]) is some(meant)
+    and meant.size == packet.size
+    and every offset, origin in meant { is_origin_of(origin, packet, offset, repeats) }
 
   var done = 0
   body.put_le32(crc.crc32c(0, packet))
-  for repeat in repeats {
+  spec whole = body + written(start, packet, repeats, 0)
+  for at, repeat in repeats {
+    invariant done == if at > 0 { repeats[at - 1].end() } else { 0 }
+    invariant body + written(start, packet, repeats[at..], done) == whole
+
     put_literal(edit body, packet[done..repeat.offset])
     leb128.put(edit body, u64(start - repeat.source.start))
     leb128.put(edit body, u64(repeat.source.size()))
@@ -52,6 +73,20 @@ pub fn pack(start: Position, packet: [u8], repeats: [Repeat], edit body: List<u8
   }
 
   if done < packet.size { put_literal(edit body, packet[done..]) }
+  prove body == whole
+  prove body[old body.size..][4..] == written(start, packet, repeats, 0)
+  proof written_is_read(start, packet, repeats, 0)
+  proof replaced_is_packet(packet, repeats, 0)
+}
+
+// Whether an origin is the packet's own byte at an offset, or where a repeat says that it's from.
+pub spec fn is_origin_of(origin: Origin, packet: [u8], offset: Int, repeats: [Repeat]) -> Bool {
+  match origin {
+    :given(byte) => packet.get(offset) == byte
+    :copied(position) => any repeat in repeats {
+      repeat.source.has(position) and position - repeat.source.start == offset - repeat.offset
+    }
+  }
 }
 
 // Returns a size that the body seldom passes, so that its frame is only allocated once.
@@ -70,11 +105,27 @@ fn put_literal(edit body: List<u8>, bytes: [u8]) {
 pub fn parse(start: Position, body: [u8]) -> Packed? {
   claim if result is some(parsed) { parsed.span.start == start }
 
+  // It accepts any body that a sender could have made, and gives it its meaning.
+  claim if origins.of_packed(start, body) is some(meant) and start + meant.size < 1 << 56 {
+    result is some(parsed)
+      and parsed.origins() == meant
+      and parsed.span.size() == meant.size
+      and parsed.checksum == body.load_le32(0)
+      and every piece in parsed.pieces { piece.size() > 0 }
+  }
+
   checksum = try body.le32(0)
   var pieces = List<Piece>(), at = 4, end = start
   pieces.reserve_exact(8)
   while at < body.size {
     invariant end - start == pieces.sum(piece => piece.size())
+    invariant 4 <= at <= body.size
+    invariant end - start == pieces.flat_map(piece => piece.origins()).size
+    invariant if origins.of_packed(start, body) is some(meant) {
+      from_literal(start, body[at..]) is some(rest)
+        and meant == pieces.flat_map(piece => piece.origins()) + rest
+        and every piece in pieces { piece.size() > 0 }
+    }
 
     literal_size = try wire.read_number(body, edit at, body.size)
     literal = try body.slice(at, at + literal_size)

@@ -97,6 +97,12 @@ pub fn open(message: [u8]) -> Message? {
 pub fn read_number(body: [u8], edit at: Int, limit: Size) -> Size? {
   claim if result is some(number) { number <= limit and 0 <= old at < at <= body.size }
 
+  claim if 0 <= old at <= body.size
+      and split_number(body[old at..]) is some((number, rest))
+      and number <= limit {
+    result == number and body[at..] == rest
+  }
+
   // It reads what leb128.put wrote, and stops where that did.
   claim every number: Size {
     if number <= limit and appears_at(body, leb128.encoding(number), old at) {
@@ -108,4 +114,20 @@ pub fn read_number(body: [u8], edit at: Int, limit: Size) -> Size? {
 
   number = try leb128.read(body, edit at)
   if number <= u64(limit) { Int(number) } else { none }
+}
+
+// The LEB128 number that some bytes begin with, and the bytes after it.
+pub spec fn split_number(bytes: [u8]) -> (Int, [u8])? {
+  opaque
+
+  claim if result is some((number, rest)) { number >= 0 and rest.size < bytes.size }
+
+  size = leb128.end(bytes, 0)
+  if size == 0 { none } else { (Int(leb128.first(bytes)), bytes[size..]) }
+}
+
+pub proof fn number_is_read(number: Size, rest: [u8]) {
+  claim split_number(leb128.encoding(number) + rest) == (number, rest)
+
+  leb128.reads_back(leb128.encoding(number) + rest, u64(number))
 }
