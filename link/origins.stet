@@ -1,9 +1,45 @@
 // What a frame means, for the claims at both ends to agree on. None of this is built.
 
-import ./wire { split_number }
+import crc
+import ./history { History }
+import ./spans { SpanSet }
+import ./wire { Message, split_number }
 
 // Where one byte of a packet comes from: the frame itself, or a position in the stream.
 pub spec type Origin = given(u8) | copied(Int)
+
+// Whether these origins give exactly a packet's bytes, when they're read against a history.
+pub spec fn give(origins: [Origin], packet: [u8], history: History) -> Bool {
+  origins.size == packet.size and every offset, origin in origins {
+    packet[offset] == match origin {
+      :given(byte) => byte
+      :copied(position) => history.byte_at(position)
+    }
+  }
+}
+
+// Whether every byte that's copied is from a set of positions.
+pub spec fn copy_only(origins: [Origin], allowed: SpanSet) -> Bool {
+  every origin in origins {
+    if origin is :copied(position) { allowed.has(position) }
+  }
+}
+
+// The origin of each byte of a frame's packet. It's none unless a sender could have made the frame.
+pub spec fn of_frame(frame: Message) -> List<Origin>? {
+  origins = try match frame.header.kind {
+    :opening | :literal => some(given(frame.body))
+    :packed => of_packed(frame.header.position, frame.body)
+    :report | :request => none
+  }
+
+  if frame.header.position + origins.size < 1 << 56 { origins } else { none }
+}
+
+// Only a packed frame has a checksum of its packet.
+pub spec fn checksum_fits(frame: Message, packet: [u8]) -> Bool {
+  frame.header.kind != :packed or frame.body.le32(0) == crc.crc32c_of(0, packet)
+}
 
 pub spec fn given(bytes: [u8]) -> List<Origin> { bytes.map(byte => Origin.given(byte)) }
 

@@ -1,7 +1,10 @@
 // The end of a link that turns frames back into packets.
 
+part proofs/receiver
+
 import crc
 import ./history { History, HistorySize }
+import ./origins
 import ./packed { Packed }
 import ./report { Report }
 import ./request
@@ -60,6 +63,34 @@ pub fn Receiver.decode(edit self, frame: [u8]) -> List<u8> fails Undelivered {
     fails :duplicate or (succeeds and result == message.body)
   }
 
+  // A packet is exactly what its frame stands for, read against the bytes that the receiver held.
+  claim if succeeds
+      and wire.open(frame) is some(message)
+      and origins.of_frame(message) is some(meant) {
+    origins.give(meant, result, old @history) and origins.copy_only(meant, old @held)
+  }
+
+  // A sender's frame is never called damaged, and one that needs a literal names its own packet.
+  claim if wire.open(frame) is some(message) and origins.of_frame(message) is some(meant) {
+    not fails :damaged
+      and if fails :needs_literal(span, _) {
+        span.start == message.header.position and span.size() == meant.size
+      }
+  }
+
+  // Nor is it refused when the receiver has all that it refers to, unless it's a repeat.
+  claim every packet: List<u8> {
+    if wire.open(frame) is some(message)
+        and old @session == message.header.session
+        and origins.checksum_fits(message, packet)
+        and origins.of_frame(message) is some(meant)
+        and origins.give(meant, packet, old @history)
+        and origins.copy_only(meant, old @held)
+        and packet.size <= @history.size {
+      succeeds or fails :duplicate
+    }
+  }
+
   // A packet is only rebuilt from bytes of its own session that the receiver still held.
   claim if succeeds
       and wire.open(frame) is some(message)
@@ -92,6 +123,10 @@ pub fn Receiver.decode(edit self, frame: [u8]) -> List<u8> fails Undelivered {
   if header.kind == :packed {
     parsed = packed.parse(header.position, body) else fail :damaged
     @join(header)
+    prove if old @session != header.session and origins.copy_only(parsed.origins(), @held) {
+      every origin in parsed.origins() { origin is :given(_) }
+    }
+
     packet = @expand(parsed) catch cause {
       if cause == :different { @start_over(parsed.span.start) }
 
@@ -137,6 +172,13 @@ pub fn Receiver.request(self, wanted: Span) -> List<u8> { request.seal(@session 
 
 // Follows a frame's session, if it isn't the current one.
 fn Receiver.join(edit self, header: wire.Header) {
+  claim @session == header.session and @history.size == old @history.size
+  claim if old @session == header.session {
+    identical(self, old self)
+  } else {
+    @held.spans.is_empty()
+  }
+
   if @session == header.session { return }
   @session = header.session
 
@@ -153,6 +195,23 @@ fn Receiver.start_over(edit self, gaps_from: Position) {
 // Rebuilds a packet from its pieces.
 fn Receiver.expand(self, parsed: Packed) -> List<u8> fails Cause {
   claim if succeeds { result.size == parsed.span.size() }
+  claim if succeeds {
+    origins.give(parsed.origins(), result, @history) and origins.copy_only(parsed.origins(), @held)
+  }
+
+  claim if (fails :missing or fails :overwritten)
+      and every piece in parsed.pieces { piece.size() > 0 } {
+    not origins.copy_only(parsed.origins(), @held)
+  } by {
+    references_are_copied(parsed.pieces, @held)
+  }
+
+  claim fails :too_large == (parsed.span.size() > @history.size)
+  claim every packet: List<u8> {
+    if fails :different and origins.give(parsed.origins(), packet, @history) {
+      crc.crc32c(0, packet) != parsed.checksum
+    }
+  }
 
   // No packet comes from a reference to bytes that never arrived, or that have been overwritten.
   claim if succeeds {
@@ -175,6 +234,10 @@ fn Receiver.expand(self, parsed: Packed) -> List<u8> fails Cause {
   packet.reserve_exact(parsed.span.size())
   for at, piece in parsed.pieces {
     invariant packet.size == parsed.pieces[..at].sum(each => each.size())
+
+    spec done = parsed.pieces[..at].flat_map(each => each.origins())
+
+    invariant origins.give(done, packet, @history) and origins.copy_only(done, @held)
 
     match piece {
       :literal(bytes) => packet.extend(bytes)

@@ -4,6 +4,7 @@ import ./boundaries { Boundaries }
 import ./history { History, HistorySize }
 import ./known { Known }
 import ./matcher { Matcher }
+import ./origins
 import ./packed
 import ./report { Report }
 import ./request
@@ -57,6 +58,20 @@ pub fn Sender.new(session: u32, history_size: HistorySize) -> Sender {
 // Returns the frame to send in place of a packet.
 pub fn Sender.encode(edit self, packet: [u8]) -> List<u8> {
   claim result.size <= packet.size + wire.header_size
+
+  // The frame stands for exactly this packet, at the end of the stream. Each byte that it doesn't
+  // carry is in history that the receiver has confirmed, and that neither end has overwritten.
+  claim wire.open(result) is some(frame)
+    and frame.header.session == @session
+    and frame.header.position == old @history.end
+    and origins.checksum_fits(frame, packet)
+    and origins.of_frame(frame) is some(meant)
+    and origins.give(meant, packet, old @history)
+    and origins.copy_only(meant, old @confirmed)
+    and (frame.header.kind != :packed or packet.size <= @reach)
+    and every origin in meant {
+      if origin is :copied(position) { 1 <= old @history.end - position <= @reach }
+    }
 
   // The history gets the packet, as far as it fits, and keeps the earlier bytes that still fit.
   claim @history.end == old @history.end + packet.size
