@@ -39,6 +39,8 @@ pub unique type Sender {
   // The smaller of the two ends' histories, once a report has said what the other is.
   reach: HistorySize,
 } where reach <= history.size
+  claim @boundaries.is_valid()
+  claim @boundaries.end() == @history.end and @boundaries.history_size() == @history.size
 
 // The session tells this sender's stream from an earlier one's, so choose it at random.
 pub fn Sender.new(session: u32, history_size: HistorySize) -> Sender {
@@ -94,6 +96,13 @@ pub fn Sender.encode(edit self, packet: [u8]) -> List<u8> {
         and repeat.source.end <= start
     }
   }
+
+  claim @boundaries.edges
+    == if packet.is_empty() {
+      old @boundaries.edges
+    } else {
+      old @boundaries.edges + [@history.end]
+    }
 
   claim identical(@confirmed, old @confirmed)
 
