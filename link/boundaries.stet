@@ -37,6 +37,14 @@ pub spec fn Boundaries.history_size(self) -> Int { 64 * @older.words.size }
 pub spec fn Boundaries.end(self) -> Int { @edges.last() else 0 }
 pub spec fn Boundaries.window_start(self) -> Int { max(0, @end() - @history_size()) }
 
+// Whether one whole packet lies between two positions.
+pub spec fn Boundaries.has_packet(self, start: Int, end: Int) -> Bool {
+  start < end
+    and (any edge in @edges { edge == start })
+    and (any edge in @edges { edge == end })
+    and every edge in @edges { not (start < edge < end) }
+}
+
 // Whether the three rings agree with `edges`, as far back as the history goes.
 pub spec fn Boundaries.is_valid(self) -> Bool {
   @has_edges() and @has_starts() and @has_stretches() and @has_older()

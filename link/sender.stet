@@ -153,7 +153,26 @@ pub fn Sender.handle_feedback(edit self, feedback: [u8]) -> List<List<u8>> fails
     }
   }
 
-  claim identical(@history, old @history)
+  claim identical(@history, old @history) and identical(@boundaries, old @boundaries)
+  claim @session == old @session
+
+  // Whatever the feedback says, each frame that's returned is a packet as it was first sent.
+  claim if succeeds {
+    every frame in result { @is_resent(frame) }
+  }
+
+  // A request gets the packets that it asks for, if any of them is left.
+  claim if wire.open(feedback) is some(message)
+      and message.header.kind == :request
+      and message.header.session == @session
+      and request.parse(message) is some(wanted)
+      and wanted.start <= @history.end {
+    if succeeds {
+      @answers(wanted, result)
+    } else {
+      fails :overwritten and @answers(wanted, []) and wanted.start < @history.window().start
+    }
+  }
 
   message = wire.open(feedback) else fail :damaged
   if not wire.is_feedback(message.header.kind) { fail :damaged }
@@ -169,10 +188,30 @@ pub fn Sender.handle_feedback(edit self, feedback: [u8]) -> List<List<u8>> fails
 fn Sender.resend(self, wanted: Span) -> List<List<u8>> fails BadFeedback {
   require wanted.start <= @history.end
 
+  claim if succeeds {
+    @answers(wanted, result) and every frame in result { @is_resent(frame) }
+  } else {
+    fails :overwritten and @answers(wanted, []) and wanted.start < @history.window().start
+  }
+
   window = @history.window()
   var frames = List<List<u8>>(), packet = List<u8>()
   var start = @boundaries.first_in(Span { start: max(wanted.start, window.start), end: window.end })
   while start < min(wanted.end, window.end) {
+    invariant max(wanted.start, window.start) <= start <= window.end
+      and @boundaries.edges.has(start)
+    invariant every frame in frames { @is_resent(frame) }
+    invariant every frame in frames {
+      wanted.has(position_of(frame)) and position_of(frame) < start
+    }
+
+    invariant every i in 1..frames.size { position_of(frames[i - 1]) < position_of(frames[i]) }
+    invariant every edge in @boundaries.edges {
+      if max(wanted.start, window.start) <= edge < start {
+        any frame in frames { position_of(frame) == edge }
+      }
+    }
+
     end = @boundaries.first_in(Span { start: start + 1, end: window.end })
     packet.clear()
     @history.read(Span { start, end }, edit packet)
@@ -201,6 +240,38 @@ fn Sender.confirm(edit self, report: Report) {
 }
 
 fn Sender.literal_frame(self, position: Position, packet: [u8]) -> List<u8> {
+  claim result.size == packet.size + wire.header_size
+  claim wire.open(result) is some(frame)
+    and frame.header.kind is :opening | :literal
+    and frame.header.session == @session
+    and frame.header.position == position
+    and frame.body == packet
+
   kind: wire.Kind = if @reported_end == 0 { :opening } else { :literal }
   wire.seal(Header { kind, session: @session, position }, packet)
 }
+
+// The claims above are written in terms of these definitions.
+
+// Whether a frame is a literal copy of one whole packet in the history, at that packet's position.
+spec fn Sender.is_resent(self, frame: [u8]) -> Bool {
+  wire.open(frame) is some(message)
+    and message.header.kind is :opening | :literal
+    and message.header.session == @session
+    and message.header.position >= @history.window().start
+    and @boundaries.has_packet(message.header.position, message.header.position + message.body.size)
+    and @history.has_at(message.header.position, message.body)
+}
+
+// Whether there's one frame, in order, for each packet of the history that begins in a span.
+spec fn Sender.answers(self, wanted: Span, frames: [List<u8>]) -> Bool {
+  (every frame in frames { wanted.has(position_of(frame)) })
+    and (every i in 1..frames.size { position_of(frames[i - 1]) < position_of(frames[i]) })
+    and every start in @boundaries.edges {
+      if wanted.has(start) and @history.window().has(start) {
+        any frame in frames { position_of(frame) == start }
+      }
+    }
+}
+
+spec fn position_of(frame: [u8]) -> Int { wire.open(frame)?.header.position else -1 }
