@@ -8,7 +8,7 @@ import ./origins
 import ./packed { Packed }
 import ./report { Report }
 import ./request
-import ./spans { Position, Span, SpanSet }
+import ./spans { Position, Span, SpanSet, are_apart, max_spans }
 import ./wire
 
 // Why a frame gave no packet.
@@ -117,6 +117,25 @@ pub fn Receiver.decode(edit self, frame: [u8]) -> List<u8> fails Undelivered {
     }
   }
 
+  // A frame shows how far the stream has got, so that what's missing before its end is a gap. Its
+  // packet is no longer awaited if it was delivered, and is only a repeat if it wasn't awaited.
+  claim if wire.open(frame) is some(message) and origins.of_frame(message) is some(meant) {
+    start = message.header.position
+    @session == message.header.session
+      and @history.end >= start + meant.size
+      and every position in start..start + meant.size {
+        (fails :needs_literal(_, _) or not @awaits(position))
+          and (not fails :duplicate or (old @held).has(position))
+      }
+  }
+
+  // While a sender's frames agree with each other, the receiver keeps track of what it has had.
+  claim every packet: List<u8> {
+    if wire.open(frame) is some(message) and (old self).agrees_with(message, packet) {
+      @follows_on(old self)
+    }
+  }
+
   wire.Message { header, body } = wire.open(frame) else fail :damaged
   if wire.is_feedback(header.kind) { fail :damaged }
 
@@ -148,6 +167,12 @@ pub fn Receiver.decode(edit self, frame: [u8]) -> List<u8> fails Undelivered {
 // Returns the spans of the packets that are missing from the history, oldest first. A lost packet
 // shows here once a later frame has arrived.
 pub fn Receiver.gaps(self) -> List<Span> {
+  claim every position: Position {
+    (any gap in result { gap.has(position) }) == (position < @history.end and @awaits(position))
+  }
+
+  claim are_apart(result)
+
   window = @history.window()
   if @gaps_from >= window.end { return [] }
   @held.gaps(Span { start: max(@gaps_from, window.start), end: window.end })
@@ -265,6 +290,13 @@ fn Receiver.accept(edit self, start: Position, packet: [u8]) fails Undelivered {
 
   claim @session == old @session
   claim if succeeds { @has_stored(old self, start, packet) } else { identical(self, old self) }
+  claim if fails {
+    fails :duplicate and every position in start..start + packet.size { @held.has(position) }
+  }
+
+  claim @history.end >= start + packet.size and @history.size == old @history.size
+  claim every position in start..start + packet.size { not @awaits(position) }
+  claim if (old self).holds_nothing_but(start, packet) { @follows_on(old self) }
 
   span = Span { start, end: start + packet.size }
   if span.size() > 0 and @held.covers(span) {
@@ -283,6 +315,8 @@ fn Receiver.store(edit self, start: Position, bytes: [u8]) {
   require start + bytes.size < 1 << 56
 
   claim @session == old @session and @has_stored(old self, start, bytes)
+  claim @history.end >= start + bytes.size and @follows_on(old self)
+  claim every position in start..start + bytes.size { not @awaits(position) }
 
   @history.write(start, bytes)
   if @held.add(Span { start, end: start + bytes.size }) is some(forgotten) {
@@ -293,6 +327,35 @@ fn Receiver.store(edit self, start: Position, bytes: [u8]) {
 }
 
 // The claims above are written in terms of these definitions.
+
+// Whether the byte at a position is missing, and would be reported as a gap once a later one came.
+spec fn Receiver.awaits(self, position: Int) -> Bool {
+  position >= max(@gaps_from, @history.window().start) and not @held.has(position)
+}
+
+// Whether nothing that had arrived has become a gap, and no gap was given up on while it was in the
+// history and there was room to remember it.
+spec fn Receiver.follows_on(self, earlier: Receiver) -> Bool {
+  @history.size == earlier.history.size
+    and @history.end >= earlier.history.end
+    and (@gaps_from == earlier.gaps_from or earlier.held.spans.size == max_spans)
+    and every position: Position { earlier.awaits(position) or not @awaits(position) }
+}
+
+// Whether a frame could stand for a packet, for all that the receiver knows of its session.
+spec fn Receiver.agrees_with(self, frame: wire.Message, packet: [u8]) -> Bool {
+  @session == frame.header.session
+    and origins.checksum_fits(frame, packet)
+    and origins.of_frame(frame) is some(meant)
+    and (origins.give(meant, packet, @history) or not origins.copy_only(meant, @held))
+    and @holds_nothing_but(frame.header.position, packet)
+}
+
+spec fn Receiver.holds_nothing_but(self, start: Int, bytes: [u8]) -> Bool {
+  every offset, byte in bytes {
+    if @held.has(start + offset) { @history.byte_at(start + offset) == byte }
+  }
+}
 
 spec fn Receiver.can_follow(self, piece: packed.Piece) -> Bool {
   if piece is :reference(source) {

@@ -20,6 +20,12 @@ pub fn Span.covers(self, other: Span) -> Bool {
 
 pub spec fn Span.has(self, position: Int) -> Bool { @start <= position < @end }
 
+// Whether some spans are in order, and none of them is empty or touches the next.
+pub spec fn are_apart(spans: [Span]) -> Bool {
+  (every span in spans { span.start < span.end })
+    and every i in 1..spans.size { spans[i - 1].end < spans[i].start }
+}
+
 // The number of separate spans that a set has room for.
 pub const max_spans = 4096
 
@@ -31,6 +37,7 @@ pub type SpanSet { pub readonly spans: List<Span> }
     every i in 0..j { @spans[i].end < @spans[j].start }
   }
 
+  claim every span in @spans { span.start < span.end }
   claim @spans.size <= max_spans
 
 pub spec fn SpanSet.has(self, position: Int) -> Bool {
@@ -129,8 +136,21 @@ pub fn SpanSet.clear(edit self) { @spans.clear() }
 
 // Returns the parts of the bounds that aren't in the set, in order.
 pub fn SpanSet.gaps(self, bounds: Span) -> List<Span> {
+  claim every position: Position {
+    (any gap in result { gap.has(position) }) == (bounds.has(position) and not @has(position))
+  }
+
+  claim are_apart(result)
+
   var gaps = List<Span>(), start = bounds.start
-  for span in @spans {
+  for at, span in @spans {
+    invariant start == if at > 0 { max(bounds.start, @spans[at - 1].end) } else { bounds.start }
+    invariant are_apart(gaps) and every gap in gaps { gap.end < start }
+    invariant every position: Position {
+      (any gap in gaps { gap.has(position) })
+        == (bounds.has(position) and position < start and not @has(position))
+    }
+
     if span.start >= bounds.end { break }
     if span.start > start { gaps.push(Span { start, end: span.start }) }
     start = max(start, span.end)
