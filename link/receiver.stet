@@ -36,17 +36,20 @@ Undelivered is Shown {
 }
 
 pub unique type Receiver {
-  session: u32?,
-  history: History,
+  internal readonly session: u32?,
+  internal readonly history: History,
   // The positions whose bytes are in the history.
-  held: SpanSet,
+  internal readonly held: SpanSet,
   // Packets before this may have been delivered and forgotten, so they don't count as gaps.
   gaps_from: Position,
 }
   // Nothing that has been overwritten counts as held.
   claim every span in @held.spans { @history.window().covers(span) }
+  claim @session is not none or @held.spans.is_empty()
 
 pub fn Receiver.new(history_size: HistorySize) -> Receiver {
+  claim result.session is none
+
   Receiver { session: none, history: History.new(history_size), held: SpanSet.new(), gaps_from: 0 }
 }
 
@@ -54,6 +57,10 @@ pub fn Receiver.new(history_size: HistorySize) -> Receiver {
 pub fn Receiver.decode(edit self, frame: [u8]) -> List<u8> fails Undelivered {
   claim never panics
   claim terminates
+
+  claim if succeeds {
+    wire.open(frame) is some(message) and @session == message.header.session
+  }
 
   // A damaged frame changes nothing, and a literal one is delivered unless it's a repeat.
   claim if wire.open(frame) is none { fails :damaged and identical(self, old self) }
@@ -188,12 +195,28 @@ pub fn Receiver.report(self, max_gaps: Size = 32) -> List<u8> {
     }
   }
 
+  // The sender reads just that.
+  claim wire.open(result) is some(message)
+    and message.header.kind == :report
+    and message.header.session == (@session else 0)
+    and Report.parse(message) is some(read_back)
+    and every position: Position {
+      if read_back.lists(position) { @held.has(position) }
+    }
+
   // Before its first frame a receiver holds nothing, which is true of any session.
   Report.of(@history, @held, max_gaps).seal(@session else 0)
 }
 
 // Returns a message that asks the sender for the packets that begin in a span, as literal frames.
-pub fn Receiver.request(self, wanted: Span) -> List<u8> { request.seal(@session else 0, wanted) }
+pub fn Receiver.request(self, wanted: Span) -> List<u8> {
+  claim wire.open(result) is some(message)
+    and message.header.kind == :request
+    and message.header.session == (@session else 0)
+    and request.parse(message) == wanted
+
+  request.seal(@session else 0, wanted)
+}
 
 // Follows a frame's session, if it isn't the current one.
 fn Receiver.join(edit self, header: wire.Header) {
@@ -287,6 +310,7 @@ fn Receiver.expand(self, parsed: Packed) -> List<u8> fails Cause {
 // Adds a packet to the history, unless it's there already.
 fn Receiver.accept(edit self, start: Position, packet: [u8]) fails Undelivered {
   require start + packet.size < 1 << 56
+  proved require @session is not none
 
   claim @session == old @session
   claim if succeeds { @has_stored(old self, start, packet) } else { identical(self, old self) }
@@ -313,6 +337,7 @@ fn Receiver.accept(edit self, start: Position, packet: [u8]) fails Undelivered {
 
 fn Receiver.store(edit self, start: Position, bytes: [u8]) {
   require start + bytes.size < 1 << 56
+  proved require @session is not none
 
   claim @session == old @session and @has_stored(old self, start, bytes)
   claim @history.end >= start + bytes.size and @follows_on(old self)

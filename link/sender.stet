@@ -28,12 +28,12 @@ BadFeedback is Shown {
 }
 
 pub unique type Sender {
-  session: u32,
-  history: History,
-  boundaries: Boundaries,
+  internal readonly session: u32,
+  internal readonly history: History,
+  internal readonly boundaries: Boundaries,
   matcher: Matcher,
   // The positions that the receiver has said that it holds.
-  confirmed: SpanSet,
+  internal readonly confirmed: SpanSet,
   // Where the latest report ended. The packets after it are still on their way.
   reported_end: Position,
   // The smaller of the two ends' histories, once a report has said what the other is.
@@ -45,6 +45,9 @@ pub unique type Sender {
 // The session tells this sender's stream from an earlier one's, so choose it at random.
 pub fn Sender.new(session: u32, history_size: HistorySize) -> Sender {
   claim result.confirmed.spans.is_empty()
+  claim result.session == session
+    and result.history.size == history_size
+    and result.boundaries.edges == [0]
 
   Sender {
     session,
@@ -104,7 +107,7 @@ pub fn Sender.encode(edit self, packet: [u8]) -> List<u8> {
       old @boundaries.edges + [@history.end]
     }
 
-  claim identical(@confirmed, old @confirmed)
+  claim identical(@confirmed, old @confirmed) and @session == old @session
 
   start = @history.end
   end = Position.of(start + packet.size) else panic("a session can't carry 2^56 bytes")

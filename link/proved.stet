@@ -1,0 +1,176 @@
+// Both ends and the line between them, for the rules that no one call can state.
+//
+// Each method is one thing that can happen, and makes the real calls. Every method keeps Link's
+// claims, so those hold after any run of any length. Nothing leaves the line, and any message on it
+// may arrive at any time, so that covers messages that are lost, repeated or out of order.
+//
+// The package's users can't import this file.
+
+import ./history { History, HistorySize }
+import ./origins
+import ./receiver { Receiver }
+import ./report { Report }
+import ./sender { Sender }
+import ./spans { Position, Span }
+import ./wire
+
+// What has crossed the link, which the real ends can't afford to remember.
+pub data Record {
+  // The packets that the sender was given, laid end to end, and the place of each.
+  stream: List<u8> = [],
+  packets: List<Span> = [],
+  // The packets that a receiver has delivered.
+  delivered: List<Span> = [],
+}
+
+pub unique type Link {
+  pub readonly sender: Sender,
+  pub readonly receiver: Receiver,
+  pub readonly record: Record,
+  // Every message that either end has made.
+  pub readonly frames: List<List<u8>>,
+  pub readonly feedback: List<List<u8>>,
+}
+  claim @record.is_known_to(@sender)
+  claim @record.is_held_by(@receiver, @sender.session)
+  claim every frame in @frames { @record.has_frame(frame, @sender.session) }
+  claim every message in @feedback { @record.bears_out(message, @sender.session) }
+
+// Starts a sender. The receiver may be new, or may have followed any other session, in any state.
+pub fn Link.new(session: u32, history_size: HistorySize, take receiver: Receiver) -> Link {
+  proved require receiver.session != session
+
+  sender = Sender.new(session, history_size)
+  Link { sender, receiver, record: Record {}, frames: [], feedback: [] }
+}
+
+pub fn Link.restart_receiver(edit self, history_size: HistorySize) {
+  @receiver = Receiver.new(history_size)
+}
+
+pub fn Link.send(edit self, packet: [u8]) {
+  claim @record.stream == old @record.stream + packet
+  claim @record.packets
+    == old @record.packets + [Span { start: old @sender.history.end, end: @sender.history.end }]
+
+  // Rule 2: the frame only refers to bytes that were delivered, and that a report has confirmed.
+  claim @frames.last() is some(frame)
+    and wire.open(frame) is some(message)
+    and origins.of_frame(message) is some(meant)
+    and every origin in meant {
+      if origin is :copied(position) {
+        (old @sender).confirmed.has(position) and (old @record).was_delivered(position)
+      }
+    }
+
+  start = @sender.history.end
+  frame = @sender.encode(packet)
+  @frames.push(frame)
+  @record.stream.extend(packet)
+  @record.packets.push(Span { start, end: @sender.history.end })
+}
+
+// Gives the receiver one of the sender's frames, and returns the packet if it's delivered.
+pub fn Link.deliver(edit self, frame: [u8]) -> List<u8>? {
+  proved require any sent in @frames { sent == frame }
+
+  // Rule 1: it's one whole packet that the sender was given, byte for byte, and it's this frame's.
+  claim if result is some(packet) {
+    wire.open(frame) is some(message) and @record.has_packet(message.header.position, packet)
+  }
+
+  message = wire.open(frame) else panic("a sender's frames can be opened")
+  packet = @receiver.decode(frame) catch _ { return none }
+  start = message.header.position
+  @record.delivered.push(Span { start, end: start + packet.size })
+  packet
+}
+
+// Gives the receiver any bytes at all that aren't an undamaged message of this session.
+pub fn Link.disturb(edit self, bytes: [u8]) {
+  proved require is_foreign(bytes, @sender.session)
+
+  _ = @receiver.decode(bytes) catch _ { return }
+}
+
+pub fn Link.report(edit self, max_gaps: Size) { @feedback.push(@receiver.report(max_gaps)) }
+
+pub fn Link.request(edit self, wanted: Span) { @feedback.push(@receiver.request(wanted)) }
+
+// Gives the sender some feedback, and puts what it sends again on the line.
+pub fn Link.hear(edit self, message: [u8]) {
+  proved require is_foreign(message, @sender.session) or any sent in @feedback { sent == message }
+
+  resent = @sender.handle_feedback(message) catch _ { return }
+  @frames.append(resent)
+}
+
+// The claims above are written in terms of these definitions.
+
+// Whether some bytes are damaged, or are from another session.
+spec fn is_foreign(bytes: [u8], session: u32) -> Bool {
+  wire.open(bytes)?.header.session != session
+}
+
+// Whether the sender was given exactly these bytes as a packet, at this position.
+spec fn Record.has_packet(self, start: Int, bytes: [u8]) -> Bool {
+  appears_at(@stream, bytes, start) and @has_span(start, start + bytes.size)
+}
+
+spec fn Record.has_span(self, start: Int, end: Int) -> Bool {
+  any packet in @packets { packet.start == start and packet.end == end }
+}
+
+spec fn Record.was_delivered(self, position: Int) -> Bool {
+  any packet in @delivered { packet.has(position) }
+}
+
+// Whether the sender's history and boundaries are the stream's, and all that it counts as confirmed
+// was delivered.
+spec fn Record.is_known_to(self, sender: Sender) -> Bool {
+  edges = sender.boundaries.edges
+  @stream.size == sender.history.end
+    and (every position in sender.history.window().start..@stream.size {
+      sender.history.byte_at(position) == @stream[position]
+    })
+    and (every i in 1..edges.size { @has_span(edges[i - 1], edges[i]) })
+    and every position: Position {
+      if sender.confirmed.has(position) { @was_delivered(position) }
+    }
+}
+
+// Whether all that a receiver holds of this session is the stream's, and was delivered.
+spec fn Record.is_held_by(self, receiver: Receiver, session: u32) -> Bool {
+  receiver.session != session or every position: Position {
+    if receiver.held.has(position) {
+      @stream.get(position) == receiver.history.byte_at(position) and @was_delivered(position)
+    }
+  }
+}
+
+// Whether a frame stands for one of the packets, when its references are read against the stream.
+spec fn Record.has_frame(self, frame: [u8], session: u32) -> Bool {
+  message = wire.open(frame) else return false
+  meant = origins.of_frame(message) else return false
+  start = message.header.position
+  message.header.session == session
+    and @has_span(start, start + meant.size)
+    and start + meant.size <= @stream.size
+    and origins.checksum_fits(message, @stream[start..start + meant.size])
+    and every offset, origin in meant {
+      match origin {
+        :given(byte) => byte == @stream[start + offset]
+        :copied(position) => 0 <= position < start and @stream[position] == @stream[start + offset]
+      }
+    }
+}
+
+// Whether all that some feedback reports of this session was delivered.
+spec fn Record.bears_out(self, feedback: [u8], session: u32) -> Bool {
+  message = wire.open(feedback) else return true
+  if message.header.kind != :report or message.header.session != session { return true }
+  report = Report.parse(message) else return true
+  every position: Position {
+    if report.lists(position) { @was_delivered(position) }
+  }
+}

@@ -1,0 +1,22 @@
+// The proofs cover every run. This shows that the steps that they're about can really be taken.
+test "a page crosses the proved link twice, with a loss between" {
+  var link = Link.new(1, 1024, Receiver.new(1024))
+  page = "El lago Titicaca está a 3812 metros sobre el nivel del mar."
+  link.send(page)
+  expect link.deliver(copy link.frames[0]) == page.bytes
+  link.report(32)
+  link.hear(copy link.feedback[0])
+
+  link.send("perdido")
+  link.send(page)
+  link.disturb("ruido")
+  expect link.frames[2].size < page.size
+  expect link.deliver(copy link.frames[2]) == page.bytes
+  expect link.deliver(copy link.frames[2]) is none
+
+  link.restart_receiver(2048)
+  expect link.deliver(copy link.frames[2]) is none
+  link.request(Span { start: page.size, end: page.size + 1 })
+  link.hear(copy link.feedback[1])
+  expect link.deliver(copy link.frames[3]) == "perdido".bytes
+}
