@@ -21,6 +21,8 @@ pub data Record {
   packets: List<Span> = [],
   // The packets that a receiver has delivered.
   delivered: List<Span> = [],
+  // Those since the receiver last restarted, or was given anything but this sender's frames.
+  undisturbed: List<Span> = [],
 }
 
 pub unique type Link {
@@ -33,6 +35,7 @@ pub unique type Link {
 }
   claim @record.is_known_to(@sender)
   claim @record.is_held_by(@receiver, @sender.session)
+  claim every packet in @record.undisturbed { has_had(@receiver, @sender.session, packet) }
   claim every frame in @frames { @record.has_frame(frame, @sender.session) }
   claim every message in @feedback { @record.bears_out(message, @sender.session) }
 
@@ -46,6 +49,7 @@ pub fn Link.new(session: u32, history_size: HistorySize, take receiver: Receiver
 
 pub fn Link.restart_receiver(edit self, history_size: HistorySize) {
   @receiver = Receiver.new(history_size)
+  @record.undisturbed.clear()
 }
 
 pub fn Link.send(edit self, packet: [u8]) {
@@ -79,10 +83,34 @@ pub fn Link.deliver(edit self, frame: [u8]) -> List<u8>? {
     wire.open(frame) is some(message) and @record.has_packet(message.header.position, packet)
   }
 
+  // It's delivered if it's literal, or if the receiver has room for it and all that it refers to.
+  // The one exception is a repeat of a packet that was delivered.
+  claim if wire.open(frame) is some(message)
+      and origins.of_frame(message) is some(meant)
+      and (message.header.kind != :packed or can_expand(old @receiver, @sender.session, meant)) {
+    start = message.header.position
+    (result is not none or meant.size > 0) and every position in start..start + meant.size {
+      not @receiver.awaits(position) and @record.was_delivered(position)
+    }
+  }
+
+  claim @receiver.session == @sender.session
+  claim if old @receiver.session == @sender.session { @receiver.follows_on(old @receiver) }
+  claim identical(@sender, old @sender)
+    and @frames == old @frames
+    and @record.packets == old @record.packets
+  claim every position: Position {
+    if (old @record).was_delivered(position) { @record.was_delivered(position) }
+  }
+
   message = wire.open(frame) else panic("a sender's frames can be opened")
+  spec sent = @record.stream[message.header.position..][..origins.of_frame(message)?.size else 0]
+  prove @receiver.session != @sender.session or @receiver.agrees_with(message, sent)
+
   packet = @receiver.decode(frame) catch _ { return none }
   start = message.header.position
   @record.delivered.push(Span { start, end: start + packet.size })
+  @record.undisturbed.push(Span { start, end: start + packet.size })
   packet
 }
 
@@ -90,6 +118,7 @@ pub fn Link.deliver(edit self, frame: [u8]) -> List<u8>? {
 pub fn Link.disturb(edit self, bytes: [u8]) {
   proved require is_foreign(bytes, @sender.session)
 
+  @record.undisturbed.clear()
   _ = @receiver.decode(bytes) catch _ { return }
 }
 
@@ -105,11 +134,78 @@ pub fn Link.hear(edit self, message: [u8]) {
   @frames.append(resent)
 }
 
+pub fn Link.gaps(self) -> List<Span> {
+  // No packet that has just been delivered is called a gap.
+  claim every gap in result {
+    every packet in @record.undisturbed { min(gap.end, packet.end) <= max(gap.start, packet.start) }
+  }
+
+  // Every byte that was never delivered is in one, as far as the receiver keeps track.
+  claim every position in max(
+    @receiver.gaps_from,
+    @receiver.history.window().start,
+  )..@receiver.history.end {
+    if @receiver.session == @sender.session and not @record.was_delivered(position) {
+      any gap in result { gap.has(position) }
+    }
+  }
+
+  gaps = @receiver.gaps()
+  prove every gap in gaps {
+    every packet in @record.undisturbed {
+      not (gap.has(max(gap.start, packet.start)) and packet.has(max(gap.start, packet.start)))
+    }
+  }
+
+  gaps
+}
+
+// Makes a request that gets through, as do the frames that answer it.
+pub fn Link.recover(edit self, wanted: Span) {
+  proved require @receiver.session == @sender.session
+
+  // Rule 5: whatever has happened before, that brings each packet that the sender still has.
+  claim every packet in @record.packets {
+    if wanted.has(packet.start) and @sender.history.window().has(packet.start) {
+      every position in packet.start..packet.end {
+        @record.was_delivered(position) and not @receiver.awaits(position)
+      }
+    }
+  }
+
+  resent = @sender.handle_feedback(@receiver.request(wanted)) catch _ { return }
+  @frames.extend(resent)
+  spec answered = self
+  for at, frame in resent {
+    invariant identical(@sender, answered.sender) and @frames == answered.frames
+    invariant @record.packets == answered.record.packets and @receiver.session == @sender.session
+    invariant every earlier in resent[..at] {
+      wire.open(earlier) is some(message)
+        and every position in message.header.position..message.header.position + message.body.size {
+          @record.was_delivered(position) and not @receiver.awaits(position)
+        }
+    }
+
+    _ = @deliver(frame)
+  }
+}
+
 // The claims above are written in terms of these definitions.
 
 // Whether some bytes are damaged, or are from another session.
 spec fn is_foreign(bytes: [u8], session: u32) -> Bool {
   wire.open(bytes)?.header.session != session
+}
+
+spec fn has_had(receiver: Receiver, session: u32, packet: Span) -> Bool {
+  receiver.session == session
+    and every position in packet.start..packet.end { not receiver.awaits(position) }
+}
+
+spec fn can_expand(receiver: Receiver, session: u32, meant: [origins.Origin]) -> Bool {
+  receiver.session == session
+    and meant.size <= receiver.history.size
+    and origins.copy_only(meant, receiver.held)
 }
 
 // Whether the sender was given exactly these bytes as a packet, at this position.
@@ -134,6 +230,9 @@ spec fn Record.is_known_to(self, sender: Sender) -> Bool {
       sender.history.byte_at(position) == @stream[position]
     })
     and (every i in 1..edges.size { @has_span(edges[i - 1], edges[i]) })
+    and (every packet in @packets {
+      packet.start == packet.end or sender.boundaries.has_packet(packet.start, packet.end)
+    })
     and every position: Position {
       if sender.confirmed.has(position) { @was_delivered(position) }
     }

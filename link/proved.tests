@@ -20,3 +20,12 @@ test "a page crosses the proved link twice, with a loss between" {
   link.hear(copy link.feedback[1])
   expect link.deliver(copy link.frames[3]) == "perdido".bytes
 }
+
+test "the proved link recovers from a loss" {
+  var link = Link.new(1, 1024, Receiver.new(1024))
+  for word in ["uno", "dos", "tres"] { link.send(word) }
+  _ = link.deliver(copy link.frames[2])
+  expect link.gaps() == [Span { start: 0, end: 6 }]
+  link.recover(Span { start: 0, end: 6 })
+  expect link.gaps().is_empty() and link.record.delivered.size == 3
+}

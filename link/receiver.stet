@@ -41,7 +41,7 @@ pub unique type Receiver {
   // The positions whose bytes are in the history.
   internal readonly held: SpanSet,
   // Packets before this may have been delivered and forgotten, so they don't count as gaps.
-  gaps_from: Position,
+  internal readonly gaps_from: Position,
 }
   // Nothing that has been overwritten counts as held.
   claim every span in @held.spans { @history.window().covers(span) }
@@ -130,6 +130,7 @@ pub fn Receiver.decode(edit self, frame: [u8]) -> List<u8> fails Undelivered {
     start = message.header.position
     @session == message.header.session
       and @history.end >= start + meant.size
+      and (not fails :duplicate or (meant.size > 0 and old @session == @session))
       and every position in start..start + meant.size {
         (fails :needs_literal(_, _) or not @awaits(position))
           and (not fails :duplicate or (old @held).has(position))
@@ -315,7 +316,9 @@ fn Receiver.accept(edit self, start: Position, packet: [u8]) fails Undelivered {
   claim @session == old @session
   claim if succeeds { @has_stored(old self, start, packet) } else { identical(self, old self) }
   claim if fails {
-    fails :duplicate and every position in start..start + packet.size { @held.has(position) }
+    fails :duplicate
+      and packet.size > 0
+      and every position in start..start + packet.size { @held.has(position) }
   }
 
   claim @history.end >= start + packet.size and @history.size == old @history.size
@@ -354,13 +357,13 @@ fn Receiver.store(edit self, start: Position, bytes: [u8]) {
 // The claims above are written in terms of these definitions.
 
 // Whether the byte at a position is missing, and would be reported as a gap once a later one came.
-spec fn Receiver.awaits(self, position: Int) -> Bool {
+internal spec fn Receiver.awaits(self, position: Int) -> Bool {
   position >= max(@gaps_from, @history.window().start) and not @held.has(position)
 }
 
 // Whether nothing that had arrived has become a gap, and no gap was given up on while it was in the
 // history and there was room to remember it.
-spec fn Receiver.follows_on(self, earlier: Receiver) -> Bool {
+internal spec fn Receiver.follows_on(self, earlier: Receiver) -> Bool {
   @history.size == earlier.history.size
     and @history.end >= earlier.history.end
     and (@gaps_from == earlier.gaps_from or earlier.held.spans.size == max_spans)
@@ -368,7 +371,7 @@ spec fn Receiver.follows_on(self, earlier: Receiver) -> Bool {
 }
 
 // Whether a frame could stand for a packet, for all that the receiver knows of its session.
-spec fn Receiver.agrees_with(self, frame: wire.Message, packet: [u8]) -> Bool {
+internal spec fn Receiver.agrees_with(self, frame: wire.Message, packet: [u8]) -> Bool {
   @session == frame.header.session
     and origins.checksum_fits(frame, packet)
     and origins.of_frame(frame) is some(meant)
