@@ -29,6 +29,9 @@ pub type Finder {
   // Anchors whose buckets are still loading.
   postponed: List<Postponed>,
 }
+  claim @postponed.size <= max_postponed
+
+pub spec fn Finder.is_sized_for(self, buckets: Int) -> Bool { @index.is_sized_for(buckets) }
 
 pub fn Finder.new(buckets: Size) -> Finder {
   var finder = Finder { index: Index.new(buckets), keyed: [], leads: [], postponed: [] }

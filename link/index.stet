@@ -33,6 +33,10 @@ pub type Candidate = Int where -(1 << 32) < it < 1 << 56
 // The number of buckets is a power of two.
 pub type Index { buckets: List<Bucket> } where buckets.size > 0
 
+pub spec fn Index.is_sized_for(self, buckets: Int) -> Bool {
+  @buckets.size == max(buckets, min_buckets)
+}
+
 pub fn Index.new(buckets: Size) -> Index {
   Index { buckets: List.filled(max(buckets, min_buckets), Bucket { newer: 0, older: 0 }) }
 }

@@ -18,7 +18,16 @@ const young_fraction = 16
 // faster on a school's pages, but forget short repeats when most of the traffic is new.
 pub type Matcher { trails: Trails, major: Finder, minor: Finder }
 
+// Whether its tables have the sizes that they were made with.
+pub spec fn Matcher.is_sized_for(self, history_size: Int) -> Bool {
+  @trails.listed_packets() == history_size / usual_packet_size
+    and @major.is_sized_for(history_size / 256)
+    and @minor.is_sized_for(history_size / 64)
+}
+
 pub fn Matcher.new(history_size: HistorySize) -> Matcher {
+  claim result.is_sized_for(history_size)
+
   Matcher {
     trails: Trails.new(history_size / usual_packet_size),
     major: Finder.new(history_size / 256),
@@ -29,6 +38,9 @@ pub fn Matcher.new(history_size: HistorySize) -> Matcher {
 // Returns the packet's repeats in order, and adds its anchors to the indexes.
 pub fn Matcher.find_repeats(edit self, known: Known, boundaries: Boundaries) -> List<Repeat> {
   claim known.allows_all(result, known.packet.size)
+  claim every size: HistorySize {
+    if (old self).is_sized_for(size) { @is_sized_for(size) }
+  }
 
   size = known.packet.size
   waiting = @trails.add(known.packet, boundaries.count)

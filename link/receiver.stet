@@ -47,6 +47,9 @@ pub unique type Receiver {
   claim every span in @held.spans { @history.window().covers(span) }
   claim @session is not none or @held.spans.is_empty()
 
+  // The history doesn't grow with the traffic, and a SpanSet has a limit of its own.
+  claim every method { @history.size == old @history.size }
+
 pub fn Receiver.new(history_size: HistorySize) -> Receiver {
   claim result.session is none
 

@@ -42,6 +42,10 @@ pub unique type Sender {
   claim @boundaries.is_valid()
   claim @boundaries.end() == @history.end and @boundaries.history_size() == @history.size
 
+  // No table grows with the traffic.
+  claim @matcher.is_sized_for(@history.size)
+  claim every method { @history.size == old @history.size }
+
 // The session tells this sender's stream from an earlier one's, so choose it at random.
 pub fn Sender.new(session: u32, history_size: HistorySize) -> Sender {
   claim result.confirmed.spans.is_empty()

@@ -38,6 +38,8 @@ pub type Trails {
   expected: List<Expected>,
 } where heads.size > 0 and expected.size == 1 << slot_bits
 
+pub spec fn Trails.listed_packets(self) -> Int { @heads.size }
+
 pub fn Trails.new(listed_packets: Size) -> Trails {
   require listed_packets > 0
 
@@ -71,6 +73,7 @@ pub fn Trails.follow(
   proved require known.allows(first) and known.allows_all(repeats, first.offset)
 
   claim known.allows_all(repeats, result) and first.end() <= result <= known.packet.size
+  claim @listed_packets() == (old self).listed_packets()
 
   var repeat = first, number = first_number
   loop {

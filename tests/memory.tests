@@ -1,0 +1,72 @@
+// Neither end's memory grows with the traffic. This weighs each end whole, so it also covers any
+// field that's added later.
+
+import bytes
+import nevertwice { Receiver, Sender }
+import random { Rng }
+
+const history_size = 1 << 14
+
+// What the two finders reserve: 2,048 anchors of 40 bytes each, and 16 more that are postponed.
+const batch_room = 2 * (2048 * 40 + 16 * 16)
+
+// Each kind of traffic leans on another part of the sender.
+type Traffic =
+  | noise    // Every anchor is new, so it fills the indexes.
+  | tiny     // There are too many packets to list, and too many losses to remember.
+  | popular  // Trails are followed, and their anchors are sampled and postponed.
+  | phrases  // Most anchors are leads.
+  | huge     // A packet has many batches of anchors, and is larger than the history.
+
+fn next_packet(traffic: Traffic, page: [u8], n: Int, edit rng: Rng) -> List<u8> {
+  match traffic {
+    :noise => rng.bytes(1460)
+    :tiny => rng.bytes(1)
+    :popular => copy page[n % 4 * 1400..][..1400]
+    :phrases => List.filled_by(20, _ => copy page[rng.below(600)..][..70]).flatten()
+    :huge => page.repeat(20)
+  }
+}
+
+fn weight<T: Owned>(end: T) -> Int { bytes.memory_size(end) else panic("it can't be weighed") }
+
+test "after many laps of the history, each end weighs what it did, apart from its spans" {
+  set_time_limit(120s)
+  (traffic, packets) = each(
+    (Traffic.noise, 600),
+    (Traffic.tiny, 40_000),
+    (Traffic.popular, 600),
+    (Traffic.phrases, 600),
+    (Traffic.huge, 10),
+  )
+
+  var rng = random.new(1)
+  var sender = Sender.new(1, history_size), receiver = Receiver.new(history_size)
+  (new_sender, new_receiver) = (weight(sender), weight(receiver))
+  page = rng.bytes(5600)
+
+  // Only the tiny packets are lost, which fills each end's set with its 4,096 spans of 16 bytes.
+  // Otherwise it has one, and the smallest list has room for four.
+  spans = 16 * if traffic == :tiny { 4096 } else { 4 }
+  for n in 0..packets {
+    packet = next_packet(traffic, page, n, edit rng)
+    frame = sender.encode(packet)
+    if traffic != :tiny or n % 2 == 1 { expect receiver.decode(frame) == packet }
+    if traffic != :tiny or n % 1000 == 1 {
+      _ = sender.handle_feedback(receiver.report(max_gaps: 4096))
+      expect weight(receiver) <= new_receiver + spans
+      expect weight(sender) <= new_sender + spans + batch_room
+    }
+  }
+
+  // A short packet leaves next to nothing in the batches, so even a byte for each packet would
+  // show.
+  _ = sender.encode(rng.bytes(64))
+  expect weight(sender) <= new_sender + spans + 300
+}
+
+test "a new end weighs what README.md says" {
+  size = each(1 << 10, 1 << 16, 1 << 22)
+  expect weight(Sender.new(1, size)) <= size * 13 / 10 + 400_000
+  expect weight(Receiver.new(size)) <= size + 1000
+}
