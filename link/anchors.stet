@@ -42,6 +42,8 @@ pub simd fn scan(packet: [u8], after: Size) -> Anchors {
   var blocks = List<Block>()
   blocks.reserve_exact(packet.size / block_size + 1)
   for place in first..=packet.size by block_size {
+    invariant is_unscanned_from(place)
+
     block = scan_block(packet, place)
 
     // A block always has a minor anchor, or a short packet or a run would often have none.
@@ -69,11 +71,18 @@ pub simd fn next_major(packet: [u8], after: Int) -> Size? {
   claim if result is some(place) { after < place <= packet.size }
 
   for place in after + 1..=packet.size by block_size {
+    invariant is_unscanned_from(place)
+
     major = scan_block(packet, place).major
     if major != 0 { return place + masks.first_set_bit(major) }
   }
 
   none
+}
+
+// Whether all the blocks that have been scanned so far end before a place.
+pub spec fn is_unscanned_from(place: Int) -> Bool {
+  every scan_block(scanned, first) returned _ { min(first + block_size, scanned.size + 1) <= place }
 }
 
 // Returns the anchors from a place on, for a whole block or as far as the packet goes.

@@ -82,6 +82,8 @@ pub fn Finder.sample(edit self, known: Known, until: Size) {
 
   var place = max_window_size, skipped = 0
   while place <= until {
+    invariant anchors.is_unscanned_from(min(place + skipped, until) + 1)
+
     if @postponed.size == max_postponed { @catch_up(known) }
     key = index.key_of(known.packet[place - max_window_size..place])
     @index.prefetch(key)

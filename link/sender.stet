@@ -1,5 +1,6 @@
 // The end of a link that turns packets into frames.
 
+import ./anchors
 import ./boundaries { Boundaries }
 import ./history { History, HistorySize }
 import ./known { Known }
@@ -102,6 +103,12 @@ pub fn Sender.encode(edit self, packet: [u8]) -> List<u8> {
         and start - old @reach <= repeat.source.start
         and repeat.source.end <= start
     }
+  }
+
+  // The packet is scanned in one pass: each block begins past all those before it.
+  claim never uses anchors.roll except [anchors.scan_block]
+  claim before anchors.scan_block(scanned, place) {
+    scanned.is_prefix_of(packet) and anchors.is_unscanned_from(place)
   }
 
   claim @boundaries.edges
