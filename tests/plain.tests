@@ -75,22 +75,41 @@ fn class_reading(page: [u8], pupils: Int, edit rng: Rng) -> List<List<u8>> {
 }
 
 // The two choose different references, so it's what they put on the line that is compared.
-fn expect_as_good_as_plain(packets: [List<u8>], history_size: HistorySize) {
-  var sender = Sender.new(1, history_size), receiver = Receiver.new(history_size)
-  var plain = Plain { history_size }, carried = 0, plain_carried = 0
+unique type Both { sender: Sender, receiver: Receiver, plain: Plain }
+
+// The size of some packets, and of their frames from the package and from the plain matcher.
+data Carried { packets: Int = 0, tuned: Int = 0, plain: Int = 0 }
+
+fn Both.new(history_size: HistorySize) -> Both {
+  Both {
+    sender: Sender.new(1, history_size),
+    receiver: Receiver.new(history_size),
+    plain: Plain { history_size },
+  }
+}
+
+fn Both.carry(edit self, packets: [List<u8>]) -> Carried {
+  var carried = Carried {}
   for n, packet in packets {
-    frame = sender.encode(packet)
-    expect receiver.decode(frame) == packet
-    carried += frame.size
-    plain_carried += plain.encode(packet)
+    frame = @sender.encode(packet)
+    expect @receiver.decode(frame) == packet
+    carried.packets += packet.size
+    carried.tuned += frame.size
+    carried.plain += @plain.encode(packet)
     if n % 2 == 1 {
-      _ = sender.handle_feedback(receiver.report())
-      plain.confirmed_end = plain.stream.size
+      _ = @sender.handle_feedback(@receiver.report())
+      @plain.confirmed_end = @plain.stream.size
     }
   }
 
-  expect plain_carried < plain.stream.size / 2
-  expect carried <= plain_carried + plain.stream.size / 50
+  carried
+}
+
+fn expect_as_good_as_plain(packets: [List<u8>], history_size: HistorySize) {
+  var both = Both.new(history_size)
+  carried = both.carry(packets)
+  expect carried.plain < carried.packets / 2
+  expect carried.tuned <= carried.plain + carried.packets / 50
 }
 
 const real_text: [u8] = embed "../link/receiver.stet"
@@ -107,6 +126,50 @@ test "so do generated pages, of few letters or many" {
   letters = each(2, 4, 26, 256)
   page = List.filled_by(8000, _ => u8(rng.below(letters)))
   expect_as_good_as_plain(class_reading(page, 12, edit rng), 1 << 15)
+}
+
+fn cut(page: [u8], size: Int) -> List<List<u8>> { page.chunks(size).map(piece => copy piece) }
+
+fn shuffled(take packets: List<List<u8>>, edit rng: Rng) -> List<List<u8>> {
+  rng.shuffle(edit packets)
+  packets
+}
+
+// Returns both matchers once a page has been fetched so many times. The history holds four copies.
+fn after_fetching(page: [u8], fetches: Int) -> Both {
+  var both = Both.new(1 << 17)
+  for _ in 0..fetches { _ = both.carry(cut(page, 1500)) }
+  both
+}
+
+test "short pieces of a page save as much in any order, while its first copy is in the history" {
+  set_time_limit(120s)
+  (fetches, piece_size) = (each(1, 3), each(64, 100, 300, 1000))
+
+  // The two have different anchors, so on one page either may be luckier with the shortest pieces.
+  runs = List.filled_by(8, seed => {
+    var rng = random.new(seed)
+    page = rng.bytes(30_000)
+    var both = after_fetching(page, fetches)
+    both.carry(shuffled(cut(page, piece_size), edit rng))
+  })
+
+  expect runs.sum(run => run.tuned - run.plain) <= runs.sum(run => run.packets) / 50
+}
+
+// This is where the tuning lost most, since the later copies are only indexed every few hundred
+// bytes. The limits are a few points over what it takes now, so that it can't get worse unnoticed.
+test "once that copy has gone, they cost more than the plain matcher's, but only the first time" {
+  set_time_limit(120s)
+  var rng = random.new(each(0..3))
+  page = rng.bytes(30_000)
+  var both = after_fetching(page, 8)
+  (piece_size, max_percent) = each((100, 100), (300, 42), (600, 18), (1000, 8))
+  first = both.carry(shuffled(cut(page, piece_size), edit rng))
+  expect first.tuned <= first.packets * max_percent / 100
+
+  second = both.carry(shuffled(cut(page, piece_size), edit rng))
+  expect second.tuned <= second.plain + second.packets / 50
 }
 
 fn hex(digits: Str) -> List<u8> { codec.from_hex(digits) else panic("it isn't hex") }
