@@ -167,6 +167,9 @@ pub fn Boundaries.number_at(self, position: Position) -> PacketNumber {
     }
 
     half = choices / 2
+
+    // It's a listed packet, so the ring still has its start.
+    prove if is_listed { @start_of(number + half) == @edges[number + half] }
     number += half * Int(@start_of(number + half) <= position)
     choices -= half
   }

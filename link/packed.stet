@@ -66,6 +66,9 @@ pub fn pack(start: Position, packet: [u8], repeats: [Repeat], edit body: List<u8
     invariant done == if at > 0 { repeats[at - 1].end() } else { 0 }
     invariant body + written(start, packet, repeats[at..], done) == whole
 
+    // This pass writes the first part of what's left.
+    prove repeats[at..].first() == repeat and repeats[at..][1..] == repeats[at + 1..]
+    prove packet.slice(done, repeat.offset) == packet[done..repeat.offset]
     put_literal(edit body, packet[done..repeat.offset])
     leb128.put(edit body, u64(start - repeat.source.start))
     leb128.put(edit body, u64(repeat.source.size()))

@@ -176,6 +176,20 @@ pub fn Link.recover(edit self, wanted: Span) {
   resent = @sender.handle_feedback(@receiver.request(wanted)) catch _ { return }
   @frames.extend(resent)
   spec answered = self
+
+  // Each of those packets is one of the frames, since no two packets begin at the same place.
+  prove every packet in @record.packets {
+    if packet.size() > 0
+        and wanted.has(packet.start)
+        and @sender.history.window().has(packet.start) {
+      any frame in resent {
+        wire.open(frame) is some(message)
+          and message.header.position == packet.start
+          and message.body.size == packet.size()
+      }
+    }
+  }
+
   for at, frame in resent {
     invariant identical(@sender, answered.sender) and @frames == answered.frames
     invariant @record.packets == answered.record.packets and @receiver.session == @sender.session

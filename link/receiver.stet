@@ -178,6 +178,9 @@ pub fn Receiver.decode(edit self, frame: [u8]) -> List<u8> fails Undelivered {
 // Returns the spans of the packets that are missing from the history, oldest first. A lost packet
 // shows here once a later frame has arrived.
 pub fn Receiver.gaps(self) -> List<Span> {
+  claim never panics
+  claim terminates
+
   claim every position: Position {
     (any gap in result { gap.has(position) }) == (position < @history.end and @awaits(position))
   }
@@ -192,6 +195,9 @@ pub fn Receiver.gaps(self) -> List<Span> {
 // Returns a message that tells the sender which bytes it may refer to, and which are missing. It
 // lists the latest gaps, up to max_gaps, and confirms nothing that's before an older one.
 pub fn Receiver.report(self, max_gaps: Size = 32) -> List<u8> {
+  claim never panics
+  claim terminates
+
   // A report only lists what the receiver holds.
   claim before Report.seal(sealed, _) {
     every position: Position {

@@ -67,10 +67,14 @@ pub fn Sender.new(session: u32, history_size: HistorySize) -> Sender {
 
 // Returns the frame to send in place of a packet.
 pub fn Sender.encode(edit self, packet: [u8]) -> List<u8> {
+  // Whatever feedback it has had, its only panic is the one below, at the end of the session.
+  claim never panics except [Sender.encode]
+  claim terminates
+
   claim result.size <= packet.size + wire.header_size
 
   // The frame stands for exactly this packet, at the end of the stream. Each byte that it doesn't
-  // carry is in history that the receiver has confirmed, and that neither end has overwritten.
+  // carry is in history that the receiver has confirmed, and that's still within reach.
   claim wire.open(result) is some(frame)
     and frame.header.session == @session
     and frame.header.position == old @history.end

@@ -1,7 +1,7 @@
 part of boundaries
 
 spec fn Boundaries.has_edges(self) -> Bool {
-  @edges.size == @count + 1 and @edges[0] == 0 and every j in 0..@edges.size {
+  @edges.size == @count + 1 and @edges[0] == 0 and @count <= @end() and every j in 0..@edges.size {
     every i in 0..j { @edges[i] < @edges[j] }
   }
 }
