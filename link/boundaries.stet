@@ -75,7 +75,6 @@ pub fn Boundaries.add(edit self, packet: Span) {
   spec first_new = packet.start.ceil_div(stretch_size)
   spec first_kept = max(0, packet.end - @history_size()) / stretch_size
   for stretch in packet.start.ceil_div(stretch_size)..packet.end.ceil_div(stretch_size) {
-    invariant @stretches.size == old @stretches.size
     invariant every each in first_kept..stretch {
       @number_in(each) == if each < first_new { (old self).number_in(each) } else { @count }
     }
@@ -147,7 +146,6 @@ pub fn Boundaries.number_at(self, position: Position) -> PacketNumber {
   is_last = (stretch + 1) * stretch_size >= @start_of(@count)
   var number = max(@stretches[@stretch_slot(stretch)], @oldest())
   var choices = (if is_last { @count } else { @stretches[@stretch_slot(stretch + 1)] + 1 }) - number
-  prove if is_listed { @start_of(@count) == @end() }
   prove if is_listed {
     @stretches[@stretch_slot(stretch)] == @number_in(stretch)
       and @number_in(stretch) < @count
@@ -216,7 +214,6 @@ fn StartBits.add(edit self, packet: Span) {
 
   var position = packet.start
   while position < packet.end {
-    invariant packet.start <= position <= packet.end and @words.size == old @words.size
     invariant every each in kept_from..packet.end {
       @has(each) == ((old self).has(each) and not (packet.start <= each < position))
     }
@@ -239,14 +236,7 @@ fn StartBits.add(edit self, packet: Span) {
   }
 
   first = @word_at(packet.start)
-  spec cleared = self
   @words[first] |= u64(1) << (packet.start % 64)
-  prove every each in kept_from..packet.end {
-    @has(each) == (cleared.has(each) or each == packet.start)
-  } by {
-    sets_bit(cleared.words[first], packet.start % 64, each % 64)
-    if each != packet.start { bits_differ(each, packet.start, @words.size) }
-  }
 }
 
 fn StartBits.first_in(self, span: Span) -> Position {
@@ -256,8 +246,6 @@ fn StartBits.first_in(self, span: Span) -> Position {
 
   var position: Int = span.start
   while position < span.end {
-    invariant position >= span.start and every each in span.start..position { not @has(each) }
-
     later = @words[@word_at(position)] >> (position % 64)
     proof finds_bit(@words[@word_at(position)], position % 64, 63)
     prove every each in position..position + 64 - position % 64 {

@@ -150,14 +150,7 @@ pub fn Link.gaps(self) -> List<Span> {
     }
   }
 
-  gaps = @receiver.gaps()
-  prove every gap in gaps {
-    every packet in @record.undisturbed {
-      not (gap.has(max(gap.start, packet.start)) and packet.has(max(gap.start, packet.start)))
-    }
-  }
-
-  gaps
+  @receiver.gaps()
 }
 
 // Makes a request that gets through, as do the frames that answer it.
@@ -175,7 +168,7 @@ pub fn Link.recover(edit self, wanted: Span) {
 
   resent = @sender.handle_feedback(@receiver.request(wanted)) catch _ { return }
   @frames.extend(resent)
-  spec answered = self
+  spec packets = @record.packets
 
   // Each of those packets is one of the frames, since no two packets begin at the same place.
   prove every packet in @record.packets {
@@ -191,8 +184,7 @@ pub fn Link.recover(edit self, wanted: Span) {
   }
 
   for at, frame in resent {
-    invariant identical(@sender, answered.sender) and @frames == answered.frames
-    invariant @record.packets == answered.record.packets and @receiver.session == @sender.session
+    invariant @record.packets == packets and @receiver.session == @sender.session
     invariant every earlier in resent[..at] {
       wire.open(earlier) is some(message)
         and every position in message.header.position..message.header.position + message.body.size {

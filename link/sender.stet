@@ -218,12 +218,13 @@ fn Sender.resend(self, wanted: Span) -> List<List<u8>> fails BadFeedback {
   while start < min(wanted.end, window.end) {
     invariant max(wanted.start, window.start) <= start <= window.end
       and @boundaries.edges.has(start)
+
+    // Each frame runs from one packet's start to the next, so it's a packet that was sent.
     invariant every frame in frames { @is_resent(frame) }
     invariant every frame in frames {
       wanted.has(position_of(frame)) and position_of(frame) < start
     }
 
-    invariant every i in 1..frames.size { position_of(frames[i - 1]) < position_of(frames[i]) }
     invariant every edge in @boundaries.edges {
       if max(wanted.start, window.start) <= edge < start {
         any frame in frames { position_of(frame) == edge }

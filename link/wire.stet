@@ -108,8 +108,6 @@ pub fn read_number(body: [u8], edit at: Int, limit: Size) -> Size? {
     if number <= limit and appears_at(body, leb128.encoding(number), old at) {
       result == number and at == old at + leb128.encoding(number).size
     }
-  } by {
-    leb128.reads_back(body[old at..], u64(number))
   }
 
   number = try leb128.read(body, edit at)
@@ -128,6 +126,4 @@ pub spec fn split_number(bytes: [u8]) -> (Int, [u8])? {
 
 pub proof fn number_is_read(number: Size, rest: [u8]) {
   claim split_number(leb128.encoding(number) + rest) == (number, rest)
-
-  leb128.reads_back(leb128.encoding(number) + rest, u64(number))
 }

@@ -39,8 +39,6 @@ proof fn bits_differ(a: Int, b: Int, words: Int) {
   require 0 <= a, 0 <= b, a != b, a - b < 64 * words, b - a < 64 * words
 
   claim a % 64 != b % 64 or a / 64 % words != b / 64 % words
-
-  if a % 64 == b % 64 { slots_differ(a / 64, b / 64, words) }
 }
 
 proof fn clears_bits(word: u64, from: Int, count: Int, bit: Int) {
@@ -48,12 +46,6 @@ proof fn clears_bits(word: u64, from: Int, count: Int, bit: Int) {
 
   claim has_bit(word & ~((~u64(0) >> (64 - count)) <<% from), bit)
     == (has_bit(word, bit) and not (from <= bit < from + count)) by bits
-}
-
-proof fn sets_bit(word: u64, set: Int, bit: Int) {
-  require 0 <= set < 64, 0 <= bit < 64
-
-  claim has_bit(word | (u64(1) << set), bit) == (has_bit(word, bit) or bit == set) by bits
 }
 
 proof fn finds_bit(word: u64, from: Int, bit: Int) {

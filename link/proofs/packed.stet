@@ -24,17 +24,11 @@ proof fn written_is_read(start: Position, packet: [u8], repeats: [Repeat], from:
     == replaced(packet, repeats, from)
 
   if repeats.first() is some(repeat) {
-    literal = packet.slice(from, repeat.offset) else []
     later = written(start, packet, repeats[1..], repeat.end())
     sized = leb128.encoding(repeat.source.size()) + later
-    reference = leb128.encoding(start - repeat.source.start) + sized
-    wire.number_is_read(literal.size, literal + reference)
     wire.number_is_read(start - repeat.source.start, sized)
     wire.number_is_read(repeat.source.size(), later)
     written_is_read(start, packet, repeats[1..], repeat.end())
-  } else {
-    rest = packet.slice(from, packet.size) else []
-    wire.number_is_read(rest.size, rest)
   }
 }
 

@@ -13,8 +13,6 @@ proof fn references_are_copied(pieces: [packed.Piece], held: SpanSet) {
     earlier = pieces[..pieces.size - 1].flat_map(piece => piece.origins())
     all = pieces.flat_map(piece => piece.origins())
     references_are_copied(pieces[..pieces.size - 1], held)
-    prove all == earlier + last.origins()
-    prove if origins.copy_only(all, held) { origins.copy_only(earlier, held) }
     if last is :reference(source) {
       prove every position in source.start..source.end {
         if origins.copy_only(all, held) { held.has(position) }
