@@ -47,19 +47,38 @@ A history's size is a power of two from 1 KiB to 4 GiB. If the two ends' sizes d
 Messages have checksums, and no signatures. If strangers can write to the line, put the link inside a tunnel. The format is described at the top of wire.stet, packed.stet, report.stet and request.stet, in link/.
 
 ## What's proved
+link/proved.stet joins a real sender to a real receiver. These hold for any run of it, in which messages are lost, repeated, reordered or damaged, other sessions' messages arrive, and the receiver restarts:
+- A packet that's delivered is one whole packet that the sender was given, byte for byte, whatever the fingerprints say. That includes packets that are sent again.
+- A frame only refers to bytes that a receiver has delivered, and that a report has confirmed.
+- A frame's packet is delivered, unless it's a repeat, if the frame is literal or if the receiver has room for the packet and holds all that it refers to.
+- If a request and its answer get through, each packet that begins in its span and is still in the sender's history has then been delivered, and is in no gap. That leaves out empty packets, and a receiver that's following no session or another one.
+- No gap has a byte of a packet that the receiver has delivered since it last restarted, or was given anything but this sender's frames.
+
+**Those proofs suppose** that a damaged message fails its CRC-32C, that nobody forges one, and that each new sender has a new session. The checksum misses about one in 2^32 messages that are damaged at random.
+
+These hold for each call, whatever messages came before it:
 - A frame is never more than 16 bytes longer than its packet.
-- Each run that the sender replaces is equal, byte for byte, to the history that it refers to, whatever the fingerprints say. That history is confirmed, and the sender hasn't overwritten it.
-- The sender only counts a byte as confirmed once a report for its session lists it, and a report only lists bytes that the receiver holds.
-- The sender's history has the packets that it encoded, and whatever the receiver holds is from packets that it delivered, in the same session.
+- Each frame, report and request is read as it was written.
+- Each run that the sender replaces is equal, byte for byte, to the history that it refers to, which the sender hasn't overwritten.
 - The receiver delivers no packet that refers to bytes which never arrived or have been overwritten.
-- No message can make `decode` or `handle_feedback` panic or loop forever, short of running out of memory.
+- The sender only counts a byte as confirmed once a report for its session lists it, and a report only lists bytes that the receiver holds.
+- A request is answered with one literal frame for each packet that begins in its span and is still in the history, in order, and with nothing else.
+- `gaps` lists exactly the bytes that the receiver doesn't hold, in the part of its history that it's keeping track of.
+- The histories and the sender's tables never change size, and neither end has more than 4,096 spans.
+- `encode` looks for anchors in at most one pass, in blocks of 64 places that only go forward. A last block that's short is worked out from a whole block's bytes, so those may be read twice.
+- No message can make `decode`, `gaps`, `report`, `handle_feedback` or a later `encode` panic or loop forever, short of running out of memory. `encode` only panics if one session would pass 2^56 bytes.
 
 ## What's only tested
-- That each message is read as it was written. The proofs above stop at the bytes on the wire, so a packet's whole round trip is tested, against a plain model, on a line that loses, repeats, reorders and damages messages while both ends restart. A rebuilt packet is also checked against the original's CRC-32C on every call.
-- That repeats are found, about as well as by a plain matcher that looks up every anchor, and that the scanner agrees with a plain version.
-- That gaps are listed, and that requests fill them with the packets that were lost.
+- That the bytes on the wire are the documented format. The proofs only show that the two ends agree.
+- That repeats are found, and that a report does confirm what arrived. A sender that replaced nothing would meet every claim. The savings are within 2% of the traffic's size of a plain matcher's, which looks up every anchor, on pages that come in order, and on short pieces in any order while the page's first copy is in the history. After that, pieces of 100, 300, 600 and 1,000 bytes are held to 100%, 42%, 18% and 8% of their size the first time that they come, on random pages, and to the plain matcher's cost plus 2% the second time.
+- That the scanner agrees with a plain version.
+- That the sender keeps its references within a smaller receiver's history.
+- Which part of its history a receiver keeps track of: where that begins for a new session or after a restart, and that it ends with the latest frame.
+- That a whole sender or receiver doesn't grow, including the sender's two batches of anchors. Both are weighed under five kinds of traffic. That leaves out their lists' spare room, and what a call frees before it returns.
+- That a packet as large as the history doesn't take long to compare.
 
-That memory is fixed and that each packet is fingerprinted in at most one pass are how the code is built, and aren't proved. `encode` panics if one session would pass 2^56 bytes.
+## What's checked as it runs
+Each message is checked against its CRC-32C, and each rebuilt packet against the original's. If a new sender reuses a session, that second check is all that keeps a wrong packet from being delivered.
 
 ## Speed
 Anchors find where a repeat begins. The sender then follows the earlier copy from packet to packet (link/trails.stet), so most of a repeated page is only compared, and most of the time goes in waiting for the history to come from memory.
