@@ -103,12 +103,14 @@ pub fn Link.deliver(edit self, frame: [u8]) -> List<u8>? {
     if (old @record).was_delivered(position) { @record.was_delivered(position) }
   }
 
-  message = wire.open(frame) else panic("a sender's frames can be opened")
-  spec sent = @record.stream[message.header.position..][..origins.of_frame(message)?.size else 0]
-  prove @receiver.session != @sender.session or @receiver.agrees_with(message, sent)
+  // The receiver's history is part of the stream, so it never finds that the two differ.
+  prove if wire.open(frame) is some(message) and origins.of_frame(message) is some(meant) {
+    sent = @record.stream[message.header.position..][..meant.size]
+    @receiver.session != @sender.session or @receiver.agrees_with(message, sent)
+  }
 
   packet = @receiver.decode(frame) catch _ { return none }
-  start = message.header.position
+  start = wire.open(frame)?.header.position else panic("a frame that's delivered can be opened")
   @record.delivered.push(Span { start, end: start + packet.size })
   @record.undisturbed.push(Span { start, end: start + packet.size })
   packet
