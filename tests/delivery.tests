@@ -32,6 +32,18 @@ test "a repeated frame or a damaged one gives no packet" {
   expect receiver.decode(frame) fails :duplicate
 }
 
+test "a repeated frame is a duplicate, even once the bytes that it refers to are overwritten" {
+  var sender = Sender.new(1, 1024), receiver = Receiver.new(1024)
+  page = "El lago Titicaca. ".repeat(35)
+  _ = receiver.decode(sender.encode(page))
+  _ = sender.handle_feedback(receiver.report())
+
+  // The second copy overwrites the start of the first.
+  frame = sender.encode(page)
+  expect frame.size < 100 and receiver.decode(frame) == page.bytes
+  expect receiver.decode(frame) fails :duplicate
+}
+
 test "a new sender's packets aren't taken for repeats, even if it reuses the session" {
   var first = Sender.new(1, 1024), second = Sender.new(each(1, 2), 1024)
   var receiver = Receiver.new(1024)
