@@ -140,6 +140,13 @@ pub fn Receiver.decode(edit self, frame: [u8]) -> List<u8> fails Undelivered {
       }
   }
 
+  // A packet that the receiver still holds is neither delivered nor asked for again.
+  claim every packet: List<u8> {
+    if wire.open(frame) is some(message) and (old self).is_repeat(message, packet) {
+      fails :duplicate and identical(self, old self)
+    }
+  }
+
   // While a sender's frames agree with each other, the receiver keeps track of what it has had.
   claim every packet: List<u8> {
     if wire.open(frame) is some(message) and (old self).agrees_with(message, packet) {
@@ -386,6 +393,16 @@ internal spec fn Receiver.agrees_with(self, frame: wire.Message, packet: [u8]) -
     and origins.of_frame(frame) is some(meant)
     and (origins.give(meant, packet, @history) or not origins.copy_only(meant, @held))
     and @holds_nothing_but(frame.header.position, packet)
+}
+
+// Whether a frame stands for a packet that isn't empty, and all of which the receiver holds.
+spec fn Receiver.is_repeat(self, frame: wire.Message, packet: [u8]) -> Bool {
+  @agrees_with(frame, packet)
+    and origins.of_frame(frame)?.size == packet.size
+    and packet.size > 0
+    and every position in frame.header.position..frame.header.position + packet.size {
+      @held.has(position)
+    }
 }
 
 spec fn Receiver.holds_nothing_but(self, start: Int, bytes: [u8]) -> Bool {
