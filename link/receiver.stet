@@ -167,6 +167,11 @@ pub fn Receiver.decode(edit self, frame: [u8]) -> List<u8> fails Undelivered {
     packet = @expand(parsed) catch cause {
       if cause == :different { @start_over(parsed.span.start) }
 
+      // A packet stays in the history for longer than the bytes that it was rebuilt from.
+      if @read_held(parsed.span) is some(earlier) and crc.crc32c(0, earlier) == parsed.checksum {
+        fail :duplicate
+      }
+
       // This leaves a gap where the packet belongs.
       @store(parsed.span.end, [])
       fail :needs_literal(parsed.span, cause)
@@ -341,10 +346,7 @@ fn Receiver.accept(edit self, start: Position, packet: [u8]) fails Undelivered {
   claim every position in start..start + packet.size { not @awaits(position) }
   claim if (old self).holds_nothing_but(start, packet) { @follows_on(old self) }
 
-  span = Span { start, end: start + packet.size }
-  if span.size() > 0 and @held.covers(span) {
-    var earlier = List<u8>()
-    @history.read(span, edit earlier)
+  if @read_held(Span { start, end: start + packet.size }) is some(earlier) {
     if earlier == packet { fail :duplicate }
 
     // Only a new sender that has reused the session can put other bytes at the same position.
@@ -352,6 +354,19 @@ fn Receiver.accept(edit self, start: Position, packet: [u8]) fails Undelivered {
   }
 
   @store(start, packet)
+}
+
+// Returns a span's bytes, unless it's empty or any of them isn't held.
+fn Receiver.read_held(self, span: Span) -> List<u8>? {
+  claim (result is not none) == (span.size() > 0 and @held.has_all(span))
+  claim if result is some(bytes) {
+    bytes.size == span.size() and @history.has_at(span.start, bytes)
+  }
+
+  if span.size() == 0 or not @held.covers(span) { return none }
+  var bytes = List<u8>()
+  @history.read(span, edit bytes)
+  bytes
 }
 
 fn Receiver.store(edit self, start: Position, bytes: [u8]) {

@@ -42,6 +42,13 @@ test "a late reference to overwritten history is refused, even if the same bytes
   expect receiver.decode(reference(200, "aaa", 1)) == "aaa".bytes
 }
 
+test "a frame that can't be followed is only a repeat if the same packet is in its place" {
+  var receiver = Receiver.new(1024)
+  _ = receiver.decode(literal(100, "uno"))
+  expect receiver.decode(reference(100, "uno", 0)) fails :duplicate
+  expect receiver.decode(reference(100, "dos", 0)) fails :needs_literal(_, :missing)
+}
+
 test "histories that differ give no packet, and the receiver stops vouching for its own" {
   var receiver = Receiver.new(1024)
   _ = receiver.decode(literal(0, "uno"))
