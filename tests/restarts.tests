@@ -22,3 +22,44 @@ test "a page that a restarted receiver refused gets through after a report, howe
   _ = sender.handle_feedback(receiver.report())
   expect receiver.decode(sender.encode(page)) == page
 }
+
+// Gives the receiver about half of some frames, in any order.
+fn deliver_some(edit receiver: Receiver, take frames: List<List<u8>>, edit rng: random.Rng) {
+  rng.shuffle(edit frames)
+  for frame in frames {
+    if rng.chance(0.5) {
+      _ = receiver.decode(frame) catch _ { [] }
+    }
+  }
+}
+
+test "however the history was lost, no packet is refused again once that's reported" (seed: u64) {
+  var rng = random.new(seed), sender = Sender.new(1, 1 << 14), receiver = Receiver.new(1 << 14)
+  packets = List.filled_by(12, _ => rng.bytes(32 + rng.below(300)))
+  frames = packets.map(packet => sender.encode(packet))
+  deliver_some(edit receiver, frames, edit rng)
+  early_report = receiver.report()
+  _ = sender.handle_feedback(early_report)
+
+  if rng.chance(0.5) {
+    receiver = Receiver.new(1024 << rng.below(5))
+  } else {
+    var other = Sender.new(2, 1024)
+    _ = receiver.decode(other.encode("otra sesión"))
+  }
+
+  later = List.filled_by(rng.below(10), _ => sender.encode("hola"))
+  deliver_some(edit receiver, frames + later, edit rng)
+
+  max_gaps = rng.below(4)
+  for _ in packets {
+    packet = packets[rng.below(packets.size)]
+    delivered = receiver.decode(sender.encode(packet)) catch _ {
+      _ = sender.handle_feedback(receiver.report(max_gaps))
+      _ = sender.handle_feedback(early_report)
+      receiver.decode(sender.encode(packet))
+    }
+
+    expect delivered == packet
+  }
+}
