@@ -42,6 +42,8 @@ pub unique type Receiver {
   internal readonly held: SpanSet,
   // Packets before this may have been delivered and forgotten, so they don't count as gaps.
   internal readonly gaps_from: Position,
+  // The end of the latest bytes that the sender has counted on, and that weren't here.
+  disowned_until: Position,
 }
   // Nothing that has been overwritten counts as held.
   claim every span in @held.spans { @history.window().covers(span) }
@@ -53,7 +55,13 @@ pub unique type Receiver {
 pub fn Receiver.new(history_size: HistorySize) -> Receiver {
   claim result.session is none
 
-  Receiver { session: none, history: History.new(history_size), held: SpanSet.new(), gaps_from: 0 }
+  Receiver {
+    session: none,
+    history: History.new(history_size),
+    held: SpanSet.new(),
+    gaps_from: 0,
+    disowned_until: 0,
+  }
 }
 
 // Returns the packet that a frame stands for. Frames may be lost, repeated or out of order.
@@ -172,6 +180,8 @@ pub fn Receiver.decode(edit self, frame: [u8]) -> List<u8> fails Undelivered {
         fail :duplicate
       }
 
+      @disown_missing(parsed)
+
       // This leaves a gap where the packet belongs.
       @store(parsed.span.end, [])
       fail :needs_literal(parsed.span, cause)
@@ -227,7 +237,7 @@ pub fn Receiver.report(self, max_gaps: Size = 32) -> List<u8> {
     }
 
   // Before its first frame a receiver holds nothing, which is true of any session.
-  Report.of(@history, @held, max_gaps).seal(@session else 0)
+  Report.of(@history, @held, max_gaps, @disowned_until).seal(@session else 0)
 }
 
 // Returns a message that asks the sender for the packets that begin in a span, as literal frames.
@@ -260,6 +270,22 @@ fn Receiver.start_over(edit self, gaps_from: Position) {
   @held.clear()
   @history.rewind()
   @gaps_from = gaps_from
+  @disowned_until = 0
+}
+
+// Has every later report take back what a frame refers to and isn't here. It may have been
+// confirmed before a restart, and now be in a gap that's too old for a report to list.
+fn Receiver.disown_missing(edit self, parsed: Packed) {
+  claim identical(self, Receiver { ..old self, disowned_until: @disowned_until })
+  claim every piece in parsed.pieces {
+    if piece is :reference(source) { @held.has_all(source) or source.end <= @disowned_until }
+  }
+
+  for piece in parsed.pieces {
+    if piece is :reference(source) and not @held.covers(source) {
+      @disowned_until = max(@disowned_until, source.end)
+    }
+  }
 }
 
 // Rebuilds a packet from its pieces.

@@ -3,17 +3,17 @@
 // Its header has the end of the receiver's window as its position. Its body is LEB128 numbers:
 //
 //   the size of the receiver's history
-//   how far the oldest byte that it holds is from the end
+//   how far the oldest byte that the sender may count on is from the end
 //   for each of its latest spans, newest first, the size of the gap after it and then its own size
 
 import leb128
 import ./history { History, HistorySize }
-import ./spans { Span, SpanSet }
+import ./spans { Position, Span, SpanSet }
 import ./wire { Header, Message }
 
 pub type Report {
   pub readonly history_size: HistorySize,
-  // The receiver holds nothing outside this.
+  // The report takes back whatever was confirmed outside this.
   pub readonly bounds: Span,
   // All that it holds from the first of these on, oldest first. It may hold more before them.
   pub readonly latest: List<Span>,
@@ -22,13 +22,22 @@ pub type Report {
   claim every i in 1..@latest.size { @latest[i - 1].end <= @latest[i].start }
 
 // Describes the latest spans of a history that are held, with at most so many gaps between them.
-pub fn Report.of(history: History, held: SpanSet, max_gaps: Size) -> Report {
+// Before disowned_until, only what it lists stays confirmed.
+pub fn Report.of(
+  history: History,
+  held: SpanSet,
+  max_gaps: Size,
+  disowned_until: Position,
+) -> Report {
   proved require every span in held.spans { span.end <= history.end }
 
+  latest = held.spans.last_items(max_gaps + 1)
+  held_from = held.spans.first()?.start else history.end
+  listed_from = latest.first()?.start else history.end
   Report {
     history_size: history.size,
-    bounds: Span { start: held.spans.first()?.start else history.end, end: history.end },
-    latest: held.spans.last_items(max_gaps + 1),
+    bounds: Span { start: disowned_until.clamp(held_from, listed_from), end: history.end },
+    latest,
   }
 }
 

@@ -63,3 +63,22 @@ test "however the history was lost, no packet is refused again once that's repor
     expect delivered == packet
   }
 }
+
+test "what arrived after the missing bytes stays confirmed" {
+  var rng = random.new(1), sender = Sender.new(1, 1 << 16), receiver = Receiver.new(1 << 16)
+  (forgotten, kept) = (rng.bytes(1400), rng.bytes(1400))
+  _ = receiver.decode(sender.encode(forgotten))
+  _ = sender.handle_feedback(receiver.report())
+
+  receiver = Receiver.new(1 << 16)
+  _ = receiver.decode(sender.encode(kept))
+  _ = sender.encode("perdido")
+  refused = sender.encode(forgotten)
+  _ = sender.handle_feedback(receiver.report())
+
+  expect receiver.decode(refused) fails :needs_literal(_, :missing)
+  _ = receiver.decode(sender.encode("hola"))
+  _ = sender.handle_feedback(receiver.report(max_gaps: 0))
+  frame = sender.encode(kept)
+  expect frame.size < 30 and receiver.decode(frame) == kept
+}
