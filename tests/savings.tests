@@ -70,6 +70,18 @@ test "a popular page is still replaced after its first copy is overwritten, whil
   }
 }
 
+test "a page that's fetched again and again, with no pause, can be found from its middle" {
+  var link = Link.new(1 << 17, 1 << 17)
+  page = noise(10, 4200)
+  for _ in 0..70 {
+    _ = link.carry(page, 1400)
+    link.confirm()
+  }
+
+  // The history has thirty copies of this.
+  expect link.carry(page[2000..3400], 1400) <= 10
+}
+
 test "what either end has overwritten is sent in full" {
   (sender_size, receiver_size) = each((1 << 12, 1 << 16), (1 << 16, 1 << 12))
   var link = Link.new(sender_size, receiver_size)
