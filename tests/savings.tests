@@ -82,6 +82,28 @@ test "a page that's fetched again and again, with no pause, can be found from it
   expect link.carry(page[2000..3400], 1400) <= 10
 }
 
+test "however often a page was fetched, its long pieces are found in any order" (seed: u64) {
+  set_time_limit(120s)
+  var rng = random.new(seed)
+  reach: HistorySize = 1 << 17
+  var link = Link.new(reach << rng.below(3), reach)
+
+  // The page is fixed, since about one random piece in a hundred has no major anchor at all.
+  page = noise(10, 4200)
+
+  // The pauses are on both sides of where a copy stops being young. The history is lapped twice.
+  max_pause = 1 << rng.below(16)
+  var sent = 0
+  while sent < 2 * reach {
+    pause = List.filled(rng.below(max_pause), u8(0))
+    _ = link.carry(page, 1400) + link.carry(pause, 1400)
+    link.confirm()
+    sent += page.size + pause.size
+  }
+
+  for piece in reverse page[200..].chunks(1400).list() { expect link.carry(piece, 1400) < 50 }
+}
+
 test "what either end has overwritten is sent in full" {
   (sender_size, receiver_size) = each((1 << 12, 1 << 16), (1 << 16, 1 << 12))
   var link = Link.new(sender_size, receiver_size)
