@@ -9,10 +9,12 @@ import ./finder { Finder, batch_size }
 import ./history { HistorySize }
 import ./known { Known, min_repeat_size }
 import ./packed { Repeat }
+import ./spans { Position }
 import ./trails { Trails, long_repeat_size }
 
-// A copy that's within this fraction of the history will last nearly as long as a new one would.
-const young_fraction = 16
+// The stream is cut into eras, with at least this many to a history. Two copies from one era are
+// overwritten at nearly the same time.
+const eras_per_history = 16
 
 // Each index has room for a whole history's anchors, at two to a bucket. Smaller ones are about 3%
 // faster on a school's pages, but forget short repeats when most of the traffic is new.
@@ -52,13 +54,18 @@ pub fn Matcher.find_repeats(edit self, known: Known, boundaries: Boundaries) -> 
     repeats.reserve_exact(8)
     done = @trails.follow(known, boundaries, first, trail.number, edit repeats)
 
-    // A page that stays popular has to be found after its earlier copy has been overwritten.
-    age = known.reachable.end - trail.position
-    if age > known.reachable.size() / young_fraction { @major.sample(known, done) }
+    // A page that stays popular has to be found after its earlier copies have been overwritten, so
+    // it's indexed once in each era.
+    if not is_in_this_era(known, trail.position) { @major.sample(known, done) }
   }
 
   if size - done >= min_repeat_size { @search(known, boundaries, done, edit repeats) }
   repeats
+}
+
+fn is_in_this_era(known: Known, position: Position) -> Bool {
+  era_bits = max(0, (known.reachable.size() / eras_per_history).bit_width() - 1)
+  position >> era_bits == known.reachable.end >> era_bits
 }
 
 // Appends the repeats that anchors find from an offset on.

@@ -91,7 +91,7 @@ test "however often a page was fetched, its long pieces are found in any order" 
   // The page is fixed, since about one random piece in a hundred has no major anchor at all.
   page = noise(10, 4200)
 
-  // The pauses are on both sides of where a copy stops being young. The history is lapped twice.
+  // The pauses may be much shorter than an era, or longer. The history is lapped twice.
   max_pause = 1 << rng.below(16)
   var sent = 0
   while sent < 2 * reach {
