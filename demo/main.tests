@@ -11,3 +11,14 @@ test "every packet arrives, and the line carries under a tenth of the pages" {
   expect carried + carried_back < fetched / 10 and lost > 0
   expect printed.contains("\nEach of the")
 }
+
+fn new_link(seed: u64) -> Link {
+  Link { town: Sender.new(1, 1024), school: Receiver.new(1024), rng: random.new(seed) }
+}
+
+test "a packet that's lost when no other follows it still arrives" {
+  var link = new_link(1)
+  _lost = link.town.encode("adiós")
+  for _ in 0..5 { link.catch_up() }
+  expect link.delivered == ["adiós".bytes]
+}
