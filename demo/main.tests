@@ -22,3 +22,15 @@ test "a packet that's lost when no other follows it still arrives" {
   for _ in 0..5 { link.catch_up() }
   expect link.delivered == ["adiós".bytes]
 }
+
+test "whichever frames are lost, the timer brings each packet once" (seed: u64, losses: [Bool; 6]) {
+  var link = new_link(seed)
+  packets = List.filled_by(losses.size, n => concat(["paquete {n}"]))
+  for n, packet in packets {
+    frame = link.town.encode(packet)
+    if not losses[n] { link.carry_frame(frame) }
+  }
+
+  for _ in 0..10 { link.catch_up() }
+  expect link.delivered.sorted() == packets
+}
