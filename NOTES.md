@@ -20,7 +20,7 @@
 - Not every repeat is found. Bytes that were sent as part of a long repeat are only indexed every few hundred bytes. So once their first copy has left the history, a shorter piece of them that comes by itself is often sent in full once more.
 - A repeated frame is refused while its packet is in the receiver's history. It's delivered again if the packet has left it, if the receiver has restarted, or if the packet is empty.
 - An empty packet takes no room in the stream, so its loss leaves no gap.
-- A lost packet only shows as a gap once a later frame arrives. To get such packets sooner, request a span that runs past the end.
+- A lost packet only shows as a gap once a later frame arrives. An empty packet's frame will do. A request may also run past the end, but one from a receiver that has had no frame of the session is ignored.
 - A gap whose packet has left either history can't be filled, so don't wait for the gaps to run out.
 - A gap is dropped once it's older than the receiver's history. Each end also remembers at most 4,096 separate spans, and forgets the earliest.
 - A request is answered with the whole packets that begin in its span and are still in the sender's history. It only fails if there are none and the span begins before that history.

@@ -37,7 +37,7 @@ demo/main.stet is a fuller program, with thirty pupils on a lossy line.
 | `sender.encode(packet)` | Returns the frame to send, which is at most 16 bytes (`header_size`) longer than the packet. |
 | `receiver.decode(frame)` | Returns the packet. It fails with `:damaged`, `:duplicate`, or `:needs_literal(span, cause)` if the frame refers to history that the receiver doesn't have. |
 | `receiver.report()` | Returns a message that says what has arrived and what hasn't. Send one about once for each round trip, since nothing is replaced until it has been reported. |
-| `receiver.gaps()` | Lists the spans whose packets were lost or couldn't be decoded. |
+| `receiver.gaps()` | Lists the spans whose packets were lost or couldn't be decoded. A loss only shows once a later frame arrives, so have the sender encode an empty packet when the line goes quiet. |
 | `receiver.request(span)` | Returns a message that asks for a span's packets as literal bytes. If it's lost, ask again. |
 | `sender.handle_feedback(message)` | Takes a report or a request, and returns any frames to send in answer. It fails with `:damaged`, `:never_sent`, or `:overwritten` if the packets have left the history. |
 | `is_feedback(message)` | Says whether a message is for the sender, on a line that has a link in each direction. |

@@ -31,7 +31,7 @@ fn Link.carry_frame(edit self, frame: [u8]) {
 
   // A frame that gives no packet is as good as lost. If it's needed, it shows up as a gap.
   packet = @school.decode(frame) catch _ { return }
-  @delivered.push(packet)
+  if not packet.is_empty() { @delivered.push(packet) }
 }
 
 fn Link.carry_feedback(edit self, feedback: [u8]) {
@@ -45,6 +45,8 @@ fn Link.carry_feedback(edit self, feedback: [u8]) {
 
 // A real program does this on a timer, about once for each round trip.
 fn Link.catch_up(edit self) {
+  // A loss only shows as a gap once a later frame arrives, and an empty packet's will do.
+  @carry_frame(@town.encode([]))
   for gap in @school.gaps() { @carry_feedback(@school.request(gap)) }
   @carry_feedback(@school.report())
 }
