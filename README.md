@@ -52,7 +52,7 @@ link/proved.stet joins a real sender to a real receiver. These hold for any run 
 - A frame only refers to bytes that a receiver has delivered, and that a report has confirmed.
 - A frame's packet is delivered, unless it's a repeat, if the frame is literal or if the receiver has room for the packet and holds all that it refers to.
 - If a request and its answer get through, each packet that begins in its span and is still in the sender's history has then been delivered, and is in no gap. That leaves out empty packets, and a receiver that's following no session or another one.
-- No gap has a byte of a packet that the receiver has delivered since it last restarted, or was given anything but this sender's frames.
+- No gap has a byte of a packet that the receiver has delivered since it last restarted, or was given a message of another session.
 
 **Those proofs suppose** that a damaged message fails its CRC-32C, that nobody forges one, and that each new sender has a new session. The checksum misses about one in 2^32 messages that are damaged at random.
 

@@ -21,7 +21,7 @@ pub data Record {
   packets: List<Span> = [],
   // The packets that a receiver has delivered.
   delivered: List<Span> = [],
-  // Those since the receiver last restarted, or was given anything but this sender's frames.
+  // Those since the receiver last restarted, or was given a message of another session.
   undisturbed: List<Span> = [],
 }
 
@@ -120,7 +120,7 @@ pub fn Link.deliver(edit self, frame: [u8]) -> List<u8>? {
 pub fn Link.disturb(edit self, bytes: [u8]) {
   proved require is_foreign(bytes, @sender.session)
 
-  @record.undisturbed.clear()
+  if wire.open(bytes) is not none { @record.undisturbed.clear() }
   _ = @receiver.decode(bytes) catch _ { return }
 }
 
