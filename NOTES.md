@@ -2,7 +2,10 @@
 
 ## Open questions
 - **Should a lost packet be sent again without being asked for?** SPEC.md says that the receiver "can request" bytes. So nothing is resent until the caller asks, since TCP above the link would resend it too.
-- **Can anyone forge messages on the line?** SPEC.md only speaks of loss, so messages have checksums and no signatures. A line that strangers can write to needs a tunnel around it.
+- **Can anyone forge messages on the line?** SPEC.md only speaks of loss, so messages have checksums and no signatures. A line that strangers can write to needs a tunnel around it. One forged frame with a far position ends the savings and the gaps until either end restarts.
+- **Should the package choose the session?** The caller does, so that the package needs no permissions. One that reuses a session can be given a wrong packet (see the README). The alternative is for `Sender.new` to use `Random`.
+- **Should a late frame from an old sender be refused?** SPEC.md doesn't speak of restarts. Sessions have no order, so the receiver follows whichever it saw last, and forgets its history and its gaps. The alternative is sessions that count up, which needs a clock or a saved counter at the sender.
+- **Should the answer to one request have a limit?** It has none, so one request can ask for the whole history again. For 16 MiB of one-byte packets, that takes 900 MiB. The alternative is to answer with the first few packets, and have the receiver ask again.
 - **May a faster sender choose other references?** The tuning ticket is taken to allow it, as long as the format and the delivered packets stay the same. It puts fewer bytes on the line for web pages, but more for short pieces of a popular page that come out of order (see the rules below).
 
 ## Rules that must always hold
@@ -18,6 +21,8 @@
 - Packets are delivered as their frames arrive, and aren't put back in order.
 - A packet of under 32 bytes, or one that's larger than either history, is always sent in full. A repeat inside one packet isn't replaced, since its first copy isn't confirmed.
 - Not every repeat is found. Bytes that were sent as part of a long repeat are only indexed every few hundred bytes. So once their first copy has left the history, a shorter piece of them that comes by itself is often sent in full once more.
+- Copies that are sent while an earlier one is unreported aren't indexed. If that one is lost and isn't requested, the bytes go in full for one more round trip.
+- Some data with few different bytes has no anchors of its own, such as any whose bytes are all multiples of 16. Its repeats are only found when the packets are cut at the same places.
 - A repeated frame is refused while its packet is in the receiver's history. It's delivered again if the packet has left it, if the receiver has restarted, or if the packet is empty.
 - An empty packet takes no room in the stream, so its loss leaves no gap.
 - A lost packet only shows as a gap once a later frame arrives. An empty packet's frame will do. A request may also run past the end, but one from a receiver that has had no frame of the session is ignored.
@@ -25,6 +30,7 @@
 - A gap is dropped once it's older than the receiver's history. Each end also remembers at most 4,096 separate spans, and forgets the earliest.
 - A request is answered with the whole packets that begin in its span and are still in the sender's history. It only fails if there are none and the span begins before that history.
 - A report lists the latest 32 gaps, unless the caller gives another `max_gaps`. Bytes that arrived before an older gap stay unconfirmed if no earlier report confirmed them.
+- After a receiver restarts, the sender may still refer to bytes in a gap that's too old for a report to list. That frame is refused, and later reports take back those bytes and any unlisted ones before them.
 - A restarted receiver doesn't count the packets before its first frame as gaps, unless that frame was sent before the sender had any report.
 - A frame from another session empties the receiver's history, even if it's a late one from an old sender. The sender ignores feedback for another session, and a report that ends before the last one did.
 - If a new sender reuses a session, the receiver empties its history when it sees that their bytes differ. Until then it may take a new packet for a repeat, if it has the same bytes at the same position.

@@ -42,14 +42,14 @@ demo/main.stet is a fuller program, with thirty pupils on a lossy line.
 | `sender.handle_feedback(message)` | Takes a report or a request, and returns any frames to send in answer. It fails with `:damaged`, `:never_sent`, or `:overwritten` if the packets have left the history. |
 | `is_feedback(message)` | Says whether a message is for the sender, on a line that has a link in each direction. |
 
-A history's size is a power of two from 1 KiB to 4 GiB. If the two ends' sizes differ, the smaller one counts. A sender takes 1.18 times its history in memory, or 1.3 times if packets average under 512 bytes, and up to 400 KB more. A receiver takes its history and about 100 KB more. Either end can restart without telling the other.
+A history's size is a power of two from 1 KiB to 4 GiB. If the two ends' sizes differ, the smaller one counts. A sender takes 1.18 times its history in memory, or 1.3 times if packets average under 512 bytes, and up to 400 KB more. A receiver takes its history and about 100 KB more. Either end can restart without telling the other, though packets from around that time may be lost with no gap, or be delivered twice. The frames that answer a request take memory too, since they're all returned at once: about 55 bytes for each, besides its packet.
 
 Messages have checksums, and no signatures. If strangers can write to the line, put the link inside a tunnel. The format is described at the top of wire.stet, packed.stet, report.stet and request.stet, in link/.
 
 ## What's proved
 link/proved.stet joins a real sender to a real receiver. These hold for any run of it, in which messages are lost, repeated, reordered or damaged, other sessions' messages arrive, and the receiver restarts:
 - A packet that's delivered is one whole packet that the sender was given, byte for byte, whatever the fingerprints say. That includes packets that are sent again.
-- A frame only refers to bytes that a receiver has delivered, and that a report has confirmed.
+- A frame only refers to bytes that a receiver has delivered, and that a report has confirmed. That may have been before the receiver restarted.
 - A frame's packet is delivered, unless it's a repeat, if the frame is literal or if the receiver has room for the packet and holds all that it refers to.
 - If a request and its answer get through, each packet that begins in its span and is still in the sender's history has then been delivered, and is in no gap. That leaves out empty packets, and a receiver that's following no session or another one.
 - No gap has a byte of a packet that the receiver has delivered since it last restarted, or was given a message of another session.
@@ -61,6 +61,7 @@ These hold for each call, whatever messages came before it:
 - Each frame, report and request is read as it was written.
 - Each run that the sender replaces is equal, byte for byte, to the history that it refers to, which the sender hasn't overwritten.
 - The receiver delivers no packet that refers to bytes which never arrived or have been overwritten.
+- A repeated frame fails with `:duplicate` while the receiver holds all of its packet, unless the packet is empty or the two ends' histories differ.
 - The sender only counts a byte as confirmed once a report for its session lists it, and a report only lists bytes that the receiver holds.
 - A request is answered with one literal frame for each packet that begins in its span and is still in the history, in order, and with nothing else.
 - `gaps` lists exactly the bytes that the receiver doesn't hold, in the part of its history that it's keeping track of.
@@ -70,7 +71,9 @@ These hold for each call, whatever messages came before it:
 
 ## What's only tested
 - That the bytes on the wire are the documented format. The proofs only show that the two ends agree.
-- That repeats are found, and that a report does confirm what arrived. A sender that replaced nothing would meet every claim. The savings are within 2% of the traffic's size of a plain matcher's, which looks up every anchor, on pages that come in order, and on short pieces in any order while the page's first copy is in the history. After that, pieces of 100, 300, 600 and 1,000 bytes are held to 100%, 42%, 18% and 8% of their size the first time that they come, on random pages, and to the plain matcher's cost plus 2% the second time.
+- That repeats are found, and that a report does confirm what arrived. A sender that replaced nothing would meet every claim. The savings are within 2% of the traffic's size of a plain matcher's, which looks up every anchor, on pages that come in order in packets that are mostly full, and on short pieces in any order while the page's first copy is in the history. After that, pieces of 100, 300, 600 and 1,000 bytes are held to 100%, 42%, 18% and 8% of their size the first time that they come, on random pages, and to the plain matcher's cost plus 2% the second time.
+- That a popular page can still be found after many laps of the history, however often it's fetched.
+- That once a refused frame has been reported, the sender stops referring to the bytes that were missing.
 - That the scanner agrees with a plain version.
 - That the sender keeps its references within a smaller receiver's history.
 - Which part of its history a receiver keeps track of: where that begins for a new session or after a restart, and that it ends with the latest frame.
@@ -78,7 +81,7 @@ These hold for each call, whatever messages came before it:
 - That a packet as large as the history doesn't take long to compare.
 
 ## What's checked as it runs
-Each message is checked against its CRC-32C, and each rebuilt packet against the original's. If a new sender reuses a session, that second check is all that keeps a wrong packet from being delivered.
+Each message is checked against its CRC-32C, and each rebuilt packet against the original's. If a new sender reuses a session, that second check is all that keeps a wrong packet from being delivered, and it isn't always enough: packets that end with their own CRC-32C all have the same checksum.
 
 ## Speed
 Anchors find where a repeat begins. The sender then follows the earlier copy from packet to packet (link/trails.stet), so most of a repeated page is only compared, and most of the time goes in waiting for the history to come from memory.
