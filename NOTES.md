@@ -3,13 +3,12 @@
 ## Open questions
 - **Should a lost packet be sent again without being asked for?** SPEC.md says that the receiver "can request" bytes. So nothing is resent until the caller asks, since TCP above the link would resend it too.
 - **Can anyone forge messages on the line?** SPEC.md only speaks of loss, so messages have checksums and no signatures. A line that strangers can write to needs a tunnel around it. One forged frame with a far position ends the savings and the gaps until either end restarts.
-- **Should the package choose the session?** The caller does, so that the package needs no permissions. One that reuses a session can be given a wrong packet (see the README). The alternative is for `Sender.new` to use `Random`.
 - **Should a late frame from an old sender be refused?** SPEC.md doesn't speak of restarts. Sessions have no order, so the receiver follows whichever it saw last, and forgets its history and its gaps. The alternative is sessions that count up, which needs a clock or a saved counter at the sender.
 - **Should the answer to one request have a limit?** It has none, so one request can ask for the whole history again. For 16 MiB of one-byte packets, that takes 900 MiB. The alternative is to answer with the first few packets, and have the receiver ask again.
 - **May a faster sender choose other references?** The tuning ticket is taken to allow it, as long as the format and the delivered packets stay the same. It puts fewer bytes on the line for web pages, but more for short pieces of a popular page that come out of order (see the rules below).
 
 ## Rules that must always hold
-1. A packet that's delivered is the one that was sent, byte for byte, even when fingerprints collide.
+1. A packet that's delivered is the one that was sent, byte for byte, whatever it holds, even when fingerprints collide. With a reused session, only one chance in about 2^32 is excepted.
 2. A reference only points to bytes that the receiver has confirmed.
 3. History that has been overwritten, or that never arrived, is noticed and never used.
 4. A packet never grows by more than the fixed header.
@@ -33,4 +32,5 @@
 - After a receiver restarts, the sender may still refer to bytes in a gap that's too old for a report to list. That frame is refused, and later reports take back those bytes and any unlisted ones before them.
 - A restarted receiver doesn't count the packets before its first frame as gaps, unless that frame was sent before the sender had any report.
 - A frame from another session empties the receiver's history, even if it's a late one from an old sender. The sender ignores feedback for another session, and a report that ends before the last one did.
-- If a new sender reuses a session, the receiver empties its history when it sees that their bytes differ. Until then it may take a new packet for a repeat, if it has the same bytes at the same position.
+- The caller picks the session, and is advised to pick it at random.
+- If a new sender reuses a session, a packet that's rebuilt from the wrong bytes is refused as needing its literal bytes. The receiver empties its history when it sees that their bytes differ. Until then it may take a new packet for a repeat, if it has the same bytes at the same position.

@@ -44,7 +44,7 @@ demo/main.stet is a fuller program, with thirty pupils on a lossy line.
 
 A history's size is a power of two from 1 KiB to 4 GiB. If the two ends' sizes differ, the smaller one counts. A sender takes 1.18 times its history in memory, or 1.3 times if packets average under 512 bytes, and up to 400 KB more. A receiver takes its history and about 100 KB more. Either end can restart without telling the other, though packets from around that time may be lost with no gap, or be delivered twice. The frames that answer a request take memory too, since they're all returned at once: about 55 bytes for each, besides its packet.
 
-Messages have checksums, and no signatures. If strangers can write to the line, put the link inside a tunnel. The format is described at the top of wire.stet, packed.stet, report.stet and request.stet, in link/.
+Messages have checksums, and no signatures. If strangers can write to the line, put the link inside a tunnel. The format is described at the top of wire.stet, packed.stet, report.stet and request.stet, in link/. Update both ends together: an end that still checks rebuilt packets by CRC-32C disagrees with this one about every frame that has references.
 
 ## What's proved
 link/proved.stet joins a real sender to a real receiver. These hold for any run of it, in which messages are lost, repeated, reordered or damaged, other sessions' messages arrive, and the receiver restarts:
@@ -81,7 +81,7 @@ These hold for each call, whatever messages came before it:
 - That a packet as large as the history doesn't take long to compare.
 
 ## What's checked as it runs
-Each message is checked against its CRC-32C, and each rebuilt packet against the original's. If a new sender reuses a session, that second check is all that keeps a wrong packet from being delivered, and it isn't always enough: packets that end with their own CRC-32C all have the same checksum.
+Each message is checked against its CRC-32C, and each rebuilt packet against 32 bits of the original's XXH64. If a new sender reuses a session, that second check is all that keeps a wrong packet from being delivered, or a new one from passing for a repeat. It misses about one in 2^32, whatever checksums the packets carry, which is tested with eight kinds. It isn't cryptographic, so two packets can be made to collide on purpose.
 
 ## Speed
 Anchors find where a repeat begins. The sender then follows the earlier copy from packet to packet (link/trails.stet), so most of a repeated page is only compared, and most of the time goes in waiting for the history to come from memory.

@@ -1,6 +1,6 @@
 // What a frame means, for the claims at both ends to agree on. None of this is built.
 
-import crc
+import xxh
 import ./history { History }
 import ./spans { SpanSet }
 import ./wire { Message, split_number }
@@ -38,7 +38,7 @@ pub spec fn of_frame(frame: Message) -> List<Origin>? {
 
 // Only a packed frame has a checksum of its packet.
 pub spec fn checksum_fits(frame: Message, packet: [u8]) -> Bool {
-  frame.header.kind != :packed or frame.body.le32(0) == crc.crc32c_of(0, packet)
+  frame.header.kind != :packed or frame.body.le32(0) == u32.wrap(xxh.xxh64_spec(packet, 0))
 }
 
 pub spec fn given(bytes: [u8]) -> List<Origin> { bytes.map(byte => Origin.given(byte)) }

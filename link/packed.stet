@@ -1,7 +1,7 @@
 // The body of a frame that has references in it.
 //
-// It begins with the packet's own CRC-32C, in 4 bytes. Then literals and references take turns,
-// starting with a literal, until the body ends. Their numbers are LEB128.
+// It begins with the packet's checksum, which is the low 4 bytes of its XXH64. Then literals and
+// references take turns, starting with a literal, until the body ends. Their numbers are LEB128.
 //
 //   a literal    its size, which may be 0, and then its bytes
 //   a reference  how far its first byte is before the packet's first, and then its size
@@ -10,8 +10,8 @@
 
 part proofs/packed
 
-import crc
 import leb128
+import xxh
 import ./origins { Origin, copied, from_literal, given }
 import ./spans { Position, Span }
 import ./wire
@@ -46,6 +46,10 @@ pub type Packed {
 
 pub spec fn Packed.origins(self) -> List<Origin> { @pieces.flat_map(piece => piece.origins()) }
 
+// Tells a packet from any other that a receiver might take for it. A CRC or a sum wouldn't do, as
+// packets carry those themselves: all of one size that end in their own CRC have the same CRC.
+pub fn checksum_of(packet: [u8]) -> u32 { u32.wrap(xxh.xxh64(packet)) }
+
 // Appends the body for a packet at a position. The repeats are in order, and don't overlap.
 pub fn pack(start: Position, packet: [u8], repeats: [Repeat], edit body: List<u8>) {
   require (repeats.last()?.end() else 0) <= packet.size
@@ -54,13 +58,13 @@ pub fn pack(start: Position, packet: [u8], repeats: [Repeat], edit body: List<u8
   proved require repeats.all(repeat => repeat.source.size() > 0)
 
   claim body.size >= old body.size + 4 and body[..old body.size] == old body
-  claim body.load_le32(old body.size) == crc.crc32c(0, packet)
+  claim body.load_le32(old body.size) == checksum_of(packet)
   claim origins.of_packed(start, body[old body.size..]) is some(meant)
     and meant.size == packet.size
     and every offset, origin in meant { is_origin_of(origin, packet, offset, repeats) }
 
   var done = 0
-  body.put_le32(crc.crc32c(0, packet))
+  body.put_le32(checksum_of(packet))
   spec whole = body + written(start, packet, repeats, 0)
   for at, repeat in repeats {
     invariant done == if at > 0 { repeats[at - 1].end() } else { 0 }

@@ -6,7 +6,7 @@ test "a body, worked by hand" {
 
   var body = List<u8>()
   pack(100, "ab-----c", repeats, edit body)
-  expect body.le32(0) == crc.crc32c(0, "ab-----c")
+  expect body.le32(0) == u32.wrap(xxh.xxh64("ab-----c"))
   expect body[4..] == [2, 'a', 'b', 90, 3, 0, 2, 2, 1, 'c']
 
   parsed = parse(100, body) else panic("it was refused")

@@ -2,7 +2,6 @@
 
 part proofs/receiver
 
-import crc
 import ./history { History, HistorySize }
 import ./origins
 import ./packed { Packed }
@@ -176,7 +175,8 @@ pub fn Receiver.decode(edit self, frame: [u8]) -> List<u8> fails Undelivered {
       if cause == :different { @start_over(parsed.span.start) }
 
       // A packet stays in the history for longer than the bytes that it was rebuilt from.
-      if @read_held(parsed.span) is some(earlier) and crc.crc32c(0, earlier) == parsed.checksum {
+      if @read_held(parsed.span) is some(earlier)
+          and packed.checksum_of(earlier) == parsed.checksum {
         fail :duplicate
       }
 
@@ -305,7 +305,7 @@ fn Receiver.expand(self, parsed: Packed) -> List<u8> fails Cause {
   claim fails :too_large == (parsed.span.size() > @history.size)
   claim every packet: List<u8> {
     if fails :different and origins.give(parsed.origins(), packet, @history) {
-      crc.crc32c(0, packet) != parsed.checksum
+      packed.checksum_of(packet) != parsed.checksum
     }
   }
 
@@ -351,7 +351,7 @@ fn Receiver.expand(self, parsed: Packed) -> List<u8> fails Cause {
   }
 
   // Positions alone make the packet right, unless a sender has reused a session.
-  if crc.crc32c(0, packet) != parsed.checksum { fail :different }
+  if packed.checksum_of(packet) != parsed.checksum { fail :different }
   packet
 }
 
