@@ -36,6 +36,48 @@ test "a request may run past the end, for packets that no later frame has shown 
   expect resent.map(frame => receiver.decode(frame)) == ["dos".bytes]
 }
 
+// Loses packets of these sizes, and then delivers an empty one, which shows the gap.
+fn lose(edit sender: Sender, edit receiver: Receiver, sizes: [Int]) {
+  for n, size in sizes { _ = sender.encode(List.filled(size, u8.wrap(n))) }
+  _ = receiver.decode(sender.encode([]))
+}
+
+test "an answer stops short of 65,536 bytes, and the rest stay a gap" {
+  var sender = Sender.new(1, 1 << 20), receiver = Receiver.new(1 << 20)
+  lose(edit sender, edit receiver, List.filled(100, 1460))
+  expect receiver.gaps() == [Span { start: 0, end: 146_000 }]
+
+  request = receiver.request(receiver.gaps()[0])
+  answer = sender.handle_feedback(request)
+  expect answer.size == 44 and answer.sum(frame => frame.size) == 64_944
+  expect sender.handle_feedback(request) == answer
+
+  for frame in answer { _ = receiver.decode(frame) }
+  expect receiver.gaps() == [Span { start: 64_240, end: 146_000 }]
+}
+
+// Asks for a loss until no gap is left, and returns how many frames and bytes each answer had.
+fn answers_after_losing(sizes: [Int]) -> List<(Int, Int)> {
+  var sender = Sender.new(1, 1 << 20), receiver = Receiver.new(1 << 20)
+  lose(edit sender, edit receiver, sizes)
+
+  var answers = List<(Int, Int)>()
+  while receiver.gaps().first() is some(gap) {
+    answer = sender.handle_feedback(receiver.request(gap))
+    for frame in answer { _ = receiver.decode(frame) }
+    answers.push((answer.size, answer.sum(frame => frame.size)))
+  }
+
+  answers
+}
+
+test "each answer has as many frames as fit, headers included, and at least one" {
+  expect answers_after_losing(List.filled(100, 1460)) == [(44, 64_944), (44, 64_944), (12, 17_712)]
+  expect answers_after_losing(List.filled(65, 1008)) == [(64, 65_536), (1, 1024)]
+  expect answers_after_losing(List.filled(5000, 1)) == [(3855, 65_535), (1145, 19_465)]
+  expect answers_after_losing([100, 70_000, 100]) == [(1, 116), (1, 70_016), (1, 116)]
+}
+
 test "feedback can be told from frames" {
   var sender = Sender.new(1, 1024)
   receiver = Receiver.new(1024)
