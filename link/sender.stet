@@ -179,6 +179,9 @@ pub fn Sender.handle_feedback(edit self, feedback: [u8]) -> List<List<u8>> fails
     every frame in result { @is_resent(frame) }
   }
 
+  // No feedback can flood the line.
+  claim if succeeds { result.size == 1 or result.sum(frame => frame.size) <= 65_536 }
+
   // A request gets the packets that it asks for, if any of them is left.
   claim if wire.open(feedback) is some(message)
       and message.header.kind == :request

@@ -2,8 +2,9 @@
 // field that's added later.
 
 import bytes
-import nevertwice { Receiver, Sender }
+import nevertwice { Receiver, Sender, Span }
 import random { Rng }
+import sim
 
 const history_size = 1 << 14
 
@@ -69,4 +70,16 @@ test "a new end weighs what README.md says" {
   size = each(1 << 10, 1 << 16, 1 << 22)
   expect weight(Sender.new(1, size)) <= size * 13 / 10 + 400_000
   expect weight(Receiver.new(size)) <= size + 1000
+}
+
+test "an answer takes memory for its own frames, and none for the packets that it leaves out" {
+  var sender = Sender.new(1, 1 << 20), receiver = Receiver.new(1 << 20)
+  (count, size) = each((20_000, 1), (300, 1460), (1, 500_000))
+  _ = receiver.decode(sender.encode("hola"))
+  for _ in 0..count { _ = sender.encode(List.filled(size, u8(0))) }
+
+  request = receiver.request(Span { start: 0, end: 1 << 20 })
+  var answer = List<List<u8>>()
+  allocated = sim.bytes_allocated(() => { answer = sender.handle_feedback(request) })
+  expect allocated <= 1000 + 8 * min(answer.sum(frame => frame.size), 65_536)
 }
