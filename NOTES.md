@@ -4,7 +4,6 @@
 - **Should a lost packet be sent again without being asked for?** SPEC.md says that the receiver "can request" bytes. So nothing is resent until the caller asks, since TCP above the link would resend it too.
 - **Can anyone forge messages on the line?** SPEC.md only speaks of loss, so messages have checksums and no signatures. A line that strangers can write to needs a tunnel around it. One forged frame with a far position ends the savings and the gaps until either end restarts.
 - **Should a late frame from an old sender be refused?** SPEC.md doesn't speak of restarts. Sessions have no order, so the receiver follows whichever it saw last, and forgets its history and its gaps. The alternative is sessions that count up, which needs a clock or a saved counter at the sender.
-- **Should the answer to one request have a limit?** It has none, so one request can ask for the whole history again. For 16 MiB of one-byte packets, that takes 900 MiB. The alternative is to answer with the first few packets, and have the receiver ask again.
 - **May a faster sender choose other references?** The tuning ticket is taken to allow it, as long as the format and the delivered packets stay the same. It puts fewer bytes on the line for web pages, but more for short pieces of a popular page that come out of order (see the rules below).
 
 ## Rules that must always hold
@@ -12,9 +11,10 @@
 2. A reference only points to bytes that the receiver has confirmed.
 3. History that has been overwritten, or that never arrived, is noticed and never used.
 4. A packet never grows by more than the fixed header.
-5. A loss never stalls the link: the receiver reports the gap, and can ask for its bytes.
+5. A loss never stalls the link: the receiver reports the gap, and can ask for its bytes. Asking again for what's still missing brings every lost packet that an answer with no limit would.
 6. Neither end's memory grows with the traffic, and a packet is scanned once.
 7. Nothing that arrives on the line can crash either end.
+8. An answer is at most 65,536 bytes, or is one frame, and takes memory only in proportion to its frames.
 
 ## Other rules
 - Packets are delivered as their frames arrive, and aren't put back in order.
@@ -27,7 +27,7 @@
 - A lost packet only shows as a gap once a later frame arrives. An empty packet's frame will do. A request may also run past the end, but one from a receiver that has had no frame of the session is ignored.
 - A gap whose packet has left either history can't be filled, so don't wait for the gaps to run out.
 - A gap is dropped once it's older than the receiver's history. Each end also remembers at most 4,096 separate spans, and forgets the earliest.
-- A request is answered with the whole packets that begin in its span and are still in the sender's history. It only fails if there are none and the span begins before that history.
+- A request is answered with the whole packets that begin in its span and are still in the sender's history, in order, up to the first whose frame would take the answer over its limit, headers included. The sender keeps no note of what it has answered. A request only fails if there are none and the span begins before that history.
 - A report lists the latest 32 gaps, unless the caller gives another `max_gaps`. Bytes that arrived before an older gap stay unconfirmed if no earlier report confirmed them.
 - After a receiver restarts, the sender may still refer to bytes in a gap that's too old for a report to list. That frame is refused, and later reports take back those bytes and any unlisted ones before them.
 - A restarted receiver doesn't count the packets before its first frame as gaps, unless that frame was sent before the sender had any report.

@@ -21,7 +21,8 @@ fn main() {
   frame = sender.encode(page)
   Console.print("{receiver.decode(frame).size} bytes took {frame.size}")
 
-  // The receiver has noticed the gap, and asks for it.
+  // The receiver has noticed the gap, and asks for it. Do this on a timer, since a long gap takes
+  // several answers.
   for gap in receiver.gaps() {
     for resent in sender.handle_feedback(receiver.request(gap)) {
       Console.print(receiver.decode(resent).utf8_lossy())
@@ -38,11 +39,11 @@ demo/main.stet is a fuller program, with thirty pupils on a lossy line.
 | `receiver.decode(frame)` | Returns the packet. It fails with `:damaged`, `:duplicate`, or `:needs_literal(span, cause)` if the frame refers to history that the receiver doesn't have. |
 | `receiver.report()` | Returns a message that says what has arrived and what hasn't. Send one about once for each round trip, since nothing is replaced until it has been reported. |
 | `receiver.gaps()` | Lists the spans whose packets were lost or couldn't be decoded. A loss only shows once a later frame arrives, so have the sender encode an empty packet when the line goes quiet. |
-| `receiver.request(span)` | Returns a message that asks for a span's packets as literal bytes. If it's lost, ask again. |
+| `receiver.request(span)` | Returns a message that asks for a span's packets as literal bytes. An answer is at most 65,536 bytes, or one frame. The rest stay a gap, as does anything that's lost, so go on asking for the gaps. For a span that `gaps` doesn't list, move its start on by the size of the packets in the answer. |
 | `sender.handle_feedback(message)` | Takes a report or a request, and returns any frames to send in answer. It fails with `:damaged`, `:never_sent`, or `:overwritten` if the packets have left the history. |
 | `is_feedback(message)` | Says whether a message is for the sender, on a line that has a link in each direction. |
 
-A history's size is a power of two from 1 KiB to 4 GiB. If the two ends' sizes differ, the smaller one counts. A sender takes 1.18 times its history in memory, or 1.3 times if packets average under 512 bytes, and up to 400 KB more. A receiver takes its history and about 100 KB more. Either end can restart without telling the other, though packets from around that time may be lost with no gap, or be delivered twice. The frames that answer a request take memory too, since they're all returned at once: about 55 bytes for each, besides its packet.
+A history's size is a power of two from 1 KiB to 4 GiB. If the two ends' sizes differ, the smaller one counts. A sender takes 1.18 times its history in memory, or 1.3 times if packets average under 512 bytes, and up to 400 KB more. A receiver takes its history and about 100 KB more. Either end can restart without telling the other, though packets from around that time may be lost with no gap, or be delivered twice. The frames that answer a request take memory too: about 55 bytes for each, besides its packet.
 
 Messages have checksums, and no signatures. If strangers can write to the line, put the link inside a tunnel. The format is described at the top of wire.stet, packed.stet, report.stet and request.stet, in link/. Update both ends together: an end that still checks rebuilt packets by CRC-32C disagrees with this one about every frame that has references.
 
@@ -51,7 +52,7 @@ link/proved.stet joins a real sender to a real receiver. These hold for any run 
 - A packet that's delivered is one whole packet that the sender was given, byte for byte, whatever the fingerprints say. That includes packets that are sent again.
 - A frame only refers to bytes that a receiver has delivered, and that a report has confirmed. That may have been before the receiver restarted.
 - A frame's packet is delivered, unless it's a repeat, if the frame is literal or if the receiver has room for the packet and holds all that it refers to.
-- If a request and its answer get through, each packet that begins in its span and is still in the sender's history has then been delivered, and is in no gap. That leaves out empty packets, and a receiver that's following no session or another one.
+- If a receiver goes on asking for what's left of a span, and its requests and their answers get through with nothing in between, that comes to an end. Each packet that begins in the span and is still in the sender's history has then been delivered, and is in no gap. If the span was a gap, `gaps` lists what's left after each answer. That leaves out empty packets, and a receiver that's following no session or another one.
 - No gap has a byte of a packet that the receiver has delivered since it last restarted, or was given a message of another session.
 
 **Those proofs suppose** that a damaged message fails its CRC-32C, that nobody forges one, and that each new sender has a new session. The checksum misses about one in 2^32 messages that are damaged at random.
@@ -63,7 +64,7 @@ These hold for each call, whatever messages came before it:
 - The receiver delivers no packet that refers to bytes which never arrived or have been overwritten.
 - A repeated frame fails with `:duplicate` while the receiver holds all of its packet, unless the packet is empty or the two ends' histories differ.
 - The sender only counts a byte as confirmed once a report for its session lists it, and a report only lists bytes that the receiver holds.
-- A request is answered with one literal frame for each packet that begins in its span and is still in the history, in order, and with nothing else.
+- A request is answered with one literal frame for each packet that begins in its span and is still in the history, in order, and with nothing else. The answer stops just before the first frame that would take it over 65,536 bytes, but always has its first.
 - `gaps` lists exactly the bytes that the receiver doesn't hold, in the part of its history that it's keeping track of.
 - The histories and the sender's tables never change size, and neither end has more than 4,096 spans.
 - `encode` looks for anchors in at most one pass, in blocks of 64 places that only go forward. A last block that's short is worked out from a whole block's bytes, so those may be read twice.
@@ -78,6 +79,7 @@ These hold for each call, whatever messages came before it:
 - That the sender keeps its references within a smaller receiver's history.
 - Which part of its history a receiver keeps track of: where that begins for a new session or after a restart, and that it ends with the latest frame.
 - That a whole sender or receiver doesn't grow, including the sender's two batches of anchors. Both are weighed under five kinds of traffic. That leaves out their lists' spare room, and what a call frees before it returns.
+- That answering a request takes memory only for the frames that it returns.
 - That a packet as large as the history doesn't take long to compare.
 
 ## What's checked as it runs

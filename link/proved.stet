@@ -6,11 +6,13 @@
 //
 // The package's users can't import this file.
 
+part proofs/proved
+
 import ./history { History, HistorySize }
 import ./origins
 import ./receiver { Receiver }
 import ./report { Report }
-import ./sender { Sender }
+import ./sender { Sender, end_of, position_of }
 import ./spans { Position, Span }
 import ./wire
 
@@ -96,6 +98,12 @@ pub fn Link.deliver(edit self, frame: [u8]) -> List<u8>? {
 
   claim @receiver.session == @sender.session
   claim if old @receiver.session == @sender.session { @receiver.follows_on(old @receiver) }
+  claim if wire.open(frame) is some(message)
+      and message.header.kind != :packed
+      and old @receiver.session == @sender.session {
+    @receiver.still_awaits(old @receiver, message.header.position + message.body.size)
+  }
+
   claim identical(@sender, old @sender)
     and @frames == old @frames
     and @record.packets == old @record.packets
@@ -155,50 +163,153 @@ pub fn Link.gaps(self) -> List<Span> {
   @receiver.gaps()
 }
 
-// Makes a request that gets through, as do the frames that answer it.
+// Asks for a span, and then for what each answer leaves of it. All of that gets through.
 pub fn Link.recover(edit self, wanted: Span) {
   proved require @receiver.session == @sender.session
 
   // Rule 5: whatever has happened before, that brings each packet that the sender still has.
-  claim every packet in @record.packets {
-    if wanted.has(packet.start) and @sender.history.window().has(packet.start) {
-      every position in packet.start..packet.end {
-        @record.was_delivered(position) and not @receiver.awaits(position)
-      }
-    }
+  claim @has_recovered(wanted.start, wanted.end)
+  claim terminates
+
+  var start = wanted.start
+  while start < wanted.end {
+    invariant @receiver.session == @sender.session and @has_recovered(wanted.start, start)
+    decreases wanted.end - start
+
+    spec earlier = self
+    end = @ask(Span { start, end: wanted.end }) else return
+    proof recoveries_join(earlier, self, wanted.start, start, min(end, wanted.end))
+    start = min(end, wanted.end)
+  }
+}
+
+// The same for a gap, by a caller that has `gaps` tell it what to ask for next.
+pub fn Link.fill(edit self, gap: Span) {
+  proved require @receiver.session == @sender.session and @is_missing(gap.start, gap.end)
+
+  claim @has_recovered(gap.start, gap.end)
+  claim terminates
+
+  var rest = gap
+  loop {
+    invariant @receiver.session == @sender.session and gap.end <= rest.end
+    invariant @has_recovered(gap.start, rest.start) and @is_missing(rest.start, gap.end)
+    decreases gap.end - rest.start
+
+    spec earlier = self
+    end = @ask(rest) else return
+    proof recoveries_join(earlier, self, gap.start, rest.start, min(end, gap.end))
+    if end >= gap.end { return }
+
+    // What's left of the gap begins just where the answer ended.
+    gaps = @receiver.gaps()
+    prove @is_missing(end, gap.end) and any each in gaps { each.has(gap.end - 1) }
+    rest = gaps.first_where(each => each.start < gap.end <= each.end) else return
+    prove not rest.has(end - 1) and every each in gaps { not each.has(rest.start - 1) }
+    prove rest.start == end
+  }
+}
+
+// Makes a request that gets through, as do any frames that answer it. Returns where the last ends.
+pub fn Link.ask(edit self, wanted: Span) -> Position? {
+  proved require @receiver.session == @sender.session
+
+  // It brings the span's first packets, and the rest stay a gap.
+  claim @follows_on(old self)
+  claim if result is some(end) {
+    wanted.start < end
+      and @has_recovered(wanted.start, min(end, wanted.end))
+      and @has_arrived(end - 1)
+      and @receiver.still_awaits(old @receiver, end)
+  } else {
+    @has_recovered(wanted.start, wanted.end)
   }
 
-  resent = @sender.handle_feedback(@receiver.request(wanted)) catch _ { return }
-  @frames.extend(resent)
-  spec packets = @record.packets
-
-  // Each of those packets is one of the frames, since no two packets begin at the same place.
-  prove every packet in @record.packets {
-    if packet.size() > 0
-        and wanted.has(packet.start)
-        and @sender.history.window().has(packet.start) {
-      any frame in resent {
-        wire.open(frame) is some(message)
-          and message.header.position == packet.start
-          and message.body.size == packet.size()
-      }
-    }
-  }
-
+  resent = @answer(wanted)
+  last = wire.open(try resent.last()) else panic("a frame that's sent again can be opened")
+  end = last.header.position + last.body.size
+  spec asked = self
   for at, frame in resent {
-    invariant @record.packets == packets and @receiver.session == @sender.session
+    invariant @follows_on(asked) and @frames == asked.frames
+    invariant @receiver.still_awaits(asked.receiver, end)
     invariant every earlier in resent[..at] {
-      wire.open(earlier) is some(message)
-        and every position in message.header.position..message.header.position + message.body.size {
-          @record.was_delivered(position) and not @receiver.awaits(position)
-        }
+      every position in position_of(earlier)..end_of(earlier) { @has_arrived(position) }
     }
 
     _ = @deliver(frame)
   }
+
+  end
+}
+
+// Makes a request that gets through, and returns the frames that it puts on the line.
+fn Link.answer(edit self, wanted: Span) -> List<List<u8>> {
+  proved require @receiver.session == @sender.session
+
+  claim @frames == old @frames + result and @sender.session == old @sender.session
+  claim identical(@sender.history, old @sender.history)
+  claim identical(@receiver, old @receiver) and identical(@record, old @record)
+
+  claim every frame in result {
+    wire.open(frame) is some(message)
+      and message.header.kind is :opening | :literal
+      and wanted.start <= position_of(frame) < end_of(frame) <= answered_until(wanted, result)
+  }
+
+  // It skips no packet, since no two packets begin at the same place.
+  claim every packet in @record.packets {
+    if wanted.has(packet.start)
+        and packet.start < min(packet.end, answered_until(wanted, result))
+        and @sender.history.window().has(packet.start) {
+      any frame in result {
+        position_of(frame) == packet.start and end_of(frame) == packet.end
+      }
+    }
+  }
+
+  resent = @sender.handle_feedback(@receiver.request(wanted)) catch _ { return [] }
+  prove every frame in resent { @record.has_frame(frame, @sender.session) } by {
+    resent_is_in_record(@record, @sender, frame)
+  }
+
+  @frames.extend(resent)
+  resent
 }
 
 // The claims above are written in terms of these definitions.
+
+// Whether the byte at a position was delivered, and is in no gap.
+spec fn Link.has_arrived(self, position: Int) -> Bool {
+  @record.was_delivered(position) and not @receiver.awaits(position)
+}
+
+// Whether no new packet has been sent since an earlier time, and nothing that had arrived is lost.
+spec fn Link.follows_on(self, earlier: Link) -> Bool {
+  @receiver.session == @sender.session
+    and @record.packets == earlier.record.packets
+    and identical(@sender.history, earlier.sender.history)
+    and @receiver.history.end >= earlier.receiver.history.end
+    and every position: Position { not earlier.has_arrived(position) or @has_arrived(position) }
+}
+
+// Where an answer's last packet ends. One with no packets leaves nothing to ask for.
+spec fn answered_until(wanted: Span, frames: [List<u8>]) -> Int {
+  if frames.last() is some(last) { end_of(last) } else { wanted.end }
+}
+
+// Whether each packet has arrived that begins between two positions, and that the sender still has.
+spec fn Link.has_recovered(self, start: Int, end: Int) -> Bool {
+  every packet in @record.packets {
+    if start <= packet.start < end and @sender.history.window().has(packet.start) {
+      every position in packet.start..packet.end { @has_arrived(position) }
+    }
+  }
+}
+
+// Whether all that's between two positions is in a gap.
+spec fn Link.is_missing(self, start: Int, end: Int) -> Bool {
+  end <= @receiver.history.end and every position in start..end { @receiver.awaits(position) }
+}
 
 // Whether some bytes are damaged, or are from another session.
 spec fn is_foreign(bytes: [u8], session: u32) -> Bool {

@@ -29,3 +29,12 @@ test "the proved link recovers from a loss" {
   link.recover(Span { start: 0, end: 6 })
   expect link.gaps().is_empty() and link.record.delivered.size == 3
 }
+
+test "the proved link recovers from a loss that takes three answers" {
+  var link = Link.new(1, 1 << 17, Receiver.new(1 << 17))
+  for size in [40_000, 40_000, 40_000, 0] { link.send(List.filled(size, u8(0))) }
+  _ = link.deliver(copy link.frames[3])
+  gap = link.gaps()[0]
+  if each(true, false) { link.recover(gap) } else { link.fill(gap) }
+  expect link.gaps().is_empty() and link.record.delivered.size == 4
+}

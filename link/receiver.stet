@@ -147,6 +147,13 @@ pub fn Receiver.decode(edit self, frame: [u8]) -> List<u8> fails Undelivered {
       }
   }
 
+  // A packet that's sent again leaves the gaps after it, however many spans there are to remember.
+  claim if wire.open(frame) is some(message)
+      and message.header.kind is :opening | :literal
+      and old @session == message.header.session {
+    @still_awaits(old self, message.header.position + message.body.size)
+  }
+
   // A packet that the receiver still holds is neither delivered nor asked for again.
   claim every packet: List<u8> {
     if wire.open(frame) is some(message) and (old self).is_repeat(message, packet) {
@@ -241,6 +248,7 @@ pub fn Receiver.report(self, max_gaps: Size = 32) -> List<u8> {
 }
 
 // Returns a message that asks the sender for the packets that begin in a span, as literal frames.
+// An answer is at most 65,536 bytes, or one frame, so ask again for any gap that it leaves.
 pub fn Receiver.request(self, wanted: Span) -> List<u8> {
   claim wire.open(result) is some(message)
     and message.header.kind == :request
@@ -371,6 +379,7 @@ fn Receiver.accept(edit self, start: Position, packet: [u8]) fails Undelivered {
   claim @history.end >= start + packet.size and @history.size == old @history.size
   claim every position in start..start + packet.size { not @awaits(position) }
   claim if (old self).holds_nothing_but(start, packet) { @follows_on(old self) }
+  claim @still_awaits(old self, start + packet.size)
 
   if @read_held(Span { start, end: start + packet.size }) is some(earlier) {
     if earlier == packet { fail :duplicate }
@@ -402,6 +411,7 @@ fn Receiver.store(edit self, start: Position, bytes: [u8]) {
   claim @session == old @session and @has_stored(old self, start, bytes)
   claim @history.end >= start + bytes.size and @follows_on(old self)
   claim every position in start..start + bytes.size { not @awaits(position) }
+  claim @still_awaits(old self, start + bytes.size)
 
   @history.write(start, bytes)
   if @held.add(Span { start, end: start + bytes.size }) is some(forgotten) {
@@ -416,6 +426,13 @@ fn Receiver.store(edit self, start: Position, bytes: [u8]) {
 // Whether the byte at a position is missing, and would be reported as a gap once a later one came.
 internal spec fn Receiver.awaits(self, position: Int) -> Bool {
   position >= max(@gaps_from, @history.window().start) and not @held.has(position)
+}
+
+// Whether no gap has been filled or given up on, from a position on.
+internal spec fn Receiver.still_awaits(self, earlier: Receiver, from: Int) -> Bool {
+  every position: Position {
+    if position >= from and earlier.awaits(position) { @awaits(position) }
+  }
 }
 
 // Whether nothing that had arrived has become a gap, and no gap was given up on while it was in the

@@ -12,6 +12,10 @@ import ./request
 import ./spans { Position, Span, SpanSet }
 import ./wire { Header }
 
+// The most that an answer's frames take together, unless there's only one. It's half a second at
+// 1 Mbit/s.
+const max_answer_size = 65_536
+
 // Why a message from the receiver was refused.
 pub type BadFeedback =
   | damaged      // It isn't a message that a receiver made.
@@ -180,9 +184,11 @@ pub fn Sender.handle_feedback(edit self, feedback: [u8]) -> List<List<u8>> fails
   }
 
   // No feedback can flood the line.
-  claim if succeeds { result.size == 1 or result.sum(frame => frame.size) <= 65_536 }
+  claim if succeeds {
+    result.size == 1 or result.sum(frame => frame.size) <= 65_536
+  }
 
-  // A request gets the packets that it asks for, if any of them is left.
+  // A request gets as many of the packets that it asks for as fit, if any of them is left.
   claim if wire.open(feedback) is some(message)
       and message.header.kind == :request
       and message.header.session == @session
@@ -205,18 +211,21 @@ pub fn Sender.handle_feedback(edit self, feedback: [u8]) -> List<List<u8>> fails
   []
 }
 
-// Returns a literal frame for each packet that begins in the span and is still in the history.
+// Returns a literal frame for each packet that begins in the span and is still in the history,
+// until the answer is full.
 fn Sender.resend(self, wanted: Span) -> List<List<u8>> fails BadFeedback {
   require wanted.start <= @history.end
 
   claim if succeeds {
-    @answers(wanted, result) and every frame in result { @is_resent(frame) }
+    @answers(wanted, result)
+      and (result.size == 1 or result.sum(frame => frame.size) <= max_answer_size)
+      and every frame in result { @is_resent(frame) }
   } else {
     fails :overwritten and @answers(wanted, []) and wanted.start < @history.window().start
   }
 
   window = @history.window()
-  var frames = List<List<u8>>(), packet = List<u8>()
+  var frames = List<List<u8>>(), packet = List<u8>(), answer_size = 0
   var start = @boundaries.first_in(Span { start: max(wanted.start, window.start), end: window.end })
   while start < min(wanted.end, window.end) {
     invariant max(wanted.start, window.start) <= start <= window.end
@@ -224,9 +233,7 @@ fn Sender.resend(self, wanted: Span) -> List<List<u8>> fails BadFeedback {
 
     // Each frame runs from one packet's start to the next, so it's a packet that was sent.
     invariant every frame in frames { @is_resent(frame) }
-    invariant every frame in frames {
-      wanted.has(position_of(frame)) and position_of(frame) < start
-    }
+    invariant every frame in frames { wanted.has(position_of(frame)) and end_of(frame) <= start }
 
     invariant every edge in @boundaries.edges {
       if max(wanted.start, window.start) <= edge < start {
@@ -234,7 +241,14 @@ fn Sender.resend(self, wanted: Span) -> List<List<u8>> fails BadFeedback {
       }
     }
 
+    invariant answer_size == frames.sum(frame => frame.size)
+    invariant frames.size == 1 or answer_size <= max_answer_size
+    invariant if frames.last() is some(last) { end_of(last) == start }
+
     end = @boundaries.first_in(Span { start: start + 1, end: window.end })
+    answer_size += wire.header_size + end - start
+    if answer_size > max_answer_size and not frames.is_empty() { break }
+
     packet.clear()
     @history.read(Span { start, end }, edit packet)
     frames.push(@literal_frame(start, packet))
@@ -276,7 +290,7 @@ fn Sender.literal_frame(self, position: Position, packet: [u8]) -> List<u8> {
 // The claims above are written in terms of these definitions.
 
 // Whether a frame is a literal copy of one whole packet in the history, at that packet's position.
-spec fn Sender.is_resent(self, frame: [u8]) -> Bool {
+internal spec fn Sender.is_resent(self, frame: [u8]) -> Bool {
   wire.open(frame) is some(message)
     and message.header.kind is :opening | :literal
     and message.header.session == @session
@@ -285,15 +299,29 @@ spec fn Sender.is_resent(self, frame: [u8]) -> Bool {
     and @history.has_at(message.header.position, message.body)
 }
 
-// Whether there's one frame, in order, for each packet of the history that begins in a span.
+// Whether there's one frame, in order, for each packet of the history that begins in a span, up to
+// the first that doesn't fit.
 spec fn Sender.answers(self, wanted: Span, frames: [List<u8>]) -> Bool {
   (every frame in frames { wanted.has(position_of(frame)) })
-    and (every i in 1..frames.size { position_of(frames[i - 1]) < position_of(frames[i]) })
+    and (every j, later in frames {
+      every i in 0..j { end_of(frames[i]) <= position_of(later) }
+    })
     and every start in @boundaries.edges {
       if wanted.has(start) and @history.window().has(start) {
-        any frame in frames { position_of(frame) == start }
+        (any frame in frames { position_of(frame) == start }) or @is_full_before(frames, start)
       }
     }
 }
 
-spec fn position_of(frame: [u8]) -> Int { wire.open(frame)?.header.position else -1 }
+// Whether an answer ends by a position, and has no room for the packet after its last.
+spec fn Sender.is_full_before(self, frames: [List<u8>], position: Int) -> Bool {
+  last = frames.last() else return false
+  room = 65_536 - frames.sum(frame => frame.size) - wire.header_size
+  end_of(last) <= position
+    and every edge in @boundaries.edges { not (0 < edge - end_of(last) <= room) }
+}
+
+internal spec fn position_of(frame: [u8]) -> Int { wire.open(frame)?.header.position else -1 }
+
+// Where a literal frame's packet ends.
+internal spec fn end_of(frame: [u8]) -> Int { position_of(frame) + frame.size - wire.header_size }

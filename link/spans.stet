@@ -22,8 +22,9 @@ pub spec fn Span.has(self, position: Int) -> Bool { @start <= position < @end }
 
 // Whether some spans are in order, and none of them is empty or touches the next.
 pub spec fn are_apart(spans: [Span]) -> Bool {
-  (every span in spans { span.start < span.end })
-    and every i in 1..spans.size { spans[i - 1].end < spans[i].start }
+  (every span in spans { span.start < span.end }) and every j, later in spans {
+    every i in 0..j { spans[i].end < later.start }
+  }
 }
 
 // The number of separate spans that a set has room for.
@@ -80,6 +81,7 @@ pub fn SpanSet.add(edit self, span: Span) -> ignorable Span? {
   }
 
   claim if old @spans.size < max_spans { result is none }
+  claim if result is some(forgotten) { forgotten.end <= span.end }
 
   if span.size() == 0 { return none }
 

@@ -13,6 +13,29 @@ fn carry(edit sender: Sender, edit receiver: Receiver, packet: [u8]) -> Int {
   frame.size
 }
 
+// Loses so many packets of one size, and then asks for the gap until they have all come.
+fn recover_from_outage(count: Int, size: Size) {
+  var sender = Sender.new(1, history_size), receiver = Receiver.new(history_size)
+  for n in 0..count { _ = sender.encode(List.filled(size, u8.wrap(n))) }
+  _ = receiver.decode(sender.encode([]))
+
+  var delivered = 0
+  while receiver.gaps().first() is some(gap) {
+    answer = sender.handle_feedback(receiver.request(gap))
+    if answer.is_empty() { panic("a gap can't be filled") }
+    if answer.sum(frame => frame.size) > 65_536 { panic("an answer is too long") }
+    for frame in answer {
+      if receiver.decode(frame) != List.filled(size, u8.wrap(delivered)) {
+        panic("a packet was changed")
+      }
+
+      delivered += 1
+    }
+  }
+
+  if delivered != count { panic("a packet never arrived") }
+}
+
 fn main() {
   var rng = random.new(1)
   var sender = Sender.new(1, history_size)
@@ -53,4 +76,7 @@ fn main() {
   }
 
   _ = carry(edit sender, edit receiver, rng.bytes(3 * history_size))
+
+  recover_from_outage(10_000, 1460)
+  recover_from_outage(history_size, 1)
 }

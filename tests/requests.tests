@@ -78,6 +78,21 @@ test "each answer has as many frames as fit, headers included, and at least one"
   expect answers_after_losing([100, 70_000, 100]) == [(1, 116), (1, 70_016), (1, 116)]
 }
 
+test "the rest of a long loss stays a gap, even if the receiver has no room for another span" {
+  var sender = Sender.new(1, 1 << 20), receiver = Receiver.new(1 << 20)
+  lose(edit sender, edit receiver, List.filled(100, 1460))
+  for _ in 0..4096 {
+    _ = receiver.decode(sender.encode("y"))
+    _ = sender.encode("x")
+  }
+
+  for start in [0, 64_240, 128_480] {
+    gap = receiver.gaps()[0]
+    expect gap == Span { start, end: 146_000 }
+    for frame in sender.handle_feedback(receiver.request(gap)) { _ = receiver.decode(frame) }
+  }
+}
+
 test "feedback can be told from frames" {
   var sender = Sender.new(1, 1024)
   receiver = Receiver.new(1024)
