@@ -23,6 +23,23 @@ fn Link.carry(edit self, page: [u8], packet_size: Int) -> Int {
 
 fn Link.confirm(edit self) { _ = @sender.handle_feedback(@receiver.report()) }
 
+// Carries packets with a report after every sixteen and at the end. Returns their frames' size.
+fn Link.fetch(edit self, packets: [[u8]]) -> Int {
+  var carried = 0
+  for batch in packets.chunks(16) {
+    for packet in batch { carried += header_size + @carry(packet, packet.size) }
+    @confirm()
+  }
+
+  carried
+}
+
+fn Link.fetch_shuffled(edit self, page: [u8], piece_size: Int) -> Int {
+  var rng = random.new(1), pieces = page.chunks(piece_size).list()
+  rng.shuffle(edit pieces)
+  @fetch(pieces)
+}
+
 fn noise(seed: Int, size: Size) -> List<u8> {
   var rng = random.new(seed)
   rng.bytes(size)
@@ -102,6 +119,16 @@ test "however often a page was fetched, its long pieces are found in any order" 
   }
 
   for piece in reverse page[200..].chunks(1400).list() { expect link.carry(piece, 1400) < 50 }
+}
+
+test "a popular page's short pieces are found in any order, once its first copy has gone" {
+  set_time_limit(120s)
+  var link = Link.new(1 << 20, 1 << 20)
+  page = noise(11, 200_000)
+  for _ in 0..12 { _ = link.fetch(page.chunks(1460).list()) }
+
+  (piece_size, max_percent) = each((100, 40), (300, 11), (536, 7))
+  expect link.fetch_shuffled(page[7..], piece_size) <= page[7..].size * max_percent / 100
 }
 
 test "what either end has overwritten is sent in full" {
