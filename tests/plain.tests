@@ -142,9 +142,9 @@ fn after_fetching(page: [u8], fetches: Int) -> Both {
   both
 }
 
-test "short pieces of a page save as much in any order, while its first copy is in the history" {
+test "short pieces of a page save as much in any order, however often it has been fetched" {
   set_time_limit(120s)
-  (fetches, piece_size) = (each(1, 3), each(64, 100, 300, 1000))
+  (fetches, piece_size) = (each(1, 3, 8), each(64, 100, 300, 1000))
 
   // The two have different anchors, so on one page either may be luckier with the shortest pieces.
   runs = List.filled_by(8, seed => {
@@ -157,14 +157,12 @@ test "short pieces of a page save as much in any order, while its first copy is 
   expect runs.sum(run => run.tuned - run.plain) <= runs.sum(run => run.packets) / 50
 }
 
-// This is where the tuning lost most, since the later copies are only indexed every few hundred
-// bytes. The limits are a few points over what it takes now, so that it can't get worse unnoticed.
-test "once that copy has gone, they cost more than the plain matcher's, but only the first time" {
+test "once its first copy has gone, they take little of their size, and again the second time" {
   set_time_limit(120s)
   var rng = random.new(each(0..3))
   page = rng.bytes(30_000)
   var both = after_fetching(page, 8)
-  (piece_size, max_percent) = each((100, 100), (300, 42), (600, 18), (1000, 8))
+  (piece_size, max_percent) = each((100, 40), (300, 11), (600, 6), (1000, 4))
   first = both.carry(shuffled(cut(page, piece_size), edit rng))
   expect first.tuned <= first.packets * max_percent / 100
 

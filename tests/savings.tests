@@ -131,6 +131,38 @@ test "a popular page's short pieces are found in any order, once its first copy 
   expect link.fetch_shuffled(page[7..], piece_size) <= page[7..].size * max_percent / 100
 }
 
+test "however a page was fetched before, its last copy saves what an only copy would" (seed: u64) {
+  set_time_limit(120s)
+  var rng = random.new(seed)
+  size: HistorySize = 1 << 16
+  var popular = Link.new(size, size), once = Link.new(size, size)
+  page = rng.bytes(500 + rng.below(2500))
+  _ = popular.carry(List.filled(size + rng.below(5000), u8(0)), 1460)
+
+  // The fetches may come in a burst, and a header on each packet keeps them off the page's trail.
+  (max_pause, own_header_size) = (1 << rng.below(15), 40 * rng.below(2))
+  for _ in 0..1 + rng.below(4) {
+    _ = popular.fetch(page.chunks(500 + rng.below(1000)).list())
+    _ = popular.carry(List.filled(rng.below(max_pause), u8(0)), 1460)
+  }
+
+  var last_size = 0
+  for part in page.chunks(500 + rng.below(1000)) {
+    packet = concat([rng.bytes(own_header_size), part])
+    _ = popular.fetch([packet]) + once.fetch([packet])
+    last_size += packet.size
+  }
+
+  // By the end of the pieces, the last copy is the oldest thing in the history.
+  wanted = page[page.size / 4..][..page.size / 2]
+  _ = popular.fetch(List.filled(size - last_size - wanted.size, u8(0)).chunks(1460).list())
+
+  // One piece is let off, since two anchors can share a place in the index.
+  piece_size = 64 + rng.below(200)
+  expect popular.fetch_shuffled(wanted, piece_size)
+    <= once.fetch_shuffled(wanted, piece_size) + piece_size
+}
+
 test "what either end has overwritten is sent in full" {
   (sender_size, receiver_size) = each((1 << 12, 1 << 16), (1 << 16, 1 << 12))
   var link = Link.new(sender_size, receiver_size)
