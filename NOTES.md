@@ -4,7 +4,6 @@
 - **Should a lost packet be sent again without being asked for?** SPEC.md says that the receiver "can request" bytes. So nothing is resent until the caller asks, since TCP above the link would resend it too.
 - **Can anyone forge messages on the line?** SPEC.md only speaks of loss, so messages have checksums and no signatures. A line that strangers can write to needs a tunnel around it. One forged frame with a far position ends the savings and the gaps until either end restarts.
 - **Should a late frame from an old sender be refused?** SPEC.md doesn't speak of restarts. Sessions have no order, so the receiver follows whichever it saw last, and forgets its history and its gaps. The alternative is sessions that count up, which needs a clock or a saved counter at the sender.
-- **May a faster sender choose other references?** The tuning ticket is taken to allow it, as long as the format and the delivered packets stay the same. It puts fewer bytes on the line for web pages, but more for short pieces of a popular page that come out of order (see the rules below).
 
 ## Rules that must always hold
 1. A packet that's delivered is the one that was sent, byte for byte, whatever it holds, even when fingerprints collide. With a reused session, only one chance in about 2^32 is excepted.
@@ -19,7 +18,8 @@
 ## Other rules
 - Packets are delivered as their frames arrive, and aren't put back in order.
 - A packet of under 32 bytes, or one that's larger than either history, is always sent in full. A repeat inside one packet isn't replaced, since its first copy isn't confirmed.
-- Not every repeat is found. Bytes that were sent as part of a long repeat are only indexed every few hundred bytes. So once their first copy has left the history, a shorter piece of them that comes by itself is often sent in full once more.
+- A sender may choose any references, so long as it saves about as much. Savings outrank speed.
+- Not every repeat is found: a short one may have no anchor, and the index forgets some as it fills. But a page costs no more for being popular.
 - Copies that are sent while an earlier one is unreported aren't indexed. If that one is lost and isn't requested, the bytes go in full for one more round trip.
 - Some data with few different bytes has no anchors of its own, such as any whose bytes are all multiples of 16. Its repeats are only found when the packets are cut at the same places.
 - A repeated frame is refused while its packet is in the receiver's history. It's delivered again if the packet has left it, if the receiver has restarted, or if the packet is empty.

@@ -72,8 +72,8 @@ These hold for each call, whatever messages came before it:
 
 ## What's only tested
 - That the bytes on the wire are the documented format. The proofs only show that the two ends agree.
-- That repeats are found, and that a report does confirm what arrived. A sender that replaced nothing would meet every claim. The savings are within 2% of the traffic's size of a plain matcher's, which looks up every anchor, on pages that come in order in packets that are mostly full, and on short pieces in any order while the page's first copy is in the history. After that, pieces of 100, 300, 600 and 1,000 bytes are held to 100%, 42%, 18% and 8% of their size the first time that they come, on random pages, and to the plain matcher's cost plus 2% the second time.
-- That a popular page can still be found after many laps of the history, however often it's fetched.
+- That repeats are found, and that a report does confirm what arrived. A sender that replaced nothing would meet every claim. The savings are within 2% of the traffic's size of a plain matcher's, which looks up every anchor, on pages that come in order in packets that are mostly full, and on short pieces of random pages in any order, however often the page has been fetched.
+- That a popular page can still be found after many laps of the history, and that its last copy saves what an only copy would.
 - That once a refused frame has been reported, the sender stops referring to the bytes that were missing.
 - That the scanner agrees with a plain version.
 - That the sender keeps its references within a smaller receiver's history.

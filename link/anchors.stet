@@ -31,17 +31,16 @@ const block_reach = block_size + fingerprint_size - 1
 // A bit for each of 64 places, which is set if it's an anchor.
 data Block { minor: u64, major: u64 }
 
-// The anchors from one place to the end of a packet. A place is the offset where its window ends.
-pub type Anchors { first: Size, blocks: List<Block> }
+// A place is the offset where its window ends.
+const first_place = min_window_size
 
-// Finds the anchors after an offset, in one pass.
-pub simd fn scan(packet: [u8], after: Size) -> Anchors {
-  require after < packet.size
+pub type Anchors { blocks: List<Block> }
 
-  first = max(after + 1, min_window_size)
+// Finds a packet's anchors, in one pass.
+pub simd fn scan(packet: [u8]) -> Anchors {
   var blocks = List<Block>()
   blocks.reserve_exact(packet.size / block_size + 1)
-  for place in first..=packet.size by block_size {
+  for place in first_place..=packet.size by block_size {
     invariant is_unscanned_from(place)
 
     block = scan_block(packet, place)
@@ -52,32 +51,14 @@ pub simd fn scan(packet: [u8], after: Size) -> Anchors {
 
   // A packet's first long window is a major anchor, for a later packet that's cut at the same
   // place.
-  if first <= max_window_size <= packet.size {
-    blocks[0].major |= u64(1) << (max_window_size - first)
-  }
+  if max_window_size <= packet.size { blocks[0].major |= u64(1) << (max_window_size - first_place) }
 
-  Anchors { first, blocks }
+  Anchors { blocks }
 }
 
 // A block that's crowded with anchors has a short pattern over and over, so its first will do.
 inline fn thinned(anchors: u64) -> u64 {
   if anchors.count_ones() <= 8 { anchors } else { anchors ^ masks.clear_first_set_bit(anchors) }
-}
-
-// Returns the first major anchor after an offset, and scans no further.
-pub simd fn next_major(packet: [u8], after: Int) -> Size? {
-  require max_window_size <= after < 1 << 57
-
-  claim if result is some(place) { after < place <= packet.size }
-
-  for place in after + 1..=packet.size by block_size {
-    invariant is_unscanned_from(place)
-
-    major = scan_block(packet, place).major
-    if major != 0 { return place + masks.first_set_bit(major) }
-  }
-
-  none
 }
 
 // Whether all the blocks that have been scanned so far end before a place.
@@ -129,14 +110,14 @@ inline fn roll(fingerprint: u8, byte: u8) -> u8 { fingerprint +% fingerprint +% 
 
 // Calls visit with each anchor of a rank that's after one offset and no later than another.
 pub inline fn Anchors.each(self, rank: Rank, after: Size, until: Size, visit: fn(Size)) {
-  from = max(max(after + 1, rank.window_size), @first)
+  from = max(after + 1, rank.window_size)
   if from > until { return }
 
-  for number in (from - @first) / block_size..=(until - @first) / block_size {
+  for number in (from - first_place) / block_size..=(until - first_place) / block_size {
     block = @blocks.get(number) else return
     var mask = if rank == :minor { block.minor } else { block.major }
     while mask != 0 {
-      place = @first + number * block_size + masks.first_set_bit(mask)
+      place = first_place + number * block_size + masks.first_set_bit(mask)
       if from <= place <= until { visit(place) }
       mask = masks.clear_first_set_bit(mask)
     }

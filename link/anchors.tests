@@ -1,8 +1,8 @@
 import random
 
-fn anchors_of(packet: [u8], rank: Rank, after: Size = 0) -> List<Size> {
+fn anchors_of(packet: [u8], rank: Rank) -> List<Size> {
   var found = List<Size>()
-  scan(packet, after).each(rank, after, packet.size, place => found.push(place))
+  scan(packet).each(rank, 0, packet.size, place => found.push(place))
   found
 }
 
@@ -13,9 +13,9 @@ fn is_plain_anchor(packet: [u8], rank: Rank, place: Size) -> Bool {
   if rank == :major { fingerprint % 256 == 0x6b } else { fingerprint % 256 is 0x68..=0x6f }
 }
 
-fn plain_anchors_of(packet: [u8], rank: Rank, after: Size = 0) -> List<Size> {
+fn plain_anchors_of(packet: [u8], rank: Rank) -> List<Size> {
   var places = List<Size>(), found = List<Size>()
-  for place in max(32, after + 1)..=packet.size { places.push(place) }
+  for place in 32..=packet.size { places.push(place) }
   for block in places.chunks(64) {
     var chosen = block.filter(place => is_plain_anchor(packet, rank, place))
     if chosen.size > 8 { chosen.truncate(1) }
@@ -30,13 +30,12 @@ fn plain_anchors_of(packet: [u8], rank: Rank, after: Size = 0) -> List<Size> {
 test "the scanner agrees with the plain version" (seed: u64, rank: Rank) {
   var rng = random.new(seed)
   packet = rng.bytes(1 + rng.below(2500))
-  after = if rng.chance(0.5) { 0 } else { rng.below(packet.size) }
-  expected = plain_anchors_of(packet, rank, after)
-  expect anchors_of(packet, rank, after) == expected
+  expected = plain_anchors_of(packet, rank)
+  expect anchors_of(packet, rank) == expected
 
   (from, until) = (rng.below(packet.size), rng.below(packet.size))
   var part = List<Size>()
-  scan(packet, after).each(rank, from, until, place => part.push(place))
+  scan(packet).each(rank, from, until, place => part.push(place))
   expect part == expected.filter(place => from < place <= until)
 }
 
@@ -68,13 +67,4 @@ test "the same text has the same anchors wherever it starts" {
     .map(place => place + 1000)
     .filter(place => place > 1064 and is_plain_anchor(text, rank, place))
   expect part == whole and fewest < whole.size < most
-}
-
-test "the next major anchor is the first of the plain version's" (seed: u64) {
-  var rng = random.new(seed)
-  packet = rng.bytes(64 + rng.below(700))
-  after = 64 + rng.below(packet.size)
-  places = List.filled_by(packet.size + 1, place => place)
-  expect next_major(packet, after)
-    == places.find_where(place => place > after and is_plain_anchor(packet, :major, place))
 }

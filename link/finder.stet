@@ -1,43 +1,32 @@
 // Looks up the anchors of one rank. Neither the index nor the history is in the cache, so each step
 // is done for a batch of anchors, and starts loading what the next step will read.
 
-import ./anchors { Anchors, Rank, max_window_size }
+import ./anchors { Anchors, Rank }
 import ./index { Candidates, Index }
 import ./known { Known }
 import ./packed { Repeat }
-import ./spans { Position }
 
 // The number of places whose anchors are looked up together.
 pub const batch_size = 2048
-
-// How far apart the anchors are that `sample` adds, at the least.
-const sample_spacing = 256
-
-const max_postponed = 16
 
 // An anchor whose window may be in the history.
 pub data Lead { place: Size, candidates: Candidates }
 
 data Keyed { place: Size, key: u64 }
-data Postponed { position: Position, key: u64 }
 
 pub type Finder {
   index: Index,
   // These have room for a batch in which every place is an anchor.
   keyed: List<Keyed>,
   pub readonly leads: List<Lead>,
-  // Anchors whose buckets are still loading.
-  postponed: List<Postponed>,
 }
-  claim @postponed.size <= max_postponed
 
 pub spec fn Finder.is_sized_for(self, buckets: Int) -> Bool { @index.is_sized_for(buckets) }
 
 pub fn Finder.new(buckets: Size) -> Finder {
-  var finder = Finder { index: Index.new(buckets), keyed: [], leads: [], postponed: [] }
+  var finder = Finder { index: Index.new(buckets), keyed: [], leads: [] }
   finder.keyed.reserve_exact(batch_size)
   finder.leads.reserve_exact(batch_size)
-  finder.postponed.reserve_exact(max_postponed)
   finder
 }
 
@@ -54,15 +43,7 @@ pub inline fn Finder.look_up(
 
   claim every lead in @leads { lead.place <= until }
 
-  @keyed.clear()
-  found.each(rank, after, min(after + batch_size, until), place => {
-    invariant every anchor in @keyed { anchor.place <= until }
-
-    key = index.key_of(known.packet[place - rank.window_size..place])
-    @index.prefetch(key)
-    @keyed.push(Keyed { place, key })
-  })
-
+  @load_batch(known, found, rank, after, until)
   @leads.clear()
   for Keyed { place, key } in @keyed {
     candidates = @index.add(key, known.history.end + place, end => known.fate_before(end))
@@ -75,32 +56,46 @@ pub inline fn Finder.look_up(
   }
 }
 
-// Adds a few major anchors of a packet's first bytes, for bytes that needn't be looked up. That's
-// enough to put a later packet on their trail. They only reach the index at the next `catch_up`.
-pub fn Finder.sample(edit self, known: Known, until: Size) {
+// Adds anchors to the index, for bytes that needn't be looked up.
+pub inline fn Finder.add(
+  edit self,
+  known: Known,
+  found: Anchors,
+  rank: Rank,
+  from: Size,
+  until: Size,
+) {
   require until <= known.packet.size
 
-  var place = max_window_size, skipped = 0
-  while place <= until {
-    invariant anchors.is_unscanned_from(min(place + skipped, until) + 1)
-
-    if @postponed.size == max_postponed { @catch_up(known) }
-    key = index.key_of(known.packet[place - max_window_size..place])
-    @index.prefetch(key)
-    @postponed.push(Postponed { position: known.history.end + place, key })
-
-    place = anchors.next_major(known.packet[..until], place + skipped) else return
-    skipped = sample_spacing
+  for after in from..until by batch_size {
+    @load_batch(known, found, rank, after, until)
+    for Keyed { place, key } in @keyed {
+      @index.add(key, known.history.end + place, end => known.fate_before(end))
+    }
   }
 }
 
-// Adds the postponed anchors to the index.
-pub fn Finder.catch_up(edit self, known: Known) {
-  for Postponed { position, key } in @postponed {
-    @index.add(key, position, end => known.fate_before(end))
-  }
+// Works out the keys of a batch of anchors, and starts loading their buckets.
+inline fn Finder.load_batch(
+  edit self,
+  known: Known,
+  found: Anchors,
+  rank: Rank,
+  after: Size,
+  until: Size,
+) {
+  require until <= known.packet.size
 
-  @postponed.clear()
+  claim every anchor in @keyed { anchor.place <= until }
+
+  @keyed.clear()
+  found.each(rank, after, min(after + batch_size, until), place => {
+    invariant every anchor in @keyed { anchor.place <= until }
+
+    key = index.key_of(known.packet[place - rank.window_size..place])
+    @index.prefetch(key)
+    @keyed.push(Keyed { place, key })
+  })
 }
 
 // Returns the longest repeat around the anchor, within part of the packet.

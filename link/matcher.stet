@@ -1,7 +1,8 @@
 // Finds the runs of a packet that the receiver already has.
 //
 // The cheapest way goes first, and each leaves the rest to the next: the trail of the packet
-// before, then major anchors, and then minor ones.
+// before, then major anchors, and then minor ones. However a run was found, its anchors are added
+// to both indexes, since any copy of a page may be the last one that's left in the history.
 
 import ./anchors { Anchors }
 import ./boundaries { Boundaries, usual_packet_size }
@@ -9,12 +10,7 @@ import ./finder { Finder, batch_size }
 import ./history { HistorySize }
 import ./known { Known, min_repeat_size }
 import ./packed { Repeat }
-import ./spans { Position }
 import ./trails { Trails, long_repeat_size }
-
-// The stream is cut into eras, with at least this many to a history. Two copies from one era are
-// overwritten at nearly the same time.
-const eras_per_history = 16
 
 // Each index has room for a whole history's anchors, at two to a bucket. Smaller ones are about 3%
 // faster on a school's pages, but forget short repeats when most of the traffic is new.
@@ -49,23 +45,16 @@ pub fn Matcher.find_repeats(edit self, known: Known, boundaries: Boundaries) -> 
   var repeats = List<Repeat>(), done: Size = 0
   if size < anchors.min_window_size { return repeats }
 
-  @major.catch_up(known)
+  found = anchors.scan(known.packet)
   if waiting is some(trail) and known.repeat_at(0, trail.position, 0, size) is some(first) {
     repeats.reserve_exact(8)
     done = @trails.follow(known, boundaries, first, trail.number, edit repeats)
-
-    // A page that stays popular has to be found after its earlier copies have been overwritten, so
-    // it's indexed once in each era.
-    if not is_in_this_era(known, trail.position) { @major.sample(known, done) }
+    @major.add(known, found, :major, 0, done)
+    @minor.add(known, found, :minor, 0, done)
   }
 
-  if size - done >= min_repeat_size { @search(known, boundaries, done, edit repeats) }
+  if size - done >= min_repeat_size { @search(known, boundaries, found, done, edit repeats) }
   repeats
-}
-
-fn is_in_this_era(known: Known, position: Position) -> Bool {
-  era_bits = max(0, (known.reachable.size() / eras_per_history).bit_width() - 1)
-  position >> era_bits == known.reachable.end >> era_bits
 }
 
 // Appends the repeats that anchors find from an offset on.
@@ -73,6 +62,7 @@ fn Matcher.search(
   edit self,
   known: Known,
   boundaries: Boundaries,
+  found: Anchors,
   from: Size,
   edit repeats: List<Repeat>,
 ) {
@@ -82,7 +72,6 @@ fn Matcher.search(
   claim known.allows_all(repeats, known.packet.size)
 
   size = known.packet.size
-  found = anchors.scan(known.packet, from)
   var done = from
   for after in from..size by batch_size {
     @major.look_up(known, found, :major, after, size)
@@ -98,6 +87,8 @@ fn Matcher.search(
         repeats.push(repeat)
         done = repeat.end()
       }
+
+      @minor.add(known, found, :minor, repeat.offset, done)
     }
   }
 

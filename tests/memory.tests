@@ -8,14 +8,14 @@ import sim
 
 const history_size = 1 << 14
 
-// What the two finders reserve: 2,048 anchors of 40 bytes each, and 16 more that are postponed.
-const batch_room = 2 * (2048 * 40 + 16 * 16)
+// What the two finders reserve: 2,048 anchors of 40 bytes each.
+const batch_room = 2 * 2048 * 40
 
 // Each kind of traffic leans on another part of the sender.
 type Traffic =
   | noise    // Every anchor is new, so it fills the indexes.
   | tiny     // There are too many packets to list, and too many losses to remember.
-  | popular  // Trails are followed, and their anchors are sampled and postponed.
+  | popular  // Trails are followed, and their anchors are added without being looked up.
   | phrases  // Most anchors are leads.
   | huge     // A packet has many batches of anchors, and is larger than the history.
 

@@ -155,9 +155,10 @@ test "however a page was fetched before, its last copy saves what an only copy w
 
   // By the end of the pieces, the last copy is the oldest thing in the history.
   wanted = page[page.size / 4..][..page.size / 2]
-  _ = popular.fetch(List.filled(size - last_size - wanted.size, u8(0)).chunks(1460).list())
+  later = List.filled(size - last_size - wanted.size, u8(0))
+  _ = popular.fetch(later.chunks(1460).list()) + once.fetch(later.chunks(1460).list())
 
-  // One piece is let off, since two anchors can share a place in the index.
+  // One piece is let off, since one that has no anchor is only found if a trail leads to it.
   piece_size = 64 + rng.below(200)
   expect popular.fetch_shuffled(wanted, piece_size)
     <= once.fetch_shuffled(wanted, piece_size) + piece_size
