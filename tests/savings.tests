@@ -57,6 +57,18 @@ test "a page is only replaced once it's confirmed, and then however it's cut int
   expect link.carry(page, packet_size) <= 10 * page.size.ceil_div(packet_size)
 }
 
+fn expect_found_when_cut_again(page: [u8], skipped: Int, packet_size: Int) {
+  var link = Link.new(1 << 20, 1 << 20)
+  _ = link.fetch(page.chunks(1460).list())
+  rest = page[skipped..]
+  expect link.fetch(rest.chunks(packet_size).list()) <= rest.size * 3 / 100
+}
+
+test "a page whose bytes only differ in their high bits is found when it's cut differently" {
+  high_bits: u8 = each(0xf0, 0x80)
+  expect_found_when_cut_again(noise(12, 100_000).map(byte => byte & high_bits), 7, 1400)
+}
+
 test "a page with a few changes costs little more than the changes" {
   var link = Link.new(1 << 16, 1 << 16)
   page = noise(2, 6000)
