@@ -68,3 +68,14 @@ test "the same text has the same anchors wherever it starts" {
     .filter(place => place > 1064 and is_plain_anchor(text, rank, place))
   expect part == whole and fewest < whole.size < most
 }
+
+test "text of any two letters has its share of anchors, whichever bits they differ in" {
+  var rng = random.new(3)
+  (rank, spacing) = each((Rank.minor, 32), (Rank.major, 256))
+  for difference in 1..256 {
+    letter = u8(rng.below(256))
+    text = List.filled_by(100 * spacing, _ => letter ^ u8(difference * rng.below(2)))
+    count = anchors_of(text, rank).count(place => is_plain_anchor(text, rank, place))
+    expect 60 <= count <= 140
+  }
+}

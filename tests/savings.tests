@@ -69,6 +69,32 @@ test "a page whose bytes only differ in their high bits is found when it's cut d
   expect_found_when_cut_again(noise(12, 100_000).map(byte => byte & high_bits), 7, 1400)
 }
 
+// Ways for a page to be made of only two different bytes.
+type Texture =
+  | mixed   // Each byte is either.
+  | padded  // Every second byte is the same, as in UTF-16.
+  | pixels  // Each byte comes three times in a row.
+  | sparse  // One of them is rare.
+
+test "so is a page of any two bytes, however they're laid out" (seed: u64, texture: Texture) {
+  set_time_limit(120s)
+  var rng = random.new(seed), page = List<u8>()
+
+  // The lowest bit in which they differ is as likely to be one as another.
+  usual = u8(rng.below(256))
+  other = usual ^ (u8(rng.below(256) | 1) <<% rng.below(8))
+  while page.size < 30_000 {
+    byte = if rng.chance(if texture == :sparse { 0.125 } else { 0.5 }) { other } else { usual }
+    match texture {
+      :mixed | :sparse => page.push(byte)
+      :padded => page.extend([byte, usual])
+      :pixels => page.extend([byte; 3])
+    }
+  }
+
+  expect_found_when_cut_again(page, 1 + rng.below(100), 1300 + rng.below(160))
+}
+
 test "a page with a few changes costs little more than the changes" {
   var link = Link.new(1 << 16, 1 << 16)
   page = noise(2, 6000)
