@@ -21,7 +21,7 @@
 - A sender may choose any references, so long as it saves about as much. Savings outrank speed.
 - Not every repeat is found: a short one may have no anchor, and the index forgets some as it fills. But a page costs no more for being popular.
 - Copies that are sent while an earlier one is unreported aren't indexed. If that one is lost and isn't requested, the bytes go in full for one more round trip.
-- Some data with few different bytes has no anchors of its own, such as any whose bytes are all multiples of 16. Its repeats are only found when the packets are cut at the same places.
+- Data with only a handful of different runs of 64 bytes, such as two 8-byte words in any order, is mostly replaced in short runs, since an anchor can't tell its copies apart.
 - A repeated frame is refused while its packet is in the receiver's history. It's delivered again if the packet has left it, if the receiver has restarted, or if the packet is empty.
 - An empty packet takes no room in the stream, so its loss leaves no gap.
 - A lost packet only shows as a gap once a later frame arrives. An empty packet's frame will do. A request may also run past the end, but one from a receiver that has had no frame of the session is ignored.

@@ -1,9 +1,14 @@
 // Picks the places in a packet at which to look for repeats.
 //
-// At each byte, a rolling fingerprint is doubled and has the byte added to it. It has eight bits,
-// so it covers the last eight bytes, and a vector holds those of 32 places at once. An anchor is a
-// place where it has one of a few values. That only depends on those bytes, so the same text has
-// the same anchors however it's cut into packets.
+// Each place has a fingerprint of the 31 bytes before it, and an anchor is a place where that has
+// one of a few values. So the same text has the same anchors however it's cut into packets.
+//
+// Every bit of a byte has to count towards every bit of a fingerprint, or data with few different
+// bytes might never have those values. It takes three steps, each for 32 places at once:
+//
+//   roll  a hash of eight bits is doubled and xored with each byte, and its top bit is kept
+//   mix   each of those bits is xored with seven of the 16 before it
+//   test  a place's fingerprint is the last eight mixed bits, with the oldest lowest
 
 import masks
 
@@ -17,12 +22,13 @@ pub table Rank | window_size: Size {
 pub const min_window_size = 32
 pub const max_window_size = 64
 
-// One place in 256 has this fingerprint, and one in 32 has the same top bits. A run of one byte has
-// minus that byte, so no run of zeros or of an ASCII character is all anchors.
-const major_fingerprint: u8 = 0x6b
-const minor_bits: u8 = 0xf8
+// One place in 256 has this fingerprint, and one in 32 has the same low bits. Neither pattern can
+// overlap itself, so anchors never crowd together. A run of one byte has a fingerprint of 0, so
+// there's an anchor near the start of each long run, and none after that.
+const major_fingerprint: u8 = 1
+const minor_bits = 5
 
-const fingerprint_size = 8
+const fingerprint_size = 31
 const block_size = 64
 
 // How many bytes a block's fingerprints cover.
@@ -46,7 +52,7 @@ pub simd fn scan(packet: [u8]) -> Anchors {
     block = scan_block(packet, place)
 
     // A block always has a minor anchor, or a short packet or a run would often have none.
-    blocks.push(Block { minor: max(thinned(block.minor), 1), major: thinned(block.major) })
+    blocks.push(Block { minor: max(block.minor, 1), major: block.major })
   }
 
   // A packet's first long window is a major anchor, for a later packet that's cut at the same
@@ -54,11 +60,6 @@ pub simd fn scan(packet: [u8]) -> Anchors {
   if max_window_size <= packet.size { blocks[0].major |= u64(1) << (max_window_size - first_place) }
 
   Anchors { blocks }
-}
-
-// A block that's crowded with anchors has a short pattern over and over, so its first will do.
-inline fn thinned(anchors: u64) -> u64 {
-  if anchors.count_ones() <= 8 { anchors } else { anchors ^ masks.clear_first_set_bit(anchors) }
 }
 
 // Whether all the blocks that have been scanned so far end before a place.
@@ -88,25 +89,36 @@ inline fn scan_block(packet: [u8], place: Size) -> Block {
 inline fn scan_whole_block(bytes: [u8]) -> Block {
   require bytes.size == block_reach
 
-  var block = Block { minor: 0, major: 0 }
-  for half in 0..2 {
-    var fingerprints = [u8(0); 32]
-    for step in 0..fingerprint_size {
-      for k in 0..32 {
-        fingerprints[k] = roll(fingerprints[k], bytes[32 * half + step + k])
-      }
-    }
+  (early, middle, late) = (roll(bytes[..39]), roll(bytes[32..71]), roll(bytes[55..]))
+  (low, high) = (half_block(early | (middle <<% 32)), half_block(middle | (late <<% 23)))
+  Block { minor: low.minor | (high.minor <<% 32), major: low.major | (high.major <<% 32) }
+}
 
-    minor = masks.bitmask_x32(k => fingerprints[k] & minor_bits == major_fingerprint & minor_bits)
-    major = masks.bitmask_x32(k => fingerprints[k] == major_fingerprint)
-    block.minor |= u64(minor) << (32 * half)
-    block.major |= u64(major) << (32 * half)
+// Returns the top bits of the hashes of 32 runs of eight bytes, each a byte on from the last.
+inline fn roll(bytes: [u8]) -> u64 {
+  require bytes.size == 39
+
+  var hashes = [u8(0); 32]
+  for step in 0..8 {
+    for k in 0..32 { hashes[k] = (hashes[k] +% hashes[k]) ^ bytes[step + k] }
+  }
+
+  u64(masks.bitmask_x32(k => hashes[k] >= 0x80))
+}
+
+// Returns the anchors of 32 places, from the 55 rolled bits that their fingerprints cover.
+inline fn half_block(rolled: u64) -> Block {
+  var mixed = rolled
+  for distance in [1, 6, 9] { mixed ^= mixed >> distance }
+
+  var block = Block { minor: 0xffff_ffff, major: 0xffff_ffff }
+  for bit in 0..8 {
+    block.major &= if (major_fingerprint >> bit) & 1 == 1 { mixed >> bit } else { ~mixed >> bit }
+    if bit < minor_bits { block.minor = block.major }
   }
 
   block
 }
-
-inline fn roll(fingerprint: u8, byte: u8) -> u8 { fingerprint +% fingerprint +% byte }
 
 // Calls visit with each anchor of a rank that's after one offset and no later than another.
 pub inline fn Anchors.each(self, rank: Rank, after: Size, until: Size, visit: fn(Size)) {

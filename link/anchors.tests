@@ -8,9 +8,17 @@ fn anchors_of(packet: [u8], rank: Rank) -> List<Size> {
 
 // The plain version works out each place's fingerprint from nothing.
 fn is_plain_anchor(packet: [u8], rank: Rank, place: Size) -> Bool {
+  window = packet[place - 31..place]
   var fingerprint = 0
-  for age in 0..8 { fingerprint += Int(packet[place - 1 - age]) << age }
-  if rank == :major { fingerprint % 256 == 0x6b } else { fingerprint % 256 is 0x68..=0x6f }
+  for bit in 0..8 {
+    for start in [0, 1, 6, 7, 9, 10, 15, 16] {
+      for i in 0..8 {
+        fingerprint ^= Int((window[bit + start + i] >> i) & 1) << bit
+      }
+    }
+  }
+
+  if rank == :major { fingerprint == 1 } else { fingerprint % 32 == 1 }
 }
 
 fn plain_anchors_of(packet: [u8], rank: Rank) -> List<Size> {
@@ -18,7 +26,6 @@ fn plain_anchors_of(packet: [u8], rank: Rank) -> List<Size> {
   for place in 32..=packet.size { places.push(place) }
   for block in places.chunks(64) {
     var chosen = block.filter(place => is_plain_anchor(packet, rank, place))
-    if chosen.size > 8 { chosen.truncate(1) }
     if rank == :minor and chosen.is_empty() { chosen.push(block[0]) }
     if rank == :major and block.has(64) { chosen.push_unique(64) }
     found.extend(chosen.sorted())
@@ -43,7 +50,7 @@ test "it agrees at the edges of a window and a block" {
   var rng = random.new(1)
   size = each(1, 31, 32, 33, 63, 64, 70, 71, 72, 95, 96, 97, 5000)
 
-  // In the run, every place has an anchor's fingerprint.
+  // In the run, no place has an anchor's fingerprint.
   packet = each(rng.bytes(size), List.filled(size, u8(0x95)))
   rank = each(Rank.all)
   expect anchors_of(packet, rank) == plain_anchors_of(packet, rank)

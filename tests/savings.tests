@@ -69,6 +69,11 @@ test "a page whose bytes only differ in their high bits is found when it's cut d
   expect_found_when_cut_again(noise(12, 100_000).map(byte => byte & high_bits), 7, 1400)
 }
 
+test "so is a gray picture in two shades" {
+  shades = noise(13, 10_000).map(byte => byte & 0x80)
+  expect_found_when_cut_again(shades.flat_map(shade => List.filled(3, shade)), 7, 1400)
+}
+
 // Ways for a page to be made of only two different bytes.
 type Texture =
   | mixed   // Each byte is either.
