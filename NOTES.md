@@ -1,9 +1,7 @@
 # Notes
 
 ## Open questions
-- **Should a lost packet be sent again without being asked for?** SPEC.md says that the receiver "can request" bytes. So nothing is resent until the caller asks, since TCP above the link would resend it too.
-- **Can anyone forge messages on the line?** SPEC.md only speaks of loss, so messages have checksums and no signatures. A line that strangers can write to needs a tunnel around it. One forged frame with a far position ends the savings and the gaps until either end restarts.
-- **Should a late frame from an old sender be refused?** SPEC.md doesn't speak of restarts. Sessions have no order, so the receiver follows whichever it saw last, and forgets its history and its gaps. The alternative is sessions that count up, which needs a clock or a saved counter at the sender.
+- **Could a line join one frame's header to another's packet?** It's taken to damage messages only at random, so each still has a CRC-32C, which never misses a short burst. That would miss such a swap of two packets of one size that both end in their own CRC-32C. The alternative is to check messages by XXH64 too.
 
 ## Rules that must always hold
 1. A packet that's delivered is the one that was sent, byte for byte, whatever it holds, even when fingerprints collide. With a reused session, only one chance in about 2^32 is excepted.
@@ -17,6 +15,8 @@
 
 ## Other rules
 - Packets are delivered as their frames arrive, and aren't put back in order.
+- Nothing is sent again unasked.
+- Messages have no signatures, so a line that strangers can write to needs a tunnel. One forged frame with a far position ends the savings and the gaps until either end restarts.
 - A packet of under 32 bytes, or one that's larger than either history, is always sent in full. A repeat inside one packet isn't replaced, since its first copy isn't confirmed.
 - A sender may choose any references, so long as it saves about as much. Savings outrank speed.
 - Not every repeat is found: a short one may have no anchor, and the index forgets some as it fills. But a page costs no more for being popular.
@@ -31,6 +31,6 @@
 - A report lists the latest 32 gaps, unless the caller gives another `max_gaps`. Bytes that arrived before an older gap stay unconfirmed if no earlier report confirmed them.
 - After a receiver restarts, the sender may still refer to bytes in a gap that's too old for a report to list. That frame is refused, and later reports take back those bytes and any unlisted ones before them.
 - A restarted receiver doesn't count the packets before its first frame as gaps, unless that frame was sent before the sender had any report.
-- A frame from another session empties the receiver's history, even if it's a late one from an old sender. The sender ignores feedback for another session, and a report that ends before the last one did.
+- The receiver follows whichever session it saw last. A frame from another session empties its history and its gaps, even if it's a late one from an old sender. The sender ignores feedback for another session, and a report that ends before the last one did.
 - The caller picks the session, and is advised to pick it at random.
 - If a new sender reuses a session, a packet that's rebuilt from the wrong bytes is refused as needing its literal bytes. The receiver empties its history when it sees that their bytes differ. Until then it may take a new packet for a repeat, if it has the same bytes at the same position.

@@ -45,6 +45,8 @@ demo/main.stet is a fuller program, with thirty pupils on a lossy line.
 
 A history's size is a power of two from 1 KiB to 4 GiB. If the two ends' sizes differ, the smaller one counts. A sender takes 1.18 times its history in memory, or 1.3 times if packets average under 512 bytes, and up to 400 KB more. A receiver takes its history and about 100 KB more. Either end can restart without telling the other, though packets from around that time may be lost with no gap, or be delivered twice. The frames that answer a request take memory too: about 55 bytes for each, besides its packet.
 
+The receiver follows whichever session it saw last, so one late frame from an old sender costs it its whole history and its gaps. The packets in those gaps stay lost. The new sender's frames that refer to that history fail with `:needs_literal` until a report gets through, and then every page goes in full once more. The late packet may be delivered twice, and so may the new sender's first ones, if it has had no report yet.
+
 Messages have checksums, and no signatures. If strangers can write to the line, put the link inside a tunnel. The format is described at the top of wire.stet, packed.stet, report.stet and request.stet, in link/. Update both ends together: an end that still checks rebuilt packets by CRC-32C disagrees with this one about every frame that has references.
 
 ## What's proved

@@ -82,3 +82,19 @@ test "what arrived after the missing bytes stays confirmed" {
   frame = sender.encode(kept)
   expect frame.size < 30 and receiver.decode(frame) == kept
 }
+
+test "a late frame from an old sender costs the receiver its gaps and its history" {
+  var old_sender = Sender.new(1, 1024), sender = Sender.new(2, 1024), receiver = Receiver.new(1024)
+  page = "El lago Titicaca está a 3812 metros sobre el nivel del mar."
+  _ = sender.encode("perdido")
+  _ = receiver.decode(sender.encode(page))
+  _ = sender.handle_feedback(receiver.report())
+
+  expect receiver.decode(old_sender.encode("tarde")) == "tarde".bytes
+  expect receiver.decode(sender.encode(page)) fails :needs_literal(_, :missing)
+  expect receiver.gaps().map(gap => gap.size()) == [page.size]
+
+  _ = sender.handle_feedback(receiver.report())
+  frame = sender.encode(page)
+  expect frame.size > page.size and receiver.decode(frame) == page.bytes
+}
