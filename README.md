@@ -89,22 +89,22 @@ These hold for each call, whatever messages came before it:
 Each message is checked against its CRC-32C, and each rebuilt packet against 32 bits of the original's XXH64. If a new sender reuses a session, that second check is all that keeps a wrong packet from being delivered, or a new one from passing for a repeat. It misses about one in 2^32, whatever checksums the packets carry, which is tested with eight kinds. It isn't cryptographic, so two packets can be made to collide on purpose.
 
 ## Speed
-Anchors find where a repeat begins. The sender then follows the earlier copy from packet to packet (link/trails.stet), so most of a repeated page is only compared, and most of the time goes in waiting for the history to come from memory.
+Anchors find where a repeat begins. The sender then follows the earlier copy from packet to packet (link/trails.stet), so most of a repeated page needn't be looked up. Every copy's anchors are still indexed, so that the page can be found for as long as any copy is in the history.
 
 bench/school.stet times thirty pupils who fetch the same 10 MB of pages, six at a time, among small packets and bytes that never repeat, on a line that loses one frame in a hundred. Build it with `stet build bench/school.stet -o tmp/school`, and run `tmp/school staggered 20 PAGE...` with 200 MB of pages. These are for twenty such rounds of real HTML, which are 6.7 GB, through both ends with 16 MiB of history each. The two ends take 35 MiB together.
 
 | The pupils read the pages | On the line | Encoding | Decoding |
 |-|-|-|-|
-| One behind another (`staggered`) | 16.4% | 6.4 s | 3.1 s |
-| All at once (`together`) | 14.6% | 4.8 s | 2.5 s |
-| Each in their own order (`shuffled`) | 19.0% | 7.9 s | 3.5 s |
+| One behind another (`staggered`) | 15.8% | 9.2 s | 2.7 s |
+| All at once (`together`) | 14.5% | 6.7 s | 1.9 s |
+| Each in their own order (`shuffled`) | 18.2% | 8.7 s | 2.5 s |
 
 bench/main.stet times any files, with no loss. Build it with `stet build bench/main.stet -o tmp/bench`, and run `tmp/bench 16 30 FILE...` for a history of 16 MiB and 30 pupils.
 
 | Traffic | On the line | Encoding | Decoding |
 |-|-|-|-|
-| 30 pupils read a book of 6 MB of HTML | 4.5% | 3 GB/s | 5 GB/s |
-| One pupil reads 72 MB of reference pages | 17% | 550 MB/s | 2 GB/s |
-| Random bytes | 101.1% | 500 MB/s | 4 GB/s |
+| 30 pupils read a book of 4 MB of HTML | 3.9% | 1.2 GB/s | 5 GB/s |
+| One pupil reads 76 MB of reference pages | 13.8% | 600 MB/s | 2 GB/s |
+| Random bytes | 101.1% | 600 MB/s | 3 GB/s |
 
 Both tables count the frames' headers. They're from one core of a shared server, whose times vary by a third or more from run to run.
