@@ -47,6 +47,7 @@ pub simd fn scan(packet: [u8]) -> Anchors {
   var blocks = List<Block>()
   blocks.reserve_exact(packet.size / block_size + 1)
   for place in first_place..=packet.size by block_size {
+    // This is what makes it a single pass.
     invariant is_unscanned_from(place)
 
     block = scan_block(packet, place)

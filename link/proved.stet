@@ -176,9 +176,7 @@ pub fn Link.recover(edit self, wanted: Span) {
     invariant @receiver.session == @sender.session and @has_recovered(wanted.start, start)
     decreases wanted.end - start
 
-    spec earlier = self
     end = @ask(Span { start, end: wanted.end }) else return
-    proof recoveries_join(earlier, self, wanted.start, start, min(end, wanted.end))
     start = min(end, wanted.end)
   }
 }
@@ -196,15 +194,14 @@ pub fn Link.fill(edit self, gap: Span) {
     invariant @has_recovered(gap.start, rest.start) and @is_missing(rest.start, gap.end)
     decreases gap.end - rest.start
 
-    spec earlier = self
     end = @ask(rest) else return
-    proof recoveries_join(earlier, self, gap.start, rest.start, min(end, gap.end))
     if end >= gap.end { return }
 
-    // What's left of the gap begins just where the answer ended.
     gaps = @receiver.gaps()
     prove @is_missing(end, gap.end) and any each in gaps { each.has(gap.end - 1) }
     rest = gaps.first_where(each => each.start < gap.end <= each.end) else return
+
+    // What's left of the gap begins just where the answer ended.
     prove not rest.has(end - 1) and every each in gaps { not each.has(rest.start - 1) }
     prove rest.start == end
   }
@@ -228,10 +225,7 @@ pub fn Link.ask(edit self, wanted: Span) -> Position? {
   resent = @answer(wanted)
   last = wire.open(try resent.last()) else panic("a frame that's sent again can be opened")
   end = last.header.position + last.body.size
-  spec asked = self
   for at, frame in resent {
-    invariant @follows_on(asked) and @frames == asked.frames
-    invariant @receiver.still_awaits(asked.receiver, end)
     invariant every earlier in resent[..at] {
       every position in position_of(earlier)..end_of(earlier) { @has_arrived(position) }
     }

@@ -157,7 +157,8 @@ pub fn Sender.encode(edit self, packet: [u8]) -> List<u8> {
 }
 
 // Acts on a report or a request from the receiver, and returns any frames to send in answer.
-// Feedback that's out of date, or is for another session, is ignored.
+// An answer is at most 65,536 bytes, or one frame. Feedback that's out of date, or is for another
+// session, is ignored.
 pub fn Sender.handle_feedback(edit self, feedback: [u8]) -> List<List<u8>> fails BadFeedback {
   claim never panics
   claim terminates

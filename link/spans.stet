@@ -147,7 +147,6 @@ pub fn SpanSet.gaps(self, bounds: Span) -> List<Span> {
   var gaps = List<Span>(), start = bounds.start
   for at, span in @spans {
     invariant start == if at > 0 { max(bounds.start, @spans[at - 1].end) } else { bounds.start }
-    invariant are_apart(gaps) and every gap in gaps { gap.end < start }
     invariant every position: Position {
       (any gap in gaps { gap.has(position) })
         == (bounds.has(position) and position < start and not @has(position))
