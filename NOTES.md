@@ -1,7 +1,7 @@
 # Notes
 
 ## Open questions
-- **Could a line join one frame's header to another's packet?** It's taken to damage messages only at random, so each still has a CRC-32C, which never misses a short burst. That would miss such a swap of two packets of one size that both end in their own CRC-32C. The alternative is to check messages by XXH64 too.
+None.
 
 ## Rules that must always hold
 1. A packet that's delivered is the one that was sent, byte for byte, whatever it holds, even when fingerprints collide. With a reused session, only one chance in about 2^32 is excepted.
@@ -9,13 +9,18 @@
 3. History that has been overwritten, or that never arrived, is noticed and never used.
 4. A packet never grows by more than the fixed header.
 5. A loss never stalls the link: the receiver reports the gap, and can ask for its bytes. Asking again for what's still missing brings every lost packet that an answer with no limit would.
-6. Neither end's memory grows with the traffic, and a packet is scanned once.
+6. Neither end's memory grows with the traffic, and a packet is scanned once, however long it waits. A waiting room's memory is bounded in proportion to its size, however many flows there are.
 7. Nothing that arrives on the line can crash either end.
 8. An answer is at most 65,536 bytes, or is one frame, and takes memory only in proportion to its frames.
+9. Every offered packet leaves exactly once, in its flow's order, and no later than the first offer or collection at which it's due, even if no report ever comes. Every other rule holds for it too.
+10. The waiting packets never take more than the room's size, at their own size plus 16 each.
 
 ## Other rules
 - Packets are delivered as their frames arrive, and aren't put back in order.
 - Nothing is sent again unasked.
+- The line is taken to damage messages only at random, so each has a CRC-32C.
+- An offered packet only waits behind an earlier one of its flow, or because a report could shrink it a good deal, by covering bytes that another flow has sent. Bytes that were given to `encode` count as another flow's.
+- Waiting packets leave oldest first: when neither reason holds, when they're due, or when the room would overflow. Each takes its place in the stream as it leaves.
 - Messages have no signatures, so a line that strangers can write to needs a tunnel. One forged frame with a far position ends the savings and the gaps until either end restarts.
 - A packet of under 32 bytes, or one that's larger than either history, is always sent in full. A repeat inside one packet isn't replaced, since its first copy isn't confirmed.
 - A sender may choose any references, so long as it saves about as much. Savings outrank speed.
