@@ -45,6 +45,8 @@ pub type Anchors { blocks: List<Block> }
 // Finds a packet's anchors, in one pass.
 pub simd fn scan(packet: [u8]) -> Anchors {
   var blocks = List<Block>()
+  if packet.size < first_place { return Anchors { blocks } }
+
   blocks.reserve_exact(packet.size / block_size + 1)
   for place in first_place..=packet.size by block_size {
     // This is what makes it a single pass.

@@ -34,7 +34,12 @@ pub fn Matcher.new(history_size: HistorySize) -> Matcher {
 }
 
 // Returns the packet's repeats in order, and adds its anchors to the indexes.
-pub fn Matcher.find_repeats(edit self, known: Known, boundaries: Boundaries) -> List<Repeat> {
+pub fn Matcher.find_repeats(
+  edit self,
+  known: Known,
+  boundaries: Boundaries,
+  found: Anchors,
+) -> List<Repeat> {
   claim known.allows_all(result, known.packet.size)
   claim every size: HistorySize {
     if (old self).is_sized_for(size) { @is_sized_for(size) }
@@ -45,7 +50,6 @@ pub fn Matcher.find_repeats(edit self, known: Known, boundaries: Boundaries) -> 
   var repeats = List<Repeat>(), done: Size = 0
   if size < anchors.min_window_size { return repeats }
 
-  found = anchors.scan(known.packet)
   if waiting is some(trail) and known.repeat_at(0, trail.position, 0, size) is some(first) {
     repeats.reserve_exact(8)
     done = @trails.follow(known, boundaries, first, trail.number, edit repeats)

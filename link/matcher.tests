@@ -13,7 +13,7 @@ fn repeats_in(edit matcher: Matcher, packet: [u8], history: History, span: Span)
   var confirmed = SpanSet.new()
   confirmed.add(span)
   known = Known { packet, history, confirmed, reachable: history.window(), reported_end: span.end }
-  matcher.find_repeats(known, Boundaries.new(1024))
+  matcher.find_repeats(known, Boundaries.new(1024), anchors.scan(packet))
 }
 
 // Returns a matcher that has seen these bytes at the start of the stream.

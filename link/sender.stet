@@ -1,6 +1,6 @@
 // The end of a link that turns packets into frames.
 
-import ./anchors
+import ./anchors { Anchors }
 import ./boundaries { Boundaries }
 import ./history { History, HistorySize }
 import ./known { Known }
@@ -71,8 +71,25 @@ pub fn Sender.new(session: u32, history_size: HistorySize) -> Sender {
 
 // Returns the frame to send in place of a packet.
 pub fn Sender.encode(edit self, packet: [u8]) -> List<u8> {
-  // Whatever feedback it has had, its only panic is the one below, at the end of the session.
-  claim never panics except [Sender.encode]
+  // Whatever feedback it has had, it only panics at the end of the session.
+  claim never panics except [Sender.encode_scanned]
+  claim terminates
+
+  claim result.size <= packet.size + wire.header_size
+
+  // The packet is scanned in one pass: each block begins past all those before it.
+  claim never uses anchors.roll except [anchors.scan_block]
+  claim before anchors.scan_block(scanned, place) {
+    scanned.is_prefix_of(packet) and anchors.is_unscanned_from(place)
+  }
+
+  @encode_scanned(packet, anchors.scan(packet))
+}
+
+// Gives a packet its place in the stream, and returns its frame. Every packet goes through here.
+fn Sender.encode_scanned(edit self, packet: [u8], found: Anchors) -> List<u8> {
+  claim never panics except [Sender.encode_scanned]
+  claim terminates
   claim terminates
 
   claim result.size <= packet.size + wire.header_size
@@ -113,12 +130,6 @@ pub fn Sender.encode(edit self, packet: [u8]) -> List<u8> {
     }
   }
 
-  // The packet is scanned in one pass: each block begins past all those before it.
-  claim never uses anchors.roll except [anchors.scan_block]
-  claim before anchors.scan_block(scanned, place) {
-    scanned.is_prefix_of(packet) and anchors.is_unscanned_from(place)
-  }
-
   claim @boundaries.edges
     == if packet.is_empty() {
       old @boundaries.edges
@@ -139,7 +150,7 @@ pub fn Sender.encode(edit self, packet: [u8]) -> List<u8> {
     reported_end: @reported_end,
   }
 
-  repeats = @matcher.find_repeats(known, @boundaries)
+  repeats = @matcher.find_repeats(known, @boundaries, found)
 
   // This comes after the search, since the packet may overwrite the bytes that it repeats.
   @history.write(start, packet)
