@@ -45,12 +45,18 @@ pub fn Index.new(buckets: Size) -> Index {
 pub fn Index.prefetch(self, key: u64) { @buckets.prefetch(@bucket_of(key)) }
 
 // What has become of the bytes at a position.
-pub type Fate = on_its_way | confirmed | lost | out_of_reach
+pub type Fate =
+  | on_its_way
+  | in_another_flow  // They're on their way too, but the packet at hand is from a different flow.
+  | confirmed
+  | lost
+  | out_of_reach
 
 // Records where a key was seen, and returns where it may have been seen before.
 //
 // When many people fetch a page at once, its newest copy is never confirmed. So a copy that's on
-// its way keeps its place until its fate is known, and a lost one doesn't displace the older.
+// its way keeps its place until its fate is known, and a lost one doesn't displace the older. The
+// latest copy from a different flow is kept beside it, so that every flow has one to wait for.
 pub inline fn Index.add(
   edit self,
   key: u64,
@@ -64,6 +70,7 @@ pub inline fn Index.add(
   earlier = Candidates { newer: position - to_newer, older: position - to_older }
   match fate_of(earlier.newer) {
     :on_its_way => {}
+    :in_another_flow => if fate_of(earlier.older) != :confirmed { bucket.older = entry }
     :lost => bucket.newer = entry
     // One that seems out of reach is most likely another key's.
     :confirmed | :out_of_reach => bucket = Bucket { newer: entry, older: bucket.newer }

@@ -21,6 +21,17 @@ test "a copy that's on its way keeps its place, and a lost one displaces nothing
   expect candidates(index, 7, 500) == Candidates { newer: 400, older: 100 }
 }
 
+test "a second flow's copy goes beside one that's on its way, unless a confirmed one is there" {
+  var index = Index.new(0)
+  index.add(7, 100, _ => :out_of_reach)
+  for position in [200, 300] { index.add(7, position, _ => :in_another_flow) }
+  expect candidates(index, 7, 900) == Candidates { newer: 100, older: 300 }
+
+  index.add(7, 400, _ => :confirmed)
+  index.add(7, 500, end => if end <= 300 { :confirmed } else { :in_another_flow })
+  expect candidates(index, 7, 900) == Candidates { newer: 400, older: 100 }
+}
+
 test "an empty entry, or another key's in the same bucket, is far out of reach" {
   var index = Index.new(0)
   empty = index.add(0x4000_0000, 100, _ => :out_of_reach)

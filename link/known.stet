@@ -1,6 +1,7 @@
 // Decides which runs of a packet a reference may stand for. Every repeat is made here, from the
 // bytes themselves, so nothing that suggests where to look can make one wrong.
 
+import ./flows { Flow, Flows }
 import ./history { History }
 import ./index { Fate }
 import ./packed { Repeat }
@@ -12,12 +13,16 @@ pub const min_repeat_size = 12
 // What the sender knows as it encodes a packet, which begins where the history ends.
 pub data Known {
   packet: [u8],
+  // The packet's flow, if it was offered.
+  flow: Flow? = none,
   history: read History,
   confirmed: read SpanSet,
   // The positions that both ends' histories still have room for.
   reachable: Span,
   // Where the latest report ended.
   reported_end: Position,
+  // Who sent the bytes after that.
+  flows: read Flows,
 } where history.window().covers(reachable) and history.end + packet.size < 1 << 56
 
 // Whether a reference can stand for a repeat: its bytes are the packet's, they're still in both
@@ -83,6 +88,12 @@ fn Known.usable_around(self, position: Int) -> Span? {
 // Returns what has become of the byte before a position.
 pub fn Known.fate_before(self, position: Int) -> Fate {
   if position <= @reachable.start { return :out_of_reach }
-  if position > @reported_end { return :on_its_way }
-  if @confirmed.around(position - 1) is none { :lost } else { :confirmed }
+  if position <= @reported_end {
+    return if @confirmed.around(position - 1) is none { :lost } else { :confirmed }
+  }
+
+  // A sender with no waiting room doesn't tell flows apart.
+  is_own =
+    @flows.capacity == 0 or (@flows.around(position - 1) is some(burst) and burst.flow == @flow)
+  if is_own { :on_its_way } else { :in_another_flow }
 }

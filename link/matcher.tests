@@ -1,4 +1,5 @@
 import random
+import ./flows { Flows }
 import ./history { History }
 import ./index
 import ./spans { Span, SpanSet }
@@ -12,7 +13,16 @@ fn history_of(bytes: [u8]) -> History {
 fn repeats_in(edit matcher: Matcher, packet: [u8], history: History, span: Span) -> List<Repeat> {
   var confirmed = SpanSet.new()
   confirmed.add(span)
-  known = Known { packet, history, confirmed, reachable: history.window(), reported_end: span.end }
+  flows = Flows.new(0)
+  known = Known {
+    packet,
+    history,
+    confirmed,
+    reachable: history.window(),
+    reported_end: span.end,
+    flows,
+  }
+
   matcher.find_repeats(known, Boundaries.new(1024), anchors.scan(packet))
 }
 

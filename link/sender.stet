@@ -2,6 +2,7 @@
 
 import ./anchors { Anchors }
 import ./boundaries { Boundaries }
+import ./flows { Flow, Flows }
 import ./history { History, HistorySize }
 import ./known { Known }
 import ./matcher { Matcher }
@@ -41,6 +42,7 @@ pub unique type Sender {
   internal readonly confirmed: SpanSet,
   // Where the latest report ended. The packets after it are still on their way.
   reported_end: Position,
+  flows: Flows,
   // The smaller of the two ends' histories, once a report has said what the other is.
   reach: HistorySize,
 } where reach <= history.size
@@ -65,6 +67,7 @@ pub fn Sender.new(session: u32, history_size: HistorySize) -> Sender {
     matcher: Matcher.new(history_size),
     confirmed: SpanSet.new(),
     reported_end: 0,
+    flows: Flows.new(0),
     reach: history_size,
   }
 }
@@ -83,11 +86,11 @@ pub fn Sender.encode(edit self, packet: [u8]) -> List<u8> {
     scanned.is_prefix_of(packet) and anchors.is_unscanned_from(place)
   }
 
-  @encode_scanned(packet, anchors.scan(packet))
+  @encode_scanned(packet, anchors.scan(packet), flow: none)
 }
 
 // Gives a packet its place in the stream, and returns its frame. Every packet goes through here.
-fn Sender.encode_scanned(edit self, packet: [u8], found: Anchors) -> List<u8> {
+fn Sender.encode_scanned(edit self, packet: [u8], found: Anchors, flow: Flow?) -> List<u8> {
   claim never panics except [Sender.encode_scanned]
   claim terminates
   claim terminates
@@ -144,10 +147,12 @@ fn Sender.encode_scanned(edit self, packet: [u8], found: Anchors) -> List<u8> {
 
   known = Known {
     packet,
+    flow,
     history: @history,
     confirmed: @confirmed,
     reachable: Span { start: max(0, start - @reach), end: start },
     reported_end: @reported_end,
+    flows: @flows,
   }
 
   repeats = @matcher.find_repeats(known, @boundaries, found)
@@ -155,6 +160,7 @@ fn Sender.encode_scanned(edit self, packet: [u8], found: Anchors) -> List<u8> {
   // This comes after the search, since the packet may overwrite the bytes that it repeats.
   @history.write(start, packet)
   @boundaries.add(Span { start, end })
+  @flows.add(Span { start, end }, flow)
 
   // A receiver won't expand a packet that's larger than its history.
   if not repeats.is_empty() and packet.size <= @reach {
@@ -278,6 +284,7 @@ fn Sender.confirm(edit self, report: Report) {
 
   if report.bounds.end < @reported_end { return }
   @reported_end = report.bounds.end
+  @flows.forget_until(@reported_end)
   @reach = min(@history.size, report.history_size)
 
   // The report replaces what was known of the part that it lists, since a receiver that has

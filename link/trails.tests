@@ -1,4 +1,5 @@
 import random
+import ./flows { Flows }
 import ./history { History }
 import ./spans { Span, SpanSet }
 
@@ -26,7 +27,16 @@ fn Sent.follow(edit self, packet: [u8]) -> List<(Int, Int, Int)> {
   var confirmed = SpanSet.new(), repeats = List<Repeat>()
   reachable = @history.window()
   confirmed.add(reachable)
-  known = Known { packet, history: @history, confirmed, reachable, reported_end: reachable.end }
+  flows = Flows.new(0)
+  known = Known {
+    packet,
+    history: @history,
+    confirmed,
+    reachable,
+    reported_end: reachable.end,
+    flows,
+  }
+
   first = known.repeat_at(0, 0, 0, packet.size) else panic("it doesn't begin as the stream does")
   _ = @trails.follow(known, @boundaries, first, 0, edit repeats)
   repeats.map(repeat => (Int(repeat.offset), Int(repeat.source.start), Int(repeat.source.end)))
