@@ -30,7 +30,7 @@ pub fn Finder.new(buckets: Size) -> Finder {
   finder
 }
 
-// Adds a batch of anchors to the index, and leaves the promising ones in leads.
+// Leaves a batch's promising anchors in leads. Unless it's a trial, adds them all to the index.
 pub inline fn Finder.look_up(
   edit self,
   known: Known,
@@ -46,7 +46,12 @@ pub inline fn Finder.look_up(
   @load_batch(known, found, rank, after, until)
   @leads.clear()
   for Keyed { place, key } in @keyed {
-    candidates = @index.add(key, known.history.end + place, end => known.fate_before(end))
+    candidates = if known.purpose == :encoding {
+      @index.add(key, known.history.end + place, end => known.fate_before(end))
+    } else {
+      @index.candidates(key, known.history.end + place)
+    }
+
     if max(candidates.newer, candidates.older) <= known.reachable.start { continue }
 
     @leads.push(Lead { place, candidates })
@@ -66,6 +71,8 @@ pub inline fn Finder.add(
   until: Size,
 ) {
   require until <= known.packet.size
+
+  if known.purpose != :encoding { return }
 
   for after in from..until by batch_size {
     @load_batch(known, found, rank, after, until)

@@ -42,3 +42,6 @@ pub fn Flows.around(self, position: Int) -> Burst? {
   burst = try @bursts.get(@bursts.partition_point(each => each.span.end <= position))
   if burst.span.start <= position < burst.span.end { burst } else { none }
 }
+
+// This looks at two bursts at most, since neighbors have different flows.
+pub fn Flows.has_other_than(self, flow: Flow?) -> Bool { @bursts.any(burst => burst.flow != flow) }

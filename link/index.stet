@@ -44,6 +44,13 @@ pub fn Index.new(buckets: Size) -> Index {
 // Starts loading a key's bucket, which is seldom in the cache.
 pub fn Index.prefetch(self, key: u64) { @buckets.prefetch(@bucket_of(key)) }
 
+// Returns where a key may have been seen before a position.
+pub inline fn Index.candidates(self, key: u64, position: Position) -> Candidates {
+  (entry, bucket) = (entry_of(key, position), @buckets[@bucket_of(key)])
+  (to_newer, to_older) = (entry -% bucket.newer, entry -% bucket.older)
+  Candidates { newer: position - to_newer, older: position - to_older }
+}
+
 // What has become of the bytes at a position.
 pub type Fate =
   | on_its_way
@@ -63,11 +70,10 @@ pub inline fn Index.add(
   position: Position,
   fate_of: fn(Candidate) -> Fate,
 ) -> ignorable Candidates {
-  entry = u32.wrap(key) +% u32.wrap(position)
+  earlier = @candidates(key, position)
+  entry = entry_of(key, position)
   at = @bucket_of(key)
   edit bucket = @buckets[at]
-  (to_newer, to_older) = (entry -% bucket.newer, entry -% bucket.older)
-  earlier = Candidates { newer: position - to_newer, older: position - to_older }
   match fate_of(earlier.newer) {
     :on_its_way => {}
     :in_another_flow => if fate_of(earlier.older) != :confirmed { bucket.older = entry }
@@ -78,5 +84,7 @@ pub inline fn Index.add(
 
   earlier
 }
+
+fn entry_of(key: u64, position: Position) -> u32 { u32.wrap(key) +% u32.wrap(position) }
 
 fn Index.bucket_of(self, key: u64) -> Size { Int(key >> 32) & (@buckets.size - 1) }

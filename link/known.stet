@@ -10,11 +10,18 @@ import ./spans { Position, Span, SpanSet }
 // A shorter run would save little or nothing, after the bytes that its reference takes.
 pub const min_repeat_size = 12
 
+// Why a packet's repeats are wanted. A trial only weighs it, and records nothing about it.
+pub type Purpose =
+  | encoding
+  | trial
+  | hopeful_trial  // This supposes that what other flows have on their way will be confirmed.
+
 // What the sender knows as it encodes a packet, which begins where the history ends.
 pub data Known {
   packet: [u8],
   // The packet's flow, if it was offered.
   flow: Flow? = none,
+  purpose: Purpose = :encoding,
   history: read History,
   confirmed: read SpanSet,
   // The positions that both ends' histories still have room for.
@@ -26,7 +33,7 @@ pub data Known {
 } where history.window().covers(reachable) and history.end + packet.size < 1 << 56
 
 // Whether a reference can stand for a repeat: its bytes are the packet's, they're still in both
-// histories, and the receiver has confirmed each of them.
+// histories, and the receiver has confirmed each of them, unless that's only hoped for.
 pub spec fn Known.allows(self, repeat: Repeat) -> Bool {
   repeat.source.size() > 0
     and repeat.offset + repeat.source.size() <= @packet.size
@@ -35,7 +42,7 @@ pub spec fn Known.allows(self, repeat: Repeat) -> Bool {
       @packet[repeat.offset..repeat.offset + repeat.source.size()],
     )
     and @reachable.covers(repeat.source)
-    and @confirmed.has_all(repeat.source)
+    and (@purpose == :hopeful_trial or @confirmed.has_all(repeat.source))
 }
 
 // Whether the repeats are all allowed, are in order, and end by an offset.
@@ -77,12 +84,22 @@ pub fn Known.repeat_at(self, offset: Size, position: Int, from: Size, until: Siz
 // Returns the longest span that a reference could use, and that has a position.
 fn Known.usable_around(self, position: Int) -> Span? {
   claim if result is some(usable) {
-    usable.has(position) and @reachable.covers(usable) and @confirmed.has_all(usable)
+    usable.has(position)
+      and @reachable.covers(usable)
+      and (@purpose == :hopeful_trial or @confirmed.has_all(usable))
   }
 
   if not (@reachable.start <= position < @reachable.end) { return none }
-  confirmed = try @confirmed.around(position)
-  Span { start: max(confirmed.start, @reachable.start), end: min(confirmed.end, @reachable.end) }
+  around = try (@confirmed.around(position) else @hoped_around(position))
+  Span { start: max(around.start, @reachable.start), end: min(around.end, @reachable.end) }
+}
+
+// Returns the unreported bytes from another flow around a position, if this trial counts on those.
+fn Known.hoped_around(self, position: Position) -> Span? {
+  if @purpose != :hopeful_trial or position < @reported_end { return none }
+  burst = try @flows.around(position)
+  if burst.flow == @flow { return none }
+  Span { ..burst.span, start: max(burst.span.start, @reported_end) }
 }
 
 // Returns what has become of the byte before a position.

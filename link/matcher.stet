@@ -33,7 +33,7 @@ pub fn Matcher.new(history_size: HistorySize) -> Matcher {
   }
 }
 
-// Returns the packet's repeats in order, and adds its anchors to the indexes.
+// Returns the packet's repeats in order. Unless it's a trial, adds its anchors to the indexes.
 pub fn Matcher.find_repeats(
   edit self,
   known: Known,
@@ -46,7 +46,12 @@ pub fn Matcher.find_repeats(
   }
 
   size = known.packet.size
-  waiting = @trails.add(known.packet, boundaries.count)
+  waiting = if known.purpose == :encoding {
+    @trails.add(known.packet, boundaries.count)
+  } else {
+    @trails.waiting_for(known.packet)
+  }
+
   var repeats = List<Repeat>(), done: Size = 0
   if size < anchors.min_window_size { return repeats }
 

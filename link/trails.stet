@@ -55,7 +55,12 @@ pub fn Trails.add(edit self, packet: [u8], number: PacketNumber) -> Trail? {
   head = try head_at(packet, 0)
   at = number & (@heads.size - 1)
   @heads[at] = u16(head >> 48)
+  @waiting_for(packet)
+}
 
+// Returns the trail that's waiting for a packet, and records nothing.
+pub inline fn Trails.waiting_for(self, packet: [u8]) -> Trail? {
+  head = try head_at(packet, 0)
   expected = @expected[slot_of(head)]
   if expected.head == head { expected.trail } else { none }
 }
@@ -107,6 +112,7 @@ pub fn Trails.follow(
 }
 
 fn Trails.wait_at(edit self, known: Known, trail: Trail) {
+  if known.purpose != :encoding { return }
   head = head_at(known.history.peek(trail.position), 0) else return
   @expected[slot_of(head)] = Expected { head, trail }
 }

@@ -1,0 +1,40 @@
+// Decides whether a report could shrink a packet a good deal, by trying the real matcher on it both
+// with and without the bytes that other flows have on their way.
+
+import ./anchors { Anchors }
+import ./boundaries { Boundaries }
+import ./known { Known }
+import ./matcher { Matcher }
+import ./packed { Repeat }
+import ./spans { Position }
+
+// A good deal is this many bytes, and also a quarter of what the packet would take now. It isn't
+// measured against the packet's own size, since common phrases alone can replace most of a page.
+const min_saving = 24
+
+// About what a reference takes, with the size of the literal before it.
+const reference_size = 6
+
+// Returns none if the packet should go now. Otherwise it's the earliest position that the saving
+// depends on, and the answer holds until that's out of reach or a report comes.
+pub fn worth_waiting(
+  edit matcher: Matcher,
+  known: Known,
+  boundaries: Boundaries,
+  found: Anchors,
+) -> Position? {
+  if not known.flows.has_other_than(known.flow) { return none }
+
+  hoped = matcher.find_repeats(Known { ..known, purpose: :hopeful_trial }, boundaries, found)
+  if hoped.all(repeat => repeat.source.end <= known.reported_end) { return none }
+
+  certain = matcher.find_repeats(Known { ..known, purpose: :trial }, boundaries, found)
+  size_now = estimated_size(known.packet, certain)
+  saving = size_now - estimated_size(known.packet, hoped)
+  if saving < max(min_saving, size_now / 4) { return none }
+  hoped.min_by(repeat => repeat.source.start)?.source.start
+}
+
+fn estimated_size(packet: [u8], repeats: [Repeat]) -> Int {
+  packet.size - repeats.sum(repeat => repeat.source.size() - reference_size)
+}

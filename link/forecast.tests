@@ -1,0 +1,82 @@
+import random
+import ./flows { Flow, Flows }
+import ./history { History }
+import ./spans { Span, SpanSet }
+
+type Stream {
+  history: History = History.new(1 << 14),
+  boundaries: Boundaries = Boundaries.new(1 << 14),
+  matcher: Matcher = Matcher.new(1 << 14),
+  flows: Flows = Flows.new(8),
+  confirmed: SpanSet = SpanSet.new(),
+}
+
+fn Stream.known(self, packet: [u8], flow: Flow) -> Known {
+  Known {
+    packet,
+    flow,
+    history: @history,
+    confirmed: @confirmed,
+    reachable: @history.window(),
+    reported_end: @confirmed.spans.last()?.end else 0,
+    flows: @flows,
+  }
+}
+
+fn Stream.send(edit self, packet: [u8], flow: Flow) {
+  var matcher = copy @matcher
+  _ = matcher.find_repeats(@known(packet, flow), @boundaries, anchors.scan(packet))
+  @matcher = matcher
+
+  span = Span { start: @history.end, end: @history.end + packet.size }
+  @history.write(span.start, packet)
+  @boundaries.add(span)
+  @flows.add(span, flow)
+}
+
+fn Stream.confirm(edit self) { @confirmed.add(@history.window()) }
+
+fn Stream.forecast(self, packet: [u8], flow: Flow) -> Position? {
+  var matcher = copy @matcher
+  worth_waiting(edit matcher, @known(packet, flow), @boundaries, anchors.scan(packet))
+}
+
+fn noise(seed: Int, size: Size) -> List<u8> {
+  var rng = random.new(seed)
+  rng.bytes(size)
+}
+
+test "only another flow's copy is worth waiting for, whether or not it was the first" {
+  var stream = Stream {}
+  packet = noise(1, each(32, 100, 1000))
+  stream.send(packet, 1)
+  stream.send(noise(2, 50), 2)
+  expect stream.forecast(packet, 1) is none
+  expect stream.forecast(packet, 2) == 0
+
+  stream.send(packet, 2)
+  stream.send(packet, 1)
+  expect stream.forecast(packet, 1) == packet.size + 50
+}
+
+test "a packet whose bytes are confirmed doesn't wait for later copies" {
+  var stream = Stream {}
+  packet = noise(1, 1000)
+  stream.send(packet, 1)
+  stream.confirm()
+  for flow in 2..6 {
+    expect stream.forecast(packet, flow) is none
+    stream.send(packet, flow)
+  }
+}
+
+test "a good deal is a quarter of what the packet would take now" {
+  var stream = Stream {}
+  (confirmed, unreported, fresh) = (noise(1, 1000), noise(2, 200), noise(3, 1000))
+  stream.send(confirmed, 1)
+  stream.confirm()
+  stream.send(unreported, 1)
+  expect stream.forecast(unreported + fresh[..650], 2) is none
+  expect stream.forecast(unreported + fresh[..550], 2) == 1000
+  expect stream.forecast(unreported + confirmed, 2) == 0
+}
