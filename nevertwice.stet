@@ -5,8 +5,10 @@ pub module
 // Every index and sum in the package has to be proved safe, so nothing on the line can crash it.
 must only panic explicitly
 
+import ./link/flows
 import ./link/history
 import ./link/receiver
+import ./link/room
 import ./link/sender
 import ./link/spans
 import ./link/wire
@@ -22,6 +24,15 @@ pub type Receiver = receiver.Receiver
 
 // How many bytes an end remembers: a power of two from 1 KiB to 4 GiB.
 pub type HistorySize = history.HistorySize
+
+// How many bytes of packets may wait for a report, and for how long.
+pub type WaitingRoom = room.WaitingRoom
+
+// A length of time.
+pub type Milliseconds = room.Milliseconds
+
+// A number for packets that have to stay in order, such as one connection's.
+pub type Flow = flows.Flow
 
 // Part of the stream, which is all of a sender's packets laid end to end.
 pub type Span = spans.Span

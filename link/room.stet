@@ -10,6 +10,11 @@ pub type Milliseconds = Int where it >= 0
 // How many bytes of packets may wait, and for how long. If either is 0, nothing waits.
 pub data WaitingRoom { size: Size, max_wait: Milliseconds }
 
+// A packet can only wait for bytes whose flow is remembered (flows.stet).
+internal fn WaitingRoom.bursts_to_remember(self) -> Size {
+  if @size == 0 or @max_wait == 0 { 0 } else { max(1024, @size / 32) }
+}
+
 // Offers are numbered from 0, so the oldest packet has the lowest ticket.
 pub type Ticket = Int
 

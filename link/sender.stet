@@ -1,8 +1,12 @@
 // The end of a link that turns packets into frames.
 
+part offers
+
+import ./agenda { Agenda }
 import ./anchors { Anchors }
 import ./boundaries { Boundaries }
 import ./flows { Flow, Flows }
+import ./forecast
 import ./history { History, HistorySize }
 import ./known { Known }
 import ./matcher { Matcher }
@@ -10,6 +14,7 @@ import ./origins
 import ./packed
 import ./report { Report }
 import ./request
+import ./room { Room, WaitingRoom, space_for }
 import ./spans { Position, Span, SpanSet }
 import ./wire { Header }
 
@@ -45,6 +50,8 @@ pub unique type Sender {
   flows: Flows,
   // The smaller of the two ends' histories, once a report has said what the other is.
   reach: HistorySize,
+  internal readonly room: Room,
+  agenda: Agenda,
 } where reach <= history.size
   claim @boundaries.is_valid()
   claim @boundaries.end() == @history.end and @boundaries.history_size() == @history.size
@@ -53,8 +60,13 @@ pub unique type Sender {
   claim @matcher.is_sized_for(@history.size)
   claim every method { @history.size == old @history.size }
 
-// The session tells this sender's stream from an earlier one's, so choose it at random.
-pub fn Sender.new(session: u32, history_size: HistorySize) -> Sender {
+// The session tells this sender's stream from an earlier one's, so choose it at random. Only
+// packets that are offered use the waiting room.
+pub fn Sender.new(
+  session: u32,
+  history_size: HistorySize,
+  waiting_room: WaitingRoom = WaitingRoom { size: 0, max_wait: 0 },
+) -> Sender {
   claim result.confirmed.spans.is_empty()
   claim result.session == session
     and result.history.size == history_size
@@ -67,8 +79,10 @@ pub fn Sender.new(session: u32, history_size: HistorySize) -> Sender {
     matcher: Matcher.new(history_size),
     confirmed: SpanSet.new(),
     reported_end: 0,
-    flows: Flows.new(0),
+    flows: Flows.new(waiting_room.bursts_to_remember()),
     reach: history_size,
+    room: Room.new(waiting_room),
+    agenda: Agenda.new(),
   }
 }
 
@@ -150,7 +164,7 @@ fn Sender.encode_scanned(edit self, packet: [u8], found: Anchors, flow: Flow?) -
     flow,
     history: @history,
     confirmed: @confirmed,
-    reachable: Span { start: max(0, start - @reach), end: start },
+    reachable: @reachable(),
     reported_end: @reported_end,
     flows: @flows,
   }
@@ -285,6 +299,7 @@ fn Sender.confirm(edit self, report: Report) {
   if report.bounds.end < @reported_end { return }
   @reported_end = report.bounds.end
   @flows.forget_until(@reported_end)
+  @agenda.note_report()
   @reach = min(@history.size, report.history_size)
 
   // The report replaces what was known of the part that it lists, since a receiver that has
@@ -292,6 +307,11 @@ fn Sender.confirm(edit self, report: Report) {
   listed_from = report.latest.first()?.start else report.bounds.start
   @confirmed.keep_within(Span { start: report.bounds.start, end: listed_from })
   for span in report.latest { @confirmed.add(span) }
+}
+
+// Returns the positions that both ends' histories still have room for.
+fn Sender.reachable(self) -> Span {
+  Span { start: max(0, @history.end - @reach), end: @history.end }
 }
 
 fn Sender.literal_frame(self, position: Position, packet: [u8]) -> List<u8> {

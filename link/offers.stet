@@ -1,0 +1,108 @@
+// Lets a packet wait for the report that would shrink it.
+
+part of sender
+
+// Returns the frames to send now, in order. They're those that `collect` would give, and this
+// packet's unless it waits. Times are in milliseconds, from any start.
+pub fn Sender.offer(edit self, packet: [u8], flow: Flow, now: Int) -> List<List<u8>> {
+  var frames = List<List<u8>>()
+  may_wait = @room.could_hold(packet)
+  @room.set_time(now)
+  @release(if may_wait { :nothing } else { :all_of(flow) }, edit frames)
+
+  found = anchors.scan(packet)
+  is_behind = @room.first_of(flow) is not none
+  counts_on = if may_wait and not is_behind { @worth_waiting(packet, found, flow) } else { none }
+  if is_behind or counts_on is not none {
+    @release(:space(space_for(packet)), edit frames)
+    is_first = @room.first_of(flow) is none
+    ticket = @room.add(flow, packet, found)
+    if counts_on is some(position) {
+      @agenda.hold(ticket, flow, position)
+    } else if is_first {
+      @agenda.add(ticket, flow)
+    }
+  } else {
+    frames.push(@encode_scanned(packet, found, flow))
+  }
+
+  // That may have pushed out the packets ahead of it, or overwritten what others were waiting for.
+  @release(:nothing, edit frames)
+  frames
+}
+
+// Returns the frames of the packets that have finished waiting, in order. Call it after each
+// report, and when the next packet is due. A time earlier than the latest counts as the latest.
+pub fn Sender.collect(edit self, now: Int) -> List<List<u8>> {
+  var frames = List<List<u8>>()
+  @room.set_time(now)
+  @release(:nothing, edit frames)
+  frames
+}
+
+// Returns the frames of all the waiting packets, oldest first.
+pub fn Sender.empty_room(edit self) -> List<List<u8>> {
+  var frames = List<List<u8>>()
+  @release(:space(@room.limits.size), edit frames)
+  frames
+}
+
+pub fn Sender.waiting_count(self) -> Size { @room.count() }
+
+// Returns when the oldest waiting packet has to leave, or none if there isn't one.
+pub fn Sender.next_due(self) -> Int? { @room.oldest()?.due }
+
+// What has to leave the room, even if it has a reason to wait and isn't due.
+type Demand =
+  | nothing
+  | all_of(Flow)
+  | space(Int)  // The oldest packets, until so many bytes are free.
+
+// Sends the oldest packet that has to leave or has no reason to wait, until there's no such packet.
+fn Sender.release(edit self, demand: Demand, edit frames: List<List<u8>>) {
+  if demand is :all_of(flow) and @room.first_of(flow) is some(first) {
+    @agenda.add(first.ticket, flow)
+  }
+
+  while @room.oldest() is some(oldest) {
+    is_crowded = demand is :space(needed) and needed > @room.limits.size - @room.used
+    if oldest.due <= @room.now or is_crowded {
+      @send_first_of(oldest.flow, edit frames)
+      continue
+    }
+
+    flow = @agenda.next(@reachable().start) else return
+    first = @room.first_of(flow) else panic("the agenda only has packets that are waiting")
+    ticket = first.ticket
+    if demand != :all_of(flow)
+        and @worth_waiting(first.packet, first.anchors, flow) is some(position) {
+      @agenda.hold(ticket, flow, position)
+    } else {
+      @send_first_of(flow, edit frames)
+    }
+  }
+}
+
+fn Sender.send_first_of(edit self, flow: Flow, edit frames: List<List<u8>>) {
+  leaving = @room.remove_first_of(flow) else panic("the flow has a waiting packet")
+  @agenda.remove(leaving.ticket)
+  if @room.first_of(flow) is some(next) { @agenda.add(next.ticket, flow) }
+  frames.push(@encode_scanned(leaving.packet, leaving.anchors, flow))
+}
+
+fn Sender.worth_waiting(edit self, packet: [u8], found: Anchors, flow: Flow) -> Position? {
+  // No report could help a packet that's too large for a history, or for the rest of the session.
+  if packet.size > @reach or Position.of(@history.end + packet.size) is none { return none }
+
+  known = Known {
+    packet,
+    flow,
+    history: @history,
+    confirmed: @confirmed,
+    reachable: @reachable(),
+    reported_end: @reported_end,
+    flows: @flows,
+  }
+
+  forecast.worth_waiting(edit @matcher, known, @boundaries, found)
+}
