@@ -20,6 +20,7 @@ None.
 - Nothing is sent again unasked.
 - The line is taken to damage messages only at random, so each has a CRC-32C.
 - An offered packet only waits behind an earlier one of its flow, or because a report could shrink it a good deal, by covering bytes that another flow has sent. Bytes that were given to `encode` count as another flow's.
+- A good deal is half of what the packet would take now, apart from its header, and at least 24 bytes.
 - Waiting packets leave oldest first: when neither reason holds, when they're due, or when the room would overflow. Each takes its place in the stream as it leaves.
 - Messages have no signatures, so a line that strangers can write to needs a tunnel. One forged frame with a far position ends the savings and the gaps until either end restarts.
 - A packet of under 32 bytes, or one that's larger than either history, is always sent in full. A repeat inside one packet isn't replaced, since its first copy isn't confirmed.

@@ -8,8 +8,9 @@ import ./matcher { Matcher }
 import ./packed { Repeat }
 import ./spans { Position }
 
-// A good deal is this many bytes, and also a quarter of what the packet would take now. It isn't
+// A good deal is this many bytes, and also half of what the packet would take now. It isn't
 // measured against the packet's own size, since common phrases alone can replace most of a page.
+// Asking less saves less: the leading flow then waits for phrases too, and the room overflows.
 const min_saving = 24
 
 // About what a reference takes, with the size of the literal before it.
@@ -31,7 +32,7 @@ pub fn worth_waiting(
   certain = matcher.find_repeats(Known { ..known, purpose: :trial }, boundaries, found)
   size_now = estimated_size(known.packet, certain)
   saving = size_now - estimated_size(known.packet, hoped)
-  if saving < max(min_saving, size_now / 4) { return none }
+  if saving < max(min_saving, size_now / 2) { return none }
   hoped.min_by(repeat => repeat.source.start)?.source.start
 }
 

@@ -70,13 +70,13 @@ test "a packet whose bytes are confirmed doesn't wait for later copies" {
   }
 }
 
-test "a good deal is a quarter of what the packet would take now" {
+test "a good deal is half of what the packet would take now" {
   var stream = Stream {}
   (confirmed, unreported, fresh) = (noise(1, 1000), noise(2, 200), noise(3, 1000))
   stream.send(confirmed, 1)
   stream.confirm()
   stream.send(unreported, 1)
-  expect stream.forecast(unreported + fresh[..650], 2) is none
-  expect stream.forecast(unreported + fresh[..550], 2) == 1000
+  expect stream.forecast(unreported + fresh[..210], 2) is none
+  expect stream.forecast(unreported + fresh[..170], 2) == 1000
   expect stream.forecast(unreported + confirmed, 2) == 0
 }

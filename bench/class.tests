@@ -1,0 +1,39 @@
+const source: [u8] = embed "../link/receiver.stet"
+
+// Real text as HTML, whose markup repeats all through it as a real page's does.
+fn listing() -> List<u8> {
+  var html = List<u8>()
+  for number, line in source.split('\n').list() {
+    html.extend("<tr><td><a href=\"#L{number}\" id=\"L{number}\">{number}</a></td><td>")
+    for word in line.words() {
+      class = if word[0].is_letter() { "identifier" } else { "punctuation" }
+      html.append(concat(["<span class=\"token {class}\" translate=\"no\">", word, "</span> "]))
+    }
+
+    html.extend("</td></tr>\n")
+  }
+
+  copy html.first_items(page_size)
+}
+
+fn noise() -> List<u8> {
+  var rng = random.new(7)
+  rng.bytes(page_size)
+}
+
+test "with no room, nearly every copy goes in full" {
+  set_time_limit(120s)
+  expect 88.0 < fetch_at_once(noise(), Setup { room_size: 0 }).percent() < 89.0
+}
+
+test "with one, a page takes 7%, or 11% if each packet has 40 bytes of its own" {
+  set_time_limit(120s)
+  (prefix_size, max_percent) = each((0, 7.0), (40, 11.0))
+  expect fetch_at_once(each(noise(), listing()), Setup { prefix_size }).percent() <= max_percent
+}
+
+test "it takes 9% on a line that loses one frame in twenty" {
+  set_time_limit(120s)
+  setup = Setup { loss: 0.05, seed: each(1..=3) }
+  expect fetch_at_once(each(noise(), listing()), setup).percent() <= 9.0
+}
