@@ -3,7 +3,7 @@
 
 import crc
 import leb128
-import nevertwice { HistorySize, Receiver, Sender, Span, header_size }
+import nevertwice { HistorySize, Receiver, Sender, Span, WaitingRoom, header_size }
 import random { Rng }
 
 // A frame on the line, with the packet that it stands for.
@@ -12,6 +12,8 @@ data Frame { bytes: List<u8>, session: u32, start: Int, packet: List<u8> }
 // Feedback on the line. A report comes with the positions that had been delivered when it was made.
 data Feedback { bytes: List<u8>, session: u32, vouches_for: List<Bool> }
 
+data Offer { flow: Int, packet: List<u8>, due: Int }
+
 // All that the current sender has sent, and a flag for each position.
 data Model {
   session: u32,
@@ -19,6 +21,7 @@ data Model {
   packets: Map<Int, List<u8>> = Map(),
   delivered: List<Bool> = [],
   confirmed: List<Bool> = [],
+  waiting: List<Offer> = [],
 }
 
 unique type Run {
@@ -26,6 +29,9 @@ unique type Run {
   pages: List<u8>,
   sender: Sender,
   receiver: Receiver,
+  room: WaitingRoom,
+  now: Int = 0,
+  waits: Int = 0,
   model: Model = Model { session: 1 },
   frames: List<Frame> = [],
   feedback: List<Feedback> = [],
@@ -33,14 +39,16 @@ unique type Run {
   causes: Set<nevertwice.Cause> = Set(),
 }
 
-fn Run.new(seed: u64) -> Run {
+// With a room, most packets are offered.
+fn Run.new(seed: u64, room_size: Size = 0) -> Run {
   var rng = random.new(seed)
 
   // The pages have runs and a small alphabet, as well as noise.
   pages = concat([rng.bytes(900), List.filled(300, u8(0)), rng.bytes(600).map(byte => byte % 2)])
-  sender = Sender.new(1, any_size(edit rng))
+  room = WaitingRoom { size: room_size, max_wait: 12 }
+  sender = Sender.new(1, any_size(edit rng), room)
   receiver = Receiver.new(any_size(edit rng))
-  Run { rng, pages, sender, receiver }
+  Run { rng, pages, sender, receiver, room }
 }
 
 fn any_size(edit rng: Rng) -> HistorySize { 1024 << rng.below(5) }
@@ -84,7 +92,37 @@ fn Run.send(edit self) {
     packet[at] ^= 1
   }
 
+  if @room.size > 0 and @rng.chance(0.9) { return @offer(packet) }
   bytes = @sender.encode(packet)
+  @put_on_line(bytes, packet)
+}
+
+// The time goes up with each offer, and is added to its packet to tell that from the others.
+fn Run.offer(edit self, text: [u8]) {
+  @now += 1
+  offer = Offer {
+    flow: @rng.below(4),
+    packet: concat([text, " {@now}"]),
+    due: @now + @room.max_wait,
+  }
+
+  @model.waiting.push(offer)
+  for bytes in @sender.offer(offer.packet, offer.flow, @now) {
+    packet = @read_plainly(bytes)
+    at = @model.waiting.find_where(each => each.packet == packet) else panic("it isn't waiting")
+    flow = @model.waiting.remove(at).flow
+    expect @model.waiting[..at].all(earlier => earlier.flow != flow)
+    @put_on_line(bytes, packet)
+  }
+
+  expect @sender.waiting_count() == @model.waiting.size
+  expect @model.waiting.all(each => each.due > @now)
+  expect @model.waiting.sum(each => each.packet.size + 16) <= @room.size
+  @waits += Int(@model.waiting.has(offer))
+}
+
+fn Run.put_on_line(edit self, bytes: [u8], packet: [u8]) {
+  expect position_of(bytes) == @model.stream.size
   expect bytes.size <= packet.size + header_size
   expect @read_plainly(bytes) == packet
 
@@ -181,7 +219,7 @@ fn Run.step(edit self) {
     198 => @receiver = Receiver.new(any_size(edit @rng))
     else => {
       @model = Model { session: @model.session + 1 }
-      @sender = Sender.new(@model.session, any_size(edit @rng))
+      @sender = Sender.new(@model.session, any_size(edit @rng), @room)
     }
   }
 }
@@ -201,6 +239,18 @@ test "whatever the line does, packets are exact and references are confirmed" (s
   _ = run.sender.handle_feedback(run.receiver.report())
   again = run.sender.encode(fresh)
   expect run.receiver.decode(again) == fresh and again.size == header_size + 7
+}
+
+test "so are offered ones, and each leaves once, in its flow's order and on time" (seed: u64) {
+  set_time_limit(120s)
+  var run = Run.new(seed, room_size: 1200)
+  for _ in 0..300 { run.step() }
+}
+
+test "a long run with a room has packets that wait" {
+  var run = Run.new(1, room_size: 1200)
+  for _ in 0..5000 { run.step() }
+  expect run.waits > 100 and run.references > 250
 }
 
 test "a long run meets references, and each way that one can fail" {
@@ -233,11 +283,13 @@ test "asking for the gaps until there are none delivers every packet exactly onc
 // A checksum stops nearly every damaged message, so these get a new one, to reach the code behind
 // it.
 test "a forged message can't crash either end, or make the sender's frames wrong" (seed: u64) {
-  var run = Run.new(seed)
+  set_time_limit(120s)
+  var run = Run.new(seed, room_size: each(0, 1200))
   for _ in 0..40 {
     run.send()
     report = run.receiver.report()
     request = run.receiver.request(Span { start: 0, end: run.model.stream.size })
+    if run.frames.is_empty() { continue }
     frame = run.frames.remove(0)
     for message in [frame.bytes, report, request] {
       var forged = damaged(message.first_items(16 + run.rng.below(30)), edit run.rng)
