@@ -1,6 +1,6 @@
 // Runs the built package at full size: many laps of a large history, and packets as large as it.
 
-import nevertwice { Receiver, Sender, header_size }
+import nevertwice { Receiver, Sender, WaitingRoom, header_size }
 import random
 
 const history_size = 1 << 24
@@ -34,6 +34,36 @@ fn recover_from_outage(count: Int, size: Size) {
   }
 
   if delivered != count { panic("a packet never arrived") }
+}
+
+// No report comes while 200,000 flows offer one packet, so each pushes out one once the room is
+// full.
+fn crowd_the_room(packet: [u8], room_size: Size, places: Int) {
+  var sender = Sender.new(1, history_size, WaitingRoom { size: room_size, max_wait: 2000 })
+  var receiver = Receiver.new(history_size)
+  start = Clock.monotonic()
+  for flow in 0..=200_000 {
+    frames = sender.offer(packet, flow, 0)
+    if frames.size != Int(flow == 0 or flow > places) { panic("{flow} got {frames.size} frames") }
+    for frame in frames {
+      if receiver.decode(frame) != packet { panic("a packet was changed") }
+    }
+  }
+
+  // Judging every waiting packet at each offer would take many minutes.
+  time = Clock.monotonic() - start
+  Console.print("200,000 offers of {packet.size} bytes, with {places} waiting, took {time.ms()} ms")
+  if time > 30s { panic("a full room is too slow") }
+}
+
+fn wait_for_report(packet: [u8]) {
+  var sender = Sender.new(1, history_size, WaitingRoom { size: packet.size + 16, max_wait: 2000 })
+  var receiver = Receiver.new(history_size)
+  _ = receiver.decode(sender.offer(packet, 1, 0)[0])
+  if not sender.offer(packet, 2, 0).is_empty() { panic("a large packet didn't wait") }
+  _ = sender.handle_feedback(receiver.report())
+  [frame] = sender.collect(0) else panic("a large packet didn't leave")
+  if frame.size > 100 or receiver.decode(frame) != packet { panic("it waited for nothing") }
 }
 
 fn main() {
@@ -73,9 +103,14 @@ fn main() {
     again = carry(edit sender, edit receiver, packet)
     Console.print("{packet.size.with_commas()} bytes in one packet took {again} the second time")
     if again > 100 { panic("a large packet was sent twice") }
+    wait_for_report(packet)
   }
 
   _ = carry(edit sender, edit receiver, rng.bytes(3 * history_size))
+
+  crowd_the_room(rng.bytes(1000), 1 << 20, places: 1032)
+  crowd_the_room(rng.bytes(1000), 2032, places: 2)
+  crowd_the_room(rng.bytes(48), 1 << 22, places: 65_536)
 
   recover_from_outage(10_000, 1460)
   recover_from_outage(history_size, 1)

@@ -2,7 +2,7 @@
 // field that's added later.
 
 import bytes
-import nevertwice { Receiver, Sender, Span }
+import nevertwice { Receiver, Sender, Span, WaitingRoom }
 import random { Rng }
 import sim
 
@@ -70,6 +70,25 @@ test "a new end weighs what README.md says" {
   size = each(1 << 10, 1 << 16, 1 << 22)
   expect weight(Sender.new(1, size)) <= size * 13 / 10 + 400_000
   expect weight(Receiver.new(size)) <= size + 1000
+}
+
+test "a room's memory is in proportion to its size, however many flows there are" {
+  set_time_limit(120s)
+  room = WaitingRoom { size: each(2032, 1 << 15), max_wait: 2000 }
+  var rng = random.new(1), sender = Sender.new(1, history_size, room)
+  new_sender = weight(sender)
+
+  // The smallest packets weigh most for their size. An empty one can only wait behind another.
+  (size, empties) = each((1000, 0), (32, 0), (32, 5))
+  packet = rng.bytes(size)
+  for flow in 0..10_000 {
+    _ = sender.offer(packet, flow, 0)
+    for _ in 0..empties { _ = sender.offer([], flow, 0) }
+    if flow % 500 == 1 {
+      expect sender.waiting_count() > 0
+      expect weight(sender) <= new_sender + 10 * room.size + 70_000
+    }
+  }
 }
 
 test "an answer takes memory for its own frames, and none for the packets that it leaves out" {
