@@ -3,13 +3,13 @@
 // It lists the first packet of each flow. One that's held for a report stays held until a report
 // comes, or until the bytes that it counts on go out of reach.
 
-import sorted { SortedMap }
+import sorted { Entry, SortedMap }
 import ./flows { Flow }
 import ./room { Ticket }
 import ./spans { Position }
 
 pub type Agenda {
-  unjudged: SortedMap<Ticket, Flow> = SortedMap.new(),
+  pub readonly unjudged: SortedMap<Ticket, Flow> = SortedMap.new(),
   // The rest, by the earliest position that each counts on.
   held: SortedMap<(Position, Ticket), Flow> = SortedMap.new(),
   counts_on: Map<Ticket, Position> = Map(),
@@ -32,15 +32,18 @@ pub fn Agenda.remove(edit self, ticket: Ticket) {
 
 pub fn Agenda.note_report(edit self) { @has_new_report = true }
 
-// Removes the oldest packet that has to be judged, and returns its flow.
-pub fn Agenda.next(edit self, reachable_from: Position) -> Flow? {
+// Lists the held packets that may no longer have a reason to wait.
+pub fn Agenda.reopen(edit self, reachable_from: Position) {
   while @held.first() is some(first) and (@has_new_report or first.key.0 < reachable_from) {
-    (ticket, flow) = (first.key.1, first.value)
-    _ = @held.pop_first()
+    decreases @held.size
+
+    Entry { key: (_, ticket), value: flow } = @held.pop_first() else break
     @counts_on.swap_remove(ticket)
     @add(ticket, flow)
   }
 
   @has_new_report = false
-  @unjudged.pop_first()?.value
 }
+
+// Removes the oldest packet that has to be judged, and returns its flow.
+pub fn Agenda.next(edit self) -> Flow? { @unjudged.pop_first()?.value }

@@ -26,16 +26,29 @@ pub fn worth_waiting(
 ) -> Position? {
   if not known.flows.has_other_than(known.flow) { return none }
 
-  hoped = matcher.find_repeats(Known { ..known, purpose: :hopeful_trial }, boundaries, found)
+  hopeful = Known { ..known, purpose: :hopeful_trial }
+  hoped = matcher.find_repeats(hopeful, boundaries, found)
   if hoped.all(repeat => repeat.source.end <= known.reported_end) { return none }
 
-  certain = matcher.find_repeats(Known { ..known, purpose: :trial }, boundaries, found)
-  size_now = estimated_size(known.packet, certain)
-  saving = size_now - estimated_size(known.packet, hoped)
+  trial = Known { ..known, purpose: :trial }
+  certain = matcher.find_repeats(trial, boundaries, found)
+  size_now = estimated_size(trial, certain)
+  saving = size_now - estimated_size(hopeful, hoped)
   if saving < max(min_saving, size_now / 2) { return none }
   hoped.min_by(repeat => repeat.source.start)?.source.start
 }
 
-fn estimated_size(packet: [u8], repeats: [Repeat]) -> Int {
-  packet.size - repeats.sum(repeat => repeat.source.size() - reference_size)
+fn estimated_size(known: Known, repeats: [Repeat]) -> Int {
+  proved require known.allows_all(repeats, known.packet.size)
+
+  claim 0 <= result <= known.packet.size + reference_size * repeats.size
+
+  var replaced = 0
+  for at, repeat in repeats {
+    invariant 0 <= replaced <= if at > 0 { repeats[at - 1].end() } else { 0 }
+
+    replaced += repeat.source.size()
+  }
+
+  known.packet.size - replaced + reference_size * repeats.size
 }

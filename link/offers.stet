@@ -5,6 +5,18 @@ part of sender
 // Returns the frames to send now, in order. They're those that `collect` would give, and this
 // packet's unless it waits. Times are in milliseconds, from any start.
 pub fn Sender.offer(edit self, packet: [u8], flow: Flow, now: Int) -> List<List<u8>> {
+  claim terminates
+
+  // Rule 9: it's due the longest wait after the latest time. The rest is in Room's claims.
+  claim @room.now == max(old @room.now, now) and @room.has_nothing_due()
+  claim @room.offered == old @room.offered + [Offer { flow, packet, due: @room.due_if_offered() }]
+
+  // This is the packet's one scan, however long it waits.
+  claim never uses anchors.roll except [anchors.scan_block]
+  claim before anchors.scan_block(scanned, place) {
+    scanned.is_prefix_of(packet) and anchors.is_unscanned_from(place)
+  }
+
   var frames = List<List<u8>>()
   may_wait = @room.could_hold(packet)
   @room.set_time(now)
@@ -12,6 +24,8 @@ pub fn Sender.offer(edit self, packet: [u8], flow: Flow, now: Int) -> List<List<
 
   found = anchors.scan(packet)
   is_behind = @room.first_of(flow) is not none
+  if is_behind and not may_wait { agenda_is_wrong() }
+
   counts_on = if may_wait and not is_behind { @worth_waiting(packet, found, flow) } else { none }
   if is_behind or counts_on is not none {
     @release(:space(space_for(packet)), edit frames)
@@ -23,6 +37,7 @@ pub fn Sender.offer(edit self, packet: [u8], flow: Flow, now: Int) -> List<List<
       @agenda.add(ticket, flow)
     }
   } else {
+    @room.pass(flow, packet)
     frames.push(@encode_scanned(packet, found, flow))
   }
 
@@ -34,6 +49,12 @@ pub fn Sender.offer(edit self, packet: [u8], flow: Flow, now: Int) -> List<List<
 // Returns the frames of the packets that have finished waiting, in order. Call it after each
 // report, and when the next packet is due. A time earlier than the latest counts as the latest.
 pub fn Sender.collect(edit self, now: Int) -> List<List<u8>> {
+  claim terminates
+  claim never uses anchors.roll
+
+  claim @room.now == max(old @room.now, now) and @room.has_nothing_due()
+  claim @room.offered == old @room.offered
+
   var frames = List<List<u8>>()
   @room.set_time(now)
   @release(:nothing, edit frames)
@@ -42,6 +63,11 @@ pub fn Sender.collect(edit self, now: Int) -> List<List<u8>> {
 
 // Returns the frames of all the waiting packets, oldest first.
 pub fn Sender.empty_room(edit self) -> List<List<u8>> {
+  claim terminates
+  claim never uses anchors.roll
+
+  claim @room.is_empty() and @room.offered == old @room.offered
+
   var frames = List<List<u8>>()
   @release(:space(@room.limits.size), edit frames)
   frames
@@ -60,34 +86,51 @@ type Demand =
 
 // Sends the oldest packet that has to leave or has no reason to wait, until there's no such packet.
 fn Sender.release(edit self, demand: Demand, edit frames: List<List<u8>>) {
+  claim @meets(demand) and @room.offered == old @room.offered and @room.now == old @room.now
+
   if demand is :all_of(flow) and @room.first_of(flow) is some(first) {
     @agenda.add(first.ticket, flow)
   }
 
-  while @room.oldest() is some(oldest) {
-    is_crowded = demand is :space(needed) and needed > @room.limits.size - @room.used
-    if oldest.due <= @room.now or is_crowded {
-      @send_first_of(oldest.flow, edit frames)
-      continue
-    }
+  while @next_to_leave(demand) is some(flow) {
+    decreases @room.used
 
-    flow = @agenda.next(@reachable().start) else return
-    first = @room.first_of(flow) else panic("the agenda only has packets that are waiting")
+    @send_first_of(flow, edit frames)
+  }
+}
+
+fn Sender.next_to_leave(edit self, demand: Demand) -> Flow? {
+  claim if result is none { @meets(demand) }
+
+  oldest = try @room.oldest()
+  is_crowded = demand is :space(needed) and needed > @room.limits.size - @room.used
+  if oldest.due <= @room.now or is_crowded { return oldest.flow }
+
+  @agenda.reopen(@reachable().start)
+  loop {
+    decreases @agenda.unjudged.size
+
+    flow = try @agenda.next()
+    if demand == :all_of(flow) { return flow }
+
+    first = @room.first_of(flow) else agenda_is_wrong()
     ticket = first.ticket
-    if demand != :all_of(flow)
-        and @worth_waiting(first.packet, first.anchors, flow) is some(position) {
-      @agenda.hold(ticket, flow, position)
-    } else {
-      @send_first_of(flow, edit frames)
-    }
+    counts_on = @worth_waiting(first.packet, first.anchors, flow) else return flow
+    @agenda.hold(ticket, flow, counts_on)
   }
 }
 
 fn Sender.send_first_of(edit self, flow: Flow, edit frames: List<List<u8>>) {
-  leaving = @room.remove_first_of(flow) else panic("the flow has a waiting packet")
+  claim @room.used < old @room.used
+
+  leaving = @room.remove_first_of(flow) else agenda_is_wrong()
   @agenda.remove(leaving.ticket)
   if @room.first_of(flow) is some(next) { @agenda.add(next.ticket, flow) }
   frames.push(@encode_scanned(leaving.packet, leaving.anchors, flow))
+}
+
+fn agenda_is_wrong() -> never {
+  panic("the agenda lists the first packet of each waiting flow")
 }
 
 fn Sender.worth_waiting(edit self, packet: [u8], found: Anchors, flow: Flow) -> Position? {
@@ -105,4 +148,11 @@ fn Sender.worth_waiting(edit self, packet: [u8], found: Anchors, flow: Flow) -> 
   }
 
   forecast.worth_waiting(edit @matcher, known, @boundaries, found)
+}
+
+// The claims above are written in terms of these definitions.
+
+spec fn Sender.meets(self, demand: Demand) -> Bool {
+  @room.has_nothing_due()
+    and if demand is :space(needed) { @room.is_empty() or @room.used + needed <= @room.limits.size }
 }

@@ -14,7 +14,7 @@ import ./origins
 import ./packed
 import ./report { Report }
 import ./request
-import ./room { Room, WaitingRoom, space_for }
+import ./room { Offer, Room, WaitingRoom, space_for }
 import ./spans { Position, Span, SpanSet }
 import ./wire { Header }
 
@@ -59,6 +59,12 @@ pub unique type Sender {
   // No table grows with the traffic.
   claim @matcher.is_sized_for(@history.size)
   claim every method { @history.size == old @history.size }
+  claim every method {
+    @room.limits == old @room.limits and @flows.capacity == old @flows.capacity
+  }
+
+  // Nothing else releases a packet.
+  claim every pub method except [offer, collect, empty_room] { identical(@room, old @room) }
 
 // The session tells this sender's stream from an earlier one's, so choose it at random. Only
 // packets that are offered use the waiting room.
@@ -68,6 +74,7 @@ pub fn Sender.new(
   waiting_room: WaitingRoom = WaitingRoom { size: 0, max_wait: 0 },
 ) -> Sender {
   claim result.confirmed.spans.is_empty()
+  claim result.room.limits == waiting_room and result.room.offered.is_empty()
   claim result.session == session
     and result.history.size == history_size
     and result.boundaries.edges == [0]
