@@ -10,6 +10,7 @@ pub fn Sender.offer(edit self, packet: [u8], flow: Flow, now: Int) -> List<List<
   // Rule 9: it's due the longest wait after the latest time. The rest is in Room's claims.
   claim @room.now == max(old @room.now, now) and @room.has_nothing_due()
   claim @room.offered == old @room.offered + [Offer { flow, packet, due: @room.due_if_offered() }]
+  claim @has_released(old self, [], result)
 
   // This is the packet's one scan, however long it waits.
   claim never uses anchors.roll except [anchors.scan_block]
@@ -38,7 +39,7 @@ pub fn Sender.offer(edit self, packet: [u8], flow: Flow, now: Int) -> List<List<
     }
   } else {
     @room.pass(flow, packet)
-    frames.push(@encode_scanned(packet, found, flow))
+    frames.push(@send(packet, found, flow))
   }
 
   // That may have pushed out the packets ahead of it, or overwritten what others were waiting for.
@@ -54,6 +55,7 @@ pub fn Sender.collect(edit self, now: Int) -> List<List<u8>> {
 
   claim @room.now == max(old @room.now, now) and @room.has_nothing_due()
   claim @room.offered == old @room.offered
+  claim @has_released(old self, [], result)
 
   var frames = List<List<u8>>()
   @room.set_time(now)
@@ -67,6 +69,7 @@ pub fn Sender.empty_room(edit self) -> List<List<u8>> {
   claim never uses anchors.roll
 
   claim @room.is_empty() and @room.offered == old @room.offered
+  claim @has_released(old self, [], result)
 
   var frames = List<List<u8>>()
   @release(:space(@room.limits.size), edit frames)
@@ -87,12 +90,14 @@ type Demand =
 // Sends the oldest packet that has to leave or has no reason to wait, until there's no such packet.
 fn Sender.release(edit self, demand: Demand, edit frames: List<List<u8>>) {
   claim @meets(demand) and @room.offered == old @room.offered and @room.now == old @room.now
+  claim @has_released(old self, old frames, frames)
 
   if demand is :all_of(flow) and @room.first_of(flow) is some(first) {
     @agenda.add(first.ticket, flow)
   }
 
   while @next_to_leave(demand) is some(flow) {
+    invariant @has_released(old self, old frames, frames)
     decreases @room.used
 
     @send_first_of(flow, edit frames)
@@ -122,11 +127,13 @@ fn Sender.next_to_leave(edit self, demand: Demand) -> Flow? {
 
 fn Sender.send_first_of(edit self, flow: Flow, edit frames: List<List<u8>>) {
   claim @room.used < old @room.used
+  claim @room.offered == old @room.offered and @room.now == old @room.now
+  claim @has_released(old self, old frames, frames)
 
   leaving = @room.remove_first_of(flow) else agenda_is_wrong()
   @agenda.remove(leaving.ticket)
   if @room.first_of(flow) is some(next) { @agenda.add(next.ticket, flow) }
-  frames.push(@encode_scanned(leaving.packet, leaving.anchors, flow))
+  frames.push(@send(leaving.packet, leaving.anchors, flow))
 }
 
 fn agenda_is_wrong() -> never {
@@ -155,4 +162,27 @@ fn Sender.worth_waiting(edit self, packet: [u8], found: Anchors, flow: Flow) -> 
 spec fn Sender.meets(self, demand: Demand) -> Bool {
   @room.has_nothing_due()
     and if demand is :space(needed) { @room.is_empty() or @room.used + needed <= @room.limits.size }
+}
+
+// Whether a list has gained one frame for each packet that has left since an earlier time, in
+// order.
+spec fn Sender.has_released(
+  self,
+  earlier: Sender,
+  earlier_frames: [List<u8>],
+  frames: [List<u8>],
+) -> Bool {
+  @follows_on(earlier)
+    and earlier.room.left.is_prefix_of(@room.left)
+    and frames.size - earlier_frames.size == @room.left.size - earlier.room.left.size
+    and if earlier.is_on_record() and earlier.last_sent(earlier_frames) { @last_sent(frames) }
+}
+
+// Whether these are the frames of the latest packets to leave.
+spec fn Sender.last_sent(self, frames: [List<u8>]) -> Bool {
+  every i, frame in frames {
+    @room.left.get(@room.left.size - frames.size + i) is some(ticket)
+      and @room.offered.get(ticket) is some(offer)
+      and @carries(frame, offer.packet)
+  }
 }

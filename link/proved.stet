@@ -8,19 +8,18 @@
 
 part proofs/proved
 
+import ./flows { Flow }
 import ./history { History, HistorySize }
 import ./origins
 import ./receiver { Receiver }
 import ./report { Report }
+import ./room { WaitingRoom, no_room }
 import ./sender { Sender, end_of, position_of }
 import ./spans { Position, Span }
 import ./wire
 
 // What has crossed the link, which the real ends can't afford to remember.
 pub data Record {
-  // The packets that the sender was given, laid end to end, and the place of each.
-  stream: List<u8> = [],
-  packets: List<Span> = [],
   // The packets that a receiver has delivered.
   delivered: List<Span> = [],
   // Those since the receiver last restarted, or was given a message of another session.
@@ -36,16 +35,21 @@ pub unique type Link {
   pub readonly feedback: List<List<u8>>,
 }
   claim @record.is_known_to(@sender)
-  claim @record.is_held_by(@receiver, @sender.session)
+  claim @record.is_held_by(@receiver, @sender)
   claim every packet in @record.undisturbed { has_had(@receiver, @sender.session, packet) }
-  claim every frame in @frames { @record.has_frame(frame, @sender.session) }
+  claim every frame in @frames { @sender.transcript.has_frame(frame, @sender.session) }
   claim every message in @feedback { @record.bears_out(message, @sender.session) }
 
 // Starts a sender. The receiver may be new, or may have followed any other session, in any state.
-pub fn Link.new(session: u32, history_size: HistorySize, take receiver: Receiver) -> Link {
+pub fn Link.new(
+  session: u32,
+  history_size: HistorySize,
+  take receiver: Receiver,
+  waiting_room: WaitingRoom = no_room,
+) -> Link {
   proved require receiver.session != session
 
-  sender = Sender.new(session, history_size)
+  sender = Sender.new(session, history_size, waiting_room)
   Link { sender, receiver, record: Record {}, frames: [], feedback: [] }
 }
 
@@ -55,9 +59,10 @@ pub fn Link.restart_receiver(edit self, history_size: HistorySize) {
 }
 
 pub fn Link.send(edit self, packet: [u8]) {
-  claim @record.stream == old @record.stream + packet
-  claim @record.packets
-    == old @record.packets + [Span { start: old @sender.history.end, end: @sender.history.end }]
+  claim @sender.transcript.stream == old @sender.transcript.stream + packet
+  claim @sender.transcript.packets
+    == old @sender.transcript.packets
+      + [Span { start: old @sender.history.end, end: @sender.history.end }]
 
   // Rule 2: the frame only refers to bytes that were delivered, and that a report has confirmed.
   claim @frames.last() is some(frame)
@@ -69,12 +74,17 @@ pub fn Link.send(edit self, packet: [u8]) {
       }
     }
 
-  start = @sender.history.end
-  frame = @sender.encode(packet)
-  @frames.push(frame)
-  @record.stream.extend(packet)
-  @record.packets.push(Span { start, end: @sender.history.end })
+  @frames.push(@sender.encode(packet))
 }
+
+// The sender's own claims say that these frames keep rule 2, and which packets they stand for.
+pub fn Link.offer(edit self, packet: [u8], flow: Flow, now: Int) {
+  @frames.append(@sender.offer(packet, flow, now))
+}
+
+pub fn Link.collect(edit self, now: Int) { @frames.append(@sender.collect(now)) }
+
+pub fn Link.empty_room(edit self) { @frames.append(@sender.empty_room()) }
 
 // Gives the receiver one of the sender's frames, and returns the packet if it's delivered.
 pub fn Link.deliver(edit self, frame: [u8]) -> List<u8>? {
@@ -82,7 +92,8 @@ pub fn Link.deliver(edit self, frame: [u8]) -> List<u8>? {
 
   // Rule 1: it's one whole packet that the sender was given, byte for byte, and it's this frame's.
   claim if result is some(packet) {
-    wire.open(frame) is some(message) and @record.has_packet(message.header.position, packet)
+    wire.open(frame) is some(message)
+      and @sender.transcript.has_packet(message.header.position, packet)
   }
 
   // It's delivered if it's literal, or if the receiver has room for it and all that it refers to.
@@ -106,14 +117,14 @@ pub fn Link.deliver(edit self, frame: [u8]) -> List<u8>? {
 
   claim identical(@sender, old @sender)
     and @frames == old @frames
-    and @record.packets == old @record.packets
+    and @sender.transcript.packets == old @sender.transcript.packets
   claim every position: Position {
     if (old @record).was_delivered(position) { @record.was_delivered(position) }
   }
 
   // The receiver's history is part of the stream, so it never finds that the two differ.
   prove if wire.open(frame) is some(message) and origins.of_frame(message) is some(meant) {
-    sent = @record.stream[message.header.position..][..meant.size]
+    sent = @sender.transcript.stream[message.header.position..][..meant.size]
     @receiver.session != @sender.session or @receiver.agrees_with(message, sent)
   }
 
@@ -242,6 +253,7 @@ fn Link.answer(edit self, wanted: Span) -> List<List<u8>> {
 
   claim @frames == old @frames + result and @sender.session == old @sender.session
   claim identical(@sender.history, old @sender.history)
+  claim identical(@sender.transcript, old @sender.transcript)
   claim identical(@receiver, old @receiver) and identical(@record, old @record)
 
   claim every frame in result {
@@ -251,7 +263,7 @@ fn Link.answer(edit self, wanted: Span) -> List<List<u8>> {
   }
 
   // It skips no packet, since no two packets begin at the same place.
-  claim every packet in @record.packets {
+  claim every packet in @sender.transcript.packets {
     if wanted.has(packet.start)
         and packet.start < min(packet.end, answered_until(wanted, result))
         and @sender.history.window().has(packet.start) {
@@ -262,7 +274,7 @@ fn Link.answer(edit self, wanted: Span) -> List<List<u8>> {
   }
 
   resent = @sender.handle_feedback(@receiver.request(wanted)) catch _ { return [] }
-  prove every frame in resent { @record.has_frame(frame, @sender.session) } by {
+  prove every frame in resent { @sender.transcript.has_frame(frame, @sender.session) } by {
     resent_is_in_record(@record, @sender, frame)
   }
 
@@ -280,7 +292,7 @@ spec fn Link.has_arrived(self, position: Int) -> Bool {
 // Whether no new packet has been sent since an earlier time, and nothing that had arrived is lost.
 spec fn Link.follows_on(self, earlier: Link) -> Bool {
   @receiver.session == @sender.session
-    and @record.packets == earlier.record.packets
+    and @sender.transcript.packets == earlier.sender.transcript.packets
     and identical(@sender.history, earlier.sender.history)
     and @receiver.history.end >= earlier.receiver.history.end
     and every position: Position { not earlier.has_arrived(position) or @has_arrived(position) }
@@ -293,7 +305,7 @@ spec fn answered_until(wanted: Span, frames: [List<u8>]) -> Int {
 
 // Whether each packet has arrived that begins between two positions, and that the sender still has.
 spec fn Link.has_recovered(self, start: Int, end: Int) -> Bool {
-  every packet in @record.packets {
+  every packet in @sender.transcript.packets {
     if start <= packet.start < end and @sender.history.window().has(packet.start) {
       every position in packet.start..packet.end { @has_arrived(position) }
     }
@@ -321,15 +333,6 @@ spec fn can_expand(receiver: Receiver, session: u32, meant: [origins.Origin]) ->
     and origins.copy_only(meant, receiver.held)
 }
 
-// Whether the sender was given exactly these bytes as a packet, at this position.
-spec fn Record.has_packet(self, start: Int, bytes: [u8]) -> Bool {
-  appears_at(@stream, bytes, start) and @has_span(start, start + bytes.size)
-}
-
-spec fn Record.has_span(self, start: Int, end: Int) -> Bool {
-  any packet in @packets { packet.start == start and packet.end == end }
-}
-
 spec fn Record.was_delivered(self, position: Int) -> Bool {
   any packet in @delivered { packet.has(position) }
 }
@@ -337,44 +340,19 @@ spec fn Record.was_delivered(self, position: Int) -> Bool {
 // Whether the sender's history and boundaries are the stream's, and all that it counts as confirmed
 // was delivered.
 spec fn Record.is_known_to(self, sender: Sender) -> Bool {
-  edges = sender.boundaries.edges
-  @stream.size == sender.history.end
-    and (every position in sender.history.window().start..@stream.size {
-      sender.history.byte_at(position) == @stream[position]
-    })
-    and (every i in 1..edges.size { @has_span(edges[i - 1], edges[i]) })
-    and (every packet in @packets {
-      packet.start == packet.end or sender.boundaries.has_packet(packet.start, packet.end)
-    })
-    and every position: Position {
-      if sender.confirmed.has(position) { @was_delivered(position) }
-    }
-}
-
-// Whether all that a receiver holds of this session is the stream's, and was delivered.
-spec fn Record.is_held_by(self, receiver: Receiver, session: u32) -> Bool {
-  receiver.session != session or every position: Position {
-    if receiver.held.has(position) {
-      @stream.get(position) == receiver.history.byte_at(position) and @was_delivered(position)
-    }
+  sender.is_on_record() and every position: Position {
+    if sender.confirmed.has(position) { @was_delivered(position) }
   }
 }
 
-// Whether a frame stands for one of the packets, when its references are read against the stream.
-spec fn Record.has_frame(self, frame: [u8], session: u32) -> Bool {
-  message = wire.open(frame) else return false
-  meant = origins.of_frame(message) else return false
-  start = message.header.position
-  message.header.session == session
-    and @has_span(start, start + meant.size)
-    and start + meant.size <= @stream.size
-    and origins.checksum_fits(message, @stream[start..start + meant.size])
-    and every offset, origin in meant {
-      match origin {
-        :given(byte) => byte == @stream[start + offset]
-        :copied(position) => 0 <= position < start and @stream[position] == @stream[start + offset]
-      }
+// Whether all that a receiver holds of this session is the stream's, and was delivered.
+spec fn Record.is_held_by(self, receiver: Receiver, sender: Sender) -> Bool {
+  receiver.session != sender.session or every position: Position {
+    if receiver.held.has(position) {
+      sender.transcript.stream.get(position) == receiver.history.byte_at(position)
+        and @was_delivered(position)
     }
+  }
 }
 
 // Whether all that some feedback reports of this session was delivered.

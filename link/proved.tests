@@ -38,3 +38,14 @@ test "the proved link recovers from a loss that takes three answers" {
   if each(true, false) { link.recover(gap) } else { link.fill(gap) }
   expect link.gaps().is_empty() and link.record.delivered.size == 4
 }
+
+test "offered packets wait, and then cross the proved link" {
+  var link = Link.new(1, 1024, Receiver.new(1024), WaitingRoom { size: 1024, max_wait: 100 })
+  page = "El lago Titicaca está a 3812 metros sobre el nivel del mar."
+  for flow in 1..=2 { link.offer(page, flow, 0) }
+  expect link.frames.size == 1 and link.deliver(copy link.frames[0]) == page.bytes
+  link.report(32)
+  link.hear(copy link.feedback[0])
+  if each(true, false) { link.collect(0) } else { link.empty_room() }
+  expect link.frames[1].size < page.size and link.deliver(copy link.frames[1]) == page.bytes
+}

@@ -10,6 +10,8 @@ pub type Milliseconds = Int where it >= 0
 // How many bytes of packets may wait, and for how long. If either is 0, nothing waits.
 pub data WaitingRoom { size: Size, max_wait: Milliseconds }
 
+pub const no_room = WaitingRoom { size: 0, max_wait: 0 }
+
 // A packet can only wait for bytes whose flow is remembered (flows.stet).
 internal fn WaitingRoom.bursts_to_remember(self) -> Size {
   if @size == 0 or @max_wait == 0 { 0 } else { max(1024, @size / 32) }

@@ -14,8 +14,9 @@ import ./origins
 import ./packed
 import ./report { Report }
 import ./request
-import ./room { Offer, Room, WaitingRoom, space_for }
+import ./room { Offer, Room, WaitingRoom, no_room, space_for }
 import ./spans { Position, Span, SpanSet }
+import ./transcript { Transcript }
 import ./wire { Header }
 
 // The most that an answer's frames take together, unless there's only one. It's half a second at
@@ -52,6 +53,8 @@ pub unique type Sender {
   reach: HistorySize,
   internal readonly room: Room,
   agenda: Agenda,
+  // It's only for proofs, and takes no memory.
+  internal readonly transcript: ProofOnly<Transcript>,
 } where reach <= history.size
   claim @boundaries.is_valid()
   claim @boundaries.end() == @history.end and @boundaries.history_size() == @history.size
@@ -71,9 +74,10 @@ pub unique type Sender {
 pub fn Sender.new(
   session: u32,
   history_size: HistorySize,
-  waiting_room: WaitingRoom = WaitingRoom { size: 0, max_wait: 0 },
+  waiting_room: WaitingRoom = no_room,
 ) -> Sender {
   claim result.confirmed.spans.is_empty()
+  claim result.is_on_record() and result.transcript.packets.is_empty()
   claim result.room.limits == waiting_room and result.room.offered.is_empty()
   claim result.session == session
     and result.history.size == history_size
@@ -90,6 +94,7 @@ pub fn Sender.new(
     reach: history_size,
     room: Room.new(waiting_room),
     agenda: Agenda.new(),
+    transcript: proof_only(Transcript { stream: [], packets: [] }),
   }
 }
 
@@ -107,7 +112,27 @@ pub fn Sender.encode(edit self, packet: [u8]) -> List<u8> {
     scanned.is_prefix_of(packet) and anchors.is_unscanned_from(place)
   }
 
-  @encode_scanned(packet, anchors.scan(packet), flow: none)
+  @send(packet, anchors.scan(packet), flow: none)
+}
+
+// Returns a packet's frame, and adds the packet to the transcript.
+fn Sender.send(edit self, packet: [u8], found: Anchors, flow: Flow?) -> List<u8> {
+  claim @transcript.stream == old @transcript.stream + packet
+  claim @transcript.packets
+    == old @transcript.packets + [Span { start: old @history.end, end: @history.end }]
+  claim @follows_on(old self) and identical(@room, old @room)
+  claim result.size <= packet.size + wire.header_size
+  claim if (old self).is_on_record() { @carries(result, packet) }
+
+  start = @history.end
+  frame = @encode_scanned(packet, found, flow)
+  @transcript = proof_only(
+    Transcript {
+      stream: @transcript.stream + packet,
+      packets: @transcript.packets + [Span { start, end: @history.end }],
+    }
+  )
+  frame
 }
 
 // Gives a packet its place in the stream, and returns its frame. Every packet goes through here.
@@ -216,6 +241,7 @@ pub fn Sender.handle_feedback(edit self, feedback: [u8]) -> List<List<u8>> fails
 
   claim identical(@history, old @history) and identical(@boundaries, old @boundaries)
   claim @session == old @session
+  claim identical(@transcript, old @transcript)
 
   // Whatever the feedback says, each frame that's returned is a packet as it was first sent.
   claim if succeeds {
@@ -334,6 +360,28 @@ fn Sender.literal_frame(self, position: Position, packet: [u8]) -> List<u8> {
 }
 
 // The claims above are written in terms of these definitions.
+
+internal spec fn Sender.is_on_record(self) -> Bool { @transcript.is_kept_in(@history, @boundaries) }
+
+// Whether all that it has done since an earlier time is to send more packets.
+spec fn Sender.follows_on(self, earlier: Sender) -> Bool {
+  @session == earlier.session
+    and identical(@confirmed, earlier.confirmed)
+    and @transcript.follows_on(earlier.transcript)
+    and (@is_on_record() or not earlier.is_on_record())
+}
+
+// Whether a frame stands for exactly this packet, only refers to confirmed bytes, and has grown by
+// no more than its header.
+spec fn Sender.carries(self, frame: [u8], packet: [u8]) -> Bool {
+  @transcript.has_frame(frame, @session)
+    and wire.open(frame) is some(message)
+    and origins.of_frame(message) is some(meant)
+    and meant.size == packet.size
+    and @transcript.has_packet(message.header.position, packet)
+    and origins.copy_only(meant, @confirmed)
+    and frame.size <= packet.size + wire.header_size
+}
 
 // Whether a frame is a literal copy of one whole packet in the history, at that packet's position.
 internal spec fn Sender.is_resent(self, frame: [u8]) -> Bool {
