@@ -1,11 +1,17 @@
-// Thirty pupils fetch nearly the same five lessons, over a line that loses one message in fifty.
+// Thirty pupils fetch nearly the same five lessons at once, over a line that loses one message in
+// fifty. They do it once with no waiting room, and once with one.
 
-import nevertwice { Receiver, Sender }
+import nevertwice { Receiver, Sender, WaitingRoom }
 import random { Rng }
 
 const pupils = 30
 const lessons = 5
-const history_size = 1 << 20
+const round_trip = 600
+const packets_per_round = 16
+
+// A lost packet has to stay in the history for a few round trips, of up to a megabyte each.
+const history_size = 1 << 24
+
 const words: List<Text> = ["agua", "altiplano", "cerro", "lago", "llama", "papa", "quinua", "sol"]
 
 // Both ends of the link, and the line between them.
@@ -13,6 +19,7 @@ unique type Link {
   town: Sender,
   school: Receiver,
   rng: Rng,
+  now: Int = 0,
   frame_bytes: Int = 0,
   feedback_bytes: Int = 0,
   lost: Int = 0,
@@ -45,10 +52,13 @@ fn Link.carry_feedback(edit self, feedback: [u8]) {
 
 // A real program does this on a timer, about once for each round trip.
 fn Link.catch_up(edit self) {
+  @now += round_trip
+
   // A loss only shows as a gap once a later frame arrives, and an empty packet's will do.
   @carry_frame(@town.encode([]))
   for gap in @school.gaps() { @carry_feedback(@school.request(gap)) }
   @carry_feedback(@school.report())
+  for frame in @town.collect(@now) { @carry_frame(frame) }
 }
 
 // Returns a lesson as one pupil sees it, with their own number and marks.
@@ -63,27 +73,36 @@ fn page(lesson: Int, pupil: Int) -> Text {
   html
 }
 
-fn main() {
+fn fetch_lessons(waiting_room: WaitingRoom) {
   // A real sender takes a random session, such as u32(Random.below(1 << 32)).
   var link = Link {
-    town: Sender.new(1, history_size),
+    town: Sender.new(1, history_size, waiting_room),
     school: Receiver.new(history_size),
     rng: random.new(2027),
   }
 
   var sent = List<List<u8>>()
   for lesson in 1..=lessons {
-    for pupil in 1..=pupils {
-      // Each pupil's connection cuts the page at different places.
-      for packet in page(lesson, pupil).bytes.chunks(1460 - 17 * pupil) {
-        link.carry_frame(link.town.encode(packet))
-        sent.push(copy packet)
-        if sent.size % 16 == 0 { link.catch_up() }
+    // Each pupil's connection is a flow, and cuts the page at different places.
+    connections = List.filled_by(pupils, flow => {
+      pupil = flow + 1
+      page(lesson, pupil).bytes.chunks(1460 - 17 * pupil).map(packet => copy packet)
+    })
+
+    turns = connections[pupils - 1].size
+    for turn in 1..=turns {
+      for flow, packets in connections {
+        packet = packets.get(turn - 1) else continue
+        for frame in link.town.offer(packet, flow, link.now) { link.carry_frame(frame) }
+        sent.push(packet)
       }
+
+      if turn % packets_per_round == 0 or turn == turns { link.catch_up() }
     }
   }
 
-  // The timer goes on for a while after the last packet.
+  // Nothing is left waiting, and the timer goes on for a while after the last packet.
+  for frame in link.town.empty_room() { link.carry_frame(frame) }
   for _ in 0..5 { link.catch_up() }
 
   page_bytes = sent.sum(packet => packet.size)
@@ -94,4 +113,11 @@ fn main() {
   )
   Console.print("It lost {link.lost} messages.")
   Console.print("{verdict} of the {sent.size.with_commas()} packets arrived once, byte for byte.")
+}
+
+fn main() {
+  Console.print("With no waiting room:")
+  fetch_lessons(WaitingRoom { size: 0, max_wait: 0 })
+  Console.print("\nWith a waiting room:")
+  fetch_lessons(WaitingRoom { size: 1 << 20, max_wait: 2000 })
 }

@@ -1,15 +1,20 @@
 import system { FakeStdout }
 
-test "every packet arrives, and the line carries under a tenth of the pages" {
+test "every packet arrives, and with a room the line carries under a tenth of the pages" {
   set_time_limit(120s)
   var stdout = FakeStdout.new()
   with Console = edit stdout { main() }
 
   printed = stdout.out.utf8_lossy()
+  [without, with_room] = printed.split_text("\n\n").list() else panic("it printed {printed}")
+  expect percent_carried(without) > 50 and percent_carried(with_room) < 10
+}
+
+fn percent_carried(printed: Str) -> Int {
   numbers = printed.replace(",", "").words().filter_map(word => word.to_int())
   [fetched, carried, carried_back, lost, _] = numbers else panic("it printed {printed}")
-  expect carried + carried_back < fetched / 10 and lost > 0
-  expect printed.contains("\nEach of the")
+  expect lost > 0 and printed.contains("\nEach of the")
+  100 * (carried + carried_back) / fetched
 }
 
 fn new_link(seed: u64) -> Link {
