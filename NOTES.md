@@ -22,11 +22,14 @@ None.
 - An offered packet only waits behind an earlier one of its flow, or because a report could shrink it a good deal, by covering bytes that another flow has sent. Bytes that were given to `encode` count as another flow's.
 - A good deal is half of what the packet would take now, apart from its header, and at least 24 bytes.
 - Waiting packets leave oldest first: when neither reason holds, when they're due, or when the room would overflow. Each takes its place in the stream as it leaves.
+- An offer collects first, so only the packets that still have a reason to wait can overflow the room. Those that it pushes out come after those that it collects, and then come any that this frees. A packet whose awaited bytes are overwritten is freed by the offer or collection that overwrites them, or by the next one after an `encode`.
+- A room's size and longest wait are fixed when its sender is made. A wait that would end after the largest Int ends then.
+- A sender remembers the flows of at least the latest 1,024 unreported bursts, or one for each 32 bytes of its room if that's more. A burst is one flow's packets in a row. No packet starts to wait for an older one's bytes.
 - Messages have no signatures, so a line that strangers can write to needs a tunnel. One forged frame with a far position ends the savings and the gaps until either end restarts.
 - A packet of under 32 bytes, or one that's larger than either history, is always sent in full. A repeat inside one packet isn't replaced, since its first copy isn't confirmed.
 - A sender may choose any references, so long as it saves about as much. Savings outrank speed.
 - Not every repeat is found: a short one may have no anchor, and the index forgets some as it fills. But a page costs no more for being popular.
-- Copies that are sent while an earlier one is unreported aren't indexed. If that one is lost and isn't requested, the bytes go in full for one more round trip.
+- Copies that are sent while an earlier one is unreported aren't indexed, except that a sender with a waiting room also indexes the latest from a different flow. If the indexed ones are lost and aren't requested, the bytes go in full for one more round trip.
 - Data with only a handful of different runs of 64 bytes, such as two 8-byte words in any order, is mostly replaced in short runs, since an anchor can't tell its copies apart.
 - A repeated frame is refused while its packet is in the receiver's history. It's delivered again if the packet has left it, if the receiver has restarted, or if the packet is empty.
 - An empty packet takes no room in the stream, so its loss leaves no gap.

@@ -31,7 +31,7 @@ fn main() {
 }
 ```
 
-demo/main.stet is a fuller program, with thirty pupils on a lossy line.
+demo/main.stet is a fuller program, with thirty pupils who fetch at once on a lossy line. It carries 80% of their pages' size with no waiting room, and 8% with one.
 
 | Call | What it does |
 |-|-|
@@ -49,8 +49,70 @@ The receiver follows whichever session it saw last, so one late frame from an ol
 
 Messages have checksums, and no signatures. If strangers can write to the line, put the link inside a tunnel. The format is described at the top of wire.stet, packed.stet, report.stet and request.stet, in link/. Update both ends together: an end that still checks rebuilt packets by CRC-32C disagrees with this one about every frame that has references.
 
+## The waiting room
+When a whole class opens one page at once, no copy has been confirmed yet, so nearly all go in full. A waiting room lets the later copies wait for the report that would shrink them.
+
+```stet
+import school/nevertwice { Receiver, Sender, WaitingRoom }
+
+fn main() {
+  room = WaitingRoom { size: 1 << 20, max_wait: 2000 }
+  var sender = Sender.new(u32(Random.below(1 << 32)), history_size: 1 << 24, waiting_room: room)
+  var receiver = Receiver.new(history_size: 1 << 24)
+  page = "<p>El lago Titicaca está a 3812 metros sobre el nivel del mar.</p>".repeat(20)
+
+  // The first copy goes at once, and the other 29 wait.
+  for pupil in 0..30 { carry(sender.offer(page, flow: pupil, now: 0), edit receiver) }
+
+  // Collect after each report, and on a timer that's set for sender.next_due().
+  _ = sender.handle_feedback(receiver.report())
+  carry(sender.collect(now: 600), edit receiver)
+
+  // Do this before you stop, or any packets that are still waiting are never sent.
+  carry(sender.empty_room(), edit receiver)
+}
+
+fn carry(frames: [List<u8>], edit receiver: Receiver) {
+  for frame in frames { Console.print("{receiver.decode(frame).size} bytes took {frame.size}") }
+}
+```
+
+| Call | What it does |
+|-|-|
+| `sender.offer(packet, flow, now)` | Returns the frames to send now, in order: none, one or several. It collects too. A flow is any number, such as one for each connection. |
+| `sender.collect(now)` | Returns the frames of the packets that have finished waiting. |
+| `sender.waiting_count()` | Says how many packets are waiting. |
+| `sender.next_due()` | Says when the oldest has to leave, or none. |
+| `sender.empty_room()` | Returns all of their frames, oldest first. |
+
+Times are in milliseconds, from your own clock. One that's earlier than the latest counts as the latest.
+
+A packet waits behind an earlier one of its flow, or if a report of other flows' bytes could halve what it would take now, and save at least 24 bytes. So a lone flow never waits. Packets leave oldest first: when neither reason holds, when they have waited `max_wait`, or when the room would overflow. Each counts as its size plus 16. One that's too large for an empty room goes at once, after its flow's. With a size or a `max_wait` of 0, nothing waits.
+
+A waiting packet has no place in the stream yet, so it's in no gap and no answer. `encode` and `handle_feedback` release nothing, and the bytes that you give `encode` count as another flow's.
+
+**How to size it:**
+- Make `max_wait` about three round trips, counting the time between reports and in the line's own queue. That allows for a lost report, or a lost first copy.
+- Make `size` about twice what all the flows offer in a round trip. Thirty pupils with 16 packets each offer 700 KB. Whatever overflows goes in full. Keep it well under the history's size, since waiting packets are judged again whenever the history is lapped.
+- The packets now cross much faster, so have the history hold several round trips of them, at their full size. Otherwise a lost one may be overwritten before it's requested.
+
+**What it saves.** In bench/class.stet, thirty pupils offer 16 packets each in every round trip, until they have a page of 200,000 bytes. Build it with `stet build bench/class.stet -o tmp/class`, and run `tmp/class PAGE...`. The HTML is 264 pages of Rust's documentation.
+
+| On the line, with headers | Random bytes, no room | With one | HTML's mean, no room | With one | HTML's worst, with one |
+|-|-|-|-|-|-|
+| The page as it is | 88.6% | 5.3% | 56% | 4.3% | 5.5% |
+| With 40 fresh bytes before each packet | 89.0% | 8.3% | 58% | 8.3% | 11.7% |
+| With one frame in twenty lost, leaving out answers | 88.8% | 6.3% | 57% | 4.6% | 6.3% |
+
+Only one page is over 11%. It's an index of nearly identical lines, which takes 11.8% even when the pupils fetch it in turn.
+
+**What it costs:**
+- A packet that waits is usually one round trip late, and so is the rest of its flow. The ten or eleven round trips above become about one more, and thirteen at worst, on a line with no limit to its speed.
+- The sender takes 1.5 to 2 times as long there, since a packet may be matched twice before it's encoded. After each report, the first packet of each waiting flow is judged again, which takes about 1 ms for 1,000 flows.
+- A full room takes about 3.5 times its size in memory with packets of 1,000 bytes, and about 13 times with the smallest. A small room may take 70 KB more.
+
 ## What's proved
-link/proved.stet joins a real sender to a real receiver. These hold for any run of it, in which messages are lost, repeated, reordered or damaged, other sessions' messages arrive, and the receiver restarts:
+link/proved.stet joins a real sender to a real receiver. These hold for any run of it, in which packets are encoded or offered, messages are lost, repeated, reordered or damaged, other sessions' messages arrive, and the receiver restarts:
 - A packet that's delivered is one whole packet that the sender was given, byte for byte, whatever the fingerprints say. That includes packets that are sent again.
 - A frame only refers to bytes that a receiver has delivered, and that a report has confirmed. That may have been before the receiver restarted.
 - A frame's packet is delivered, unless it's a repeat, if the frame is literal or if the receiver has room for the packet and holds all that it refers to.
@@ -69,10 +131,19 @@ These hold for each call, whatever messages came before it:
 - A request is answered with one literal frame for each packet that begins in its span and is still in the history, in order, and with nothing else. The answer stops just before the first frame that would take it over 65,536 bytes, but always has its first.
 - `gaps` lists exactly the bytes that the receiver doesn't hold, in the part of its history that it's keeping track of.
 - The histories and the sender's tables never change size, and neither end has more than 4,096 spans.
-- `encode` looks for anchors in at most one pass, in blocks of 64 places that only go forward. A last block that's short is worked out from a whole block's bytes, so those may be read twice.
+- `encode` and `offer` look for their packet's anchors in at most one pass, in blocks of 64 places that only go forward, and a waiting packet isn't scanned again. A last block that's short is worked out from a whole block's bytes, so those may be read twice.
 - No message can make `decode`, `gaps`, `report`, `handle_feedback` or a later `encode` panic or loop forever, short of running out of memory. `encode` only panics if one session would pass 2^56 bytes.
 
+These hold of the waiting room, whatever is called and whether or not reports come:
+- Each offered packet is either waiting or has left, once, after the earlier ones of its flow. `offer`, `collect` and `empty_room` return one frame for each packet that leaves, in order, and no other call releases any.
+- No packet that's due is waiting after an offer or a collection, and none at all after `empty_room`.
+- The waiting packets never take more than the room's size.
+- Those three calls never loop forever.
+
 ## What's only tested
+- That a packet only waits for the two reasons, leaves as soon as neither holds, and isn't pushed out needlessly, that different flows' packets leave oldest first, and what `waiting_count` and `next_due` say. A room in which nothing waited would meet every claim. It's compared with a plain model on a line that's late, and tested by examples on one that loses frames.
+- That `offer`, `collect` and `empty_room` don't panic, even after forged feedback. Their indexes and sums are proved safe, apart from counts that no run could reach. That link/agenda.stet agrees with the room is checked as they run.
+- That a room's memory is in proportion to its size, that a full one stays fast, and that a sender with no room gives the same frames by `offer` as by `encode`.
 - That the bytes on the wire are the documented format. The proofs only show that the two ends agree.
 - That repeats are found, and that a report does confirm what arrived. A sender that replaced nothing would meet every claim. The savings are within 2% of the traffic's size of a plain matcher's, which looks up every anchor, on pages that come in order in packets that are mostly full, and on short pieces of random pages in any order, however often the page has been fetched.
 - That a page of only two different bytes is found when it's cut differently, whichever they are.
