@@ -36,13 +36,13 @@ fn recover_from_outage(count: Int, size: Size) {
   if delivered != count { panic("a packet never arrived") }
 }
 
-// No report comes while 200,000 flows offer one packet, so each pushes out one once the room is
-// full.
-fn crowd_the_room(packet: [u8], room_size: Size, places: Int) {
+// No report comes while so many flows offer one packet, so each pushes one out once the room is
+// full. Returns the time for each offer.
+fn crowd_the_room(packet: [u8], room_size: Size, places: Int, flows: Int) -> Duration {
   var sender = Sender.new(1, history_size, WaitingRoom { size: room_size, max_wait: 2000 })
   var receiver = Receiver.new(history_size)
   start = Clock.monotonic()
-  for flow in 0..=200_000 {
+  for flow in 0..=flows {
     frames = sender.offer(packet, flow, 0)
     if frames.size != Int(flow == 0 or flow > places) { panic("{flow} got {frames.size} frames") }
     for frame in frames {
@@ -50,10 +50,9 @@ fn crowd_the_room(packet: [u8], room_size: Size, places: Int) {
     }
   }
 
-  // Judging every waiting packet at each offer would take many minutes.
   time = Clock.monotonic() - start
-  Console.print("200,000 offers of {packet.size} bytes, with {places} waiting, took {time.ms()} ms")
-  if time > 30s { panic("a full room is too slow") }
+  Console.print("{flows} offers of {packet.size} bytes, with {places} waiting, took {time.ms()} ms")
+  time / flows
 }
 
 fn wait_for_report(packet: [u8]) {
@@ -108,9 +107,11 @@ fn main() {
 
   _ = carry(edit sender, edit receiver, rng.bytes(3 * history_size))
 
-  crowd_the_room(rng.bytes(1000), 1 << 20, places: 1032)
-  crowd_the_room(rng.bytes(1000), 2032, places: 2)
-  crowd_the_room(rng.bytes(48), 1 << 22, places: 65_536)
+  // Judging every waiting packet at each offer would take hundreds of times as long.
+  few = crowd_the_room(rng.bytes(1000), 2032, places: 2, flows: 40_000)
+  many = crowd_the_room(rng.bytes(1000), 1 << 20, places: 1032, flows: 200_000)
+  most = crowd_the_room(rng.bytes(48), 1 << 22, places: 65_536, flows: 200_000)
+  if max(many, most) > few * 20 { panic("a full room is too slow") }
 
   recover_from_outage(10_000, 1460)
   recover_from_outage(history_size, 1)
