@@ -7,11 +7,11 @@ None.
 1. A packet that's delivered is the one that was sent, byte for byte, whatever it holds, even when fingerprints collide. With a reused session, only one chance in about 2^32 is excepted.
 2. A reference only points to bytes that the receiver has confirmed.
 3. History that has been overwritten, or that never arrived, is noticed and never used.
-4. A packet never grows by more than the fixed header.
-5. A loss never stalls the link: the receiver reports the gap, and can ask for its bytes. Asking again for what's still missing brings every lost packet that an answer with no limit would.
+4. A packet never grows by more than the fixed header. This rule and those above also hold when it's sent again.
+5. A loss never stalls the link: the receiver reports the gap, and can ask for its bytes. Asking again for what's still missing brings every lost packet that an answer in full with no limit would, even if no report gets through.
 6. Neither end's memory grows with the traffic, and a packet is scanned once, however long it waits. A waiting room's memory is bounded in proportion to its size, however many flows there are.
 7. Nothing that arrives on the line can crash either end.
-8. An answer is at most 65,536 bytes, or is one frame, and takes memory only in proportion to its frames.
+8. An answer is at most 65,536 bytes as it's sent, or is one frame, and takes memory only in proportion to its frames.
 9. Every offered packet leaves exactly once, in its flow's order, and no later than the first offer or collection at which it's due, even if no report ever comes. Every other rule holds for it too.
 10. The waiting packets never take more than the room's size, at their own size plus 16 each.
 
@@ -37,6 +37,8 @@ None.
 - A gap whose packet has left either history can't be filled, so don't wait for the gaps to run out.
 - A gap is dropped once it's older than the receiver's history. Each end also remembers at most 4,096 separate spans, and forgets the earliest.
 - A request is answered with the whole packets that begin in its span and are still in the sender's history, in order, up to the first whose frame would take the answer over its limit, headers included. The sender keeps no note of what it has answered. A request only fails if there are none and the span begins before that history.
+- A packet that first went with references goes again about as short, while the bytes that it referred to are confirmed and in both histories. No other copy of them is looked for. Any other packet may go in full.
+- Rule 5 outranks that. Once a receiver has refused a frame, for any cause but `:overwritten`, that packet and all before it go again in full, since the sender was wrong about what it holds.
 - A report lists the latest 32 gaps, unless the caller gives another `max_gaps`. Bytes that arrived before an older gap stay unconfirmed if no earlier report confirmed them.
 - After a receiver restarts, the sender may still refer to bytes in a gap that's too old for a report to list. That frame is refused, and later reports take back those bytes and any unlisted ones before them.
 - A restarted receiver doesn't count the packets before its first frame as gaps, unless that frame was sent before the sender had any report.
