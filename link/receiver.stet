@@ -6,7 +6,7 @@ import ./history { History, HistorySize }
 import ./origins
 import ./packed { Packed }
 import ./report { Report }
-import ./request
+import ./request { Request }
 import ./spans { Position, Span, SpanSet, are_apart, max_spans }
 import ./wire
 
@@ -43,6 +43,8 @@ pub unique type Receiver {
   internal readonly gaps_from: Position,
   // The end of the latest bytes that the sender has counted on, and that weren't here.
   disowned_until: Position,
+  // The end of the latest packet whose frame showed that the sender was wrong about what's here.
+  literal_until: Position,
 }
   // Nothing that has been overwritten counts as held.
   claim every span in @held.spans { @history.window().covers(span) }
@@ -60,6 +62,7 @@ pub fn Receiver.new(history_size: HistorySize) -> Receiver {
     held: SpanSet.new(),
     gaps_from: 0,
     disowned_until: 0,
+    literal_until: 0,
   }
 }
 
@@ -189,6 +192,10 @@ pub fn Receiver.decode(edit self, frame: [u8]) -> List<u8> fails Undelivered {
 
       @disown_missing(parsed)
 
+      // Otherwise it could be sent again with the same references. Every request rules out those
+      // to overwritten bytes.
+      if cause != :overwritten { @literal_until = max(@literal_until, parsed.span.end) }
+
       // This leaves a gap where the packet belongs.
       @store(parsed.span.end, [])
       fail :needs_literal(parsed.span, cause)
@@ -247,15 +254,19 @@ pub fn Receiver.report(self, max_gaps: Size = 32) -> List<u8> {
   Report.of(@history, @held, max_gaps, @disowned_until).seal(@session else 0)
 }
 
-// Returns a message that asks the sender for the packets that begin in a span, as literal frames.
-// An answer is at most 65,536 bytes, or one frame, so ask again for any gap that it leaves.
+// Returns a message that asks the sender for the packets that begin in a span. An answer is at
+// most 65,536 bytes, or one frame, so ask again for any gap that it leaves.
 pub fn Receiver.request(self, wanted: Span) -> List<u8> {
   claim wire.open(result) is some(message)
     and message.header.kind == :request
     and message.header.session == (@session else 0)
-    and request.parse(message) == wanted
+    and Request.parse(message) is some(read_back)
+    and read_back.wanted == wanted
+    and read_back.held_from >= @history.window().start
+    and read_back.literal_until == @literal_until
 
-  request.seal(@session else 0, wanted)
+  held_from = @held.spans.first()?.start else @history.end
+  Request { wanted, held_from, literal_until: @literal_until }.seal(@session else 0)
 }
 
 // Follows a frame's session, if it isn't the current one.
@@ -279,6 +290,7 @@ fn Receiver.start_over(edit self, gaps_from: Position) {
   @history.rewind()
   @gaps_from = gaps_from
   @disowned_until = 0
+  @literal_until = 0
 }
 
 // Has every later report take back what a frame refers to and isn't here. It may have been

@@ -1,31 +1,60 @@
-// A receiver's request for the literal bytes of a span. Its header has the span's start as its
-// position, and its body is the span's size, as a LEB128 number.
+// A receiver's request for the packets that begin in a span. It also limits what the answer may
+// refer to, since a receiver can lose what it once confirmed, and its reports may not get through.
+//
+// Its header has the span's start as its position. Its body is LEB128 numbers: the span's size, and
+// then held_from and literal_until, unless both are 0.
 
 import leb128
 import ./spans { Position, Span }
 import ./wire { Header, Message }
 
-pub fn seal(session: u32, wanted: Span) -> List<u8> {
+pub data Request {
+  wanted: Span,
+  // The receiver holds nothing before this.
+  held_from: Position = 0,
+  // The packets that begin before this are wanted in full.
+  literal_until: Position = 0,
+}
+
+// The body of a request's message.
+spec fn Request.body(self) -> [u8] {
+  size = leb128.encoding(@wanted.size())
+  if @held_from == 0 and @literal_until == 0 { return size }
+  size + leb128.encoding(@held_from) + leb128.encoding(@literal_until)
+}
+
+pub fn Request.seal(self, session: u32) -> List<u8> {
   claim wire.open(result) is some(message)
     and message.header.kind == :request
     and message.header.session == session
-    and parse(message) == wanted
+    and Request.parse(message) == self
 
   var body = List<u8>()
-  leb128.put(edit body, u64(wanted.size()))
-  wire.seal(Header { kind: :request, session, position: wanted.start }, body)
+  leb128.put(edit body, u64(@wanted.size()))
+  if @held_from > 0 or @literal_until > 0 {
+    leb128.put(edit body, u64(@held_from))
+    leb128.put(edit body, u64(@literal_until))
+  }
+
+  wire.seal(Header { kind: :request, session, position: @wanted.start }, body)
 }
 
 // Returns none if the message's body isn't a request's.
-pub fn parse(message: Message) -> Span? {
-  claim every wanted: Span {
-    if message.header.position == wanted.start and message.body == leb128.encoding(wanted.size()) {
-      result == wanted
+pub fn Request.parse(message: Message) -> Request? {
+  claim every request: Request {
+    if message.header.position == request.wanted.start and message.body == request.body() {
+      result == request
     }
   }
 
+  Message { header, body } = message
   var at = 0
-  size = try wire.read_number(message.body, edit at, Size.largest())
-  if at < message.body.size { return none }
-  Span { start: message.header.position, end: try Position.of(message.header.position + size) }
+  size = try wire.read_number(body, edit at, Size.largest())
+  wanted = Span { start: header.position, end: try Position.of(header.position + size) }
+  if at == body.size { return Request { wanted } }
+
+  held_from = try Position.of(try wire.read_number(body, edit at, Size.largest()))
+  literal_until = try Position.of(try wire.read_number(body, edit at, Size.largest()))
+  if at < body.size { return none }
+  Request { wanted, held_from, literal_until }
 }

@@ -1,16 +1,25 @@
-fn parse_body(start: Position, body: [u8]) -> Span? {
-  parse(Message { header: Header { kind: :request, session: 1, position: start }, body })
+fn parse_body(start: Position, body: [u8]) -> Request? {
+  Request.parse(Message { header: Header { kind: :request, session: 1, position: start }, body })
 }
 
 test "a request, worked by hand" {
-  wanted = Span { start: 10, end: 310 }
-  expect seal(1, wanted)[wire.header_size..] == [0xac, 2]
-  expect parse_body(10, [0xac, 2]) == wanted
+  request = Request { wanted: Span { start: 10, end: 310 } }
+  expect request.seal(1)[wire.header_size..] == [0xac, 2]
+  expect parse_body(10, [0xac, 2]) == request
+}
+
+test "one that limits its answer's references" {
+  (held_from, literal_until) = each((7, 0), (0, 20), (7, 20))
+  request = Request { wanted: Span { start: 10, end: 310 }, held_from, literal_until }
+  body: List<u8> = [0xac, 2, u8(held_from), u8(literal_until)]
+  expect request.seal(1)[wire.header_size..] == body
+  expect parse_body(10, body) == request
 }
 
 test "an impossible request is refused" {
   expect parse_body(10, []) is none
   expect parse_body(10, [0xac]) is none          // Its size is cut short.
-  expect parse_body(10, [5, 0]) is none          // Something follows its size.
+  expect parse_body(10, [5, 0]) is none          // It has only one of the two limits.
+  expect parse_body(10, [5, 1, 1, 0]) is none    // Something follows them.
   expect parse_body((1 << 56) - 5, [5]) is none  // It ends past the last position.
 }

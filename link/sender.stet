@@ -13,7 +13,7 @@ import ./matcher { Matcher }
 import ./origins
 import ./packed
 import ./report { Report }
-import ./request
+import ./request { Request }
 import ./room { Offer, Room, WaitingRoom, no_room, space_for }
 import ./spans { Position, Span, SpanSet }
 import ./transcript { Transcript }
@@ -257,7 +257,7 @@ pub fn Sender.handle_feedback(edit self, feedback: [u8]) -> List<List<u8>> fails
   claim if wire.open(feedback) is some(message)
       and message.header.kind == :request
       and message.header.session == @session
-      and request.parse(message) is some(wanted)
+      and Request.parse(message) is some(Request { wanted, .. })
       and wanted.start <= @history.end {
     if succeeds {
       @answers(wanted, result)
@@ -270,7 +270,9 @@ pub fn Sender.handle_feedback(edit self, feedback: [u8]) -> List<List<u8>> fails
   if not wire.is_feedback(message.header.kind) { fail :damaged }
   if message.header.session != @session { return [] }
   if message.header.position > @history.end { fail :never_sent }
-  if message.header.kind == :request { return @resend(request.parse(message) else fail :damaged) }
+  if message.header.kind == :request {
+    return @resend(Request.parse(message)?.wanted else fail :damaged)
+  }
 
   @confirm(Report.parse(message) else fail :damaged)
   []
