@@ -50,21 +50,35 @@ pub spec fn Packed.origins(self) -> List<Origin> { @pieces.flat_map(piece => pie
 // packets carry those themselves: all of one size that end in their own CRC have the same CRC.
 pub fn checksum_of(packet: [u8]) -> u32 { u32.wrap(xxh.xxh64(packet)) }
 
-// Appends the body for a packet at a position. The repeats are in order, and don't overlap.
-pub fn pack(start: Position, packet: [u8], repeats: [Repeat], edit body: List<u8>) {
-  require (repeats.last()?.end() else 0) <= packet.size
+fn checksum_of_parts(front: [u8], back: [u8]) -> u32 {
+  claim result == u32.wrap(xxh.xxh64_spec(front + back, 0))
+
+  if back.is_empty() { return checksum_of(front) }
+  var hash = xxh.Xxh64.new()
+  hash.add(front)
+  hash.add(back)
+  u32.wrap(hash.digest())
+}
+
+// Appends the body for a packet at a position. The repeats are in order, and don't overlap. A
+// packet that lies across a history's seam is given in two parts, so that it needn't be copied.
+pub fn pack(start: Position, front: [u8], repeats: [Repeat], edit body: List<u8>, back: [u8] = []) {
+  spec packet = front + back
+
+  require (repeats.last()?.end() else 0) <= front.size + back.size
   proved require repeats.all(repeat => repeat.end() <= packet.size and repeat.source.end <= start)
   proved require every i in 1..repeats.size { repeats[i - 1].end() <= repeats[i].offset }
   proved require repeats.all(repeat => repeat.source.size() > 0)
 
   claim body.size >= old body.size + 4 and body[..old body.size] == old body
-  claim body.load_le32(old body.size) == checksum_of(packet)
+  claim body.load_le32(old body.size) == u32.wrap(xxh.xxh64_spec(packet, 0))
   claim origins.of_packed(start, body[old body.size..]) is some(meant)
     and meant.size == packet.size
     and every offset, origin in meant { is_origin_of(origin, packet, offset, repeats) }
 
+  size = front.size + back.size
   var done = 0
-  body.put_le32(checksum_of(packet))
+  body.put_le32(checksum_of_parts(front, back))
   spec whole = body + written(start, packet, repeats, 0)
   for at, repeat in repeats {
     invariant done == if at > 0 { repeats[at - 1].end() } else { 0 }
@@ -73,13 +87,13 @@ pub fn pack(start: Position, packet: [u8], repeats: [Repeat], edit body: List<u8
     // This pass writes the first part of what's left.
     prove repeats[at..].first() == repeat and repeats[at..][1..] == repeats[at + 1..]
     prove packet.slice(done, repeat.offset) == packet[done..repeat.offset]
-    put_literal(edit body, packet[done..repeat.offset])
+    put_literal(edit body, front, back, done, repeat.offset)
     leb128.put(edit body, u64(start - repeat.source.start))
     leb128.put(edit body, u64(repeat.source.size()))
     done = repeat.end()
   }
 
-  if done < packet.size { put_literal(edit body, packet[done..]) }
+  if done < size { put_literal(edit body, front, back, done, size) }
   prove body == whole
   prove body[old body.size..][4..] == written(start, packet, repeats, 0)
   proof written_is_read(start, packet, repeats, 0)
@@ -103,9 +117,16 @@ pub fn expected_size(packet: [u8], repeats: [Repeat]) -> Size {
   size
 }
 
-fn put_literal(edit body: List<u8>, bytes: [u8]) {
-  leb128.put(edit body, u64(bytes.size))
-  body.extend(bytes)
+// Appends a literal of the packet's bytes between two offsets.
+fn put_literal(edit body: List<u8>, front: [u8], back: [u8], from: Int, until: Int) {
+  proved require 0 <= from <= until <= front.size + back.size
+
+  claim body == old body + leb128.encoding(until - from) + (front + back)[from..until]
+
+  seam = front.size
+  leb128.put(edit body, u64(until - from))
+  if from < seam { body.extend(front[from..min(until, seam)]) }
+  if until > seam { body.extend(back[max(from, seam) - seam..until - seam]) }
 }
 
 // Returns none if the body isn't one that a packet at this position could have.

@@ -15,6 +15,17 @@ test "a body, worked by hand" {
     == [:literal("ab"), :reference(repeats[0].source), :reference(repeats[1].source), :literal("c")]
 }
 
+test "a packet in two parts has the same body, wherever it's cut" {
+  packet = "El lago Titicaca está a 3812 metros sobre el nivel del mar, en el altiplano.".bytes
+  repeats = [Repeat { offset: 20, source: Span { start: 10, end: 40 } }]
+  seam = each(0..=packet.size)
+
+  var whole = List<u8>(), parted = List<u8>()
+  pack(100, packet, repeats, edit whole)
+  pack(100, packet[..seam], repeats, edit parted, back: packet[seam..])
+  expect parted == whole
+}
+
 test "an impossible body is refused" {
   expect parse(100, [0, 0, 0]) is none                        // The checksum is cut short.
   expect parse(100, [0, 0, 0, 0, 2, 'a']) is none             // So is a literal.

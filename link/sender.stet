@@ -170,8 +170,8 @@ fn Sender.encode_scanned(edit self, packet: [u8], found: Anchors, flow: Flow?) -
 
   // A reference only replaces bytes that are equal to the ones that it points to, and only points
   // to history that the receiver has confirmed and that hasn't been overwritten.
-  claim before packed.pack(start, packed_bytes, repeats, _) {
-    start == old @history.end and packed_bytes == packet and every repeat in repeats {
+  claim before packed.pack(start, front, repeats, _, back) {
+    start == old @history.end and front + back == packet and every repeat in repeats {
       (old @history).has_at(repeat.source.start, packet[repeat.offset..repeat.end()])
         and (old @confirmed).has_all(repeat.source)
         and start - old @reach <= repeat.source.start
