@@ -34,6 +34,11 @@ pub spec fn History.has_at(self, position: Int, bytes: [u8]) -> Bool {
   every i in 0..bytes.size { bytes[i] == @byte_at(position + i) }
 }
 
+// Whether so many bytes from a position on are the same as those from another.
+pub spec fn History.repeats(self, position: Int, source: Int, size: Int) -> Bool {
+  every i in 0..size { @byte_at(position + i) == @byte_at(source + i) }
+}
+
 // Empties the window, for a stream that starts again.
 pub fn History.rewind(edit self) { @end = 0 }
 
@@ -118,8 +123,33 @@ pub fn History.common_suffix_size(self, span: Span, bytes: [u8]) -> Size {
   }
 }
 
+// Returns how many of the first bytes of two spans are the same.
+pub fn History.shared_prefix_size(self, source: Span, span: Span) -> Size {
+  require @window().covers(source) and @window().covers(span)
+
+  claim result <= min(source.size(), span.size()) and @repeats(span.start, source.start, result)
+
+  (first, second) = @parts(span)
+  same = @common_prefix_size(source, first)
+  if same < first.size { return same }
+  same + @common_prefix_size(Span { ..source, start: source.start + same }, second)
+}
+
+// Returns how many of the last bytes of two spans are the same.
+pub fn History.shared_suffix_size(self, source: Span, span: Span) -> Size {
+  require @window().covers(source) and @window().covers(span)
+
+  claim result <= min(source.size(), span.size())
+  claim @repeats(span.end - result, source.end - result, result)
+
+  (first, second) = @parts(span)
+  same = @common_suffix_size(source, second)
+  if same < second.size { return same }
+  same + @common_suffix_size(Span { ..source, end: source.end - same }, first)
+}
+
 // Borrows a span's bytes before the ring's seam, and those after it.
-fn History.parts(self, span: Span) -> ([u8], [u8]) {
+pub fn History.parts(self, span: Span) -> ([u8], [u8]) {
   require span.size() <= @size
 
   claim result.0.size + result.1.size == span.size()

@@ -117,6 +117,23 @@ pub fn expected_size(packet: [u8], repeats: [Repeat]) -> Size {
   size
 }
 
+// These are what each part of a body takes.
+pub const checksum_size = 4
+
+pub fn size_of_literal(size: Size) -> Int { number_size(size) + size }
+
+pub fn size_of_reference(start: Position, source: Span) -> Int {
+  require source.end <= start
+
+  number_size(start - source.start) + number_size(source.size())
+}
+
+fn number_size(number: Size) -> Int {
+  claim 1 <= result <= 10
+
+  max(1, (64 - u64(number).leading_zeros()).ceil_div(7))
+}
+
 // Appends a literal of the packet's bytes between two offsets.
 fn put_literal(edit body: List<u8>, front: [u8], back: [u8], from: Int, until: Int) {
   proved require 0 <= from <= until <= front.size + back.size
