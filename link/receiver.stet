@@ -43,8 +43,8 @@ pub unique type Receiver {
   internal readonly gaps_from: Position,
   // The end of the latest bytes that the sender has counted on, and that weren't here.
   disowned_until: Position,
-  // The end of the latest packet whose frame showed that the sender was wrong about what's here.
-  literal_until: Position,
+  // It has every packet of the history that was refused, and hasn't come since.
+  refused: Span,
 }
   // Nothing that has been overwritten counts as held.
   claim every span in @held.spans { @history.window().covers(span) }
@@ -62,7 +62,7 @@ pub fn Receiver.new(history_size: HistorySize) -> Receiver {
     held: SpanSet.new(),
     gaps_from: 0,
     disowned_until: 0,
-    literal_until: 0,
+    refused: Span { start: 0, end: 0 },
   }
 }
 
@@ -191,10 +191,7 @@ pub fn Receiver.decode(edit self, frame: [u8]) -> List<u8> fails Undelivered {
       }
 
       @disown_missing(parsed)
-
-      // Otherwise it could be sent again with the same references. Every request rules out those
-      // to overwritten bytes.
-      if cause != :overwritten { @literal_until = max(@literal_until, parsed.span.end) }
+      @note_refusal(parsed.span)
 
       // This leaves a gap where the packet belongs.
       @store(parsed.span.end, [])
@@ -262,11 +259,10 @@ pub fn Receiver.request(self, wanted: Span) -> List<u8> {
     and message.header.session == (@session else 0)
     and Request.parse(message) is some(read_back)
     and read_back.wanted == wanted
-    and read_back.held_from >= @history.window().start
-    and read_back.literal_until == @literal_until
+    and read_back.in_full == @refused
 
   held_from = @held.spans.first()?.start else @history.end
-  Request { wanted, held_from, literal_until: @literal_until }.seal(@session else 0)
+  Request { wanted, held_from, in_full: @refused }.seal(@session else 0)
 }
 
 // Follows a frame's session, if it isn't the current one.
@@ -290,7 +286,7 @@ fn Receiver.start_over(edit self, gaps_from: Position) {
   @history.rewind()
   @gaps_from = gaps_from
   @disowned_until = 0
-  @literal_until = 0
+  @refused = Span { start: 0, end: 0 }
 }
 
 // Has every later report take back what a frame refers to and isn't here. It may have been
@@ -305,6 +301,16 @@ fn Receiver.disown_missing(edit self, parsed: Packed) {
     if piece is :reference(source) and not @held.covers(source) {
       @disowned_until = max(@disowned_until, source.end)
     }
+  }
+}
+
+// Has later requests ask for a packet in full, or it could come again with the same references.
+fn Receiver.note_refusal(edit self, packet: Span) {
+  start = max(@refused.start, @history.window().start)
+  @refused = if start >= @refused.end or @held.covers(Span { ..@refused, start }) {
+    packet
+  } else {
+    Span { start: min(@refused.start, packet.start), end: max(@refused.end, packet.end) }
   }
 }
 

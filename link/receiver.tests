@@ -74,25 +74,27 @@ test "a packet that would end past the last position is refused" {
   expect receiver.decode(literal((1 << 56) - 4, "uno")) == "uno".bytes
 }
 
-// Returns a request's held_from and literal_until.
-fn Receiver.limits(self) -> (Int, Int)? {
+// Returns a request's held_from, and the start and end of what it wants in full.
+fn Receiver.limits(self) -> (Int, Int, Int)? {
   message = @request(Span { start: 0, end: 5000 })
   request = try Request.parse(try wire.open(message))
-  (request.held_from, request.literal_until)
+  (request.held_from, request.in_full.start, request.in_full.end)
 }
 
-test "a request rules out what's too old, and wants a refused packet in full" {
+test "a request rules out what's too old, and wants the refused packets in full" {
   var receiver = Receiver.new(1024)
   _ = receiver.decode(literal(2000, "uno"))
-  expect receiver.limits() == (2000, 0)
-  expect receiver.decode(reference(2100, "dos", 0)) fails :needs_literal(_, :overwritten)
-  expect receiver.limits() == (2000, 0)
+  expect receiver.limits() == (2000, 0, 0)
+  expect receiver.decode(reference(2200, "dos", 0)) fails :needs_literal(_, :overwritten)
+  expect receiver.limits() == (2000, 2200, 2203)
+  expect receiver.decode(reference(2100, "dos", 2010)) fails :needs_literal(_, :missing)
+  expect receiver.limits() == (2000, 2100, 2203)
 
-  for position in [2200, 2150] {
-    expect receiver.decode(reference(position, "dos", 2010)) fails :needs_literal(_, :missing)
-    expect receiver.limits() == (2000, 2203)
-  }
+  // Once all of that has come, the next refusal starts afresh.
+  _ = receiver.decode(literal(2100, "x".repeat(103)))
+  expect receiver.decode(reference(2300, "dos", 2010)) fails :needs_literal(_, :missing)
+  expect receiver.limits() == (2000, 2300, 2303)
 
   _ = receiver.decode(wire.seal(wire.Header { kind: :opening, session: 2, position: 0 }, "otra"))
-  expect receiver.limits() == (0, 0)
+  expect receiver.limits() == (0, 0, 0)
 }
