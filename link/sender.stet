@@ -9,12 +9,14 @@ import ./flows { Flow, Flows }
 import ./forecast
 import ./history { History, HistorySize }
 import ./known { Known }
+import ./lost { Lost }
 import ./matcher { Matcher }
 import ./origins
 import ./packed
 import ./report { Report }
 import ./request { Request }
 import ./room { Offer, Room, WaitingRoom, no_room, space_for }
+import ./sources { Sources }
 import ./spans { Position, Span, SpanSet }
 import ./transcript { Transcript }
 import ./wire { Header }
@@ -44,6 +46,7 @@ pub unique type Sender {
   internal readonly history: History,
   internal readonly boundaries: Boundaries,
   matcher: Matcher,
+  sources: Sources,
   // The positions that the receiver has said that it holds.
   internal readonly confirmed: SpanSet,
   // Where the latest report ended. The packets after it are still on their way.
@@ -60,7 +63,7 @@ pub unique type Sender {
   claim @boundaries.end() == @history.end and @boundaries.history_size() == @history.size
 
   // No table grows with the traffic.
-  claim @matcher.is_sized_for(@history.size)
+  claim @matcher.is_sized_for(@history.size) and @sources.is_sized_for(@history.size)
   claim every method { @history.size == old @history.size }
   claim every method {
     @room.limits == old @room.limits and @flows.capacity == old @flows.capacity
@@ -88,6 +91,7 @@ pub fn Sender.new(
     history: History.new(history_size),
     boundaries: Boundaries.new(history_size),
     matcher: Matcher.new(history_size),
+    sources: Sources.new(history_size),
     confirmed: SpanSet.new(),
     reported_end: 0,
     flows: Flows.new(waiting_room.bursts_to_remember()),
@@ -210,6 +214,7 @@ fn Sender.encode_scanned(edit self, packet: [u8], found: Anchors, flow: Flow?) -
 
   // A receiver won't expand a packet that's larger than its history.
   if not repeats.is_empty() and packet.size <= @reach {
+    @sources.add(start, repeats)
     header = Header { kind: :packed, session: @session, position: start }
     var frame = wire.begin(header, packed.expected_size(packet, repeats))
     packed.pack(start, packet, repeats, edit frame)
@@ -270,29 +275,29 @@ pub fn Sender.handle_feedback(edit self, feedback: [u8]) -> List<List<u8>> fails
   if not wire.is_feedback(message.header.kind) { fail :damaged }
   if message.header.session != @session { return [] }
   if message.header.position > @history.end { fail :never_sent }
-  if message.header.kind == :request {
-    return @resend(Request.parse(message)?.wanted else fail :damaged)
-  }
+  if message.header.kind == :request { return @resend(Request.parse(message) else fail :damaged) }
 
   @confirm(Report.parse(message) else fail :damaged)
   []
 }
 
-// Returns a literal frame for each packet that begins in the span and is still in the history,
-// until the answer is full.
-fn Sender.resend(self, wanted: Span) -> List<List<u8>> fails BadFeedback {
-  require wanted.start <= @history.end
+// Returns a frame for each packet that begins in the wanted span and is still in the history, until
+// the answer is full.
+fn Sender.resend(self, request: Request) -> List<List<u8>> fails BadFeedback {
+  require request.wanted.start <= @history.end
 
   claim if succeeds {
-    @answers(wanted, result)
+    @answers(request.wanted, result)
       and (result.size == 1 or result.sum(frame => frame.size) <= max_answer_size)
       and every frame in result { @is_resent(frame) }
   } else {
-    fails :overwritten and @answers(wanted, []) and wanted.start < @history.window().start
+    fails :overwritten
+      and @answers(request.wanted, [])
+      and request.wanted.start < @history.window().start
   }
 
-  window = @history.window()
-  var frames = List<List<u8>>(), packet = List<u8>(), answer_size = 0
+  (wanted, window) = (request.wanted, @history.window())
+  var frames = List<List<u8>>(), answer_size = 0
   var start = @boundaries.first_in(Span { start: max(wanted.start, window.start), end: window.end })
   while start < min(wanted.end, window.end) {
     invariant max(wanted.start, window.start) <= start <= window.end
@@ -313,17 +318,46 @@ fn Sender.resend(self, wanted: Span) -> List<List<u8>> fails BadFeedback {
     invariant if frames.last() is some(last) { end_of(last) == start }
 
     end = @boundaries.first_in(Span { start: start + 1, end: window.end })
-    answer_size += wire.header_size + end - start
-    if answer_size > max_answer_size and not frames.is_empty() { break }
-
-    packet.clear()
-    @history.read(Span { start, end }, edit packet)
-    frames.push(@literal_frame(start, packet))
+    space = if frames.is_empty() { Int.max_value() } else { max_answer_size - answer_size }
+    frame = @frame_again(Span { start, end }, request, space) else break
+    answer_size += frame.size
+    frames.push(frame)
     start = end
   }
 
   if frames.is_empty() and wanted.start < window.start { fail :overwritten }
   frames
+}
+
+// Returns the frame for a packet in the history, or none if that would take more than some space.
+fn Sender.frame_again(self, span: Span, request: Request, space: Int) -> List<u8>? {
+  require @history.window().covers(span)
+
+  (front, back) = @history.parts(span)
+  is_wanted_in_full = request.in_full.start <= span.start < request.in_full.end
+  if not is_wanted_in_full and anchors.min_window_size <= span.size() <= @reach {
+    lost = Lost {
+      span,
+      history: @history,
+      confirmed: @confirmed,
+      sources: @sources,
+      earliest: max(@reachable().start, request.held_from),
+    }
+
+    body_size = lost.packed_size()
+    if body_size < span.size() {
+      if wire.header_size + body_size > space { return none }
+      header = Header { kind: :packed, session: @session, position: span.start }
+      var frame = wire.begin(header, body_size)
+      packed.pack(span.start, front, lost.repeats(), edit frame, back)
+
+      // It always fits. The limits are proved from this test, and don't rely on packed_size.
+      if frame.size <= wire.header_size + body_size { return wire.finish(frame) }
+    }
+  }
+
+  if wire.header_size + span.size() > space { return none }
+  @literal_frame(span.start, front, back)
 }
 
 fn Sender.confirm(edit self, report: Report) {
@@ -349,16 +383,20 @@ fn Sender.reachable(self) -> Span {
   Span { start: max(0, @history.end - @reach), end: @history.end }
 }
 
-fn Sender.literal_frame(self, position: Position, packet: [u8]) -> List<u8> {
-  claim result.size == packet.size + wire.header_size
+// As for `pack`, the packet may be in two parts.
+fn Sender.literal_frame(self, position: Position, front: [u8], back: [u8] = []) -> List<u8> {
+  claim result.size == front.size + back.size + wire.header_size
   claim wire.open(result) is some(frame)
     and frame.header.kind is :opening | :literal
     and frame.header.session == @session
     and frame.header.position == position
-    and frame.body == packet
+    and frame.body == front + back
 
   kind: wire.Kind = if @reported_end == 0 { :opening } else { :literal }
-  wire.seal(Header { kind, session: @session, position }, packet)
+  var frame = wire.begin(Header { kind, session: @session, position }, front.size + back.size)
+  frame.extend(front)
+  frame.extend(back)
+  wire.finish(frame)
 }
 
 // The claims above are written in terms of these definitions.

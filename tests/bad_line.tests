@@ -36,6 +36,7 @@ unique type Run {
   frames: List<Frame> = [],
   feedback: List<Feedback> = [],
   references: Int = 0,
+  short_answers: Int = 0,
   causes: Set<nevertwice.Cause> = Set(),
 }
 
@@ -176,7 +177,8 @@ fn Run.hear(edit self, feedback: Feedback) {
   for bytes in resent {
     start = position_of(bytes)
     packet = @model.packets[start]
-    expect bytes[header_size..] == packet
+    expect @read_plainly(bytes) == packet and bytes.size <= packet.size + header_size
+    @short_answers += Int(bytes.size < packet.size)
     @frames.push(Frame { bytes, session: @model.session, start, packet })
   }
 }
@@ -256,7 +258,7 @@ test "a long run with a room has packets that wait" {
 test "a long run meets references, and each way that one can fail" {
   var run = Run.new(1)
   for _ in 0..10_000 { run.step() }
-  expect run.references > 500
+  expect run.references > 500 and run.short_answers > 20
   expect run.causes.has(:missing) and run.causes.has(:overwritten)
 }
 

@@ -68,7 +68,7 @@ test "after many laps of the history, each end weighs what it did, apart from it
 
 test "a new end weighs what README.md says" {
   size = each(1 << 10, 1 << 16, 1 << 22)
-  expect weight(Sender.new(1, size)) <= size * 13 / 10 + 400_000
+  expect weight(Sender.new(1, size)) <= size * 155 / 100 + 400_000
   expect weight(Receiver.new(size)) <= size + 1000
 }
 
