@@ -23,13 +23,21 @@ data Setup {
 }
 
 // What's carried leaves out the frames that answer requests.
-data Outcome { offered: Int = 0, carried: Int = 0, rounds: Int = 0, sending: Duration = 0s }
+data Outcome {
+  offered: Int = 0,
+  carried: Int = 0,
+  answered: Int = 0,
+  rounds: Int = 0,
+  sending: Duration = 0s,
+}
 
 fn Outcome.percent(self) -> F64 { 100.0 * F64(@carried) / F64(@offered) }
+fn Outcome.answers_percent(self) -> F64 { 100.0 * F64(@answered) / F64(@offered) }
 
 Outcome is Shown {
   fn text(self) -> Text {
-    "{@percent().to_fixed(1)}% in {@rounds} rounds and {@sending.ms()} ms"
+    answers = if @answered > 0 { " + {@answers_percent().to_fixed(2)}% for answers" } else { "" }
+    "{@percent().to_fixed(1)}%{answers} in {@rounds} rounds and {@sending.ms()} ms"
   }
 }
 
@@ -64,7 +72,7 @@ fn fetch_at_once(page: [u8], setup: Setup) -> Outcome {
     outcome.carried += line.carry(timed(edit outcome.sending, () => sender.collect(now)))
     for gap in line.receiver.gaps() {
       answer = sender.handle_feedback(line.receiver.request(gap))
-      _ = line.carry(answer)
+      outcome.answered += line.carry(answer)
     }
 
     for turn in 0..packets_per_round {

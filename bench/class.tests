@@ -32,8 +32,9 @@ test "with one, a page takes 7%, or 11% if each packet has 40 bytes of its own" 
   expect fetch_at_once(each(noise(), listing()), Setup { prefix_size }).percent() <= max_percent
 }
 
-test "it takes 9% on a line that loses one frame in twenty" {
+test "it takes 9% on a line that loses one frame in twenty, and the answers take 1%" {
   set_time_limit(120s)
   setup = Setup { loss: 0.05, seed: each(1..=3) }
-  expect fetch_at_once(each(noise(), listing()), setup).percent() <= 9.0
+  outcome = fetch_at_once(each(noise(), listing()), setup)
+  expect outcome.percent() <= 9.0 and 0.0 < outcome.answers_percent() <= 1.0
 }
