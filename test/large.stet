@@ -36,6 +36,35 @@ fn recover_from_outage(count: Int, size: Size) {
   if delivered != count { panic("a packet never arrived") }
 }
 
+// Loses as many copies of a confirmed packet as the history has room for, and then asks for them.
+fn recover_repeats(packet: [u8]) {
+  var sender = Sender.new(1, history_size), receiver = Receiver.new(history_size)
+
+  // This puts one of the copies across the ring's seam.
+  _ = carry(edit sender, edit receiver, List.filled(1001, u8(0)))
+  _ = carry(edit sender, edit receiver, packet)
+  _ = sender.handle_feedback(receiver.report())
+  copies = history_size / packet.size - 1
+  var first = 0, again = 0, delivered = 0
+  for _ in 0..copies { first += sender.encode(packet).size }
+  _ = receiver.decode(sender.encode([]))
+
+  while receiver.gaps().first() is some(gap) {
+    answer = sender.handle_feedback(receiver.request(gap))
+    if answer.is_empty() { panic("a gap can't be filled") }
+    if answer.sum(frame => frame.size) > 65_536 { panic("an answer is too long") }
+    for frame in answer {
+      if receiver.decode(frame) != packet { panic("a packet was changed") }
+      again += frame.size
+      delivered += 1
+    }
+  }
+
+  Console.print("{copies} lost repeats of {packet.size} bytes took {first}, and then {again}")
+  if delivered != copies { panic("a packet never arrived") }
+  if again > first { panic("the answers are longer than the first frames") }
+}
+
 // No report comes while so many flows offer one packet, so each pushes one out once the room is
 // full. Returns the time for each offer.
 fn crowd_the_room(packet: [u8], room_size: Size, places: Int, flows: Int) -> Duration {
@@ -115,4 +144,5 @@ fn main() {
 
   recover_from_outage(10_000, 1460)
   recover_from_outage(history_size, 1)
+  for size in [32, 1460, history_size / 2] { recover_repeats(rng.bytes(size)) }
 }

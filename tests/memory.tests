@@ -102,3 +102,29 @@ test "an answer takes memory for its own frames, and none for the packets that i
   allocated = sim.bytes_allocated(() => { answer = sender.handle_feedback(request) })
   expect allocated <= 1000 + 8 * min(answer.sum(frame => frame.size), 65_536)
 }
+
+test "nor for a large packet that goes short, or that has many references and is left out" {
+  set_time_limit(120s)
+  var rng = random.new(1), sender = Sender.new(1, 1 << 20), receiver = Receiver.new(1 << 20)
+  page = rng.bytes(300_000)
+
+  // With the padding, the lost packets lie across the ring's seam.
+  padding = List.filled(each(0, 600_000), u8(0))
+  for packet in [padding, page] { _ = receiver.decode(sender.encode(packet)) }
+  _ = sender.handle_feedback(receiver.report())
+
+  phrases = page.chunks(100).map(phrase => concat([phrase, rng.bytes(30)])).flatten()
+  greeting_first: List<List<u8>> = ["hola".bytes, phrases]
+  (packets, count) = each(
+    (List.filled(1, page), 1),
+    (page.chunks(1000).map(part => copy part), 300),
+    (greeting_first, 1),
+  )
+
+  for packet in packets { _ = sender.encode(packet) }
+  request = receiver.request(Span { start: padding.size + page.size, end: 1 << 21 })
+  var answer = List<List<u8>>()
+  allocated = sim.bytes_allocated(() => { answer = sender.handle_feedback(request) })
+  expect answer.size == count and answer.all(frame => frame.size <= 40)
+  expect allocated <= 1000 + 8 * answer.sum(frame => frame.size)
+}

@@ -98,3 +98,36 @@ test "a late frame from an old sender costs the receiver its gaps and its histor
   frame = sender.encode(page)
   expect frame.size > page.size and receiver.decode(frame) == page.bytes
 }
+
+test "after a restart, asking for the gaps brings each packet once, with no report" (seed: u64) {
+  var rng = random.new(seed), sender = Sender.new(1, 1 << 14), receiver = Receiver.new(1 << 14)
+  page = rng.bytes(900)
+  packets = List.filled_by(25, n => concat(["{n} ", page[rng.below(600)..][..300]]))
+  var frames = List<List<u8>>()
+  for packet in packets {
+    frame = sender.encode(packet)
+    _ = receiver.decode(frame)
+    _ = sender.handle_feedback(receiver.report())
+    frames.push(frame)
+  }
+
+  // A repeat of the first frame has it count all the rest as gaps, though they're all confirmed.
+  receiver = Receiver.new(1 << 14)
+  var delivered = List<List<u8>>(), refused = Set<Int>()
+  delivered.push(receiver.decode(frames[0]))
+  _ = receiver.decode(sender.encode([]))
+  while rng.choice(receiver.gaps()) is some(gap) {
+    for frame in sender.handle_feedback(receiver.request(gap)) {
+      if rng.chance(0.2) { continue }
+      packet = receiver.decode(frame) catch :needs_literal(span, _) {
+        expect not refused.has(span.start)
+        refused.add(span.start)
+        continue
+      }
+
+      delivered.push(packet)
+    }
+  }
+
+  expect delivered.sorted() == packets.sorted()
+}
