@@ -34,6 +34,10 @@ pub spec fn History.has_at(self, position: Int, bytes: [u8]) -> Bool {
   every i in 0..bytes.size { bytes[i] == @byte_at(position + i) }
 }
 
+pub spec fn History.bytes_at(self, position: Int, size: Int) -> List<u8> {
+  range_list(0, size).map(i => @byte_at(position + i))
+}
+
 // Whether so many bytes from a position on are the same as those from another.
 pub spec fn History.repeats(self, position: Int, source: Int, size: Int) -> Bool {
   every i in 0..size { @byte_at(position + i) == @byte_at(source + i) }

@@ -34,6 +34,9 @@ pub fn Lost.repeats(self) -> List<Repeat> {
 
   var repeats = List<Repeat>(), done: Size = 0
   @sources.each(@span, @earliest, (place, distance) => {
+    invariant every repeat in repeats { @allows(repeat) and repeat.end() <= done }
+    invariant every i in 1..repeats.size { repeats[i - 1].end() <= repeats[i].offset }
+
     repeat = @repeat_near(place, distance, done) else return
     repeats.push(repeat)
     done = repeat.end()
@@ -44,12 +47,16 @@ pub fn Lost.repeats(self) -> List<Repeat> {
 
 // Returns the size of the body that those would be packed into. It allocates nothing, since an
 // answer mustn't take memory for a packet that it leaves out.
-pub fn Lost.packed_size(self) -> Int {
-  var size = packed.checksum_size, done: Size = 0
+pub fn Lost.packed_size(self) -> Size {
+  var size: Size = packed.checksum_size, done: Size = 0
   @sources.each(@span, @earliest, (place, distance) => {
+    // A repeat has three numbers, of at most ten bytes each.
+    invariant 0 <= size <= packed.checksum_size + 30 * done and done <= @span.size()
+
     repeat = @repeat_near(place, distance, done) else return
-    size += packed.size_of_literal(repeat.offset - done)
-    size += packed.size_of_reference(@span.start, repeat.source)
+    literal = packed.size_of_literal(repeat.offset - done)
+    reference = packed.size_of_reference(@span.start, repeat.source)
+    size = Size.of(size + literal + reference) else panic("a body is in proportion to its packet")
     done = repeat.end()
   })
 

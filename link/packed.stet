@@ -55,8 +55,13 @@ fn checksum_of_parts(front: [u8], back: [u8]) -> u32 {
 
   if back.is_empty() { return checksum_of(front) }
   var hash = xxh.Xxh64.new()
+  spec empty = hash
   hash.add(front)
+  proof xxh.adds_concatenate64(empty, hash, front, back)
+  spec partway = hash
   hash.add(back)
+  proof xxh.adds_concatenate64(partway, hash, back, [])
+  proof xxh.new_matches_spec64(empty, 0, front + back)
   u32.wrap(hash.digest())
 }
 

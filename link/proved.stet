@@ -11,10 +11,11 @@ part proofs/proved
 import ./flows { Flow }
 import ./history { History, HistorySize }
 import ./origins
+import ./packed
 import ./receiver { Receiver }
 import ./report { Report }
 import ./room { WaitingRoom, no_room }
-import ./sender { Sender, end_of, position_of }
+import ./sender { Sender, end_of, is_literal, position_of }
 import ./spans { Position, Span }
 import ./wire
 
@@ -24,6 +25,8 @@ pub data Record {
   delivered: List<Span> = [],
   // Those since the receiver last restarted, or was given a message of another session.
   undisturbed: List<Span> = [],
+  // The span that the latest frame was refused with, if it needs its literal bytes.
+  refused: Span? = none,
 }
 
 pub unique type Link {
@@ -107,12 +110,20 @@ pub fn Link.deliver(edit self, frame: [u8]) -> List<u8>? {
     }
   }
 
+  // Any other is delivered too, or is a repeat, or else the next request wants its packet in full.
+  claim if @record.refused is some(packet) {
+    packet.start == position_of(frame)
+      and packet.end == end_of(frame)
+      and @receiver.refused.covers(packet)
+      and not is_literal(frame)
+  } else {
+    every position in position_of(frame)..end_of(frame) { @has_arrived(position) }
+  }
+
   claim @receiver.session == @sender.session
   claim if old @receiver.session == @sender.session { @receiver.follows_on(old @receiver) }
-  claim if wire.open(frame) is some(message)
-      and message.header.kind != :packed
-      and old @receiver.session == @sender.session {
-    @receiver.still_awaits(old @receiver, message.header.position + message.body.size)
+  claim if old @receiver.session == @sender.session {
+    @receiver.still_awaits(old @receiver, end_of(frame))
   }
 
   claim identical(@sender, old @sender)
@@ -128,7 +139,12 @@ pub fn Link.deliver(edit self, frame: [u8]) -> List<u8>? {
     @receiver.session != @sender.session or @receiver.agrees_with(message, sent)
   }
 
-  packet = @receiver.decode(frame) catch _ { return none }
+  @record.refused = none
+  packet = @receiver.decode(frame) catch refusal {
+    if refusal is :needs_literal(span, _) { @record.refused = span }
+    return none
+  }
+
   start = wire.open(frame)?.header.position else panic("a frame that's delivered can be opened")
   @record.delivered.push(Span { start, end: start + packet.size })
   @record.undisturbed.push(Span { start, end: start + packet.size })
@@ -152,6 +168,10 @@ pub fn Link.hear(edit self, message: [u8]) {
   proved require is_foreign(message, @sender.session) or any sent in @feedback { sent == message }
 
   resent = @sender.handle_feedback(message) catch _ { return }
+  prove every frame in resent { @sender.transcript.has_frame(frame, @sender.session) } by {
+    resent_is_in_record(@record, @sender, frame)
+  }
+
   @frames.append(resent)
 }
 
@@ -218,7 +238,8 @@ pub fn Link.fill(edit self, gap: Span) {
   }
 }
 
-// Makes a request that gets through, as do any frames that answer it. Returns where the last ends.
+// Makes a request that gets through, as do any frames that answer it, and then asks again for any
+// of them that are refused. Returns where the last ends.
 pub fn Link.ask(edit self, wanted: Span) -> Position? {
   proved require @receiver.session == @sender.session
 
@@ -234,17 +255,71 @@ pub fn Link.ask(edit self, wanted: Span) -> Position? {
   }
 
   resent = @answer(wanted)
-  last = wire.open(try resent.last()) else panic("a frame that's sent again can be opened")
-  end = last.header.position + last.body.size
+  end = packet_end(try resent.last())
+  var refused = List<Span>()
   for at, frame in resent {
-    invariant every earlier in resent[..at] {
-      every position in position_of(earlier)..end_of(earlier) { @has_arrived(position) }
+    invariant @follows_on(old self) and @receiver.still_awaits(old @receiver, end)
+    invariant every packet in refused {
+      @can_resend(packet.start, packet.end) and packet.end <= end
     }
 
+    invariant @accounts_for(resent[..at], refused)
+
     _ = @deliver(frame)
+    if @record.refused is some(packet) { refused.push(packet) }
+  }
+
+  @insist_on(refused, end)
+  prove every frame in resent {
+    every position in position_of(frame)..end_of(frame) { @has_arrived(position) }
   }
 
   end
+}
+
+// Asks for each of an answer's refused packets until it comes.
+fn Link.insist_on(edit self, refused: [Span], end: Position) {
+  proved require @receiver.session == @sender.session
+  proved require every packet in refused {
+    @can_resend(packet.start, packet.end) and packet.end <= end
+  }
+
+  claim @follows_on(old self) and @receiver.still_awaits(old @receiver, end)
+  claim every packet in refused { @has_all_arrived(packet) }
+
+  for at, packet in refused {
+    invariant @follows_on(old self) and @receiver.still_awaits(old @receiver, end)
+    invariant every earlier in refused[..at] { @has_all_arrived(earlier) }
+
+    // The receiver may have forgotten the refusal, if the packet has since left its history.
+    if not @ask_again(packet) { _ = @ask_again(packet) }
+  }
+}
+
+// Asks for one packet, and returns false if its frame is refused.
+fn Link.ask_again(edit self, packet: Span) -> Bool {
+  proved require @receiver.session == @sender.session and @can_resend(packet.start, packet.end)
+
+  claim @follows_on(old self) and @receiver.still_awaits(old @receiver, packet.end)
+  claim if result { @has_all_arrived(packet) } else { @receiver.refused.covers(packet) }
+  claim result or not (old @receiver).refused.covers(packet)
+
+  resent = @answer(packet)
+  prove resent.size > 0
+    and position_of(resent[0]) == packet.start
+    and end_of(resent[0]) == packet.end
+  _ = @deliver(resent[0])
+  @record.refused is none
+}
+
+fn packet_end(frame: [u8]) -> Position {
+  proved require wire.open(frame) is some(message) and origins.of_frame(message) is not none
+
+  claim result == end_of(frame)
+
+  wire.Message { header, body } = wire.open(frame) else panic("a sender's frame can be opened")
+  if header.kind != :packed { return header.position + body.size }
+  packed.parse(header.position, body)?.span.end else panic("a sender's frame can be parsed")
 }
 
 // Makes a request that gets through, and returns the frames that it puts on the line.
@@ -253,14 +328,18 @@ fn Link.answer(edit self, wanted: Span) -> List<List<u8>> {
 
   claim @frames == old @frames + result and @sender.session == old @sender.session
   claim identical(@sender.history, old @sender.history)
+  claim identical(@sender.boundaries, old @sender.boundaries)
   claim identical(@sender.transcript, old @sender.transcript)
   claim identical(@receiver, old @receiver) and identical(@record, old @record)
 
   claim every frame in result {
-    wire.open(frame) is some(message)
-      and message.header.kind is :opening | :literal
+    @can_resend(position_of(frame), end_of(frame))
+      and (is_literal(frame) or not @receiver.refused.has(position_of(frame)))
+      and position_of(frame) < wanted.end
       and wanted.start <= position_of(frame) < end_of(frame) <= answered_until(wanted, result)
   }
+
+  claim result.size > 0 or not @can_resend(wanted.start, wanted.end)
 
   // It skips no packet, since no two packets begin at the same place.
   claim every packet in @sender.transcript.packets {
@@ -289,11 +368,30 @@ spec fn Link.has_arrived(self, position: Int) -> Bool {
   @record.was_delivered(position) and not @receiver.awaits(position)
 }
 
+spec fn Link.has_all_arrived(self, packet: Span) -> Bool {
+  every position in packet.start..packet.end { @has_arrived(position) }
+}
+
+// Whether each byte of some frames' packets has arrived, or is in one that was refused.
+spec fn Link.accounts_for(self, frames: [List<u8>], refused: [Span]) -> Bool {
+  every frame in frames {
+    every position in position_of(frame)..end_of(frame) {
+      @has_arrived(position) or any packet in refused { packet.has(position) }
+    }
+  }
+}
+
+// Whether one whole packet lies between two positions, and is still in the sender's history.
+spec fn Link.can_resend(self, start: Int, end: Int) -> Bool {
+  @sender.boundaries.has_packet(start, end) and @sender.history.window().has(start)
+}
+
 // Whether no new packet has been sent since an earlier time, and nothing that had arrived is lost.
 spec fn Link.follows_on(self, earlier: Link) -> Bool {
   @receiver.session == @sender.session
     and @sender.transcript.packets == earlier.sender.transcript.packets
     and identical(@sender.history, earlier.sender.history)
+    and identical(@sender.boundaries, earlier.sender.boundaries)
     and @receiver.history.end >= earlier.receiver.history.end
     and every position: Position { not earlier.has_arrived(position) or @has_arrived(position) }
 }

@@ -39,6 +39,28 @@ test "the proved link recovers from a loss that takes three answers" {
   expect link.gaps().is_empty() and link.record.delivered.size == 4
 }
 
+test "the proved link recovers with a short frame, or in full if that's refused" {
+  var link = Link.new(1, 1024, Receiver.new(1024))
+  page = "El lago Titicaca está a 3812 metros sobre el nivel del mar."
+  for n, packet in ["hola", page] {
+    link.send(packet)
+    _ = link.deliver(copy link.frames[n])
+  }
+
+  link.report(32)
+  link.hear(copy link.feedback[0])
+  for packet in [page, ""] { link.send(packet) }
+
+  // A repeat of the first frame hides from its requests that a new receiver lacks the page.
+  restarts = each(false, true)
+  if restarts { link.restart_receiver(1024) }
+  for n in [0, 3] { _ = link.deliver(copy link.frames[n]) }
+  lost = Span { start: 4 + page.size, end: 4 + 2 * page.size }
+  if each(true, false) { link.recover(lost) } else { link.fill(lost) }
+  expect link.frames[4].size < page.size and link.frames.size == 5 + Int(restarts)
+  expect link.record.delivered.last() == lost
+}
+
 test "offered packets wait, and then cross the proved link" {
   var link = Link.new(1, 1024, Receiver.new(1024), WaitingRoom { size: 1024, max_wait: 100 })
   page = "El lago Titicaca está a 3812 metros sobre el nivel del mar."

@@ -44,7 +44,7 @@ pub unique type Receiver {
   // The end of the latest bytes that the sender has counted on, and that weren't here.
   disowned_until: Position,
   // It has every packet of the history that was refused, and hasn't come since.
-  refused: Span,
+  internal readonly refused: Span,
 }
   // Nothing that has been overwritten counts as held.
   claim every span in @held.spans { @history.window().covers(span) }
@@ -90,11 +90,14 @@ pub fn Receiver.decode(edit self, frame: [u8]) -> List<u8> fails Undelivered {
     origins.give(meant, result, old @history) and origins.copy_only(meant, old @held)
   }
 
-  // A sender's frame is never called damaged, and one that needs a literal names its own packet.
+  // A sender's frame is never called damaged, and one that needs a literal names its own packet,
+  // which the next request wants in full.
   claim if wire.open(frame) is some(message) and origins.of_frame(message) is some(meant) {
     not fails :damaged
       and if fails :needs_literal(span, _) {
-        span.start == message.header.position and span.size() == meant.size
+        span.start == message.header.position
+          and span.size() == meant.size
+          and @refused.covers(span)
       }
   }
 
@@ -152,9 +155,9 @@ pub fn Receiver.decode(edit self, frame: [u8]) -> List<u8> fails Undelivered {
 
   // A packet that's sent again leaves the gaps after it, however many spans there are to remember.
   claim if wire.open(frame) is some(message)
-      and message.header.kind is :opening | :literal
+      and origins.of_frame(message) is some(meant)
       and old @session == message.header.session {
-    @still_awaits(old self, message.header.position + message.body.size)
+    @still_awaits(old self, message.header.position + meant.size)
   }
 
   // A packet that the receiver still holds is neither delivered nor asked for again.
@@ -306,6 +309,8 @@ fn Receiver.disown_missing(edit self, parsed: Packed) {
 
 // Has later requests ask for a packet in full, or it could come again with the same references.
 fn Receiver.note_refusal(edit self, packet: Span) {
+  claim identical(self, Receiver { ..old self, refused: @refused }) and @refused.covers(packet)
+
   start = max(@refused.start, @history.window().start)
   @refused = if start >= @refused.end or @held.covers(Span { ..@refused, start }) {
     packet

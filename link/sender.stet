@@ -262,10 +262,11 @@ pub fn Sender.handle_feedback(edit self, feedback: [u8]) -> List<List<u8>> fails
   claim if wire.open(feedback) is some(message)
       and message.header.kind == :request
       and message.header.session == @session
-      and Request.parse(message) is some(Request { wanted, .. })
-      and wanted.start <= @history.end {
+      and Request.parse(message) is some(asked)
+      and asked.wanted.start <= @history.end {
+    wanted = asked.wanted
     if succeeds {
-      @answers(wanted, result)
+      @answers(wanted, result) and are_literal_in(asked.in_full, result)
     } else {
       fails :overwritten and @answers(wanted, []) and wanted.start < @history.window().start
     }
@@ -288,6 +289,7 @@ fn Sender.resend(self, request: Request) -> List<List<u8>> fails BadFeedback {
 
   claim if succeeds {
     @answers(request.wanted, result)
+      and are_literal_in(request.in_full, result)
       and (result.size == 1 or result.sum(frame => frame.size) <= max_answer_size)
       and every frame in result { @is_resent(frame) }
   } else {
@@ -305,6 +307,7 @@ fn Sender.resend(self, request: Request) -> List<List<u8>> fails BadFeedback {
 
     // Each frame runs from one packet's start to the next, so it's a packet that was sent.
     invariant every frame in frames { @is_resent(frame) }
+    invariant are_literal_in(request.in_full, frames)
     invariant every frame in frames { wanted.has(position_of(frame)) and end_of(frame) <= start }
 
     invariant every edge in @boundaries.edges {
@@ -333,7 +336,18 @@ fn Sender.resend(self, request: Request) -> List<List<u8>> fails BadFeedback {
 fn Sender.frame_again(self, span: Span, request: Request, space: Int) -> List<u8>? {
   require @history.window().covers(span)
 
+  claim if result is some(frame) {
+    position_of(frame) == span.start
+      and end_of(frame) == span.end
+      and @matches_history(frame)
+      and frame.size <= space
+      and (is_literal(frame) or not request.in_full.has(span.start))
+  } else {
+    wire.header_size + span.size() > space
+  }
+
   (front, back) = @history.parts(span)
+  prove front + back == @history.bytes_at(span.start, span.size())
   is_wanted_in_full = request.in_full.start <= span.start < request.in_full.end
   if not is_wanted_in_full and anchors.min_window_size <= span.size() <= @reach {
     lost = Lost {
@@ -423,14 +437,29 @@ spec fn Sender.carries(self, frame: [u8], packet: [u8]) -> Bool {
     and frame.size <= packet.size + wire.header_size
 }
 
-// Whether a frame is a literal copy of one whole packet in the history, at that packet's position.
+// Whether a frame stands for one whole packet in the history.
 internal spec fn Sender.is_resent(self, frame: [u8]) -> Bool {
-  wire.open(frame) is some(message)
-    and message.header.kind is :opening | :literal
-    and message.header.session == @session
-    and message.header.position >= @history.window().start
-    and @boundaries.has_packet(message.header.position, message.header.position + message.body.size)
-    and @history.has_at(message.header.position, message.body)
+  position_of(frame) >= @history.window().start
+    and @boundaries.has_packet(position_of(frame), end_of(frame))
+    and @matches_history(frame)
+}
+
+// Whether a frame stands for exactly the bytes at its position, only refers to earlier ones that
+// are confirmed and still in the history, and has grown by no more than its header.
+spec fn Sender.matches_history(self, frame: [u8]) -> Bool {
+  message = wire.open(frame) else return false
+  meant = origins.of_frame(message) else return false
+  packet = @history.bytes_at(message.header.position, meant.size)
+  message.header.session == @session
+    and frame.size <= meant.size + wire.header_size
+    and origins.checksum_fits(message, packet)
+    and origins.give(meant, packet, @history)
+    and origins.copy_only(meant, @confirmed)
+    and every origin in meant {
+      if origin is :copied(position) {
+        @history.window().start <= position < message.header.position
+      }
+    }
 }
 
 // Whether there's one frame, in order, for each packet of the history that begins in a span, up to
@@ -447,7 +476,12 @@ spec fn Sender.answers(self, wanted: Span, frames: [List<u8>]) -> Bool {
     }
 }
 
-// Whether an answer ends by a position, and has no room for the packet after its last.
+// Whether the packets that begin in a span have no references.
+spec fn are_literal_in(span: Span, frames: [List<u8>]) -> Bool {
+  every frame in frames { is_literal(frame) or not span.has(position_of(frame)) }
+}
+
+// Whether an answer ends by a position, and has no room for the next packet in full.
 spec fn Sender.is_full_before(self, frames: [List<u8>], position: Int) -> Bool {
   last = frames.last() else return false
   room = 65_536 - frames.sum(frame => frame.size) - wire.header_size
@@ -457,5 +491,12 @@ spec fn Sender.is_full_before(self, frames: [List<u8>], position: Int) -> Bool {
 
 internal spec fn position_of(frame: [u8]) -> Int { wire.open(frame)?.header.position else -1 }
 
-// Where a literal frame's packet ends.
-internal spec fn end_of(frame: [u8]) -> Int { position_of(frame) + frame.size - wire.header_size }
+// Where a frame's packet ends.
+internal spec fn end_of(frame: [u8]) -> Int {
+  message = wire.open(frame) else return -1
+  message.header.position + (origins.of_frame(message)?.size else 0)
+}
+
+internal spec fn is_literal(frame: [u8]) -> Bool {
+  wire.open(frame) is some(message) and message.header.kind is :opening | :literal
+}
