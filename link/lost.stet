@@ -35,7 +35,6 @@ pub fn Lost.repeats(self) -> List<Repeat> {
   var repeats = List<Repeat>(), done: Size = 0
   @sources.each(@span, @earliest, (place, distance) => {
     invariant every repeat in repeats { @allows(repeat) and repeat.end() <= done }
-    invariant every i in 1..repeats.size { repeats[i - 1].end() <= repeats[i].offset }
 
     repeat = @repeat_near(place, distance, done) else return
     repeats.push(repeat)

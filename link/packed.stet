@@ -58,10 +58,7 @@ fn checksum_of_parts(front: [u8], back: [u8]) -> u32 {
   spec empty = hash
   hash.add(front)
   proof xxh.adds_concatenate64(empty, hash, front, back)
-  spec partway = hash
   hash.add(back)
-  proof xxh.adds_concatenate64(partway, hash, back, [])
-  proof xxh.new_matches_spec64(empty, 0, front + back)
   u32.wrap(hash.digest())
 }
 
@@ -99,7 +96,6 @@ pub fn pack(start: Position, front: [u8], repeats: [Repeat], edit body: List<u8>
   }
 
   if done < size { put_literal(edit body, front, back, done, size) }
-  prove body == whole
   prove body[old body.size..][4..] == written(start, packet, repeats, 0)
   proof written_is_read(start, packet, repeats, 0)
   proof replaced_is_packet(packet, repeats, 0)

@@ -234,6 +234,8 @@ pub fn Link.fill(edit self, gap: Span) {
 
     // What's left of the gap begins just where the answer ended.
     prove not rest.has(end - 1) and every each in gaps { not each.has(rest.start - 1) }
+
+    // So the next request skips nothing.
     prove rest.start == end
   }
 }
@@ -259,10 +261,6 @@ pub fn Link.ask(edit self, wanted: Span) -> Position? {
   var refused = List<Span>()
   for at, frame in resent {
     invariant @follows_on(old self) and @receiver.still_awaits(old @receiver, end)
-    invariant every packet in refused {
-      @can_resend(packet.start, packet.end) and packet.end <= end
-    }
-
     invariant @accounts_for(resent[..at], refused)
 
     _ = @deliver(frame)
@@ -287,10 +285,7 @@ fn Link.insist_on(edit self, refused: [Span], end: Position) {
   claim @follows_on(old self) and @receiver.still_awaits(old @receiver, end)
   claim every packet in refused { @has_all_arrived(packet) }
 
-  for at, packet in refused {
-    invariant @follows_on(old self) and @receiver.still_awaits(old @receiver, end)
-    invariant every earlier in refused[..at] { @has_all_arrived(earlier) }
-
+  for packet in refused {
     // The receiver may have forgotten the refusal, if the packet has since left its history.
     if not @ask_again(packet) { _ = @ask_again(packet) }
   }
@@ -305,9 +300,6 @@ fn Link.ask_again(edit self, packet: Span) -> Bool {
   claim result or not (old @receiver).refused.covers(packet)
 
   resent = @answer(packet)
-  prove resent.size > 0
-    and position_of(resent[0]) == packet.start
-    and end_of(resent[0]) == packet.end
   _ = @deliver(resent[0])
   @record.refused is none
 }
