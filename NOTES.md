@@ -37,7 +37,7 @@ None.
 - A gap whose packet has left either history can't be filled, so don't wait for the gaps to run out.
 - A gap is dropped once it's older than the receiver's history. Each end also remembers at most 4,096 separate spans, and forgets the earliest.
 - A request is answered with the whole packets that begin in its span and are still in the sender's history, in order, up to the first whose frame would take the answer over its limit, headers included. The sender keeps no note of what it has answered. A request only fails if there are none and the span begins before that history.
-- A packet that first went with references goes again about as short, while the bytes that it referred to are confirmed and in both histories. No other copy of them is looked for. Any other packet may go in full.
+- A packet that first went with references goes again about as short, while the bytes that it referred to are confirmed and in both histories. No other copy of them is looked for. Any other packet may go in full. Of two references in a row that add up to under 32 bytes, the first may go again as literal bytes.
 - Rule 5 outranks that. A packet whose frame was refused goes again in full. A request names only one such span, which grows with each refusal until none of it is missing, so the lost packets between two refused ones go in full too.
 - A report lists the latest 32 gaps, unless the caller gives another `max_gaps`. Bytes that arrived before an older gap stay unconfirmed if no earlier report confirmed them.
 - After a receiver restarts, the sender may still refer to bytes in a gap that's too old for a report to list. That frame is refused, and later reports take back those bytes and any unlisted ones before them.

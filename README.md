@@ -31,7 +31,7 @@ fn main() {
 }
 ```
 
-demo/main.stet is a fuller program, with thirty pupils who fetch at once on a lossy line. It carries 80% of their pages' size with no waiting room, and 8% with one.
+demo/main.stet is a fuller program, with thirty pupils who fetch at once on a lossy line. It carries 80% of their pages' size with no waiting room, and 6% with one.
 
 | Call | What it does |
 |-|-|
@@ -39,15 +39,28 @@ demo/main.stet is a fuller program, with thirty pupils who fetch at once on a lo
 | `receiver.decode(frame)` | Returns the packet. It fails with `:damaged`, `:duplicate`, or `:needs_literal(span, cause)` if the frame refers to history that the receiver doesn't have. |
 | `receiver.report()` | Returns a message that says what has arrived and what hasn't. Send one about once for each round trip, since nothing is replaced until it has been reported. |
 | `receiver.gaps()` | Lists the spans whose packets were lost or couldn't be decoded. A loss only shows once a later frame arrives, so have the sender encode an empty packet when the line goes quiet. |
-| `receiver.request(span)` | Returns a message that asks for a span's packets as literal bytes. An answer is at most 65,536 bytes, or one frame. The rest stay a gap, as does anything that's lost, so go on asking for the gaps. For a span that `gaps` doesn't list, move its start on by the size of the packets in the answer. |
+| `receiver.request(span)` | Returns a message that asks for a span's packets again. An answer is at most 65,536 bytes on the line, or one frame. The rest stay a gap, as does anything that's lost or refused, so go on asking for the gaps. For a span that `gaps` doesn't list, move its start on by the size of the packets in the answer, and request any that fail with `:needs_literal`. |
 | `sender.handle_feedback(message)` | Takes a report or a request, and returns any frames to send in answer. It fails with `:damaged`, `:never_sent`, or `:overwritten` if the packets have left the history. |
 | `is_feedback(message)` | Says whether a message is for the sender, on a line that has a link in each direction. |
 
-A history's size is a power of two from 1 KiB to 4 GiB. If the two ends' sizes differ, the smaller one counts. A sender takes 1.18 times its history in memory, or 1.3 times if packets average under 512 bytes, and up to 400 KB more. A receiver takes its history and about 100 KB more. Either end can restart without telling the other, though packets from around that time may be lost with no gap, or be delivered twice. The frames that answer a request take memory too: about 55 bytes for each, besides its packet.
+A history's size is a power of two from 1 KiB to 4 GiB. If the two ends' sizes differ, the smaller one counts. A sender takes 1.43 times its history in memory, or 1.55 times if packets average under 512 bytes, and up to 400 KB more. A receiver takes its history and about 100 KB more. Either end can restart without telling the other, though packets from around that time may be lost with no gap, or be delivered twice. The frames that answer a request take memory too: about 40 bytes for each, besides its size on the line.
 
 The receiver follows whichever session it saw last, so one late frame from an old sender costs it its whole history and its gaps. The packets in those gaps stay lost. The new sender's frames that refer to that history fail with `:needs_literal` until a report gets through, and then every page goes in full once more. The late packet may be delivered twice, and so may the new sender's first ones, if it has had no report yet.
 
-Messages have checksums, and no signatures. If strangers can write to the line, put the link inside a tunnel. The format is described at the top of wire.stet, packed.stet, report.stet and request.stet, in link/. Update both ends together: an end that still checks rebuilt packets by CRC-32C disagrees with this one about every frame that has references.
+Messages have checksums, and no signatures. If strangers can write to the line, put the link inside a tunnel. The format is described at the top of wire.stet, packed.stet, report.stet and request.stet, in link/. Update both ends together: an end that still checks rebuilt packets by CRC-32C disagrees with this one about every frame that has references, and a sender that only answers in full calls most of this receiver's requests damaged.
+
+## What answers take
+A lost packet goes again about as short as it first went, while the bytes that it referred to are confirmed and in both histories. So one answer can bring about 2,400 repeated packets. This is what answers take of the packets' size, headers included, when a class opens one page at once on a line that loses one frame in twenty (bench/class.stet, below). The HTML is 85 pages of Rust's documentation.
+
+| Answers | Random bytes | HTML's mean | HTML's worst |
+|-|-|-|-|
+| With a waiting room | 0.3% | 0.2% | 0.3% |
+| With none, so that most packets first go in full | 4.6% | 2.3% | 3.1% |
+| If every answer were in full | 5.3% | 5.3% | 5.4% |
+
+On 16 MB of that HTML, no packet went again more than 12 bytes longer than it first did. The sender remembers its references in a table that's a quarter of its history's size, which makes encoding about 5% slower.
+
+A request says where the receiver's history begins, and which packets it has refused, which go again in full. That adds up to about 15 bytes, and lets a restarted receiver fill its gaps even if no report gets through. An answer's frame can still fail with `:needs_literal`, if it comes very late or the receiver has lost bytes that it confirmed. Request that span, as for any other frame.
 
 ## The waiting room
 When a whole class opens one page at once, no copy has been confirmed yet, so nearly all go in full. A waiting room lets the later copies wait for the report that would shrink them.
@@ -114,9 +127,9 @@ Only one page is over 11%. It's an index of nearly identical lines, which takes 
 ## What's proved
 link/proved.stet joins a real sender to a real receiver. These hold for any run of it, in which packets are encoded or offered, messages are lost, repeated, reordered or damaged, other sessions' messages arrive, and the receiver restarts:
 - A packet that's delivered is one whole packet that the sender was given, byte for byte, whatever the fingerprints say. That includes packets that are sent again.
-- A frame only refers to bytes that a receiver has delivered, and that a report has confirmed. That may have been before the receiver restarted.
+- A frame, even in an answer, only refers to bytes that a receiver has delivered, and that a report has confirmed. That may have been before the receiver restarted.
 - A frame's packet is delivered, unless it's a repeat, if the frame is literal or if the receiver has room for the packet and holds all that it refers to.
-- If a receiver goes on asking for what's left of a span, and its requests and their answers get through with nothing in between, that comes to an end. Each packet that begins in the span and is still in the sender's history has then been delivered, and is in no gap. If the span was a gap, `gaps` lists what's left after each answer. That leaves out empty packets, and a receiver that's following no session or another one.
+- If a receiver goes on asking for what's left of a span, and for any packet that fails with `:needs_literal`, and its requests and their answers get through with nothing in between, that comes to an end. Each packet that begins in the span and is still in the sender's history has then been delivered, and is in no gap. If the span was a gap, `gaps` lists what's left after each answer, once its refused packets have come. That leaves out empty packets, and a receiver that's following no session or another one.
 - No gap has a byte of a packet that the receiver has delivered since it last restarted, or was given a message of another session.
 
 **Those proofs suppose** that a damaged message fails its CRC-32C, that nobody forges one, and that each new sender has a new session. The checksum misses about one in 2^32 messages that are damaged at random.
@@ -128,7 +141,8 @@ These hold for each call, whatever messages came before it:
 - The receiver delivers no packet that refers to bytes which never arrived or have been overwritten.
 - A repeated frame fails with `:duplicate` while the receiver holds all of its packet, unless the packet is empty or the two ends' histories differ.
 - The sender only counts a byte as confirmed once a report for its session lists it, and a report only lists bytes that the receiver holds.
-- A request is answered with one literal frame for each packet that begins in its span and is still in the history, in order, and with nothing else. The answer stops just before the first frame that would take it over 65,536 bytes, but always has its first.
+- A request is answered with one frame for each packet that begins in its span and is still in the history, in order, and with nothing else. The answer is at most 65,536 bytes, or one frame. It always has its first, and never stops before a packet that would fit in full.
+- A packet that has just failed with `:needs_literal` is asked for in full, and is sent again in full.
 - `gaps` lists exactly the bytes that the receiver doesn't hold, in the part of its history that it's keeping track of.
 - The histories and the sender's tables never change size, and neither end has more than 4,096 spans.
 - `encode` and `offer` look for their packet's anchors in at most one pass, in blocks of 64 places that only go forward, and a waiting packet isn't scanned again. A last block that's short is worked out from a whole block's bytes, so those may be read twice.
@@ -146,6 +160,8 @@ These hold of the waiting room, whatever is called and whether or not reports co
 - That a room's memory is in proportion to its size, that a full one stays fast, and that a sender with no room gives the same frames by `offer` as by `encode`.
 - That the bytes on the wire are the documented format. The proofs only show that the two ends agree.
 - That repeats are found, and that a report does confirm what arrived. A sender that replaced nothing would meet every claim. The savings are within 2% of the traffic's size of a plain matcher's, which looks up every anchor, on pages that come in order in packets that are mostly full, and on short pieces of random pages in any order, however often the page has been fetched.
+- That a lost packet goes again about as short, and that an answer has as many short frames as fit. A sender that answered in full would meet every claim.
+- That asking for `gaps` alone brings a restarted receiver every packet, with no report. If it already has 4,096 spans, it may forget a refused packet's gap, as it may a lost one's.
 - That a page of only two different bytes is found when it's cut differently, whichever they are.
 - That a popular page can still be found after many laps of the history, and that its last copy saves what an only copy would.
 - That once a refused frame has been reported, the sender stops referring to the bytes that were missing.
@@ -162,13 +178,13 @@ Each message is checked against its CRC-32C, and each rebuilt packet against 32 
 ## Speed
 Anchors find where a repeat begins. The sender then follows the earlier copy from packet to packet (link/trails.stet), so most of a repeated page needn't be looked up. Every copy's anchors are still indexed, so that the page can be found for as long as any copy is in the history.
 
-bench/school.stet times thirty pupils who fetch the same 10 MB of pages, six at a time, among small packets and bytes that never repeat, on a line that loses one frame in a hundred. Build it with `stet build bench/school.stet -o tmp/school`, and run `tmp/school staggered 20 PAGE...` with 200 MB of pages. These are for twenty such rounds of real HTML, which are 6.7 GB, through both ends with 16 MiB of history each. The two ends take 35 MiB together.
+bench/school.stet times thirty pupils who fetch the same 10 MB of pages, six at a time, among small packets and bytes that never repeat, on a line that loses one frame in a hundred. Build it with `stet build bench/school.stet -o tmp/school`, and run `tmp/school staggered 20 PAGE...` with 200 MB of pages. These are for twenty such rounds of real HTML, which are 6.8 GB, through both ends with 16 MiB of history each. The two ends take 39 MiB together.
 
 | The pupils read the pages | On the line | Encoding | Decoding |
 |-|-|-|-|
-| One behind another (`staggered`) | 15.8% | 9.2 s | 2.7 s |
-| All at once (`together`) | 14.5% | 6.7 s | 1.9 s |
-| Each in their own order (`shuffled`) | 18.2% | 8.7 s | 2.5 s |
+| One behind another (`staggered`) | 15.1% | 8.5 s | 2.4 s |
+| All at once (`together`) | 13.9% | 7.3 s | 1.9 s |
+| Each in their own order (`shuffled`) | 16.4% | 9.5 s | 2.6 s |
 
 bench/main.stet times any files, with no loss. Build it with `stet build bench/main.stet -o tmp/bench`, and run `tmp/bench 16 30 FILE...` for a history of 16 MiB and 30 pupils.
 
