@@ -399,6 +399,12 @@ fn Receiver.accept(edit self, start: Position, packet: [u8]) fails Undelivered {
       and every position in start..start + packet.size { @held.has(position) }
   }
 
+  claim if packet.size > 0
+      and (old self).holds_nothing_but(start, packet)
+      and every position in start..start + packet.size { (old @held).has(position) } {
+    fails :duplicate
+  }
+
   claim @history.end >= start + packet.size and @history.size == old @history.size
   claim every position in start..start + packet.size { not @awaits(position) }
   claim if (old self).holds_nothing_but(start, packet) { @follows_on(old self) }
