@@ -128,11 +128,14 @@ Only one page is over 11%. It's an index of nearly identical lines, which takes 
 link/proved.stet joins a real sender to a real receiver. These hold for any run of it, in which packets are encoded or offered, messages are lost, repeated, reordered or damaged, other sessions' messages arrive, and the receiver restarts:
 - A packet that's delivered is one whole packet that the sender was given, byte for byte, whatever the fingerprints say. That includes packets that are sent again.
 - A frame, even in an answer, only refers to bytes that a receiver has delivered, and that a report has confirmed. That may have been before the receiver restarted.
-- A frame's packet is delivered, unless it's a repeat, if the frame is literal or if the receiver has room for the packet and holds all that it refers to.
-- If a receiver goes on asking for what's left of a span, and for any packet that fails with `:needs_literal`, and its requests and their answers get through with nothing in between, that comes to an end. Each packet that begins in the span and is still in the sender's history has then been delivered, and is in no gap. If the span was a gap, `gaps` lists what's left after each answer, once its refused packets have come. That leaves out empty packets, and a receiver that's following no session or another one.
+- A frame in full delivers its packet, unless it's a repeat. So does one with references, if the receiver holds all that it refers to and has room for the packet.
+- Asking recovers lost packets. Keep requesting what's left of a span, and also request each packet that fails with `:needs_literal`. If those requests and their answers get through with nothing in between, each packet that begins in the span and is still in the sender's history ends up delivered, and in no gap. That leaves out empty packets, and a receiver that isn't following this session.
+- If that span was a gap, `gaps` lists what's left of it after each answer, once the answer's refused packets have come.
 - No gap has a byte of a packet that the receiver has delivered since it last restarted, or was given a message of another session.
 
 **Those proofs suppose** that a damaged message fails its CRC-32C, that nobody forges one, and that each new sender has a new session. The checksum misses about one in 2^32 messages that are damaged at random.
+
+**A receiver can forget.** It keeps track of at most 4,096 separate spans of its history. Past that it forgets the earliest span and the gaps before it, so a repeated frame may be delivered twice, and a lost or refused packet may be in no gap. The proofs allow for that.
 
 These hold for each call, whatever messages came before it:
 - A frame is never more than 16 bytes longer than its packet.
@@ -141,8 +144,9 @@ These hold for each call, whatever messages came before it:
 - The receiver delivers no packet that refers to bytes which never arrived or have been overwritten.
 - A repeated frame fails with `:duplicate` while the receiver holds all of its packet, unless the packet is empty or the two ends' histories differ.
 - The sender only counts a byte as confirmed once a report for its session lists it, and a report only lists bytes that the receiver holds.
-- A request is answered with one frame for each packet that begins in its span and is still in the history, in order, and with nothing else. The answer is at most 65,536 bytes, or one frame. It always has its first, and never stops before a packet that would fit in full.
-- A packet that has just failed with `:needs_literal` is asked for in full, and is sent again in full.
+- An answer is at most 65,536 bytes, or one frame.
+- An answer has only the packets that begin in the requested span and are still in the history, in order, with one frame each. It always has the first of them, skips none, and only stops early if the next wouldn't fit in full.
+- If you request a packet just after it fails with `:needs_literal`, and the sender still has it, it comes in full.
 - `gaps` lists exactly the bytes that the receiver doesn't hold, in the part of its history that it's keeping track of.
 - The histories and the sender's tables never change size, and neither end has more than 4,096 spans.
 - `encode` and `offer` look for their packet's anchors in at most one pass, in blocks of 64 places that only go forward, and a waiting packet isn't scanned again. A last block that's short is worked out from a whole block's bytes, so those may be read twice.
@@ -160,8 +164,8 @@ These hold of the waiting room, whatever is called and whether or not reports co
 - That a room's memory is in proportion to its size, that a full one stays fast, and that a sender with no room gives the same frames by `offer` as by `encode`.
 - That the bytes on the wire are the documented format. The proofs only show that the two ends agree.
 - That repeats are found, and that a report does confirm what arrived. A sender that replaced nothing would meet every claim. The savings are within 2% of the traffic's size of a plain matcher's, which looks up every anchor, on pages that come in order in packets that are mostly full, and on short pieces of random pages in any order, however often the page has been fetched.
-- That a lost packet goes again about as short, and that an answer has as many short frames as fit. A sender that answered in full would meet every claim.
-- That asking for `gaps` alone brings a restarted receiver every packet, with no report. If it already has 4,096 spans, it may forget a refused packet's gap, as it may a lost one's.
+- That a lost packet goes again about as short, and that an answer has as many short frames as fit. A sender that answered in full would meet every claim. NOTES.md and REVIEWS.md give the cases where a packet goes longer.
+- That requesting only what `gaps` lists, as the demo does, also brings the packets whose answers are refused, even after a restart with no report. That can fail when the receiver has close to 4,096 spans.
 - That a page of only two different bytes is found when it's cut differently, whichever they are.
 - That a popular page can still be found after many laps of the history, and that its last copy saves what an only copy would.
 - That once a refused frame has been reported, the sender stops referring to the bytes that were missing.
