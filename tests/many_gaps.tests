@@ -1,0 +1,105 @@
+// Asking for the gaps brings every lost packet, however close the receiver is to forgetting some.
+
+import nevertwice { Receiver, Sender, Span }
+import random
+
+const a = noise(1, 1000)
+const b = noise(2, 1000)
+const c = noise(3, 1000)
+
+fn noise(seed: Int, size: Size) -> List<u8> {
+  var rng = random.new(seed)
+  rng.bytes(size)
+}
+
+fn position_of(frame: [u8]) -> Int { Int(frame.load_le64(4) >> 8) }
+
+unique type Link {
+  sender: Sender = Sender.new(1, 1 << 24),
+  receiver: Receiver = Receiver.new(1 << 24),
+  // The packets that have still to come, by position.
+  lost: Map<Int, List<u8>> = Map(),
+}
+
+// Returns the packet's frame.
+fn Link.deliver(edit self, packet: [u8]) -> ignorable List<u8> {
+  frame = @sender.encode(packet)
+  expect @receiver.decode(frame) == packet
+  frame
+}
+
+fn Link.lose(edit self, packet: [u8]) {
+  position = position_of(@sender.encode(packet))
+  @lost[position] = packet
+}
+
+fn Link.report(edit self) { _ = @sender.handle_feedback(@receiver.report()) }
+
+fn Link.restart(edit self) { @receiver = Receiver.new(1 << 24) }
+
+// Makes all the requests before any answer arrives, and skips any frame that fails. Returns the
+// frames.
+fn Link.ask(edit self, gaps: [Span]) -> ignorable List<List<u8>> {
+  frames = gaps.flat_map(gap => @sender.handle_feedback(@receiver.request(gap)))
+  for frame in frames {
+    packet = @receiver.decode(frame) catch _ { continue }
+    expect @lost.swap_remove(position_of(frame)) == packet
+  }
+
+  frames
+}
+
+fn Link.fill_gaps(edit self) {
+  while @receiver.gaps().first() is some(gap) { @ask([gap]) }
+}
+
+test "a restarted receiver with 4,093 gaps gets all of its lost packets" {
+  set_time_limit(120s)
+  var link = Link {}
+  late = link.sender.encode("tarde")
+  link.deliver(a)
+  link.report()
+  link.restart()
+  link.deliver([])
+  _ = link.receiver.decode(late)
+  for n in 0..10 {
+    link.lose(a)
+    link.lose(noise(4 + n, 1000))
+  }
+
+  link.deliver("x")
+  for _ in 0..4092 {
+    link.lose("l")
+    link.deliver("x")
+  }
+
+  gaps = link.receiver.gaps()
+  expect gaps.size == 4093 and gaps[0] == Span { start: 1005, end: 21_005 }
+  expect link.lost.size == 4112
+  link.fill_gaps()
+  expect link.lost.size == 0
+}
+
+test "so does one that has no room for another span" {
+  set_time_limit(120s)
+  var link = Link {}
+  frames = [a, b, c].map(packet => link.deliver(packet))
+  link.report()
+  link.restart()
+  link.deliver([])
+  _ = link.receiver.decode(frames[1])
+  link.lose(c)
+  for n in 0..10 {
+    link.lose(noise(4 + n, 1000))
+    link.lose(c)
+  }
+
+  for _ in 0..4095 {
+    link.deliver("x")
+    link.lose("y")
+  }
+
+  // No later frame has shown that the last one was lost.
+  link.fill_gaps()
+  expect link.lost.keys() == [24_000 + 2 * 4095 - 1]
+}
