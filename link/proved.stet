@@ -212,32 +212,51 @@ pub fn Link.recover(edit self, wanted: Span) {
   }
 }
 
-// The same for a gap, by a caller that has `gaps` tell it what to ask for next.
-pub fn Link.fill(edit self, gap: Span) {
-  proved require @receiver.session == @sender.session and @is_missing(gap.start, gap.end)
+// Asks for the oldest gap that the sender can answer, until there's none. All of that gets through,
+// but no report does, and a frame that fails is just skipped.
+pub fn Link.fill_gaps(edit self) {
+  proved require @receiver.session == @sender.session
 
-  claim @has_recovered(gap.start, gap.end)
+  // Rule 5: whatever has happened before, that brings each lost packet that the sender still has.
+  claim every packet in @sender.transcript.packets {
+    if (old self).is_owed(packet) { @has_all_arrived(packet) }
+  }
+
   claim terminates
 
-  var rest = gap
+  var done: Position = 0
   loop {
-    invariant @receiver.session == @sender.session and gap.end <= rest.end
-    invariant @has_recovered(gap.start, rest.start) and @is_missing(rest.start, gap.end)
-    decreases gap.end - rest.start
-
-    end = @ask(rest) else return
-    if end >= gap.end { return }
+    invariant @follows_on(old self) and @receiver.history.end == old @receiver.history.end
+    invariant @has_lost_none(old self, 0) and @has_none_to_resend(0, done)
+    invariant done <= @receiver.history.end
+    decreases 3 * (@receiver.history.end - done) + @tries_left(done)
 
     gaps = @receiver.gaps()
-    prove @is_missing(end, gap.end) and any each in gaps { each.has(gap.end - 1) }
-    rest = gaps.first_where(each => each.start < gap.end <= each.end) else return
-
-    // What's left of the gap begins just where the answer ended.
-    prove not rest.has(end - 1) and every each in gaps { not each.has(rest.start - 1) }
-
-    // So the next request skips nothing.
-    prove rest.start == end
+    gap = gaps.first_where(each => each.end > done) else return
+    done = @ask_for_gap(gap) else gap.end
   }
+}
+
+// Makes one such request, for any of the gaps. Returns where the answer's first packet begins.
+pub fn Link.ask_for_gap(edit self, gap: Span) -> Position? {
+  proved require @receiver.session == @sender.session and @is_missing(gap.start, gap.end)
+
+  // No lost packet is forgotten, in this gap or any other. But a receiver that's already full may
+  // forget an earlier gap, as it would for any answer.
+  claim @has_lost_none(old self, if (old @receiver).held.is_full() { gap.start } else { 0 })
+
+  // The gap's first packet comes at the first request or the second.
+  claim @has_none_to_resend(gap.start, result else gap.end)
+  claim if result is some(start) {
+    gap.has(start) and @can_resend_from(start) and @tries_left(start) < (old self).tries_left(start)
+  }
+
+  claim @follows_on(old self) and @receiver.history.end == old @receiver.history.end
+
+  resent = @answer(gap)
+  first = wire.open(try resent.first()) else panic("a sender's frame can be opened")
+  for frame in resent { _ = @deliver(frame) }
+  first.header.position
 }
 
 // Makes a request that gets through, as do any frames that answer it, and then asks again for any
@@ -376,6 +395,34 @@ spec fn Link.accounts_for(self, frames: [List<u8>], refused: [Span]) -> Bool {
 // Whether one whole packet lies between two positions, and is still in the sender's history.
 spec fn Link.can_resend(self, start: Int, end: Int) -> Bool {
   @sender.boundaries.has_packet(start, end) and @sender.history.window().has(start)
+}
+
+spec fn Link.can_resend_from(self, start: Int) -> Bool {
+  (any edge in @sender.boundaries.edges { edge == start }) and @sender.history.window().has(start)
+}
+
+// Whether a packet is in a gap, and the sender still has it.
+spec fn Link.is_owed(self, packet: Span) -> Bool {
+  @is_missing(packet.start, packet.end) and @sender.history.window().has(packet.start)
+}
+
+// Whether each packet that was owed at an earlier time still is, or has come, from a position on.
+spec fn Link.has_lost_none(self, earlier: Link, from: Int) -> Bool {
+  every packet in @sender.transcript.packets {
+    if packet.start >= from and earlier.is_owed(packet) {
+      @is_owed(packet) or @has_all_arrived(packet)
+    }
+  }
+}
+
+// Whether the receiver awaits none of the sender's packets that begin between two positions.
+spec fn Link.has_none_to_resend(self, from: Int, until: Int) -> Bool {
+  every start in from..until { not (@can_resend_from(start) and @receiver.awaits(start)) }
+}
+
+// The most answers that the packet at a position can need.
+spec fn Link.tries_left(self, start: Int) -> Int {
+  if not @receiver.awaits(start) { 0 } else if @receiver.refused.has(start) { 1 } else { 2 }
 }
 
 // Whether no new packet has been sent since an earlier time, and nothing that had arrived is lost.

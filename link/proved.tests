@@ -35,7 +35,7 @@ test "the proved link recovers from a loss that takes three answers" {
   for size in [40_000, 40_000, 40_000, 0] { link.send(List.filled(size, u8(0))) }
   _ = link.deliver(copy link.frames[3])
   gap = link.gaps()[0]
-  if each(true, false) { link.recover(gap) } else { link.fill(gap) }
+  if each(true, false) { link.recover(gap) } else { link.fill_gaps() }
   expect link.gaps().is_empty() and link.record.delivered.size == 4
 }
 
@@ -56,7 +56,12 @@ test "the proved link recovers with a short frame, or in full if that's refused"
   if restarts { link.restart_receiver(1024) }
   for n in [0, 3] { _ = link.deliver(copy link.frames[n]) }
   lost = Span { start: 4 + page.size, end: 4 + 2 * page.size }
-  if each(true, false) { link.recover(lost) } else { link.fill(lost) }
+  if each(true, false) {
+    link.recover(lost)
+  } else {
+    for _ in 0..=Int(restarts) { _ = link.ask_for_gap(lost) }
+  }
+
   expect link.frames[4].size < page.size and link.frames.size == 5 + Int(restarts)
   expect link.record.delivered.last() == lost
 }

@@ -57,6 +57,8 @@ pub fn SpanSet.new() -> SpanSet {
   SpanSet { spans }
 }
 
+pub fn SpanSet.is_full(self) -> Bool { @spans.size == max_spans }
+
 // Returns the longest span of the set that includes the position.
 pub fn SpanSet.around(self, position: Position) -> Span? {
   claim (result is not none) == @has(position)

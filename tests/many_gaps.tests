@@ -1,6 +1,6 @@
 // Asking for the gaps brings every lost packet, however close the receiver is to forgetting some.
 
-import nevertwice { Receiver, Sender, Span }
+import nevertwice { HistorySize, Receiver, Sender, Span }
 import random
 
 const a = noise(1, 1000)
@@ -15,10 +15,15 @@ fn noise(seed: Int, size: Size) -> List<u8> {
 fn position_of(frame: [u8]) -> Int { Int(frame.load_le64(4) >> 8) }
 
 unique type Link {
-  sender: Sender = Sender.new(1, 1 << 24),
-  receiver: Receiver = Receiver.new(1 << 24),
+  history_size: HistorySize,
+  sender: Sender,
+  receiver: Receiver,
   // The packets that have still to come, by position.
   lost: Map<Int, List<u8>> = Map(),
+}
+
+fn Link.new(history_size: HistorySize = 1 << 24) -> Link {
+  Link { history_size, sender: Sender.new(1, history_size), receiver: Receiver.new(history_size) }
 }
 
 // Returns the packet's frame.
@@ -35,7 +40,7 @@ fn Link.lose(edit self, packet: [u8]) {
 
 fn Link.report(edit self) { _ = @sender.handle_feedback(@receiver.report()) }
 
-fn Link.restart(edit self) { @receiver = Receiver.new(1 << 24) }
+fn Link.restart(edit self) { @receiver = Receiver.new(@history_size) }
 
 // Makes all the requests before any answer arrives, and skips any frame that fails. Returns the
 // frames.
@@ -55,7 +60,7 @@ fn Link.fill_gaps(edit self) {
 
 test "a restarted receiver with 4,093 gaps gets all of its lost packets" {
   set_time_limit(120s)
-  var link = Link {}
+  var link = Link.new()
   late = link.sender.encode("tarde")
   link.deliver(a)
   link.report()
@@ -82,7 +87,7 @@ test "a restarted receiver with 4,093 gaps gets all of its lost packets" {
 
 test "so does one that has no room for another span" {
   set_time_limit(120s)
-  var link = Link {}
+  var link = Link.new()
   frames = [a, b, c].map(packet => link.deliver(packet))
   link.report()
   link.restart()
@@ -102,4 +107,51 @@ test "so does one that has no room for another span" {
   // No later frame has shown that the last one was lost.
   link.fill_gaps()
   expect link.lost.keys() == [24_000 + 2 * 4095 - 1]
+}
+
+// Which gaps a caller asks for at a time.
+type Habit = oldest | newest | all_at_once
+
+test "however a restarted receiver asks for its gaps, each lost packet comes once" (seed: u64) {
+  set_time_limit(120s)
+  var rng = random.new(seed), link = Link.new(1 << 18)
+  late = link.deliver("tarde")
+  link.deliver(a)
+  link.report()
+
+  // The sender counts on A, which may be in a gap or before the first.
+  link.restart()
+  if rng.chance(0.5) { link.deliver([]) } else { link.lost[5] = a }
+  _ = link.receiver.decode(late)
+
+  // Refusals could split these gaps into far more spans than the short ones leave room for.
+  var long_until = 0
+  for _ in 0..1 + rng.below(5) {
+    for _ in 0..rng.below(100) {
+      link.lose(if rng.chance(0.5) { a[..64] } else { b[..5] })
+    }
+
+    long_until = position_of(link.deliver("x"))
+  }
+
+  for _ in link.receiver.gaps().size + rng.below(1 << rng.below(7))..4095 {
+    link.lose("l")
+    link.deliver("x")
+  }
+
+  habit = Habit.all[rng.below(Habit.all.size)]
+  loop {
+    var gaps = link.receiver.gaps().filter(gap => gap.end <= long_until)
+    if gaps.is_empty() { break }
+    match habit {
+      :oldest => gaps.truncate(1)
+      :newest => gaps.remove_range(0, gaps.size - 1)
+      :all_at_once => rng.shuffle(edit gaps)
+    }
+
+    link.ask(gaps)
+  }
+
+  link.ask(link.receiver.gaps())
+  expect link.lost.size == 0
 }
