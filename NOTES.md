@@ -8,7 +8,7 @@ None.
 2. A reference only points to bytes that the receiver has confirmed.
 3. History that has been overwritten, or that never arrived, is noticed and never used.
 4. A packet never grows by more than the fixed header. This rule and those above also hold when it's sent again.
-5. A loss never stalls the link: the receiver reports the gap, and can ask for its bytes. Asking again for what's still missing brings every lost packet that an answer in full with no limit would, even if no report gets through.
+5. A loss never stalls the link: the receiver reports the gap, and can ask for its bytes. Asking only for the gaps brings every lost packet that answers in full with no limit would, even if no report gets through.
 6. Neither end's memory grows with the traffic, and a packet is scanned once, however long it waits. A waiting room's memory is bounded in proportion to its size, however many flows there are.
 7. Nothing that arrives on the line can crash either end.
 8. An answer is at most 65,536 bytes as it's sent, or is one frame, and takes memory only in proportion to its frames.
@@ -39,6 +39,7 @@ None.
 - A request is answered with the whole packets that begin in its span and are still in the sender's history, in order, up to the first whose frame would take the answer over its limit, headers included. The sender keeps no note of what it has answered. A request only fails if there are none and the span begins before that history.
 - A packet that first went with references goes again about as short, while the bytes that it referred to are confirmed and in both histories. No other copy of them is looked for. Any other packet may go in full. Of two references in a row that add up to under 32 bytes, the first may go again as literal bytes.
 - Rule 5 outranks that. A packet whose frame was refused goes again in full. A request names only one such span, which grows with each refusal until none of it is missing, so the lost packets between two refused ones go in full too.
+- Refusals mustn't make a receiver forget a gap. So the gaps share its spare spans by their sizes, and an answer's frames beyond that number only refer to the receiver's earliest span, unless they end the gap. A receiver with 4,096 spans gets its answers in full.
 - A report lists the latest 32 gaps, unless the caller gives another `max_gaps`. Bytes that arrived before an older gap stay unconfirmed if no earlier report confirmed them.
 - After a receiver restarts, the sender may still refer to bytes in a gap that's too old for a report to list. That frame is refused, and later reports take back those bytes and any unlisted ones before them.
 - A restarted receiver doesn't count the packets before its first frame as gaps, unless that frame was sent before the sender had any report.

@@ -14,14 +14,15 @@ pub data Lost {
   history: read History,
   confirmed: read SpanSet,
   sources: read Sources,
-  // No reference may be to anything before this.
+  // Every reference has to lie between these.
   earliest: Position,
-} where history.window().covers(span) and history.window().start <= earliest
+  until: Position,
+} where history.window().covers(span) and history.window().start <= earliest and until <= span.start
 
-// Whether a reference can stand for a repeat: its bytes are the packet's, they come before the
-// packet, and the receiver has confirmed each of them.
+// Whether a reference can stand for a repeat: its bytes are the packet's, they're within those
+// limits, and the receiver has confirmed each of them.
 pub spec fn Lost.allows(self, repeat: Repeat) -> Bool {
-  @earliest <= repeat.source.start < repeat.source.end <= @span.start
+  @earliest <= repeat.source.start < repeat.source.end <= @until
     and repeat.end() <= @span.size()
     and @history.repeats(@span.start + repeat.offset, repeat.source.start, repeat.source.size())
     and @confirmed.has_all(repeat.source)
@@ -71,7 +72,7 @@ fn Lost.repeat_near(self, place: Size, distance: Size, done: Size) -> Repeat? {
   from = @span.start + done
   here = max(place, from)
   there = here - distance
-  if here >= @span.end or not (@earliest <= there < @span.start) { return none }
+  if here >= @span.end or not (@earliest <= there < @until) { return none }
 
   around = try @confirmed.around(there)
   behind = @history.shared_suffix_size(
@@ -80,7 +81,7 @@ fn Lost.repeat_near(self, place: Size, distance: Size, done: Size) -> Repeat? {
   )
 
   ahead = @history.shared_prefix_size(
-    Span { start: there, end: min(around.end, @span.start) },
+    Span { start: there, end: min(around.end, @until) },
     Span { start: here, end: @span.end },
   )
 

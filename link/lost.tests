@@ -38,6 +38,7 @@ fn Sent.lost(self) -> Lost {
     confirmed: @confirmed,
     sources: @sources,
     earliest: @history.window().start,
+    until: @history.end - @packet.size,
   }
 }
 
@@ -55,12 +56,15 @@ test "the size that's worked out is the size that's packed" (seed: u64) {
   expect lost.packed_size() == body.size
 }
 
-test "a repeat loses the bytes that are too early, or are no longer confirmed" (seed: u64) {
+test "a repeat loses the bytes that are too early or too late, or are no longer confirmed" (
+  seed: u64,
+) {
   var rng = random.new(seed), sent = Sent.new([200], edit rng)
   first = sent.repeats[0]
   left = Span { start: first.source.start + 30, end: first.source.end - 50 }
-  sent.confirmed.keep_within(Span { start: 0, end: left.end })
-  lost = Lost { ..sent.lost(), earliest: left.start }
+  (confirmed_until, until) = each((left.end, first.source.end), (first.source.end, left.end))
+  sent.confirmed.keep_within(Span { start: 0, end: confirmed_until })
+  lost = Lost { ..sent.lost(), earliest: left.start, until }
   expect lost.repeats() == [Repeat { offset: first.offset + 30, source: left }]
 }
 

@@ -262,10 +262,26 @@ pub fn Receiver.request(self, wanted: Span) -> List<u8> {
     and message.header.session == (@session else 0)
     and Request.parse(message) is some(read_back)
     and read_back.wanted == wanted
-    and read_back.in_full == @refused
+    and read_back.in_full == (if @held.is_full() { wanted } else { @refused })
 
-  held_from = @held.spans.first()?.start else @history.end
-  Request { wanted, held_from, in_full: @refused }.seal(@session else 0)
+  request = Request {
+    wanted,
+    held: @held.spans.first() else Span { start: @history.end, end: @history.end },
+    max_risks: @spans_to_spare_for(wanted),
+    // Any frame could make a full receiver forget the bytes that the next refers to.
+    in_full: if @held.is_full() { wanted } else { @refused },
+  }
+
+  request.seal(@session else 0)
+}
+
+// Each refused frame can split a gap, and with too many spans the earliest gaps would be forgotten.
+// All the gaps may be requested before any answer comes, so they share the spare spans, by size.
+fn Receiver.spans_to_spare_for(self, wanted: Span) -> Size {
+  // Even answers in full can add one span.
+  spare = max(0, max_spans - 1 - @held.spans.size)
+  missing = @gaps().sum(gap => i128(gap.size()))
+  if wanted.size() >= missing { spare } else { Int(i128(spare) * wanted.size() / missing) }
 }
 
 // Follows a frame's session, if it isn't the current one.

@@ -1,8 +1,8 @@
 // A receiver's request for the packets that begin in a span. It also limits what the answer may
 // refer to, since a receiver can lose what it once confirmed, and its reports may not get through.
 //
-// Its header has the span's start as its position. Its body is LEB128 numbers: the span's size, and
-// then held_from and the start and end of in_full, unless all three are 0.
+// Its header has the span's start as its position. Its body is LEB128 numbers: the span's size, the
+// start and size of held, max_risks, and the start and size of in_full.
 
 import leb128
 import ./spans { Position, Span }
@@ -10,20 +10,28 @@ import ./wire { Header, Message }
 
 pub data Request {
   wanted: Span,
-  // The receiver holds nothing before this.
-  held_from: Position = 0,
+  // The receiver holds all of this, and nothing before it.
+  held: Span,
+  // How many of the answer's first frames may refer to later bytes, and so risk being refused.
+  max_risks: Size,
   // The packets that begin in this may have no references.
-  in_full: Span = Span { start: 0, end: 0 },
+  in_full: Span,
+}
+
+// Whether a packet's frame may run that risk, after so many others of the answer. The span's last
+// always may, since its refusal can't split a gap.
+pub fn Request.may_risk(self, packet_end: Int, earlier_frames: Int) -> Bool {
+  earlier_frames < @max_risks or packet_end >= @wanted.end
 }
 
 // The body of a request's message.
 spec fn Request.body(self) -> [u8] {
-  size = leb128.encoding(@wanted.size())
-  if @held_from == 0 and @in_full.end == 0 { return size }
-  size
-    + leb128.encoding(@held_from)
+  leb128.encoding(@wanted.size())
+    + leb128.encoding(@held.start)
+    + leb128.encoding(@held.size())
+    + leb128.encoding(@max_risks)
     + leb128.encoding(@in_full.start)
-    + leb128.encoding(@in_full.end)
+    + leb128.encoding(@in_full.size())
 }
 
 pub fn Request.seal(self, session: u32) -> List<u8> {
@@ -34,12 +42,9 @@ pub fn Request.seal(self, session: u32) -> List<u8> {
 
   var body = List<u8>()
   leb128.put(edit body, u64(@wanted.size()))
-  if @held_from > 0 or @in_full.end > 0 {
-    leb128.put(edit body, u64(@held_from))
-    leb128.put(edit body, u64(@in_full.start))
-    leb128.put(edit body, u64(@in_full.end))
-  }
-
+  put_span(edit body, @held)
+  leb128.put(edit body, u64(@max_risks))
+  put_span(edit body, @in_full)
   wire.seal(Header { kind: :request, session, position: @wanted.start }, body)
 }
 
@@ -53,17 +58,26 @@ pub fn Request.parse(message: Message) -> Request? {
 
   Message { header, body } = message
   var at = 0
-  size = try wire.read_number(body, edit at, Size.largest())
-  wanted = Span { start: header.position, end: try Position.of(header.position + size) }
-  if at == body.size { return Request { wanted } }
-
-  held_from = try read_position(body, edit at)
-  start = try read_position(body, edit at)
-  end = try read_position(body, edit at)
-  if start > end or at < body.size { return none }
-  Request { wanted, held_from, in_full: Span { start, end } }
+  wanted = try read_span_from(header.position, body, edit at)
+  held = try read_span(body, edit at)
+  max_risks = try wire.read_number(body, edit at, Size.largest())
+  in_full = try read_span(body, edit at)
+  if at < body.size { return none }
+  Request { wanted, held, max_risks, in_full }
 }
 
-fn read_position(body: [u8], edit at: Int) -> Position? {
-  Position.of(try wire.read_number(body, edit at, Size.largest()))
+fn put_span(edit body: List<u8>, span: Span) {
+  leb128.put(edit body, u64(span.start))
+  leb128.put(edit body, u64(span.size()))
+}
+
+fn read_span(body: [u8], edit at: Int) -> Span? {
+  start = try Position.of(try wire.read_number(body, edit at, Size.largest()))
+  read_span_from(start, body, edit at)
+}
+
+// Reads just a span's size.
+fn read_span_from(start: Position, body: [u8], edit at: Int) -> Span? {
+  size = try wire.read_number(body, edit at, Size.largest())
+  Span { start, end: try Position.of(start + size) }
 }

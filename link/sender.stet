@@ -322,7 +322,8 @@ fn Sender.resend(self, request: Request) -> List<List<u8>> fails BadFeedback {
 
     end = @boundaries.first_in(Span { start: start + 1, end: window.end })
     space = if frames.is_empty() { Int.max_value() } else { max_answer_size - answer_size }
-    frame = @frame_again(Span { start, end }, request, space) else break
+    until = if request.may_risk(end, frames.size) { start } else { min(start, request.held.end) }
+    frame = @frame_again(Span { start, end }, request, until, space) else break
     answer_size += frame.size
     frames.push(frame)
     start = end
@@ -333,8 +334,15 @@ fn Sender.resend(self, request: Request) -> List<List<u8>> fails BadFeedback {
 }
 
 // Returns the frame for a packet in the history, or none if that would take more than some space.
-fn Sender.frame_again(self, span: Span, request: Request, space: Int) -> List<u8>? {
-  require @history.window().covers(span)
+// Its references all end by `until`.
+fn Sender.frame_again(
+  self,
+  span: Span,
+  request: Request,
+  until: Position,
+  space: Int,
+) -> List<u8>? {
+  require @history.window().covers(span) and until <= span.start
 
   claim if result is some(frame) {
     position_of(frame) == span.start
@@ -355,7 +363,8 @@ fn Sender.frame_again(self, span: Span, request: Request, space: Int) -> List<u8
       history: @history,
       confirmed: @confirmed,
       sources: @sources,
-      earliest: max(@reachable().start, request.held_from),
+      earliest: max(@reachable().start, request.held.start),
+      until,
     }
 
     body_size = lost.packed_size()

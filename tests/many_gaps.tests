@@ -155,3 +155,45 @@ test "however a restarted receiver asks for its gaps, each lost packet comes onc
   link.ask(link.receiver.gaps())
   expect link.lost.size == 0
 }
+
+test "long gaps that are requested together can't overflow a receiver that has few spans" {
+  set_time_limit(120s)
+  var link = Link.new()
+  late = link.deliver("tarde")
+  link.deliver(a)
+  link.report()
+  link.restart()
+  link.deliver([])
+  _ = link.receiver.decode(late)
+  for _ in 0..5 {
+    for _ in 0..1200 {
+      link.lose(a[..64])
+      link.lose("l")
+    }
+
+    link.deliver("x")
+  }
+
+  while not link.receiver.gaps().is_empty() { link.ask(link.receiver.gaps()) }
+  expect link.lost.size == 0
+}
+
+test "with no restart, lost repeats still go again short when there are many gaps" {
+  set_time_limit(120s)
+  var link = Link.new()
+  link.deliver(a)
+  link.lose("l")
+  link.deliver(b)
+  link.report()
+
+  // Only A is in the receiver's earliest span.
+  (packet, gaps, copies) =
+    each((a, 4000, 3), (a, 3, 2000), (b, 4000, 1), (b, 1000, 4), (b, 2, 2000))
+  for _ in 0..gaps {
+    for _ in 0..copies { link.lose(packet) }
+    link.deliver("x")
+  }
+
+  expect link.ask(link.receiver.gaps().reversed()).all(frame => frame.size <= 40)
+  expect link.lost.size == 0
+}
