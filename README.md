@@ -47,7 +47,7 @@ A history's size is a power of two from 1 KiB to 4 GiB. If the two ends' sizes d
 
 The receiver follows whichever session it saw last, so one late frame from an old sender costs it its whole history and its gaps. The packets in those gaps stay lost. The new sender's frames that refer to that history fail with `:needs_literal` until a report gets through, and then every page goes in full once more. The late packet may be delivered twice, and so may the new sender's first ones, if it has had no report yet.
 
-Messages have checksums, and no signatures. If strangers can write to the line, put the link inside a tunnel. The format is described at the top of wire.stet, packed.stet, report.stet and request.stet, in link/. Update both ends together: an end that still checks rebuilt packets by CRC-32C disagrees with this one about every frame that has references, and a sender that only answers in full calls most of this receiver's requests damaged.
+Messages have checksums, and no signatures. If strangers can write to the line, put the link inside a tunnel. The format is described at the top of wire.stet, packed.stet, report.stet and request.stet, in link/. Update both ends together: an end that still checks rebuilt packets by CRC-32C disagrees with this one about every frame that has references, and an older sender calls this receiver's requests damaged.
 
 ## What answers take
 A lost packet goes again about as short as it first went, while the bytes that it referred to are confirmed and in both histories. So one answer can bring about 2,400 repeated packets. This is what answers take of the packets' size, headers included, when a class opens one page at once on a line that loses one frame in twenty (bench/class.stet, below). The HTML is 85 pages of Rust's documentation.
@@ -60,7 +60,9 @@ A lost packet goes again about as short as it first went, while the bytes that i
 
 On 16 MB of that HTML, no packet went again more than 12 bytes longer than it first did. The sender remembers its references in a table that's a quarter of its history's size, which makes encoding about 5% slower.
 
-A request says where the receiver's history begins, and which packets it has refused, which go again in full. That adds up to about 15 bytes, and lets a restarted receiver fill its gaps even if no report gets through. An answer's frame can still fail with `:needs_literal`, if it comes very late or the receiver has lost bytes that it confirmed. Request that span, as for any other frame.
+A request names the receiver's earliest span of history, and the packets that it has refused, which go again in full. It takes about 30 bytes, and lets a restarted receiver fill its gaps even if no report gets through. An answer's frame can still fail with `:needs_literal`, if it comes very late or the receiver has lost bytes that it confirmed. Its packet stays in a gap, so you can just skip the frame.
+
+Each refusal can split a gap, and a receiver only keeps track of 4,096 separate spans. So when thousands of packets are missing at once, some of their frames only refer to that earliest span, and may be longer. A receiver that has all 4,096 gets its answers in full.
 
 ## The waiting room
 When a whole class opens one page at once, no copy has been confirmed yet, so nearly all go in full. A waiting room lets the later copies wait for the report that would shrink them.
@@ -129,13 +131,14 @@ link/proved.stet joins a real sender to a real receiver. These hold for any run 
 - A packet that's delivered is one whole packet that the sender was given, byte for byte, whatever the fingerprints say. That includes packets that are sent again.
 - A frame, even in an answer, only refers to bytes that a receiver has delivered, and that a report has confirmed. That may have been before the receiver restarted.
 - A frame in full delivers its packet, unless it's a repeat. So does one with references, if the receiver holds all that it refers to and has room for the packet.
-- Asking recovers lost packets. Keep requesting what's left of a span, and also request each packet that fails with `:needs_literal`. If those requests and their answers get through with nothing in between, each packet that begins in the span and is still in the sender's history ends up delivered, and in no gap. That leaves out empty packets, and a receiver that isn't following this session.
-- If that span was a gap, `gaps` lists what's left of it after each answer, once the answer's refused packets have come.
+- Asking only for the gaps recovers lost packets, with no report. Keep requesting the oldest gap that gets an answer, and skip any frame that fails. If those requests and their answers get through with nothing in between, that comes to an end. Each packet that was in a gap and is still in the sender's history has then been delivered, and is in no gap. That leaves out a receiver that isn't following this session.
+- Whichever gap you request in that way, each such packet either comes or stays in a gap. Only a receiver that already has 4,096 spans may forget some, from before that gap.
+- A span needn't be a gap to be recovered. Keep requesting what's left of a span, and also request each packet that fails with `:needs_literal`. If those requests and their answers get through with nothing in between, each packet that begins in the span and is still in the sender's history ends up delivered, and in no gap. That leaves out empty packets, and a receiver that isn't following this session.
 - No gap has a byte of a packet that the receiver has delivered since it last restarted, or was given a message of another session.
 
 **Those proofs suppose** that a damaged message fails its CRC-32C, that nobody forges one, and that each new sender has a new session. The checksum misses about one in 2^32 messages that are damaged at random.
 
-**A receiver can forget.** It keeps track of at most 4,096 separate spans of its history. Past that it forgets the earliest span and the gaps before it, so a repeated frame may be delivered twice, and a lost or refused packet may be in no gap. The proofs allow for that.
+**A receiver can forget.** It keeps track of at most 4,096 separate spans of its history. If later traffic takes it past that, it forgets the earliest span and the gaps before it. A repeated frame may then be delivered twice, and a lost or refused packet may be in no gap.
 
 These hold for each call, whatever messages came before it:
 - A frame is never more than 16 bytes longer than its packet.
@@ -165,7 +168,7 @@ These hold of the waiting room, whatever is called and whether or not reports co
 - That the bytes on the wire are the documented format. The proofs only show that the two ends agree.
 - That repeats are found, and that a report does confirm what arrived. A sender that replaced nothing would meet every claim. The savings are within 2% of the traffic's size of a plain matcher's, which looks up every anchor, on pages that come in order in packets that are mostly full, and on short pieces of random pages in any order, however often the page has been fetched.
 - That a lost packet goes again about as short, and that an answer has as many short frames as fit. A sender that answered in full would meet every claim. NOTES.md and REVIEWS.md give the cases where a packet goes longer.
-- That requesting only what `gaps` lists, as the demo does, also brings the packets whose answers are refused, even after a restart with no report. That can fail when the receiver has close to 4,096 spans.
+- That asking for the gaps also brings each packet once if they're all requested before any answer comes, or if answers are lost.
 - That a page of only two different bytes is found when it's cut differently, whichever they are.
 - That a popular page can still be found after many laps of the history, and that its last copy saves what an only copy would.
 - That once a refused frame has been reported, the sender stops referring to the bytes that were missing.

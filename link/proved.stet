@@ -39,6 +39,8 @@ pub unique type Link {
 }
   claim @record.is_known_to(@sender)
   claim @record.is_held_by(@receiver, @sender)
+  claim @receiver.session != @sender.session
+    or any edge in @sender.boundaries.edges { edge == @receiver.history.end }
   claim every packet in @record.undisturbed { has_had(@receiver, @sender.session, packet) }
   claim every frame in @frames { @sender.transcript.has_frame(frame, @sender.session) }
   claim every message in @feedback { @record.bears_out(message, @sender.session) }
@@ -116,6 +118,8 @@ pub fn Link.deliver(edit self, frame: [u8]) -> List<u8>? {
       and packet.end == end_of(frame)
       and @receiver.refused.covers(packet)
       and not is_literal(frame)
+      and (old @receiver.session != @sender.session
+        or @receiver.gaps_from == old @receiver.gaps_from)
   } else {
     every position in position_of(frame)..end_of(frame) { @has_arrived(position) }
   }
@@ -124,6 +128,15 @@ pub fn Link.deliver(edit self, frame: [u8]) -> List<u8>? {
   claim if old @receiver.session == @sender.session { @receiver.follows_on(old @receiver) }
   claim if old @receiver.session == @sender.session {
     @receiver.still_awaits(old @receiver, end_of(frame))
+      and @receiver.keeps_its_spans(old @receiver, position_of(frame))
+      and @receiver.history.end == max(old @receiver.history.end, end_of(frame))
+  }
+
+  claim every position: Position {
+    if @receiver.held.has(position) {
+      (old @receiver).held.has(position)
+        or (@record.refused is none and position_of(frame) <= position < end_of(frame))
+    }
   }
 
   claim identical(@sender, old @sender)
@@ -141,11 +154,13 @@ pub fn Link.deliver(edit self, frame: [u8]) -> List<u8>? {
 
   @record.refused = none
   packet = @receiver.decode(frame) catch refusal {
+    prove old @receiver.session != @sender.session or refusal is not :needs_literal(_, :different)
     if refusal is :needs_literal(span, _) { @record.refused = span }
     return none
   }
 
   start = wire.open(frame)?.header.position else panic("a frame that's delivered can be opened")
+  prove old @receiver.session != @sender.session or (old @receiver).holds_nothing_but(start, packet)
   @record.delivered.push(Span { start, end: start + packet.size })
   @record.undisturbed.push(Span { start, end: start + packet.size })
   packet
@@ -226,14 +241,23 @@ pub fn Link.fill_gaps(edit self) {
 
   var done: Position = 0
   loop {
-    invariant @follows_on(old self) and @receiver.history.end == old @receiver.history.end
+    invariant @has_only_filled(old self)
     invariant @has_lost_none(old self, 0) and @has_none_to_resend(0, done)
     invariant done <= @receiver.history.end
     decreases 3 * (@receiver.history.end - done) + @tries_left(done)
 
     gaps = @receiver.gaps()
     gap = gaps.first_where(each => each.end > done) else return
-    done = @ask_for_gap(gap) else gap.end
+    prove every each in gaps { each.end <= done or gap.start <= each.start }
+    prove @has_none_to_resend(0, gap.start)
+    spec earlier = self
+    first = @ask_for_gap(gap)
+    prove @has_none_to_resend(0, gap.start)
+    prove if first is some(start) {
+      earlier.can_resend_from(start) and earlier.receiver.awaits(start) and done <= start
+    }
+
+    done = first else gap.end
   }
 }
 
@@ -251,12 +275,99 @@ pub fn Link.ask_for_gap(edit self, gap: Span) -> Position? {
     gap.has(start) and @can_resend_from(start) and @tries_left(start) < (old self).tries_left(start)
   }
 
-  claim @follows_on(old self) and @receiver.history.end == old @receiver.history.end
+  claim @has_only_filled(old self)
 
   resent = @answer(gap)
   first = wire.open(try resent.first()) else panic("a sender's frame can be opened")
-  for frame in resent { _ = @deliver(frame) }
+  if @receiver.held.is_full() {
+    @deliver_in_full(resent, gap)
+  } else {
+    @deliver_with_room(resent, gap)
+  }
+
   first.header.position
+}
+
+// Gives the receiver an answer that has no references.
+fn Link.deliver_in_full(edit self, resent: [List<u8>], gap: Span) {
+  proved require @is_answer_to(gap, resent) and every frame in resent { is_literal(frame) }
+
+  claim @has_only_filled(old self)
+  claim @has_lost_none(old self, position_of(resent[0])) and @has_tried(resent[0])
+
+  for at, frame in resent {
+    invariant @has_only_filled(old self)
+    invariant @frames == old @frames and @has_lost_none(old self, position_of(resent[0]))
+    invariant if at > 0 {
+      every position in position_of(resent[0])..end_of(resent[at - 1]) { @has_arrived(position) }
+    }
+
+    @deliver_in_gap(frame)
+  }
+}
+
+// Gives the receiver an answer that can't make it forget anything.
+fn Link.deliver_with_room(edit self, resent: [List<u8>], gap: Span) {
+  proved require @is_answer_to(gap, resent) and not @receiver.held.is_full()
+
+  claim @has_only_filled(old self)
+  claim @has_lost_none(old self, 0)
+  claim @has_tried(resent[0])
+
+  spec spare = @receiver.spare_spans()
+  for at, frame in resent {
+    invariant @has_only_filled(old self)
+    invariant @frames == old @frames and (at == 0 or @has_tried(resent[0]))
+    invariant @has_lost_none(old self, 0) and @receiver.gaps_from == old @receiver.gaps_from
+    invariant every position: Position {
+      if (old @receiver).held.has(position) { @receiver.held.has(position) }
+    }
+
+    // Once the risks are used up, no frame is refused, so each joins the one before.
+    invariant @receiver.held.spans.size <= old @receiver.held.spans.size + min(at, spare + 1)
+    invariant if spare < at < resent.size { @receiver.held.has(position_of(resent[at]) - 1) }
+
+    prove if spare <= at < resent.size - 1 {
+      end_of(frame) == position_of(resent[at + 1])
+        and end_of(frame) < gap.end
+        and is_safe(frame, @receiver)
+    }
+
+    @deliver_in_gap(frame)
+  }
+}
+
+// Gives the receiver the frame of a packet from before the end of its history.
+fn Link.deliver_in_gap(edit self, frame: [u8]) {
+  spec start = position_of(frame)
+  spec end = end_of(frame)
+
+  proved require @receiver.session == @sender.session and any sent in @frames { sent == frame }
+  proved require @can_resend(start, end) and @receiver.history.window().has(start)
+
+  claim @has_only_filled(old self)
+  claim @frames == old @frames and @has_tried(frame)
+  claim @receiver.keeps_its_spans(old @receiver, start)
+  claim @has_lost_none(old self, if (old @receiver).has_room_for(start) { 0 } else { start })
+  claim if is_safe(frame, old @receiver) {
+    every position in start..end { @has_arrived(position) }
+  }
+
+  prove end <= @receiver.history.end
+  prove every packet in @sender.transcript.packets {
+    packet.start == packet.end
+      or packet.end <= start
+      or end <= packet.start
+      or (packet.start == start and packet.end == end)
+  }
+
+  _ = @deliver(frame)
+  prove every position: Position {
+    if (old @receiver).awaits(position)
+        and (position >= start or (old @receiver).has_room_for(start)) {
+      @receiver.awaits(position) or (@record.refused is none and start <= position < end)
+    }
+  }
 }
 
 // Makes a request that gets through, as do any frames that answer it, and then asks again for any
@@ -350,7 +461,14 @@ fn Link.answer(edit self, wanted: Span) -> List<List<u8>> {
       and wanted.start <= position_of(frame) < end_of(frame) <= answered_until(wanted, result)
   }
 
-  claim result.size > 0 or not @can_resend(wanted.start, wanted.end)
+  claim @risks_few(result, wanted)
+  claim if @receiver.held.is_full() {
+    every frame in result { is_literal(frame) }
+  }
+
+  claim every start in wanted.start..wanted.end {
+    if @can_resend_from(start) { result.size > 0 and position_of(result[0]) <= start }
+  }
 
   // It skips no packet, since no two packets begin at the same place.
   claim every packet in @sender.transcript.packets {
@@ -420,6 +538,38 @@ spec fn Link.has_none_to_resend(self, from: Int, until: Int) -> Bool {
   every start in from..until { not (@can_resend_from(start) and @receiver.awaits(start)) }
 }
 
+spec fn Link.is_answer_to(self, gap: Span, frames: [List<u8>]) -> Bool {
+  @receiver.session == @sender.session
+    and @is_missing(gap.start, gap.end)
+    and frames.size > 0
+    and @risks_few(frames, gap)
+    and every frame in frames {
+      (any sent in @frames { sent == frame })
+        and @can_resend(position_of(frame), end_of(frame))
+        and gap.has(position_of(frame))
+    }
+}
+
+// Whether an answer's packets are in a row, and only as many as the receiver has spans to spare
+// could be refused, apart from the last of a span.
+spec fn Link.risks_few(self, frames: [List<u8>], wanted: Span) -> Bool {
+  (every i in 1..frames.size { end_of(frames[i - 1]) == position_of(frames[i]) })
+    and every i, frame in frames {
+      i < @receiver.spare_spans() or end_of(frame) >= wanted.end or is_safe(frame, @receiver)
+    }
+}
+
+// Whether a receiver holds all that a frame refers to.
+spec fn is_safe(frame: [u8], receiver: Receiver) -> Bool {
+  wire.open(frame) is some(message)
+    and origins.of_frame(message) is some(meant)
+    and origins.copy_only(meant, receiver.held)
+}
+
+spec fn Link.has_tried(self, frame: [u8]) -> Bool {
+  @tries_left(position_of(frame)) <= if is_literal(frame) { 0 } else { 1 }
+}
+
 // The most answers that the packet at a position can need.
 spec fn Link.tries_left(self, start: Int) -> Int {
   if not @receiver.awaits(start) { 0 } else if @receiver.refused.has(start) { 1 } else { 2 }
@@ -433,6 +583,14 @@ spec fn Link.follows_on(self, earlier: Link) -> Bool {
     and identical(@sender.boundaries, earlier.sender.boundaries)
     and @receiver.history.end >= earlier.receiver.history.end
     and every position: Position { not earlier.has_arrived(position) or @has_arrived(position) }
+}
+
+// Whether all that the receiver has had since an earlier time is packets from before its end.
+spec fn Link.has_only_filled(self, earlier: Link) -> Bool {
+  @follows_on(earlier)
+    and @receiver.history.end == earlier.receiver.history.end
+    and @receiver.history.size == earlier.receiver.history.size
+    and every start: Position { @tries_left(start) <= earlier.tries_left(start) }
 }
 
 // Where an answer's last packet ends. One with no packets leaves nothing to ask for.

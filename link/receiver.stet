@@ -174,6 +174,29 @@ pub fn Receiver.decode(edit self, frame: [u8]) -> List<u8> fails Undelivered {
     }
   }
 
+  // It only starts over if it has compared some bytes, and found that they differ.
+  claim if wire.open(frame) is some(message)
+      and old @session == message.header.session
+      and origins.of_frame(message) is some(meant) {
+    if fails :needs_literal(_, :different) {
+      origins.copy_only(meant, old @held) and meant.size <= @history.size
+    } else if fails or (old self).holds_nothing_but(message.header.position, result) {
+      @follows_on(old self)
+        and @keeps_its_spans(old self, message.header.position)
+        and (succeeds or @gaps_from == old @gaps_from)
+    }
+  }
+
+  // Its history only ever ends where a frame's packet does.
+  claim if wire.open(frame) is some(message) {
+    identical(self, old self)
+      or (@session == message.header.session
+        and if origins.of_frame(message) is some(meant) {
+          @history.end == message.header.position + meant.size
+            or (@session == old @session and @history.end == old @history.end)
+        })
+  }
+
   wire.Message { header, body } = wire.open(frame) else fail :damaged
   if wire.is_feedback(header.kind) { fail :damaged }
 
@@ -263,6 +286,8 @@ pub fn Receiver.request(self, wanted: Span) -> List<u8> {
     and Request.parse(message) is some(read_back)
     and read_back.wanted == wanted
     and read_back.in_full == (if @held.is_full() { wanted } else { @refused })
+    and @held.has_all(read_back.held)
+    and read_back.max_risks <= @spare_spans()
 
   request = Request {
     wanted,
@@ -278,11 +303,15 @@ pub fn Receiver.request(self, wanted: Span) -> List<u8> {
 // Each refused frame can split a gap, and with too many spans the earliest gaps would be forgotten.
 // All the gaps may be requested before any answer comes, so they share the spare spans, by size.
 fn Receiver.spans_to_spare_for(self, wanted: Span) -> Size {
-  // Even answers in full can add one span.
-  spare = max(0, max_spans - 1 - @held.spans.size)
+  claim result <= @spare_spans()
+
+  spare = @spare_spans()
   missing = @gaps().sum(gap => i128(gap.size()))
   if wanted.size() >= missing { spare } else { Int(i128(spare) * wanted.size() / missing) }
 }
+
+// One is kept back, since even answers in full can add a span.
+internal fn Receiver.spare_spans(self) -> Size { max(0, max_spans - 1 - @held.spans.size) }
 
 // Follows a frame's session, if it isn't the current one.
 fn Receiver.join(edit self, header: wire.Header) {
@@ -290,7 +319,7 @@ fn Receiver.join(edit self, header: wire.Header) {
   claim if old @session == header.session {
     identical(self, old self)
   } else {
-    @held.spans.is_empty()
+    @held.spans.is_empty() and @history.end == 0
   }
 
   if @session == header.session { return }
@@ -326,6 +355,7 @@ fn Receiver.disown_missing(edit self, parsed: Packed) {
 // Has later requests ask for a packet in full, or it could come again with the same references.
 fn Receiver.note_refusal(edit self, packet: Span) {
   claim identical(self, Receiver { ..old self, refused: @refused }) and @refused.covers(packet)
+  claim @follows_on(old self)
 
   start = max(@refused.start, @history.window().start)
   @refused = if start >= @refused.end or @held.covers(Span { ..@refused, start }) {
@@ -423,7 +453,11 @@ fn Receiver.accept(edit self, start: Position, packet: [u8]) fails Undelivered {
 
   claim @history.end >= start + packet.size and @history.size == old @history.size
   claim every position in start..start + packet.size { not @awaits(position) }
-  claim if (old self).holds_nothing_but(start, packet) { @follows_on(old self) }
+  claim @history.end == start + packet.size or @history.end == old @history.end
+  claim if (old self).holds_nothing_but(start, packet) {
+    @follows_on(old self) and @keeps_its_spans(old self, start)
+  }
+
   claim @still_awaits(old self, start + packet.size)
 
   if @read_held(Span { start, end: start + packet.size }) is some(earlier) {
@@ -454,7 +488,9 @@ fn Receiver.store(edit self, start: Position, bytes: [u8]) {
   proved require @session is not none
 
   claim @session == old @session and @has_stored(old self, start, bytes)
-  claim @history.end >= start + bytes.size and @follows_on(old self)
+  claim @history.end == max(old @history.end, start + bytes.size)
+  claim bytes.size > 0 or @gaps_from == old @gaps_from
+  claim @follows_on(old self) and @keeps_its_spans(old self, start)
   claim every position in start..start + bytes.size { not @awaits(position) }
   claim @still_awaits(old self, start + bytes.size)
 
@@ -480,13 +516,33 @@ internal spec fn Receiver.still_awaits(self, earlier: Receiver, from: Int) -> Bo
   }
 }
 
-// Whether nothing that had arrived has become a gap, and no gap was given up on while it was in the
-// history and there was room to remember it.
+// Whether nothing that had arrived has become a gap, no gap was given up on while it was in the
+// history and there was room to remember it, and no awaited packet's refusal has been forgotten.
 internal spec fn Receiver.follows_on(self, earlier: Receiver) -> Bool {
   @history.size == earlier.history.size
     and @history.end >= earlier.history.end
     and (@gaps_from == earlier.gaps_from or earlier.held.spans.size == max_spans)
-    and every position: Position { earlier.awaits(position) or not @awaits(position) }
+    and every position: Position {
+      if @awaits(position) {
+        earlier.awaits(position) and (@refused.has(position) or not earlier.refused.has(position))
+      }
+    }
+}
+
+// Whether the packet at a position added a span only if it didn't join the one before it, and
+// nothing was forgotten unless there was no room for that.
+internal spec fn Receiver.keeps_its_spans(self, earlier: Receiver, start: Int) -> Bool {
+  @held.spans.size <= earlier.held.spans.size + 1
+    and (@held.spans.size <= earlier.held.spans.size or not earlier.held.has(start - 1))
+    and if earlier.has_room_for(start) {
+      @gaps_from == earlier.gaps_from and every position: Position {
+        if earlier.held.has(position) and @history.window().has(position) { @held.has(position) }
+      }
+    }
+}
+
+internal spec fn Receiver.has_room_for(self, start: Int) -> Bool {
+  @held.spans.size < max_spans or @held.has(start - 1)
 }
 
 // Whether a frame could stand for a packet, for all that the receiver knows of its session.
@@ -508,7 +564,7 @@ spec fn Receiver.is_repeat(self, frame: wire.Message, packet: [u8]) -> Bool {
     }
 }
 
-spec fn Receiver.holds_nothing_but(self, start: Int, bytes: [u8]) -> Bool {
+internal spec fn Receiver.holds_nothing_but(self, start: Int, bytes: [u8]) -> Bool {
   every offset, byte in bytes {
     if @held.has(start + offset) { @history.byte_at(start + offset) == byte }
   }

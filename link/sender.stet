@@ -266,7 +266,7 @@ pub fn Sender.handle_feedback(edit self, feedback: [u8]) -> List<List<u8>> fails
       and asked.wanted.start <= @history.end {
     wanted = asked.wanted
     if succeeds {
-      @answers(wanted, result) and are_literal_in(asked.in_full, result)
+      @answers(wanted, result) and keep_to(asked, result)
     } else {
       fails :overwritten and @answers(wanted, []) and wanted.start < @history.window().start
     }
@@ -289,7 +289,7 @@ fn Sender.resend(self, request: Request) -> List<List<u8>> fails BadFeedback {
 
   claim if succeeds {
     @answers(request.wanted, result)
-      and are_literal_in(request.in_full, result)
+      and keep_to(request, result)
       and (result.size == 1 or result.sum(frame => frame.size) <= max_answer_size)
       and every frame in result { @is_resent(frame) }
   } else {
@@ -307,7 +307,8 @@ fn Sender.resend(self, request: Request) -> List<List<u8>> fails BadFeedback {
 
     // Each frame runs from one packet's start to the next, so it's a packet that was sent.
     invariant every frame in frames { @is_resent(frame) }
-    invariant are_literal_in(request.in_full, frames)
+    invariant keep_to(request, frames)
+    invariant every i in 1..frames.size { end_of(frames[i - 1]) == position_of(frames[i]) }
     invariant every frame in frames { wanted.has(position_of(frame)) and end_of(frame) <= start }
 
     invariant every edge in @boundaries.edges {
@@ -350,6 +351,7 @@ fn Sender.frame_again(
       and @matches_history(frame)
       and frame.size <= space
       and (is_literal(frame) or not request.in_full.has(span.start))
+      and refers_between(frame, request.held.start, until)
   } else {
     wire.header_size + span.size() > space
   }
@@ -478,6 +480,7 @@ spec fn Sender.answers(self, wanted: Span, frames: [List<u8>]) -> Bool {
     and (every j, later in frames {
       every i in 0..j { end_of(frames[i]) <= position_of(later) }
     })
+    and (every i in 1..frames.size { end_of(frames[i - 1]) == position_of(frames[i]) })
     and every start in @boundaries.edges {
       if wanted.has(start) and @history.window().has(start) {
         (any frame in frames { position_of(frame) == start }) or @is_full_before(frames, start)
@@ -485,9 +488,22 @@ spec fn Sender.answers(self, wanted: Span, frames: [List<u8>]) -> Bool {
     }
 }
 
-// Whether the packets that begin in a span have no references.
-spec fn are_literal_in(span: Span, frames: [List<u8>]) -> Bool {
-  every frame in frames { is_literal(frame) or not span.has(position_of(frame)) }
+// Whether an answer only has the references that its request allows.
+spec fn keep_to(request: Request, frames: [List<u8>]) -> Bool {
+  every i, frame in frames {
+    (is_literal(frame) or not request.in_full.has(position_of(frame)))
+      and (i < request.max_risks
+        or end_of(frame) >= request.wanted.end
+        or refers_between(frame, request.held.start, request.held.end))
+  }
+}
+
+spec fn refers_between(frame: [u8], start: Int, end: Int) -> Bool {
+  wire.open(frame) is some(message)
+    and origins.of_frame(message) is some(meant)
+    and every origin in meant {
+      if origin is :copied(position) { start <= position < end }
+    }
 }
 
 // Whether an answer ends by a position, and has no room for the next packet in full.

@@ -83,6 +83,8 @@ pub fn SpanSet.add(edit self, span: Span) -> ignorable Span? {
   }
 
   claim if old @spans.size < max_spans { result is none }
+  claim @spans.size <= old @spans.size + 1
+  claim if (old self).has(span.start - 1) { result is none and @spans.size <= old @spans.size }
   claim if result is some(forgotten) { forgotten.end <= span.end }
 
   if span.size() == 0 { return none }
@@ -114,7 +116,7 @@ pub fn SpanSet.add(edit self, span: Span) -> ignorable Span? {
 
 // Removes every position that's outside the bounds.
 pub fn SpanSet.keep_within(edit self, bounds: Span) {
-  claim every span in @spans { bounds.covers(span) }
+  claim @spans.size <= old @spans.size and every span in @spans { bounds.covers(span) }
   claim every position: Position {
     @has(position) == ((old self).has(position) and bounds.has(position))
   }

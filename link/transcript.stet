@@ -32,7 +32,8 @@ pub spec fn Transcript.is_kept_in(self, history: History, boundaries: Boundaries
     })
     and (every i in 1..edges.size { @has_span(edges[i - 1], edges[i]) })
     and every packet in @packets {
-      packet.start == packet.end or boundaries.has_packet(packet.start, packet.end)
+      (any edge in edges { edge == packet.end })
+        and (packet.start == packet.end or boundaries.has_packet(packet.start, packet.end))
     }
 }
 
