@@ -18,6 +18,9 @@ data Setup {
   room_size: Size = 1 << 20,
   // How many bytes that never repeat are in front of each packet.
   prefix_size: Size = 0,
+  // How much smaller each pupil's packets are than the last one's, and how many rounds later.
+  size_step: Int = 3,
+  start_step: Int = 0,
   loss: F64 = 0.0,
   seed: Int = 1,
 }
@@ -58,7 +61,8 @@ fn Line.carry(edit self, frames: [List<u8>]) -> Int {
 fn fetch_at_once(page: [u8], setup: Setup) -> Outcome {
   var rng = random.new(setup.seed)
   pupils = List.filled_by(30, pupil => {
-    page.chunks(1460 - 3 * pupil).map(part => concat([rng.bytes(setup.prefix_size), part]))
+    page.chunks(1460 - setup.size_step * pupil)
+      .map(part => concat([rng.bytes(setup.prefix_size), part]))
   })
 
   packets = pupils.flatten()
@@ -77,7 +81,8 @@ fn fetch_at_once(page: [u8], setup: Setup) -> Outcome {
 
     for turn in 0..packets_per_round {
       for flow, own in pupils {
-        packet = own.get(outcome.rounds * packets_per_round + turn) else continue
+        own_rounds = outcome.rounds - setup.start_step * flow
+        packet = own.get(own_rounds * packets_per_round + turn) else continue
         frames = timed(edit outcome.sending, () => sender.offer(packet, flow, now))
         outcome.carried += line.carry(frames)
       }

@@ -38,3 +38,15 @@ test "it takes 9% on a line that loses one frame in twenty, and the answers take
   outcome = fetch_at_once(each(noise(), listing()), setup)
   expect outcome.percent() <= 9.0 and 0.0 < outcome.answers_percent() <= 1.0
 }
+
+test "a long page takes 15% on a line that loses one frame in five, or 6% if it's fetched in turn" {
+  set_time_limit(120s)
+  (setup, max_percent) = each((Setup {}, 15.0), (Setup { room_size: 0, start_step: 2 }, 6.0))
+  var rng = random.new(7)
+  page = rng.bytes(2_000_000)
+  runs = List.filled_by(5, seed => {
+    fetch_at_once(page, Setup { ..setup, size_step: 0, loss: 0.2, seed }).percent()
+  })
+
+  expect runs.sum() / 5.0 <= max_percent
+}
