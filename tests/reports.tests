@@ -31,3 +31,28 @@ test "with one, it lists that many gaps, however long that makes it" {
   (max_gaps, expected) = each((32, 33), (4096, 4000))
   expect confirmed_by(receiver => receiver.report(max_gaps)).1 == expected
 }
+
+test "whatever the gaps, a report with no limit is the longest that fits" (seed: u64) {
+  set_time_limit(120s)
+  var rng = random.new(seed), sender = Sender.new(1, 1024), receiver = Receiver.new(1024)
+  (late, page) = (sender.encode("tarde"), rng.bytes(100))
+  _ = receiver.decode(sender.encode(page))
+  _ = sender.handle_feedback(receiver.report())
+
+  // A refusal changes what a report says of the bytes that it doesn't list.
+  receiver = Receiver.new(1024 << rng.below(10))
+  _ = receiver.decode(late)
+  if rng.chance(0.5) {
+    expect receiver.decode(sender.encode(page)) fails :needs_literal(_, _)
+  }
+
+  (max_lost, max_kept) = (1 << rng.below(9), 1 << rng.below(9))
+  for _ in 0..rng.below(900) {
+    _lost = sender.encode(rng.bytes(1 + rng.below(max_lost)))
+    _ = receiver.decode(sender.encode(rng.bytes(rng.below(max_kept + 1))))
+  }
+
+  limits = List.filled_by(1000, n => n)
+  too_many = limits.partition_point(limit => receiver.report(limit).size <= 1200)
+  expect receiver.report() == receiver.report(too_many - 1)
+}
