@@ -14,6 +14,7 @@ None.
 8. An answer is at most 65,536 bytes as it's sent, or is one frame, and takes memory only in proportion to its frames.
 9. Every offered packet leaves exactly once, in its flow's order, and no later than the first offer or collection at which it's due, even if no report ever comes. Every other rule holds for it too.
 10. The waiting packets never take more than the room's size, at their own size plus 16 each.
+11. A report with no limit from the caller is at most 1,200 bytes.
 
 ## Other rules
 - Packets are delivered as their frames arrive, and aren't put back in order.
@@ -40,7 +41,7 @@ None.
 - A packet that first went with references goes again about as short, while the bytes that it referred to are confirmed and in both histories. No other copy of them is looked for. Any other packet may go in full. Of two references in a row that add up to under 32 bytes, the first may go again as literal bytes.
 - Rule 5 outranks that. A packet whose frame was refused goes again in full. A request names only one such span, which grows with each refusal until none of it is missing, so the lost packets between two refused ones go in full too.
 - Refusals mustn't make a receiver forget a gap. So the gaps share its spare spans by their sizes, and an answer's frames beyond that number only refer to the receiver's earliest span, unless they end the gap. A receiver with 4,096 spans gets its answers in full.
-- A report lists the latest 32 gaps, unless the caller gives another `max_gaps`. Bytes that arrived before an older gap stay unconfirmed if no earlier report confirmed them.
+- Bytes that arrived before a gap that's too old for a report to list stay unconfirmed if no earlier report confirmed them.
 - After a receiver restarts, the sender may still refer to bytes in a gap that's too old for a report to list. That frame is refused, and later reports take back those bytes and any unlisted ones before them.
 - A restarted receiver doesn't count the packets before its first frame as gaps, unless that frame was sent before the sender had any report.
 - The receiver follows whichever session it saw last. A frame from another session empties its history and its gaps, even if it's a late one from an old sender. The sender ignores feedback for another session, and a report that ends before the last one did.

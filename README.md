@@ -37,7 +37,8 @@ demo/main.stet is a fuller program, with thirty pupils who fetch at once on a lo
 |-|-|
 | `sender.encode(packet)` | Returns the frame to send, which is at most 16 bytes (`header_size`) longer than the packet. |
 | `receiver.decode(frame)` | Returns the packet. It fails with `:damaged`, `:duplicate`, or `:needs_literal(span, cause)` if the frame refers to history that the receiver doesn't have. |
-| `receiver.report()` | Returns a message that says what has arrived and what hasn't. Send one about once for each round trip, since nothing is replaced until it has been reported. |
+| `receiver.report()` | Returns a message that says what has arrived and what hasn't. Send one about once for each round trip, since nothing is replaced until it has been reported. It lists as many of the latest gaps as fit in 1,200 bytes, header included, which is about 290 with full-size packets. |
+| `receiver.report(max_gaps)` | The same, but lists up to that many of the latest gaps, however long that makes it. With fewer than a round trip has, much of what arrives is never confirmed. |
 | `receiver.gaps()` | Lists the spans whose packets were lost or couldn't be decoded. A loss only shows once a later frame arrives, so have the sender encode an empty packet when the line goes quiet. |
 | `receiver.request(span)` | Returns a message that asks for a span's packets again. An answer is at most 65,536 bytes on the line, or one frame. The rest stay a gap, as does anything that's lost or refused, so go on asking for the gaps. For a span that `gaps` doesn't list, move its start on by the size of the packets in the answer, and request any that fail with `:needs_literal`. |
 | `sender.handle_feedback(message)` | Takes a report or a request, and returns any frames to send in answer. It fails with `:damaged`, `:never_sent`, or `:overwritten` if the packets have left the history. |
@@ -147,6 +148,7 @@ These hold for each call, whatever messages came before it:
 - The receiver delivers no packet that refers to bytes which never arrived or have been overwritten.
 - A repeated frame fails with `:duplicate` while the receiver holds all of its packet, unless the packet is empty or the two ends' histories differ.
 - The sender only counts a byte as confirmed once a report for its session lists it, and a report only lists bytes that the receiver holds.
+- A report with no `max_gaps` is at most 1,200 bytes.
 - An answer is at most 65,536 bytes, or one frame.
 - An answer has only the packets that begin in the requested span and are still in the history, in order, with one frame each. It always has the first of them, skips none, and only stops early if the next wouldn't fit in full.
 - If you request a packet just after it fails with `:needs_literal`, and the sender still has it, it comes in full.
@@ -169,6 +171,7 @@ These hold of the waiting room, whatever is called and whether or not reports co
 - That repeats are found, and that a report does confirm what arrived. A sender that replaced nothing would meet every claim. The savings are within 2% of the traffic's size of a plain matcher's, which looks up every anchor, on pages that come in order in packets that are mostly full, and on short pieces of random pages in any order, however often the page has been fetched.
 - That a lost packet goes again about as short, and that an answer has as many short frames as fit. A sender that answered in full would meet every claim. NOTES.md and REVIEWS.md give the cases where a packet goes longer.
 - That asking for the gaps also brings each packet once if they're all requested before any answer comes, or if answers are lost.
+- That a report with no `max_gaps` lists as many gaps as fit.
 - That a page of only two different bytes is found when it's cut differently, whichever they are.
 - That a popular page can still be found after many laps of the history, and that its last copy saves what an only copy would.
 - That once a refused frame has been reported, the sender stops referring to the bytes that were missing.

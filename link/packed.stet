@@ -14,7 +14,7 @@ import leb128
 import xxh
 import ./origins { Origin, copied, from_literal, given }
 import ./spans { Position, Span }
-import ./wire
+import ./wire { number_size }
 
 // Says that a packet's bytes from an offset on are the same as a span of the stream.
 pub data Repeat { offset: Size, source: Span }
@@ -127,12 +127,6 @@ pub fn size_of_reference(start: Position, source: Span) -> Int {
   require source.end <= start
 
   number_size(start - source.start) + number_size(source.size())
-}
-
-fn number_size(number: Size) -> Int {
-  claim 1 <= result <= 10
-
-  max(1, (64 - u64(number).leading_zeros()).ceil_div(7))
 }
 
 // Appends a literal of the packet's bytes between two offsets.

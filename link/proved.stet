@@ -174,7 +174,7 @@ pub fn Link.disturb(edit self, bytes: [u8]) {
   _ = @receiver.decode(bytes) catch _ { return }
 }
 
-pub fn Link.report(edit self, max_gaps: Size) { @feedback.push(@receiver.report(max_gaps)) }
+pub fn Link.report(edit self, max_gaps: Size?) { @feedback.push(@receiver.report(max_gaps)) }
 
 pub fn Link.request(edit self, wanted: Span) { @feedback.push(@receiver.request(wanted)) }
 

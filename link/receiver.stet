@@ -252,10 +252,13 @@ pub fn Receiver.gaps(self) -> List<Span> {
 }
 
 // Returns a message that tells the sender which bytes it may refer to, and which are missing. It
-// lists the latest gaps, up to max_gaps, and confirms nothing that's before an older one.
-pub fn Receiver.report(self, max_gaps: Size = 32) -> List<u8> {
+// lists the latest gaps, up to max_gaps, or else as many as fit in 1,200 bytes. It confirms nothing
+// that's before an older one.
+pub fn Receiver.report(self, max_gaps: Size? = none) -> List<u8> {
   claim never panics
   claim terminates
+
+  claim max_gaps is not none or result.size <= 1200
 
   // A report only lists what the receiver holds.
   claim before Report.seal(sealed, _) {

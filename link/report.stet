@@ -9,7 +9,10 @@
 import leb128
 import ./history { History, HistorySize }
 import ./spans { Position, Span, SpanSet }
-import ./wire { Header, Message }
+import ./wire { Header, Message, number_size }
+
+// A message of this size is one datagram on nearly any line.
+const max_size = 1200
 
 pub type Report {
   pub readonly history_size: HistorySize,
@@ -22,28 +25,70 @@ pub type Report {
   claim every i in 1..@latest.size { @latest[i - 1].end <= @latest[i].start }
 
 // Describes the latest spans of a history that are held, with at most so many gaps between them.
-// Before disowned_until, only what it lists stays confirmed.
+// With no limit, it has as many as fit in max_size. Before disowned_until, only what it lists stays
+// confirmed.
 pub fn Report.of(
   history: History,
   held: SpanSet,
-  max_gaps: Size,
+  max_gaps: Size?,
   disowned_until: Position,
 ) -> Report {
   proved require every span in held.spans { span.end <= history.end }
 
-  latest = held.spans.last_items(max_gaps + 1)
-  held_from = held.spans.first()?.start else history.end
+  claim max_gaps is not none or result.sealed_size() <= max_size
+
+  oldest = max(disowned_until, held.spans.first()?.start else history.end)
+  latest = if max_gaps is some(limit) {
+    held.spans.last_items(limit + 1)
+  } else {
+    held.spans[first_that_fits(history, held, oldest)..]
+  }
+
   listed_from = latest.first()?.start else history.end
   Report {
     history_size: history.size,
-    bounds: Span { start: disowned_until.clamp(held_from, listed_from), end: history.end },
+    bounds: Span { start: min(oldest, listed_from), end: history.end },
     latest,
   }
+}
+
+// Returns how many of the earliest spans a report has to leave out.
+fn first_that_fits(history: History, held: SpanSet, oldest: Position) -> Size {
+  proved require every span in held.spans { span.end <= history.end }
+
+  claim result <= held.spans.size
+  claim if held.spans.get(result) is some(first) {
+    wire.header_size
+        + leb128.encoding(history.size).size
+        + leb128.encoding(history.end - min(oldest, first.start)).size
+        + listing(held.spans[result..], history.end).size
+      <= max_size
+  }
+
+  // This leaves out the size of the bounds, which depends on the earliest span that's listed.
+  var size = wire.header_size + number_size(history.size), position = history.end
+  for left, span in reverse held.spans {
+    invariant position == if left < held.spans.size { held.spans[left].start } else { history.end }
+    invariant size
+      == wire.header_size
+        + number_size(history.size)
+        + listing(held.spans[left..], history.end).size
+    invariant size + number_size(history.end - min(oldest, position)) <= max_size
+
+    proof lists_one_more(held.spans[left..], history.end)
+    size += number_size(position - span.end) + number_size(span.size())
+    position = span.start
+    if size + number_size(history.end - min(oldest, position)) > max_size { return left + 1 }
+  }
+
+  0
 }
 
 pub spec fn Report.lists(self, position: Int) -> Bool {
   any span in @latest { span.has(position) }
 }
+
+pub spec fn Report.sealed_size(self) -> Int { wire.header_size + @body().size }
 
 // The body of a report's message.
 spec fn Report.body(self) -> [u8] {
@@ -58,7 +103,22 @@ spec fn listing(spans: [Span], position: Int) -> [u8] {
     + listing(spans[..spans.size - 1], newest.start)
 }
 
+proof fn lists_one_more(spans: [Span], position: Int) {
+  require spans.size > 0
+  decreases spans.size
+
+  claim listing(spans, position).size
+    == listing(spans[1..], position).size
+      + leb128.encoding(max(0, (spans.get(1)?.start else position) - spans[0].end)).size
+      + leb128.encoding(spans[0].size()).size
+
+  if spans.size > 1 {
+    lists_one_more(spans[..spans.size - 1], spans[spans.size - 1].start)
+  }
+}
+
 pub fn Report.seal(self, session: u32) -> List<u8> {
+  claim result.size == @sealed_size()
   claim wire.open(result) is some(message)
     and message.header.kind == :report
     and message.header.session == session

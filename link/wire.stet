@@ -93,6 +93,13 @@ pub fn open(message: [u8]) -> Message? {
   Message { header, body: message[header_size..] }
 }
 
+// Returns how many bytes a number takes in LEB128.
+pub fn number_size(number: Size) -> Int {
+  claim 1 <= result <= 10 and result == leb128.encoding(number).size
+
+  max(1, (64 - u64(number).leading_zeros()).ceil_div(7))
+}
+
 // Reads a LEB128 number from a body. Returns none if it's cut short or is over the limit.
 pub fn read_number(body: [u8], edit at: Int, limit: Size) -> Size? {
   claim if result is some(number) { number <= limit and 0 <= old at < at <= body.size }

@@ -10,10 +10,10 @@ test "a page that a restarted receiver refused gets through after a report, howe
   _ = receiver.decode(sender.encode(page))
   _ = sender.handle_feedback(receiver.report())
 
-  // The page's copy is now in a gap that's too old for a report to list.
+  // The page's copy is now in a gap, which may be too old for a report to list.
   receiver = Receiver.new(1 << 16)
   _ = receiver.decode(late)
-  for _ in 0..33 {
+  for _ in 0..each(33, 700) {
     _ = sender.encode("perdido")
     _ = receiver.decode(sender.encode("hola"))
   }

@@ -138,7 +138,7 @@ test "a packet that waited in the room goes again short" {
 
 test "so does one whose source is behind more gaps than a report lists" {
   var link = Link.new()
-  for _ in 0..200 {
+  for _ in 0..500 {
     link.lose([a])
     link.deliver("hola")
     link.report()
