@@ -1,3 +1,4 @@
+import random
 import ./receiver { Receiver }
 
 fn span(start: Position, end: Position) -> Span { Span { start, end } }
@@ -61,4 +62,33 @@ test "each end refuses its own messages" {
   frame = sender.encode("uno")
   expect sender.handle_feedback(frame) fails :damaged
   expect receiver.decode(receiver.report()) fails :damaged
+}
+
+// Moves the stream on to a position, as if by traffic with no repeats, but in much less time.
+fn Sender.skip_to(edit self, position: Position) {
+  @boundaries.add(span(@history.end, position))
+  @history.write(position, [])
+}
+
+test "whatever a session has carried before, a lost packet goes again about as short" (seed: u64) {
+  set_time_limit(120s)
+  var rng = random.new(seed), sender = Sender.new(1, 1 << 14), receiver = Receiver.new(1 << 14)
+
+  bits = each(16, 32)
+
+  // In the second pass, positions have the same low bits as in the first.
+  for laps in [1, 2] {
+    sender.skip_to((laps << bits) - 1000)
+    for _ in 0..12 {
+      // Runs match at any distance, so a stray hint would find something.
+      packet = concat([rng.bytes(20), List.filled(16 << rng.below(7), u8(0)), rng.bytes(20)])
+      lost = sender.encode(packet)
+      _ = receiver.decode(sender.encode([]))
+
+      wanted = span(sender.history.end - packet.size, sender.history.end)
+      again = sender.handle_feedback(receiver.request(wanted))[0]
+      expect receiver.decode(again) == packet and again.size <= lost.size + 16
+      _ = sender.handle_feedback(receiver.report())
+    }
+  }
 }
