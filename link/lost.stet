@@ -34,7 +34,7 @@ pub fn Lost.repeats(self) -> List<Repeat> {
   claim every i in 1..result.size { result[i - 1].end() <= result[i].offset }
 
   var repeats = List<Repeat>(), done: Size = 0
-  @sources.each(@span, @earliest, (place, distance) => {
+  @sources.each(@span, (place, distance) => {
     invariant every repeat in repeats { @allows(repeat) and repeat.end() <= done }
 
     repeat = @repeat_near(place, distance, done) else return
@@ -49,7 +49,7 @@ pub fn Lost.repeats(self) -> List<Repeat> {
 // answer mustn't take memory for a packet that it leaves out.
 pub fn Lost.packed_size(self) -> Size {
   var size: Size = packed.checksum_size, done: Size = 0
-  @sources.each(@span, @earliest, (place, distance) => {
+  @sources.each(@span, (place, distance) => {
     // A repeat has three numbers, of at most ten bytes each.
     invariant 0 <= size <= packed.checksum_size + 30 * done and done <= @span.size()
 

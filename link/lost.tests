@@ -27,7 +27,7 @@ fn Sent.new(sizes: [Int], edit rng: Rng) -> Sent {
   var history = History.new(1024), confirmed = SpanSet.new(), sources = Sources.new(1024)
   history.write(page_start, page + packet)
   confirmed.add(Span { start: page_start, end: page_start + page.size })
-  sources.add(page_start + page.size, repeats)
+  sources.add(Span { start: page_start + page.size, end: history.end }, repeats)
   Sent { history, confirmed, sources, packet, repeats }
 }
 
@@ -72,6 +72,7 @@ test "a wrong hint gives no repeat" (seed: u64) {
   var rng = random.new(seed), sent = Sent.new([200], edit rng)
   Repeat { offset, source } = sent.repeats[0]
   wrong = Repeat { offset, source: Span { start: source.start + 1, end: source.end + 1 } }
-  sent.sources.add(sent.history.end - sent.packet.size, [wrong])
+  span = sent.lost().span
+  sent.sources.add(span, [wrong])
   expect sent.lost().repeats().is_empty()
 }

@@ -211,10 +211,10 @@ fn Sender.encode_scanned(edit self, packet: [u8], found: Anchors, flow: Flow?) -
   @history.write(start, packet)
   @boundaries.add(Span { start, end })
   @flows.add(Span { start, end }, flow)
+  @sources.add(Span { start, end }, repeats)
 
   // A receiver won't expand a packet that's larger than its history.
   if not repeats.is_empty() and packet.size <= @reach {
-    @sources.add(start, repeats)
     header = Header { kind: :packed, session: @session, position: start }
     var frame = wire.begin(header, packed.expected_size(packet, repeats))
     packed.pack(start, packet, repeats, edit frame)

@@ -4,7 +4,8 @@
 // Each 16 bytes of the history have a cell, for the repeat whose middle is there. So however many
 // repeats follow, one is only forgotten if it and the very next add up to under 32 bytes.
 //
-// What it returns is only a hint. No cell is ever cleared, so the caller compares the bytes.
+// What it returns is only a hint, since packets can share a cell, so the caller compares the bytes.
+// But a stray hint may match a little and hide the true one, so each packet clears its cells.
 
 import ./history { HistorySize }
 import ./packed { Repeat }
@@ -15,8 +16,7 @@ const cell_size = 16
 // A repeat has at least 12 bytes, so it has one of these bytes of its cell.
 const probes = [4, 12]
 
-// A ring of cells. Each has the low bits of the source that lines up with its end, so one that was
-// never written, or is from an earlier lap, nearly always points to before the history.
+// A ring of cells. Each has how far back its repeat's source is, or 0 if it has no repeat.
 pub type Sources { cells: List<u32> } where cells.size > 0
 
 pub spec fn Sources.is_sized_for(self, history_size: Int) -> Bool {
@@ -27,23 +27,42 @@ pub fn Sources.new(history_size: HistorySize) -> Sources {
   Sources { cells: List.filled(history_size / cell_size, u32(0)) }
 }
 
-// Records the repeats of the packet at a position.
-pub fn Sources.add(edit self, start: Position, repeats: [Repeat]) {
+// Records the stream's next packet and its repeats, in place of whatever it overwrites.
+pub fn Sources.add(edit self, packet: Span, repeats: [Repeat]) {
+  @fill(packet.start.ceil_div(cell_size), packet.end.ceil_div(cell_size), 0)
   for repeat in repeats {
-    position = start + repeat.offset
-    cell = (position + repeat.source.size() / 2) / cell_size
-    at = cell & (@cells.size - 1)
-    @cells[at] = u32.wrap(repeat.source.start + (cell + 1) * cell_size - position)
+    position = packet.start + repeat.offset
+    middle = (position + repeat.source.size() / 2) / cell_size
+
+    // A source that's too far back for a cell has just left even the largest history.
+    distance = u32.of(position - repeat.source.start) else continue
+    @fill(middle, middle + 1, distance)
   }
 }
 
 // Calls visit, in order, with places in or beside a packet that may be in a repeat, and how far
-// back the source would be. It leaves out the sources that are well before a position.
-pub inline fn Sources.each(self, packet: Span, earliest: Position, visit: fn(Size, Size)) {
+// back the source would be.
+pub inline fn Sources.each(self, packet: Span, visit: fn(Size, Size)) {
   for cell in packet.start / cell_size..packet.end.ceil_div(cell_size) {
-    end = (cell + 1) * cell_size
-    distance = Int(u32.wrap(end) -% @cells[cell & (@cells.size - 1)])
-    if end - distance <= earliest { continue }
+    distance = @cells[@slot_of(cell)]
+    if distance == 0 { continue }
     for probe in probes { visit(cell * cell_size + probe, distance) }
   }
 }
+
+fn Sources.fill(edit self, from: Size, until: Size, distance: u32) {
+  if from >= until { return }
+
+  at = @slot_of(from)
+  count = min(until - from, @cells.size)
+  before_seam = min(count, @cells.size - at)
+  overwrite(edit @cells[at..at + before_seam], distance)
+  overwrite(edit @cells[..count - before_seam], distance)
+}
+
+// Traffic with no repeats writes nothing, so the system never has to find memory for its cells.
+fn overwrite(edit cells: [u32], distance: u32) {
+  if cells.any(cell => cell != distance) { cells.fill(distance) }
+}
+
+fn Sources.slot_of(self, cell: Int) -> Size { cell & (@cells.size - 1) }
