@@ -36,9 +36,11 @@ fn Stream.send(edit self, packet: [u8], flow: Flow) {
 
 fn Stream.confirm(edit self) { @confirmed.add(@history.window()) }
 
-fn Stream.forecast(self, packet: [u8], flow: Flow) -> Position? {
+fn Stream.forecast(self, packet: [u8], flow: Flow, reachable_from: Position = 0) -> Position? {
   var matcher = copy @matcher
-  worth_waiting(edit matcher, @known(packet, flow), @boundaries, anchors.scan(packet))
+  reachable = Span { start: reachable_from, end: @history.end }
+  known = Known { ..@known(packet, flow), reachable }
+  worth_waiting(edit matcher, known, @boundaries, anchors.scan(packet))
 }
 
 fn noise(seed: Int, size: Size) -> List<u8> {
@@ -79,4 +81,28 @@ test "a good deal is half of what the packet would take now" {
   expect stream.forecast(unreported + fresh[..210], 2) is none
   expect stream.forecast(unreported + fresh[..170], 2) == 1000
   expect stream.forecast(unreported + confirmed, 2) == 0
+}
+
+test "as the history is overwritten, one forecast lasts just as long as the wait" (seed: u64) {
+  set_time_limit(120s)
+  var rng = random.new(seed), stream = Stream {}
+  pieces = List.filled_by(8, _ => rng.bytes(256 * (1 + rng.below(6))))
+  reported = rng.below(pieces.size)
+  for n, piece in pieces {
+    if n == reported { stream.confirm() }
+    stream.send(piece, 1)
+  }
+
+  var parts = pieces.filter(_ => rng.chance(0.6))
+  parts.push(rng.bytes(rng.below(1000)))
+  rng.shuffle(edit parts)
+  packet = parts.flatten()
+  holds_until = stream.forecast(packet, 2) else return
+
+  // At these steps, what's left of a piece is long enough to have an anchor.
+  for from in 0..=stream.history.end by 256 {
+    still_waits = stream.forecast(packet, 2, from) is not none
+    expect still_waits == (from <= holds_until)
+    if not still_waits { break }
+  }
 }
