@@ -23,7 +23,7 @@ None.
 - An offered packet only waits behind an earlier one of its flow, or because a report could shrink it a good deal, by covering bytes that another flow has sent. Bytes that were given to `encode` count as another flow's.
 - A good deal is half of what the packet would take now, apart from its header, and at least 24 bytes.
 - Waiting packets leave oldest first: when neither reason holds, when they're due, or when the room would overflow. Each takes its place in the stream as it leaves.
-- An offer collects first, so only the packets that still have a reason to wait can overflow the room. Those that it pushes out come after those that it collects, and then come any that this frees. A packet whose awaited bytes are overwritten is freed by the offer or collection that overwrites them, or by the next one after an `encode`.
+- An offer collects first, so only the packets that still have a reason to wait can overflow the room. Those that it pushes out come after those that it collects, and then come any that this frees. A packet whose awaited bytes are overwritten is freed by the offer or collection that overwrites them, or by the next one after an `encode`. What's left of a repeat counts towards a good deal, even if it has no anchor.
 - A room's size and longest wait are fixed when its sender is made. A wait that would end after the largest Int ends then.
 - A sender remembers the flows of at least the latest 1,024 unreported bursts, or one for each 32 bytes of its room if that's more. A burst is one flow's packets in a row. No packet starts to wait for an older one's bytes.
 - Messages have no signatures, so a line that strangers can write to needs a tunnel. One forged frame with a far position ends the savings and the gaps until either end restarts.

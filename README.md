@@ -166,7 +166,7 @@ These hold of the waiting room, whatever is called and whether or not reports co
 ## What's only tested
 - That a packet only waits for the two reasons, leaves as soon as neither holds, and isn't pushed out needlessly, that different flows' packets leave oldest first, and what `waiting_count` and `next_due` say. A room in which nothing waited would meet every claim. It's compared with a plain model on a line that's late, and tested by examples on one that loses frames.
 - That `offer`, `collect` and `empty_room` don't panic, even after forged feedback. Their indexes and sums are proved safe, apart from counts that no run could reach. That link/agenda.stet agrees with the room is checked as they run.
-- That a room's memory is in proportion to its size, that a full one stays fast, and that a sender with no room gives the same frames by `offer` as by `encode`.
+- That a room's memory is in proportion to its size, that a full one stays fast, even while the bytes that its packets repeat are being overwritten, and that a sender with no room gives the same frames by `offer` as by `encode`.
 - That the bytes on the wire are the documented format. The proofs only show that the two ends agree.
 - That repeats are found, and that a report does confirm what arrived. A sender that replaced nothing would meet every claim. The savings are within 2% of the traffic's size of a plain matcher's, which looks up every anchor, on pages that come in order in packets that are mostly full, and on short pieces of random pages in any order, however often the page has been fetched.
 - That a lost packet goes again about as short, and that an answer has as many short frames as fit. A sender that answered in full would meet every claim. NOTES.md and REVIEWS.md give the cases where a packet goes longer.

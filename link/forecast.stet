@@ -3,7 +3,7 @@
 
 import ./anchors { Anchors }
 import ./boundaries { Boundaries }
-import ./known { Known }
+import ./known { Known, min_repeat_size }
 import ./matcher { Matcher }
 import ./packed { Repeat }
 import ./spans { Position }
@@ -16,7 +16,7 @@ const min_saving = 24
 // About what a reference takes, with the size of the literal before it.
 const reference_size = 6
 
-// Returns none if the packet should go now. Otherwise it's the earliest position that the saving
+// Returns none if the packet should go now. Otherwise it's the earliest position that a good deal
 // depends on, and the answer holds until that's out of reach or a report comes.
 pub fn worth_waiting(
   edit matcher: Matcher,
@@ -32,23 +32,45 @@ pub fn worth_waiting(
 
   trial = Known { ..known, purpose: :trial }
   certain = matcher.find_repeats(trial, boundaries, found)
-  size_now = estimated_size(trial, certain)
-  saving = size_now - estimated_size(hopeful, hoped)
-  if saving < max(min_saving, size_now / 2) { return none }
-  hoped.min_by(repeat => repeat.source.start)?.source.start
-}
+  var needed = known.reachable.start, size_now = estimated_size(trial, certain, needed)
+  if not is_good_deal(size_now, estimated_size(hopeful, hoped, needed)) { return none }
 
-fn estimated_size(known: Known, repeats: [Repeat]) -> Int {
-  proved require known.allows_all(repeats, known.packet.size)
+  // Neither size falls as the history is overwritten. So if the later one would still save a good
+  // deal of the earlier, the packet waits at every point between them.
+  var step = known.reachable.size()
+  while step > 0 {
+    decreases known.reachable.end - needed + step
 
-  claim 0 <= result <= known.packet.size + reference_size * repeats.size
-
-  var replaced = 0
-  for at, repeat in repeats {
-    invariant 0 <= replaced <= if at > 0 { repeats[at - 1].end() } else { 0 }
-
-    replaced += repeat.source.size()
+    later = needed + step
+    if later <= known.reachable.end
+        and is_good_deal(size_now, estimated_size(hopeful, hoped, later)) {
+      needed = later
+      size_now = estimated_size(trial, certain, needed)
+    } else {
+      step /= 2
+    }
   }
 
-  known.packet.size - replaced + reference_size * repeats.size
+  needed
+}
+
+fn is_good_deal(size_now: Size, size_later: Size) -> Bool {
+  size_now - size_later >= max(min_saving, size_now / 2)
+}
+
+// Returns about what the packet would take, if nothing before a position were in reach.
+fn estimated_size(known: Known, repeats: [Repeat], reachable_from: Position) -> Size {
+  proved require known.allows_all(repeats, known.packet.size)
+
+  claim result <= known.packet.size
+
+  var saved = 0
+  for at, repeat in repeats {
+    invariant 0 <= saved <= if at > 0 { repeats[at - 1].end() } else { 0 }
+
+    left = repeat.source.end - max(repeat.source.start, reachable_from)
+    if left >= min_repeat_size { saved += left - reference_size }
+  }
+
+  known.packet.size - saved
 }

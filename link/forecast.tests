@@ -50,15 +50,18 @@ fn noise(seed: Int, size: Size) -> List<u8> {
 
 test "only another flow's copy is worth waiting for, whether or not it was the first" {
   var stream = Stream {}
-  packet = noise(1, each(32, 100, 1000))
+
+  // It's still worth it once so many of the copy's bytes have been overwritten.
+  (size, spare) = each((32, 2), (100, 44), (1000, 494))
+  packet = noise(1, size)
   stream.send(packet, 1)
   stream.send(noise(2, 50), 2)
   expect stream.forecast(packet, 1) is none
-  expect stream.forecast(packet, 2) == 0
+  expect stream.forecast(packet, 2) == spare
 
   stream.send(packet, 2)
   stream.send(packet, 1)
-  expect stream.forecast(packet, 1) == packet.size + 50
+  expect stream.forecast(packet, 1) == packet.size + 50 + spare
 }
 
 test "a packet whose bytes are confirmed doesn't wait for later copies" {
@@ -79,11 +82,11 @@ test "a good deal is half of what the packet would take now" {
   stream.confirm()
   stream.send(unreported, 1)
   expect stream.forecast(unreported + fresh[..210], 2) is none
-  expect stream.forecast(unreported + fresh[..170], 2) == 1000
-  expect stream.forecast(unreported + confirmed, 2) == 0
+  expect stream.forecast(unreported + fresh[..170], 2) == 1009
+  expect stream.forecast(unreported + confirmed, 2) == 182
 }
 
-test "as the history is overwritten, one forecast lasts just as long as the wait" (seed: u64) {
+test "as the history is overwritten, a wait ends on time, after few forecasts" (seed: u64) {
   set_time_limit(120s)
   var rng = random.new(seed), stream = Stream {}
   pieces = List.filled_by(8, _ => rng.bytes(256 * (1 + rng.below(6))))
@@ -97,12 +100,20 @@ test "as the history is overwritten, one forecast lasts just as long as the wait
   parts.push(rng.bytes(rng.below(1000)))
   rng.shuffle(edit parts)
   packet = parts.flatten()
-  holds_until = stream.forecast(packet, 2) else return
+  var holds_until = stream.forecast(packet, 2), renewals = 0
 
   // At these steps, what's left of a piece is long enough to have an anchor.
   for from in 0..=stream.history.end by 256 {
-    still_waits = stream.forecast(packet, 2, from) is not none
-    expect still_waits == (from <= holds_until)
-    if not still_waits { break }
+    until = holds_until else break
+    afresh = stream.forecast(packet, 2, from)
+    if from <= until {
+      expect afresh is not none
+    } else {
+      holds_until = afresh
+      renewals += Int(afresh is not none)
+    }
   }
+
+  // A forecast may stop a few bytes short of the wait's end.
+  expect holds_until is none and renewals <= 1
 }
