@@ -173,6 +173,7 @@ These hold of the waiting room, whatever is called and whether or not reports co
 - That asking for the gaps also brings each packet once if they're all requested before any answer comes, or if answers are lost.
 - That a report with no `max_gaps` lists as many gaps as fit.
 - That a page of only two different bytes is found when it's cut differently, whichever they are.
+- That a page of random bytes costs at most a tenth more for being popular, while its first copy is in both histories.
 - That a popular page can still be found after many laps of the history, and that its last copy saves what an only copy would.
 - That once a refused frame has been reported, the sender stops referring to the bytes that were missing.
 - That the scanner agrees with a plain version.
@@ -186,7 +187,7 @@ These hold of the waiting room, whatever is called and whether or not reports co
 Each message is checked against its CRC-32C, and each rebuilt packet against 32 bits of the original's XXH64. If a new sender reuses a session, that second check is all that keeps a wrong packet from being delivered, or a new one from passing for a repeat. It misses about one in 2^32, whatever checksums the packets carry, which is tested with eight kinds. It isn't cryptographic, so two packets can be made to collide on purpose.
 
 ## Speed
-Anchors find where a repeat begins. The sender then follows the earlier copy from packet to packet (link/trails.stet), so most of a repeated page needn't be looked up. Every copy's anchors are still indexed, so that the page can be found for as long as any copy is in the history.
+Anchors find where a repeat begins. The sender then follows the earlier copy from packet to packet (link/trails.stet), so most of a repeated page needn't be looked up. Every copy's anchors are still indexed, so that the page can be found for as long as any copy is in the history. A copy that's found leads back to the one that it was made from (link/sources.stet), which is more often whole and confirmed.
 
 bench/school.stet times thirty pupils who fetch the same 10 MB of pages, six at a time, among small packets and bytes that never repeat, on a line that loses one frame in a hundred. Build it with `stet build bench/school.stet -o tmp/school`, and run `tmp/school staggered 20 PAGE...` with 200 MB of pages. These are for twenty such rounds of real HTML, which are 6.8 GB, through both ends with 16 MiB of history each. The two ends take 39 MiB together.
 

@@ -5,6 +5,7 @@ import ./anchors { Anchors, Rank }
 import ./index { Candidates, Index }
 import ./known { Known }
 import ./packed { Repeat }
+import ./spans { Position }
 
 // The number of places whose anchors are looked up together.
 pub const batch_size = 2048
@@ -115,5 +116,14 @@ pub fn Lead.longest_repeat(self, known: Known, from: Size, until: Size) -> Repea
 
   newer = known.repeat_at(@place, @candidates.newer, from, until)
   older = known.repeat_at(@place, @candidates.older, from, until)
-  if (older?.source.size() else 0) > (newer?.source.size() else 0) { older } else { newer }
+  is_older = size_of(older) > size_of(newer) or @candidates.newer <= known.reachable.start
+  (best, position) = if is_older { (older, @candidates.older) } else { (newer, @candidates.newer) }
+
+  // The index has a page's latest copies, which may be unconfirmed or in small pieces. So this also
+  // tries what the copy was made from. That wins a tie, which keeps it one step from every copy.
+  source = known.sources.source_of(try Position.of(position)) else return best
+  original = known.repeat_at(@place, source, from, until)
+  if size_of(original) >= size_of(best) { original } else { best }
 }
+
+fn size_of(repeat: Repeat?) -> Size { repeat?.source.size() else 0 }

@@ -1,6 +1,7 @@
 import random
 import ./flows { Flow, Flows }
 import ./history { History }
+import ./sources { Sources }
 import ./spans { Span, SpanSet }
 
 type Stream {
@@ -9,6 +10,7 @@ type Stream {
   matcher: Matcher = Matcher.new(1 << 14),
   flows: Flows = Flows.new(8),
   confirmed: SpanSet = SpanSet.new(),
+  sources: Sources = Sources.new(1 << 14),
 }
 
 fn Stream.known(self, packet: [u8], flow: Flow) -> Known {
@@ -17,6 +19,7 @@ fn Stream.known(self, packet: [u8], flow: Flow) -> Known {
     flow,
     history: @history,
     confirmed: @confirmed,
+    sources: @sources,
     reachable: @history.window(),
     reported_end: @confirmed.spans.last()?.end else 0,
     flows: @flows,
@@ -25,13 +28,14 @@ fn Stream.known(self, packet: [u8], flow: Flow) -> Known {
 
 fn Stream.send(edit self, packet: [u8], flow: Flow) {
   var matcher = copy @matcher
-  _ = matcher.find_repeats(@known(packet, flow), @boundaries, anchors.scan(packet))
+  repeats = matcher.find_repeats(@known(packet, flow), @boundaries, anchors.scan(packet))
   @matcher = matcher
 
   span = Span { start: @history.end, end: @history.end + packet.size }
   @history.write(span.start, packet)
   @boundaries.add(span)
   @flows.add(span, flow)
+  @sources.add(span, repeats)
 }
 
 fn Stream.confirm(edit self) { @confirmed.add(@history.window()) }

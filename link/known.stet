@@ -5,6 +5,7 @@ import ./flows { Flow, Flows }
 import ./history { History }
 import ./index { Fate }
 import ./packed { Repeat }
+import ./sources { Sources }
 import ./spans { Position, Span, SpanSet }
 
 // A shorter run would save little or nothing, after the bytes that its reference takes.
@@ -24,6 +25,7 @@ pub data Known {
   purpose: Purpose = :encoding,
   history: read History,
   confirmed: read SpanSet,
+  sources: read Sources,
   // The positions that both ends' histories still have room for.
   reachable: Span,
   // Where the latest report ended.

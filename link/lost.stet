@@ -5,7 +5,7 @@
 import ./history { History }
 import ./known { min_repeat_size }
 import ./packed { Repeat }
-import ./sources { Sources }
+import ./sources { Sources, cell_size }
 import ./spans { Position, Span, SpanSet }
 
 // What the sender knows as it sends a packet again.
@@ -68,8 +68,10 @@ pub fn Lost.packed_size(self) -> Size {
 fn Lost.repeat_near(self, place: Size, distance: Size, done: Size) -> Repeat? {
   claim if result is some(repeat) { @allows(repeat) and done <= repeat.offset }
 
-  // The repeat before may go further than it first did, and pass the place.
+  // The repeat before may go further than it first did, and pass the place. But each repeat has a
+  // place near its end.
   from = @span.start + done
+  if place + 2 * cell_size <= from { return none }
   here = max(place, from)
   there = here - distance
   if here >= @span.end or not (@earliest <= there < @until) { return none }

@@ -2,6 +2,7 @@ import random
 import ./flows { Flows }
 import ./history { History }
 import ./index
+import ./sources { Sources }
 import ./spans { Span, SpanSet }
 
 fn history_of(bytes: [u8]) -> History {
@@ -13,11 +14,12 @@ fn history_of(bytes: [u8]) -> History {
 fn repeats_in(edit matcher: Matcher, packet: [u8], history: History, span: Span) -> List<Repeat> {
   var confirmed = SpanSet.new()
   confirmed.add(span)
-  flows = Flows.new(0)
+  (flows, sources) = (Flows.new(0), Sources.new(1024))
   known = Known {
     packet,
     history,
     confirmed,
+    sources,
     reachable: history.window(),
     reported_end: span.end,
     flows,

@@ -149,6 +149,7 @@ fn Sender.worth_waiting(edit self, packet: [u8], found: Anchors, flow: Flow) -> 
     flow,
     history: @history,
     confirmed: @confirmed,
+    sources: @sources,
     reachable: @reachable(),
     reported_end: @reported_end,
     flows: @flows,

@@ -200,6 +200,7 @@ fn Sender.encode_scanned(edit self, packet: [u8], found: Anchors, flow: Flow?) -
     flow,
     history: @history,
     confirmed: @confirmed,
+    sources: @sources,
     reachable: @reachable(),
     reported_end: @reported_end,
     flows: @flows,

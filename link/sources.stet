@@ -1,8 +1,9 @@
-// Remembers where the history's repeats came from, so that a lost packet can go again with its
-// references, and without another scan.
+// Remembers where the history's repeats came from. So a lost packet can go again with its
+// references, without another scan, and a page's later copies lead back to its first.
 //
-// Each 16 bytes of the history have a cell, for the repeat whose middle is there. So however many
-// repeats follow, one is only forgotten if it and the very next add up to under 32 bytes.
+// Each 16 bytes of the history have a cell, for the repeat that covers them or whose middle is
+// there. So however many repeats follow, one is only forgotten if it and the very next add up to
+// under 32 bytes.
 //
 // What it returns is only a hint, since packets can share a cell, so the caller compares the bytes.
 // But a stray hint may match a little and hide the true one, so each packet clears its cells.
@@ -11,7 +12,7 @@ import ./history { HistorySize }
 import ./packed { Repeat }
 import ./spans { Position, Span }
 
-const cell_size = 16
+pub const cell_size = 16
 
 // A repeat has at least 12 bytes, so it has one of these bytes of its cell.
 const probes = [4, 12]
@@ -32,12 +33,19 @@ pub fn Sources.add(edit self, packet: Span, repeats: [Repeat]) {
   @fill(packet.start.ceil_div(cell_size), packet.end.ceil_div(cell_size), 0)
   for repeat in repeats {
     position = packet.start + repeat.offset
-    middle = (position + repeat.source.size() / 2) / cell_size
+    end = position + repeat.source.size()
+    middle = (position + end) / 2 / cell_size
 
     // A source that's too far back for a cell has just left even the largest history.
     distance = u32.of(position - repeat.source.start) else continue
-    @fill(middle, middle + 1, distance)
+    @fill(min(position.ceil_div(cell_size), middle), max(end / cell_size, middle + 1), distance)
   }
+}
+
+// If the bytes just before a position were in a repeat, returns the same place in its source.
+pub fn Sources.source_of(self, position: Position) -> Int? {
+  distance = @cells[@slot_of(position / cell_size - 1)]
+  if distance == 0 { none } else { position - distance }
 }
 
 // Calls visit, in order, with places in or beside a packet that may be in a repeat, and how far

@@ -1,6 +1,7 @@
 import random
 import ./flows { Flows }
 import ./history { History }
+import ./sources { Sources }
 import ./spans { Span, SpanSet }
 
 // Packets that have all been confirmed, and no index to find them by.
@@ -27,11 +28,12 @@ fn Sent.follow(edit self, packet: [u8]) -> List<(Int, Int, Int)> {
   var confirmed = SpanSet.new(), repeats = List<Repeat>()
   reachable = @history.window()
   confirmed.add(reachable)
-  flows = Flows.new(0)
+  (flows, sources) = (Flows.new(0), Sources.new(1 << 14))
   known = Known {
     packet,
     history: @history,
     confirmed,
+    sources,
     reachable,
     reported_end: reachable.end,
     flows,
