@@ -83,6 +83,21 @@ pub fn Known.repeat_at(self, offset: Size, position: Int, from: Size, until: Siz
   }
 }
 
+// Returns a repeat from an earlier offset on, if it can be stretched back that far.
+pub fn Known.stretched_to(self, offset: Size, repeat: Repeat) -> Repeat? {
+  proved require @allows(repeat) and offset <= repeat.offset
+
+  claim if result is some(longer) {
+    @allows(longer) and longer.offset == offset and longer.end() == repeat.end()
+  }
+
+  usable = try @usable_around(repeat.source.start)
+  before = @packet[offset..repeat.offset]
+  same = @history.common_suffix_size(Span { ..usable, end: repeat.source.start }, before)
+  if same < before.size { return none }
+  Repeat { offset, source: Span { ..repeat.source, start: repeat.source.start - same } }
+}
+
 // Returns the longest span that a reference could use, and that has a position.
 fn Known.usable_around(self, position: Int) -> Span? {
   claim if result is some(usable) {

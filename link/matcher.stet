@@ -63,7 +63,37 @@ pub fn Matcher.find_repeats(
   }
 
   if size - done >= min_repeat_size { @search(known, boundaries, found, done, edit repeats) }
+  merge(known, edit repeats)
   repeats
+}
+
+// A packet may begin with phrases that were matched in other copies. So this lets each repeat take
+// the place of the one before, if its own source has those bytes too.
+fn merge(known: Known, edit repeats: List<Repeat>) {
+  proved require known.allows_all(repeats, known.packet.size)
+
+  claim known.allows_all(repeats, known.packet.size)
+
+  if repeats.size < 2 { return }
+
+  // The repeats from this one on are the result so far.
+  var kept = repeats.size - 1
+  for at in reverse 0..repeats.size - 1 {
+    invariant at <= kept < repeats.size and repeats.size == old repeats.size
+    invariant every i in 0..at { repeats[i] == (old repeats)[i] }
+    invariant repeats[kept].offset == (old repeats)[at].offset
+    invariant every repeat in repeats { known.allows(repeat) }
+    invariant every i in kept + 1..repeats.size { repeats[i - 1].end() <= repeats[i].offset }
+
+    if known.stretched_to(repeats[at].offset, repeats[kept]) is some(both) {
+      repeats[kept] = both
+    } else {
+      kept -= 1
+      repeats[kept] = repeats[at]
+    }
+  }
+
+  repeats.remove_range(0, kept)
 }
 
 // Appends the repeats that anchors find from an offset on.

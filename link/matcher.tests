@@ -65,3 +65,23 @@ test "a repeat stops where the confirmed bytes do" {
   expect repeats_in(edit matcher, packet, history_of(packet), confirmed)
     == [Repeat { offset: 200, source: confirmed }]
 }
+
+test "a repeat takes the place of those before it, as far as its own source has their bytes" {
+  var rng = random.new(3), confirmed = SpanSet.new()
+  page = rng.bytes(300)
+  history = history_of(concat([page, page[100..200], page[..100]]))
+  (flows, sources, reachable) = (Flows.new(0), Sources.new(1024), history.window())
+  var repeats: List<Repeat> = [
+    Repeat { offset: 0, source: Span { start: 400, end: 500 } },
+    Repeat { offset: 100, source: Span { start: 300, end: 390 } },
+    Repeat { offset: 200, source: Span { start: 200, end: 300 } },
+  ]
+
+  (confirmed_from, kept) = each((0, 0), (1, 1), (101, 2))
+  confirmed.add(Span { start: confirmed_from, end: 500 })
+  known = Known { packet: page, history, confirmed, sources, reachable, reported_end: 500, flows }
+  expected =
+    repeats[..kept] + [Repeat { offset: 100 * kept, source: Span { start: 100 * kept, end: 300 } }]
+  merge(known, edit repeats)
+  expect repeats == expected
+}
