@@ -2,13 +2,17 @@
 // is done for a batch of anchors, and starts loading what the next step will read.
 
 import ./anchors { Anchors, Rank }
+import ./boundaries { Boundaries }
 import ./index { Candidates, Index }
-import ./known { Known }
+import ./known { Known, min_repeat_size }
 import ./packed { Repeat }
-import ./spans { Position }
+import ./spans { Position, Span }
 
 // The number of places whose anchors are looked up together.
 pub const batch_size = 2048
+
+// A packet may end in a few bytes of its own, such as a checksum.
+const max_trailer_size = 48
 
 // An anchor whose window may be in the history.
 pub data Lead { place: Size, candidates: Candidates }
@@ -107,7 +111,13 @@ inline fn Finder.load_batch(
 }
 
 // Returns the longest repeat around the anchor, within part of the packet.
-pub fn Lead.longest_repeat(self, known: Known, from: Size, until: Size) -> Repeat? {
+pub fn Lead.longest_repeat(
+  self,
+  known: Known,
+  boundaries: Boundaries,
+  from: Size,
+  until: Size,
+) -> Repeat? {
   require from <= @place <= until <= known.packet.size
 
   claim if result is some(repeat) {
@@ -118,12 +128,24 @@ pub fn Lead.longest_repeat(self, known: Known, from: Size, until: Size) -> Repea
   older = known.repeat_at(@place, @candidates.older, from, until)
   is_older = size_of(older) > size_of(newer) or @candidates.newer <= known.reachable.start
   (best, position) = if is_older { (older, @candidates.older) } else { (newer, @candidates.newer) }
+  if best is some(repeat) and is_phrase(repeat, known, boundaries) { return best }
 
   // The index has a page's latest copies, which may be unconfirmed or in small pieces. So this also
   // tries what the copy was made from. That wins a tie, which keeps it one step from every copy.
   source = known.sources.source_of(try Position.of(position)) else return best
   original = known.repeat_at(@place, source, from, until)
   if size_of(original) >= size_of(best) { original } else { best }
+}
+
+// Whether a repeat stops well before its packet does, and before its source's does too. Then it's
+// the bytes that differ. Looking at the sources of all those would slow new pages down by a
+// quarter.
+fn is_phrase(repeat: Repeat, known: Known, boundaries: Boundaries) -> Bool {
+  if known.packet.size - repeat.end() < max_trailer_size { return false }
+
+  end = Position.of(repeat.source.end + max_trailer_size) else return false
+  around = Span { start: max(0, repeat.source.end - min_repeat_size), end }
+  boundaries.first_in(around) == end
 }
 
 fn size_of(repeat: Repeat?) -> Size { repeat?.source.size() else 0 }

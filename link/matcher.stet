@@ -63,7 +63,6 @@ pub fn Matcher.find_repeats(
   }
 
   if size - done >= min_repeat_size { @search(known, boundaries, found, done, edit repeats) }
-  merge(known, edit repeats)
   repeats
 }
 
@@ -116,8 +115,8 @@ fn Matcher.search(
     @major.look_up(known, found, :major, after, size)
     for lead in @major.leads {
       if lead.place <= done { continue }
-      repeat = lead.longest_repeat(known, done, size) else continue
-      add_short_repeats(edit @minor, known, found, done, repeat.offset, edit repeats)
+      repeat = lead.longest_repeat(known, boundaries, done, size) else continue
+      add_short_repeats(edit @minor, known, boundaries, found, done, repeat.offset, edit repeats)
 
       if repeat.source.size() >= long_repeat_size or repeat.end() == size {
         number = boundaries.number_at(repeat.source.start)
@@ -131,13 +130,15 @@ fn Matcher.search(
     }
   }
 
-  add_short_repeats(edit @minor, known, found, done, size, edit repeats)
+  add_short_repeats(edit @minor, known, boundaries, found, done, size, edit repeats)
+  merge(known, edit repeats)
 }
 
 // Appends the repeats that the minor anchors find in part of the packet.
 fn add_short_repeats(
   edit minor: Finder,
   known: Known,
+  boundaries: Boundaries,
   found: Anchors,
   from: Size,
   until: Size,
@@ -156,7 +157,7 @@ fn add_short_repeats(
 
     minor.look_up(known, found, :minor, after, until)
     for lead in minor.leads {
-      if lead.place > done and lead.longest_repeat(known, done, until) is some(repeat) {
+      if lead.place > done and lead.longest_repeat(known, boundaries, done, until) is some(repeat) {
         repeats.push(repeat)
         done = repeat.end()
       }
