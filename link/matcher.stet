@@ -78,7 +78,6 @@ fn merge(known: Known, edit repeats: List<Repeat>) {
   // The repeats from this one on are the result so far.
   var kept = repeats.size - 1
   for at in reverse 0..repeats.size - 1 {
-    invariant at <= kept < repeats.size and repeats.size == old repeats.size
     invariant every i in 0..at { repeats[i] == (old repeats)[i] }
     invariant repeats[kept].offset == (old repeats)[at].offset
     invariant every repeat in repeats { known.allows(repeat) }

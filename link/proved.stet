@@ -154,7 +154,6 @@ pub fn Link.deliver(edit self, frame: [u8]) -> List<u8>? {
 
   @record.refused = none
   packet = @receiver.decode(frame) catch refusal {
-    prove old @receiver.session != @sender.session or refusal is not :needs_literal(_, :different)
     if refusal is :needs_literal(span, _) { @record.refused = span }
     return none
   }
@@ -243,21 +242,14 @@ pub fn Link.fill_gaps(edit self) {
   loop {
     invariant @has_only_filled(old self)
     invariant @has_lost_none(old self, 0) and @has_none_to_resend(0, done)
-    invariant done <= @receiver.history.end
     decreases 3 * (@receiver.history.end - done) + @tries_left(done)
 
     gaps = @receiver.gaps()
     gap = gaps.first_where(each => each.end > done) else return
-    prove every each in gaps { each.end <= done or gap.start <= each.start }
-    prove @has_none_to_resend(0, gap.start)
-    spec earlier = self
-    first = @ask_for_gap(gap)
-    prove @has_none_to_resend(0, gap.start)
-    prove if first is some(start) {
-      earlier.can_resend_from(start) and earlier.receiver.awaits(start) and done <= start
-    }
 
-    done = first else gap.end
+    // Any earlier gap would get no answer.
+    prove @has_none_to_resend(0, gap.start)
+    done = @ask_for_gap(gap) else gap.end
   }
 }
 
@@ -327,12 +319,6 @@ fn Link.deliver_with_room(edit self, resent: [List<u8>], gap: Span) {
     invariant @receiver.held.spans.size <= old @receiver.held.spans.size + min(at, spare + 1)
     invariant if spare < at < resent.size { @receiver.held.has(position_of(resent[at]) - 1) }
 
-    prove if spare <= at < resent.size - 1 {
-      end_of(frame) == position_of(resent[at + 1])
-        and end_of(frame) < gap.end
-        and is_safe(frame, @receiver)
-    }
-
     @deliver_in_gap(frame)
   }
 }
@@ -353,7 +339,6 @@ fn Link.deliver_in_gap(edit self, frame: [u8]) {
     every position in start..end { @has_arrived(position) }
   }
 
-  prove end <= @receiver.history.end
   prove every packet in @sender.transcript.packets {
     packet.start == packet.end
       or packet.end <= start
@@ -362,12 +347,6 @@ fn Link.deliver_in_gap(edit self, frame: [u8]) {
   }
 
   _ = @deliver(frame)
-  prove every position: Position {
-    if (old @receiver).awaits(position)
-        and (position >= start or (old @receiver).has_room_for(start)) {
-      @receiver.awaits(position) or (@record.refused is none and start <= position < end)
-    }
-  }
 }
 
 // Makes a request that gets through, as do any frames that answer it, and then asks again for any

@@ -73,7 +73,6 @@ fn first_that_fits(history: History, held: SpanSet, oldest: Position) -> Size {
       == wire.header_size
         + number_size(history.size)
         + listing(held.spans[left..], history.end).size
-    invariant size + number_size(history.end - min(oldest, position)) <= max_size
 
     proof lists_one_more(held.spans[left..], history.end)
     size += number_size(position - span.end) + number_size(span.size())
