@@ -29,7 +29,7 @@ None.
 - Messages have no signatures, so a line that strangers can write to needs a tunnel. One forged frame with a far position ends the savings and the gaps until either end restarts.
 - A packet of under 32 bytes, or one that's larger than either history, is always sent in full. A repeat inside one packet isn't replaced, since its first copy isn't confirmed.
 - A sender may choose any references, so long as it saves about as much. Savings outrank speed.
-- Not every repeat is found: a short one may have no anchor, and the index forgets some as it fills. But while a page's first copy is confirmed and in both histories, it costs at most about a tenth more for being popular. Its last copy is still found once the others have gone.
+- Not every repeat is found: a short one may have no anchor, and the index forgets some as it fills. But while a page's first copy is confirmed and in both histories, it costs at most about a tenth more for being popular, or a fifth if it's mostly the same few phrases. Its last copy is still found once the others have gone.
 - A page's later copies refer to its first, even if that's nearly the oldest thing in the history.
 - Copies that are sent while an earlier one is unreported aren't indexed, except that a sender with a waiting room also indexes the latest from a different flow. If the indexed ones are lost and aren't requested, the bytes go in full for one more round trip.
 - Data with only a handful of different runs of 64 bytes, such as two 8-byte words in any order, is mostly replaced in short runs, since an anchor can't tell its copies apart.

@@ -51,15 +51,14 @@ The receiver follows whichever session it saw last, so one late frame from an ol
 Messages have checksums, and no signatures. If strangers can write to the line, put the link inside a tunnel. The format is described at the top of wire.stet, packed.stet, report.stet and request.stet, in link/. Update both ends together: an end that still checks rebuilt packets by CRC-32C disagrees with this one about every frame that has references, and an older sender calls this receiver's requests damaged.
 
 ## What answers take
-A lost packet goes again about as short as it first went, while the bytes that it referred to are confirmed and in both histories. So one answer can bring about 2,400 repeated packets. This is what answers take of the packets' size, headers included, when a class opens one page at once on a line that loses one frame in twenty (bench/class.stet, below). The HTML is 85 pages of Rust's documentation.
+A lost packet goes again about as short as it first went, while the bytes that it referred to are confirmed and in both histories. So one answer can bring about 2,400 repeated packets. This is what answers take of the packets' size, headers included, when a class opens one page at once on a line that loses one frame in twenty (bench/class.stet, below). The HTML is 224 pages of Rust's documentation.
 
 | Answers | Random bytes | HTML's mean | HTML's worst |
 |-|-|-|-|
-| With a waiting room | 0.3% | 0.2% | 0.3% |
-| With none, so that most packets first go in full | 4.6% | 2.3% | 3.1% |
-| If every answer were in full | 5.3% | 5.3% | 5.4% |
+| With a waiting room | 0.4% | 0.2% | 0.4% |
+| With none, so that most packets first go in full | 4.6% | 2.7% | 4.5% |
 
-On 16 MB of that HTML, no packet went again more than 12 bytes longer than it first did. The sender remembers its references in a table that's a quarter of its history's size, which makes encoding about 5% slower.
+Answers in full would take about 5.3%. On 16 MB of that HTML, no packet went again more than 12 bytes longer than it first did. The sender remembers its references in a table that's a quarter of its history's size.
 
 A request names the receiver's earliest span of history, and the packets that it has refused, which go again in full. It takes about 30 bytes, and lets a restarted receiver fill its gaps even if no report gets through. An answer's frame can still fail with `:needs_literal`, if it comes very late or the receiver has lost bytes that it confirmed. Its packet stays in a gap, so you can just skip the frame.
 
@@ -112,15 +111,15 @@ A waiting packet has no place in the stream yet, so it's in no gap and no answer
 - Make `size` about twice what all the flows offer in a round trip. Thirty pupils with 16 packets each offer 700 KB. Whatever overflows goes in full. Keep it well under the history's size, since waiting packets are judged again whenever the history is lapped.
 - The packets now cross much faster, so have the history hold several round trips of them, at their full size. Otherwise a lost one may be overwritten before it's requested.
 
-**What it saves.** In bench/class.stet, thirty pupils offer 16 packets each in every round trip, until they have a page of 200,000 bytes. Build it with `stet build bench/class.stet -o tmp/class`, and run `tmp/class PAGE...`. The HTML is 264 pages of Rust's documentation.
+**What it saves.** In bench/class.stet, thirty pupils offer 16 packets each in every round trip, until they have a page of 200,000 bytes. Build it with `stet build bench/class.stet -o tmp/class`, and run `tmp/class PAGE...`. The HTML is the same 224 pages.
 
 | On the line, with headers | Random bytes, no room | With one | HTML's mean, no room | With one | HTML's worst, with one |
 |-|-|-|-|-|-|
-| The page as it is | 88.6% | 5.3% | 56% | 4.3% | 5.5% |
-| With 40 fresh bytes before each packet | 89.0% | 8.3% | 58% | 8.3% | 11.7% |
-| With one frame in twenty lost, leaving out answers | 88.8% | 6.3% | 57% | 4.6% | 6.3% |
+| The page as it is | 88.6% | 5.3% | 54% | 4.0% | 5.2% |
+| With 40 fresh bytes before each packet | 89.0% | 8.3% | 55% | 7.6% | 9.8% |
+| With one frame in twenty lost, leaving out answers | 88.8% | 5.8% | 54% | 4.3% | 5.9% |
 
-Only one page is over 11%. It's an index of nearly identical lines, which takes 11.8% even when the pupils fetch it in turn.
+On a line that loses one frame in five, a page of 2 MB that every pupil cuts alike takes 13%, leaving out answers.
 
 **What it costs:**
 - A packet that waits is usually one round trip late, and so is the rest of its flow. The ten or eleven round trips above become about one more, and thirteen at worst, on a line with no limit to its speed.
@@ -173,7 +172,7 @@ These hold of the waiting room, whatever is called and whether or not reports co
 - That asking for the gaps also brings each packet once if they're all requested before any answer comes, or if answers are lost.
 - That a report with no `max_gaps` lists as many gaps as fit.
 - That a page of only two different bytes is found when it's cut differently, whichever they are.
-- That a page of random bytes costs at most a tenth more for being popular, while its first copy is in both histories.
+- That a page of random bytes costs at most a tenth more for being popular, while its first copy is in both histories. Most HTML does too, but a page that's mostly the same few phrases has cost 18% more.
 - That a popular page can still be found after many laps of the history, and that its last copy saves what an only copy would.
 - That once a refused frame has been reported, the sender stops referring to the bytes that were missing.
 - That the scanner agrees with a plain version.
@@ -193,16 +192,16 @@ bench/school.stet times thirty pupils who fetch the same 10 MB of pages, six at 
 
 | The pupils read the pages | On the line | Encoding | Decoding |
 |-|-|-|-|
-| One behind another (`staggered`) | 15.1% | 8.5 s | 2.4 s |
-| All at once (`together`) | 13.9% | 7.3 s | 1.9 s |
-| Each in their own order (`shuffled`) | 16.4% | 9.5 s | 2.6 s |
+| One behind another (`staggered`) | 14.8% | 14 s | 3.8 s |
+| All at once (`together`) | 13.5% | 13 s | 3.5 s |
+| Each in their own order (`shuffled`) | 17.1% | 18 s | 4.5 s |
 
 bench/main.stet times any files, with no loss. Build it with `stet build bench/main.stet -o tmp/bench`, and run `tmp/bench 16 30 FILE...` for a history of 16 MiB and 30 pupils.
 
 | Traffic | On the line | Encoding | Decoding |
 |-|-|-|-|
-| 30 pupils read a book of 4 MB of HTML | 3.9% | 1.2 GB/s | 5 GB/s |
-| One pupil reads 76 MB of reference pages | 13.8% | 600 MB/s | 2 GB/s |
-| Random bytes | 101.1% | 600 MB/s | 3 GB/s |
+| 30 pupils read a book of 4 MB of HTML | 4.1% | 700 MB/s | 3 GB/s |
+| One pupil reads 99 MB of reference pages | 18.0% | 270 MB/s | 1.3 GB/s |
+| Random bytes | 101.1% | 480 MB/s | 3.5 GB/s |
 
-Both tables count the frames' headers. They're from one core of a shared server, whose times vary by a third or more from run to run.
+Both tables count the frames' headers. They're from one core of a busy shared server, whose times vary by a third or more from run to run.

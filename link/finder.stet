@@ -138,8 +138,7 @@ pub fn Lead.longest_repeat(
 }
 
 // Whether a repeat stops well before its packet does, and before its source's does too. Then it's
-// the bytes that differ. Looking at the sources of all those would slow new pages down by a
-// quarter.
+// the bytes that differ. Trying the sources of all those would slow new pages by over a tenth.
 fn is_phrase(repeat: Repeat, known: Known, boundaries: Boundaries) -> Bool {
   if known.packet.size - repeat.end() < max_trailer_size { return false }
 
