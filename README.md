@@ -168,7 +168,7 @@ These hold of the waiting room, whatever is called and whether or not reports co
 - That a room's memory is in proportion to its size, that a full one stays fast, even while the bytes that its packets repeat are being overwritten, and that a sender with no room gives the same frames by `offer` as by `encode`.
 - That the bytes on the wire are the documented format. The proofs only show that the two ends agree.
 - That repeats are found, and that a report does confirm what arrived. A sender that replaced nothing would meet every claim. The savings are within 2% of the traffic's size of a plain matcher's, which looks up every anchor, on pages that come in order in packets that are mostly full, and on short pieces of random pages in any order, however often the page has been fetched.
-- That a lost packet goes again about as short, and that an answer has as many short frames as fit. A sender that answered in full would meet every claim. NOTES.md and REVIEWS.md give the cases where a packet goes longer.
+- That a lost packet goes again about as short, however long the session has run, and that an answer has as many short frames as fit. A sender that answered in full would meet every claim. NOTES.md gives the cases where a packet goes longer.
 - That asking for the gaps also brings each packet once if they're all requested before any answer comes, or if answers are lost.
 - That a report with no `max_gaps` lists as many gaps as fit.
 - That a page of only two different bytes is found when it's cut differently, whichever they are.

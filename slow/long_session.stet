@@ -1,4 +1,6 @@
 // Runs the built package past 4 GiB of one session, where a position no longer fits in 32 bits.
+//
+//   stet build slow/long_session.stet -o tmp/long_session && tmp/long_session
 
 import nevertwice { Receiver, Sender }
 import random
