@@ -35,10 +35,10 @@ None.
 - Data with only a handful of different runs of 64 bytes, such as two 8-byte words in any order, is mostly replaced in short runs, since an anchor can't tell its copies apart.
 - A repeated frame is refused while its packet is in the receiver's history. It's delivered again if the packet has left it, if the receiver has restarted, or if the packet is empty.
 - An empty packet takes no room in the stream, so its loss leaves no gap.
-- A lost packet only shows as a gap once a later frame arrives. An empty packet's frame will do. A request may also run past the end, but one from a receiver that has had no frame of the session is ignored.
+- A lost packet only shows as a gap once a later frame arrives. An empty packet's frame will do. A request may also run past the end. A receiver that has had no frame asks as session 0, so a sender with that session answers it, and any other ignores it.
 - A gap whose packet has left either history can't be filled, so don't wait for the gaps to run out.
 - A gap is dropped once it's older than the receiver's history. Each end also remembers at most 4,096 separate spans, and forgets the earliest.
-- A request is answered with the whole packets that begin in its span and are still in the sender's history, in order, up to the first whose frame would take the answer over its limit, headers included. The sender keeps no note of what it has answered. A request only fails if there are none and the span begins before that history.
+- A request is answered with the whole packets that begin in its span and are still in the sender's history, in order, up to the first whose frame would take the answer over its limit, headers included. The sender keeps no note of what it has answered. An undamaged request fails with `:never_sent` if its span begins past the stream's end, and with `:overwritten` if there are no such packets and its span begins before that history. Any other succeeds, even with no frames.
 - A packet that first went with references goes again about as short, while the bytes that it referred to are confirmed and in both histories. No other copy of them is looked for. Any other packet may go in full. Of two references in a row that add up to under 32 bytes, the first may go again as literal bytes.
 - Rule 5 outranks that. A packet whose frame was refused goes again in full. A request names only one such span, which grows with each refusal until none of it is missing, so the lost packets between two refused ones go in full too.
 - Refusals mustn't make a receiver forget a gap. So the gaps share its spare spans by their sizes, and an answer's frames beyond that number only refer to the receiver's earliest span, unless they end the gap. A receiver with 4,096 spans gets its answers in full.
