@@ -1,4 +1,4 @@
-const source: [u8] = embed "../link/receiver.stet"
+const source: [u8] = embed "../tests/sample.txt"
 
 // Real text as HTML, whose markup repeats all through it as a real page's does.
 fn listing() -> List<u8> {

@@ -112,7 +112,8 @@ fn expect_as_good_as_plain(packets: [List<u8>], history_size: HistorySize) {
   expect carried.tuned <= carried.plain + carried.packets / 50
 }
 
-const real_text: [u8] = embed "../link/receiver.stet"
+// It was once a file of this package. It's only sample text now, so don't bring it up to date.
+const real_text: [u8] = embed "sample.txt"
 
 test "real text saves what the plain matcher does, to within 2% of its size" {
   set_time_limit(120s)
