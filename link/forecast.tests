@@ -1,4 +1,5 @@
 import random
+import /tests/helpers { noise }
 import ./flows { Flow, Flows }
 import ./history { History }
 import ./sources { Sources }
@@ -45,11 +46,6 @@ fn Stream.forecast(self, packet: [u8], flow: Flow, reachable_from: Position = 0)
   reachable = Span { start: reachable_from, end: @history.end }
   known = Known { ..@known(packet, flow), reachable }
   worth_waiting(edit matcher, known, @boundaries, anchors.scan(packet))
-}
-
-fn noise(seed: Int, size: Size) -> List<u8> {
-  var rng = random.new(seed)
-  rng.bytes(size)
 }
 
 test "only another flow's copy is worth waiting for, whether or not it was the first" {

@@ -1,4 +1,4 @@
-import random
+import /tests/helpers { noise }
 import ./flows { Flows }
 import ./history { History }
 import ./sources { Sources }
@@ -42,11 +42,6 @@ fn Sent.follow(edit self, packet: [u8]) -> List<(Int, Int, Int)> {
   first = known.repeat_at(0, 0, 0, packet.size) else panic("it doesn't begin as the stream does")
   _ = @trails.follow(known, @boundaries, first, 0, edit repeats)
   repeats.map(repeat => (Int(repeat.offset), Int(repeat.source.start), Int(repeat.source.end)))
-}
-
-fn noise(seed: Int, size: Size) -> List<u8> {
-  var rng = random.new(seed)
-  rng.bytes(size)
 }
 
 test "a trail goes on past other people's packets, and waits for its next one" {

@@ -5,6 +5,7 @@ import crc
 import leb128
 import nevertwice { HistorySize, Receiver, Sender, Span, WaitingRoom, header_size }
 import random { Rng }
+import ./helpers { position_of }
 
 // A frame on the line, with the packet that it stands for.
 data Frame { bytes: List<u8>, session: u32, start: Int, packet: List<u8> }
@@ -53,8 +54,6 @@ fn Run.new(seed: u64, room_size: Size = 0) -> Run {
 }
 
 fn any_size(edit rng: Rng) -> HistorySize { 1024 << rng.below(5) }
-
-fn position_of(frame: [u8]) -> Int { Int(frame.load_le64(4) >> 8) }
 
 fn number(frame: [u8], edit at: Int) -> Int {
   Int(leb128.read(frame, edit at) else panic("cut short"))

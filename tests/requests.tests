@@ -1,70 +1,69 @@
 // The receiver asks for what it missed, and the sender sends it again.
 
 import nevertwice { Receiver, Sender, Span }
+import ./helpers { Link }
 
 test "a gap is filled by the packets that were lost, with their own boundaries" {
-  var sender = Sender.new(1, 1024), receiver = Receiver.new(1024)
-  frames = ["uno", "dos", "tres", "cuatro"].map(word => sender.encode(word))
-  _ = receiver.decode(frames[0])
-  _ = receiver.decode(frames[3])
+  var link = Link.new(1024)
+  frames = ["uno", "dos", "tres", "cuatro"].map(word => link.sender.encode(word))
+  _ = link.receiver.decode(frames[0])
+  _ = link.receiver.decode(frames[3])
 
-  resent = sender.handle_feedback(receiver.request(receiver.gaps()[0]))
-  expect resent.map(frame => receiver.decode(frame)) == ["dos".bytes, "tres".bytes]
-  expect receiver.gaps().is_empty()
+  resent = link.request_first_gap()
+  expect resent.map(frame => link.receiver.decode(frame)) == ["dos".bytes, "tres".bytes]
+  expect link.receiver.gaps().is_empty()
 
   // The first copy may only have been late.
-  expect receiver.decode(frames[1]) fails :duplicate
+  expect link.receiver.decode(frames[1]) fails :duplicate
 }
 
 test "only whole packets that are still in the history are sent again" {
-  var sender = Sender.new(1, 1024), receiver = Receiver.new(1024)
+  var link = Link.new(1024)
   packets = List.filled_by(4, n => List.filled(400, u8(n)))
-  frames = packets.map(packet => sender.encode(packet))
-  _ = receiver.decode(frames[3])
+  frames = packets.map(packet => link.sender.encode(packet))
+  _ = link.receiver.decode(frames[3])
 
   // The second packet has lost its first bytes.
-  expect sender.handle_feedback(receiver.request(Span { start: 0, end: 800 })) fails :overwritten
-  resent = sender.handle_feedback(receiver.request(Span { start: 0, end: 1200 }))
-  expect resent.map(frame => receiver.decode(frame)) == [packets[2]]
+  expect link.request(Span { start: 0, end: 800 }) fails :overwritten
+  resent = link.request(Span { start: 0, end: 1200 })
+  expect resent.map(frame => link.receiver.decode(frame)) == [packets[2]]
 }
 
 test "a request may run past the end, for packets that no later frame has shown to be lost" {
-  var sender = Sender.new(1, 1024), receiver = Receiver.new(1024)
-  _ = receiver.decode(sender.encode("uno"))
-  _ = sender.encode("dos")
-  resent = sender.handle_feedback(receiver.request(Span { start: 3, end: 1 << 40 }))
-  expect resent.map(frame => receiver.decode(frame)) == ["dos".bytes]
+  var link = Link.new(1024)
+  link.deliver("uno")
+  link.lose("dos")
+  resent = link.request(Span { start: 3, end: 1 << 40 })
+  expect resent.map(frame => link.receiver.decode(frame)) == ["dos".bytes]
 }
 
-// Loses packets of these sizes, and then delivers an empty one, which shows the gap.
-fn lose(edit sender: Sender, edit receiver: Receiver, sizes: [Int]) {
-  for n, size in sizes { _ = sender.encode(List.filled(size, u8.wrap(n))) }
-  _ = receiver.decode(sender.encode([]))
+fn packets_of(sizes: [Int]) -> List<List<u8>> {
+  List.filled_by(sizes.size, n => List.filled(sizes[n], u8.wrap(n)))
 }
 
 test "an answer stops short of 65,536 bytes, and the rest stay a gap" {
-  var sender = Sender.new(1, 1 << 20), receiver = Receiver.new(1 << 20)
-  lose(edit sender, edit receiver, List.filled(100, 1460))
-  expect receiver.gaps() == [Span { start: 0, end: 146_000 }]
+  var link = Link.new(1 << 20)
+  link.leave_gap(packets_of(List.filled(100, 1460)))
+  expect link.receiver.gaps() == [Span { start: 0, end: 146_000 }]
 
-  request = receiver.request(receiver.gaps()[0])
-  answer = sender.handle_feedback(request)
+  request = link.receiver.request(link.receiver.gaps()[0])
+  answer = link.sender.handle_feedback(request)
   expect answer.size == 44 and answer.sum(frame => frame.size) == 64_944
-  expect sender.handle_feedback(request) == answer
+  expect link.sender.handle_feedback(request) == answer
 
-  for frame in answer { _ = receiver.decode(frame) }
-  expect receiver.gaps() == [Span { start: 64_240, end: 146_000 }]
+  for frame in answer { _ = link.receiver.decode(frame) }
+  expect link.receiver.gaps() == [Span { start: 64_240, end: 146_000 }]
 }
 
 // Asks for a loss until no gap is left, and returns how many frames and bytes each answer had.
 fn answers_after_losing(sizes: [Int]) -> List<(Int, Int)> {
-  var sender = Sender.new(1, 1 << 20), receiver = Receiver.new(1 << 20)
-  lose(edit sender, edit receiver, sizes)
+  var link = Link.new(1 << 20)
+  link.leave_gap(packets_of(sizes))
 
   var answers = List<(Int, Int)>()
-  while receiver.gaps().first() is some(gap) {
-    answer = sender.handle_feedback(receiver.request(gap))
-    for frame in answer { _ = receiver.decode(frame) }
+  while link.receiver.gaps().first() is some(gap) {
+    answer = link.request(gap)
+    for frame in answer { _ = link.receiver.decode(frame) }
     answers.push((answer.size, answer.sum(frame => frame.size)))
   }
 
@@ -79,17 +78,17 @@ test "each answer has as many frames as fit, headers included, and at least one"
 }
 
 test "the rest of a long loss stays a gap, even if the receiver has no room for another span" {
-  var sender = Sender.new(1, 1 << 20), receiver = Receiver.new(1 << 20)
-  lose(edit sender, edit receiver, List.filled(100, 1460))
+  var link = Link.new(1 << 20)
+  link.leave_gap(packets_of(List.filled(100, 1460)))
   for _ in 0..4096 {
-    _ = receiver.decode(sender.encode("y"))
-    _ = sender.encode("x")
+    link.deliver("y")
+    link.lose("x")
   }
 
   for start in [0, 64_240, 128_480] {
-    gap = receiver.gaps()[0]
+    gap = link.receiver.gaps()[0]
     expect gap == Span { start, end: 146_000 }
-    for frame in sender.handle_feedback(receiver.request(gap)) { _ = receiver.decode(frame) }
+    for frame in link.request(gap) { _ = link.receiver.decode(frame) }
   }
 }
 

@@ -1,41 +1,9 @@
 // An offered packet waits for the report that would shrink it, and for no longer.
 
-import nevertwice { HistorySize, Receiver, Sender, Span, WaitingRoom }
-import random
+import nevertwice { Span, WaitingRoom }
+import ./helpers { Link, Sent, a, b, c, noise }
 
-const a = noise(1, 1000)
-const b = noise(2, 1000)
-const c = noise(3, 1000)
-
-fn noise(seed: Int, size: Size) -> List<u8> {
-  var rng = random.new(seed)
-  rng.bytes(size)
-}
-
-// A frame, with its packet and its position.
-type Sent = full(List<u8>, Int) | short(List<u8>, Int)
-
-unique type Link { sender: Sender, receiver: Receiver }
-
-fn Link.new(
-  size: Size = 1 << 20,
-  max_wait: Size = 2000,
-  history_size: HistorySize = 1 << 24,
-) -> Link {
-  Link {
-    sender: Sender.new(1, history_size, WaitingRoom { size, max_wait }),
-    receiver: Receiver.new(history_size),
-  }
-}
-
-fn Link.decode(edit self, frames: [List<u8>]) -> List<Sent> {
-  frames.map(frame => {
-    (packet, position) = (@receiver.decode(frame), Int(frame.load_le64(4) >> 8))
-    if frame.size == packet.size + 16 { return Sent.full(packet, position) }
-    expect frame.size <= 40
-    Sent.short(packet, position)
-  })
-}
+const room = WaitingRoom { size: 1 << 20, max_wait: 2000 }
 
 fn Link.offer(edit self, flow: Int, packet: [u8], now: Int = 0) -> List<Sent> {
   frames = @sender.offer(packet, flow, now)
@@ -47,16 +15,8 @@ fn Link.collect(edit self, now: Int = 0) -> List<Sent> {
   @decode(frames)
 }
 
-fn Link.encode(edit self, packet: [u8]) {
-  expect @receiver.decode(@sender.encode(packet)) == packet
-}
-
-fn Link.report(edit self) {
-  expect @sender.handle_feedback(@receiver.report()).is_empty()
-}
-
 test "later copies wait for a report, and then go short" {
-  var link = Link.new()
+  var link = Link.new(waiting_room: room)
   expect link.offer(1, a) == [:full(a, 0)]
   for flow in [2, 3] { expect link.offer(flow, a, now: 10).is_empty() }
   expect link.sender.waiting_count() == 2 and link.sender.next_due() == 2010
@@ -69,7 +29,7 @@ test "later copies wait for a report, and then go short" {
 }
 
 test "a flow stays in order, and other flows go ahead of it" {
-  var link = Link.new()
+  var link = Link.new(waiting_room: room)
   _ = link.offer(1, a)
   for packet in [a, b, []] { expect link.offer(2, packet).is_empty() }
   expect link.offer(3, c) == [:full(c, 1000)]
@@ -79,10 +39,10 @@ test "a flow stays in order, and other flows go ahead of it" {
 }
 
 test "if the first copy was lost, one more goes in full and the rest wait for that" {
-  var link = Link.new()
+  var link = Link.new(waiting_room: room)
   _lost = link.sender.offer(a, 1, 0)
   for flow in 2..=4 { expect link.offer(flow, a).is_empty() }
-  link.encode([])
+  link.deliver([])
   gap = Span { start: 0, end: 1000 }
   expect link.receiver.gaps() == [gap]
 
@@ -91,12 +51,12 @@ test "if the first copy was lost, one more goes in full and the rest wait for th
   link.report()
   expect link.collect() == [:short(a, 2000), :short(a, 3000)]
   expect link.receiver.gaps() == [gap]
-  answer = link.sender.handle_feedback(link.receiver.request(gap))
+  answer = link.request(gap)
   expect link.decode(answer) == [:full(a, 0)]
 }
 
 test "with no report, each packet leaves when it's due" {
-  var link = Link.new()
+  var link = Link.new(waiting_room: room)
   _ = link.offer(1, a)
   for (flow, packet, now) in [(2, a, 10), (3, a, 20), (2, b, 500)] {
     expect link.offer(flow, packet, now).is_empty()
@@ -112,7 +72,7 @@ test "with no report, each packet leaves when it's due" {
 }
 
 test "a full room lets its oldest go, and a packet that's too large only takes its own flow's" {
-  var link = Link.new(size: 2032)
+  var link = Link.new(waiting_room: WaitingRoom { ..room, size: 2032 })
   _ = link.offer(1, a)
   for flow in [2, 3] { expect link.offer(flow, a, now: flow).is_empty() }
   expect link.offer(4, a, now: 4) == [:full(a, 1000)]
@@ -123,25 +83,24 @@ test "a full room lets its oldest go, and a packet that's too large only takes i
 
 test "with a size or a longest wait of 0, nothing waits" {
   (size, max_wait) = each((0, 2000), (1 << 20, 0))
-  var link = Link.new(size, max_wait)
+  var link = Link.new(waiting_room: WaitingRoom { size, max_wait })
   for flow in 0..3 { expect link.offer(flow, a) == [:full(a, 1000 * flow)] }
 }
 
 test "encoded bytes are another flow's, and neither encoding nor a request releases anything" {
-  var link = Link.new()
+  var link = Link.new(waiting_room: room)
   _ = link.offer(1, a)
-  link.encode(a)
+  link.deliver(a)
   expect link.offer(1, a).is_empty()
 
   link.report()
-  link.encode(b)
-  request = link.receiver.request(Span { start: 0, end: 9000 })
-  expect link.sender.handle_feedback(request).size == 3
+  link.deliver(b)
+  expect link.request(Span { start: 0, end: 9000 }).size == 3
   expect link.collect() == [:short(a, 3000)]
 }
 
 test "a report that doesn't cover the first copy neither ends a wait nor extends it" {
-  var link = Link.new()
+  var link = Link.new(waiting_room: room)
   _ = link.offer(1, b)
   _on_its_way = link.sender.offer(a, 1, 0)
   expect link.offer(2, a).is_empty()
@@ -151,9 +110,9 @@ test "a report that doesn't cover the first copy neither ends a wait nor extends
 }
 
 test "if the first copy was lost and a second has already left, the rest wait for that" {
-  var link = Link.new()
+  var link = Link.new(waiting_room: room)
   _lost = link.sender.offer(a, 1, 0)
-  link.encode([])
+  link.deliver([])
   _ = link.offer(2, a) + link.offer(3, a, now: 1000)
   second = link.sender.collect(2000)
   link.report()
@@ -165,7 +124,7 @@ test "if the first copy was lost and a second has already left, the rest wait fo
 }
 
 test "a packet stops waiting once the copy has been overwritten" {
-  var link = Link.new(history_size: 1024)
+  var link = Link.new(history_size: 1024, waiting_room: room)
   _ = link.offer(1, a)
   expect link.offer(2, a).is_empty()
   expect link.offer(3, b[..100]) == [:full(b[..100], 1000)]
@@ -173,7 +132,7 @@ test "a packet stops waiting once the copy has been overwritten" {
 }
 
 test "a packet that's too large for the history doesn't wait" {
-  var link = Link.new(history_size: 1024)
+  var link = Link.new(history_size: 1024, waiting_room: room)
   _ = link.offer(1, a)
   expect link.offer(2, a + a) == [:full(a + a, 1000)]
 }
