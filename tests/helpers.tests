@@ -1,6 +1,6 @@
 // What the tests share.
 
-import nevertwice { HistorySize, Receiver, Sender, Span, WaitingRoom }
+import nevertwice { HistorySize, Receiver, Sender, Span, WaitingRoom, header_size }
 import random
 
 // Returns random bytes, which are the same for the same seed.
@@ -72,4 +72,40 @@ pub fn Link.decode(edit self, frames: [List<u8>]) -> List<Sent> {
     expect frame.size <= 40
     Sent.short(packet, position_of(frame))
   })
+}
+
+// Delivers a page in packets, and returns how many bytes that took, apart from headers.
+pub fn Link.deliver_page(edit self, page: [u8], packet_size: Int) -> ignorable Int {
+  var carried = 0
+  for packet in page.chunks(packet_size) { carried += @deliver(packet).size - header_size }
+  carried
+}
+
+// How a page is fetched. The pupils take turns, packet by packet.
+pub data Fetch {
+  piece_size: Int = 1460,
+  pupils: Int = 1,
+  is_shuffled: Bool = false,
+  // How many bytes that never repeat are in front of each packet.
+  prefix_size: Size = 0,
+  seed: Int = 2,
+}
+
+// Delivers a page, with a report after every sixteen packets and at the end. Returns what each
+// pupil's frames take, headers included.
+pub fn Link.fetch(edit self, page: [u8], how: Fetch = Fetch {}) -> ignorable List<Int> {
+  var rng = random.new(how.seed), pieces = page.chunks(how.piece_size).list()
+  if how.is_shuffled { rng.shuffle(edit pieces) }
+
+  var carried = List.filled(how.pupils, 0), sent = 0
+  for piece in pieces {
+    for edit own in carried {
+      own += @deliver(concat([rng.bytes(how.prefix_size), piece])).size
+      sent += 1
+      if sent % 16 == 0 { @report() }
+    }
+  }
+
+  @report()
+  carried
 }

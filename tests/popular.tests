@@ -1,53 +1,9 @@
 // A page costs no more for being popular, while its first copy is in both histories.
 
-import nevertwice { HistorySize, Receiver, Sender }
 import random
+import ./helpers { Fetch, Link, noise }
 
 const page = noise(1, 200_000)
-
-fn noise(seed: Int, size: Size) -> List<u8> {
-  var rng = random.new(seed)
-  rng.bytes(size)
-}
-
-// The pupils take turns, packet by packet.
-data Fetch {
-  piece_size: Int = 1460,
-  pupils: Int = 1,
-  is_shuffled: Bool = false,
-  // How many bytes that never repeat are in front of each packet.
-  prefix_size: Size = 0,
-  seed: Int = 2,
-}
-
-unique type Link { sender: Sender, receiver: Receiver }
-
-fn Link.new(history_size: HistorySize = 1 << 24) -> Link {
-  Link { sender: Sender.new(1, history_size), receiver: Receiver.new(history_size) }
-}
-
-fn Link.report(edit self) { _ = @sender.handle_feedback(@receiver.report()) }
-
-// Reports after every sixteen packets and at the end. Returns what each pupil's frames take.
-fn Link.fetch(edit self, bytes: [u8], how: Fetch = Fetch {}) -> ignorable List<Int> {
-  var rng = random.new(how.seed), pieces = bytes.chunks(how.piece_size).list()
-  if how.is_shuffled { rng.shuffle(edit pieces) }
-
-  var carried = List.filled(how.pupils, 0), sent = 0
-  for piece in pieces {
-    for edit own in carried {
-      packet = concat([rng.bytes(how.prefix_size), piece])
-      frame = @sender.encode(packet)
-      expect @receiver.decode(frame) == packet
-      own += frame.size
-      sent += 1
-      if sent % 16 == 0 { @report() }
-    }
-  }
-
-  @report()
-  carried
-}
 
 test "two pupils who fetch short pieces at once each take what one alone does" {
   set_time_limit(120s)
