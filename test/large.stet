@@ -13,27 +13,37 @@ fn carry(edit sender: Sender, edit receiver: Receiver, packet: [u8]) -> Int {
   frame.size
 }
 
+// Asks for the oldest gap until there's none, and expects so many packets to come, in order.
+// Returns how many bytes the answers took on the line.
+fn fill_gaps(
+  edit sender: Sender,
+  edit receiver: Receiver,
+  count: Int,
+  nth_packet: fn(Int) -> List<u8>,
+) -> ignorable Int {
+  var delivered = 0, carried = 0
+  while receiver.gaps().first() is some(gap) {
+    answer = sender.handle_feedback(receiver.request(gap))
+    if answer.is_empty() { panic("a gap can't be filled") }
+    if answer.sum(frame => frame.size) > 65_536 { panic("an answer is too long") }
+    for frame in answer {
+      if receiver.decode(frame) != nth_packet(delivered) { panic("a packet was changed") }
+      carried += frame.size
+      delivered += 1
+    }
+  }
+
+  if delivered != count { panic("a packet never arrived") }
+  carried
+}
+
 // Loses so many packets of one size, and then asks for the gap until they have all come.
 fn recover_from_outage(count: Int, size: Size) {
   var sender = Sender.new(1, history_size), receiver = Receiver.new(history_size)
   for n in 0..count { _ = sender.encode(List.filled(size, u8.wrap(n))) }
   _ = receiver.decode(sender.encode([]))
 
-  var delivered = 0
-  while receiver.gaps().first() is some(gap) {
-    answer = sender.handle_feedback(receiver.request(gap))
-    if answer.is_empty() { panic("a gap can't be filled") }
-    if answer.sum(frame => frame.size) > 65_536 { panic("an answer is too long") }
-    for frame in answer {
-      if receiver.decode(frame) != List.filled(size, u8.wrap(delivered)) {
-        panic("a packet was changed")
-      }
-
-      delivered += 1
-    }
-  }
-
-  if delivered != count { panic("a packet never arrived") }
+  fill_gaps(edit sender, edit receiver, count, n => List.filled(size, u8.wrap(n)))
 }
 
 // Loses as many copies of a confirmed packet as the history has room for, and then asks for them.
@@ -45,23 +55,12 @@ fn recover_repeats(packet: [u8]) {
   _ = carry(edit sender, edit receiver, packet)
   _ = sender.handle_feedback(receiver.report())
   copies = history_size / packet.size - 1
-  var first = 0, again = 0, delivered = 0
+  var first = 0
   for _ in 0..copies { first += sender.encode(packet).size }
   _ = receiver.decode(sender.encode([]))
 
-  while receiver.gaps().first() is some(gap) {
-    answer = sender.handle_feedback(receiver.request(gap))
-    if answer.is_empty() { panic("a gap can't be filled") }
-    if answer.sum(frame => frame.size) > 65_536 { panic("an answer is too long") }
-    for frame in answer {
-      if receiver.decode(frame) != packet { panic("a packet was changed") }
-      again += frame.size
-      delivered += 1
-    }
-  }
-
+  again = fill_gaps(edit sender, edit receiver, copies, _ => copy packet)
   Console.print("{copies} lost repeats of {packet.size} bytes took {first}, and then {again}")
-  if delivered != copies { panic("a packet never arrived") }
   if again > first { panic("the answers are longer than the first frames") }
 }
 
