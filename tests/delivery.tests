@@ -1,6 +1,7 @@
 // Packets cross the link, and the receiver knows which of them it has missed.
 
-import nevertwice { Receiver, Sender, Span, header_size }
+import nevertwice { Receiver, Sender, Span, Undelivered, header_size }
+import ./helpers { Link, a, b, c }
 
 test "packets of any size arrive as they were sent" (packets: List<List<u8>>) {
   var sender = Sender.new(1, 1024), receiver = Receiver.new(1024)
@@ -44,6 +45,17 @@ test "a repeated frame is a duplicate, even once the bytes that it refers to are
   expect receiver.decode(frame) fails :duplicate
 }
 
+test "a repeated frame is delivered again if its packet is empty, or has left the history" {
+  var link = Link.new(1024)
+  (empty, first) = (link.deliver([]), link.deliver(a))
+  expect link.receiver.decode(empty).is_empty()
+  expect link.receiver.decode(first) fails :duplicate
+
+  for packet in [b, c] { link.deliver(packet) }
+  expect link.receiver.decode(first) == a
+  expect link.receiver.gaps().is_empty()
+}
+
 test "a new sender's packets aren't taken for repeats, even if it reuses the session" {
   var first = Sender.new(1, 1024), second = Sender.new(each(1, 2), 1024)
   var receiver = Receiver.new(1024)
@@ -68,4 +80,13 @@ test "a new receiver doesn't count what an earlier one delivered as a gap" {
   _ = sender.handle_feedback(first.report())
   _ = second.decode(sender.encode("dos"))
   expect second.gaps().is_empty()
+}
+
+test "a frame that gives no packet says why in words" {
+  expect "{Undelivered.damaged}" == "the frame is damaged"
+  expect "{Undelivered.duplicate}" == "the frame's packet has already been delivered"
+
+  refusal = Undelivered.needs_literal(Span { start: 0, end: 1000 }, :missing)
+  expect "{refusal}"
+    == "the packet has to be sent again, since it refers to bytes that this receiver doesn't have"
 }

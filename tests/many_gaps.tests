@@ -166,3 +166,20 @@ test "with no restart, lost repeats still go again short when there are many gap
   expect link.fill(link.receiver.gaps().reversed(), edit owed).all(frame => frame.size <= 40)
   expect owed.size == 0
 }
+
+test "a lost repeat goes again in full once the receiver has all 4,096 spans" {
+  set_time_limit(120s)
+  (losses, frame_size) = each((4094, 25), (4095, 1016))
+  var link = Link.new()
+  link.deliver(a)
+  link.report()
+  for _ in 0..losses {
+    link.lose(a)
+    link.deliver("x")
+  }
+
+  expect link.receiver.gaps()[0] == Span { start: 1000, end: 2000 }
+  answer = link.request_first_gap()
+  expect answer.size == 1 and answer[0].size == frame_size
+  expect link.receiver.decode(answer[0]) == a
+}

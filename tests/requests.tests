@@ -1,7 +1,7 @@
 // The receiver asks for what it missed, and the sender sends it again.
 
-import nevertwice { Receiver, Sender, Span }
-import ./helpers { Link }
+import nevertwice { BadFeedback, Receiver, Sender, Span }
+import ./helpers { Link, a, b, c, noise }
 
 test "a gap is filled by the packets that were lost, with their own boundaries" {
   var link = Link.new(1024)
@@ -35,6 +35,43 @@ test "a request may run past the end, for packets that no later frame has shown 
   link.lose("dos")
   resent = link.request(Span { start: 3, end: 1 << 40 })
   expect resent.map(frame => link.receiver.decode(frame)) == ["dos".bytes]
+}
+
+test "a request only gets the packets that begin in its span, and fails if it begins past the end" {
+  var link = Link.new()
+  link.deliver(a)
+  for packet in [b, c] { link.lose(packet) }
+  for (start, end) in [(1000, 1000), (1001, 2000), (3000, 4000)] {
+    expect link.request(Span { start, end }).is_empty()
+  }
+
+  expect link.request(Span { start: 3001, end: 4000 }) fails :never_sent
+
+  answer = link.request(Span { start: 1001, end: 2001 })
+  expect link.decode(answer) == [:full(c, 2000)]
+  expect link.receiver.gaps() == [Span { start: 1000, end: 2000 }]
+}
+
+test "a receiver that has had no frame is only answered by a sender whose session is 0" {
+  var link = Link.new()
+  wanted = Span { start: 0, end: 1000 }
+  link.lose(a)
+  expect link.request(wanted).is_empty()
+
+  link.sender = Sender.new(0, 1 << 24)
+  link.lose(a)
+  answer = link.request(wanted)
+  expect link.decode(answer) == [:full(a, 0)]
+}
+
+test "a gap that has lost its packet's start gets no answer, and goes as the history moves on" {
+  var link = Link.new(receiver_size: 1024)
+  link.lose(noise(4, 100))
+  link.deliver(noise(5, 974))
+  expect link.receiver.gaps() == [Span { start: 50, end: 100 }]
+  expect link.request_first_gap().is_empty()
+  link.deliver(noise(6, 50))
+  expect link.receiver.gaps().is_empty()
 }
 
 fn packets_of(sizes: [Int]) -> List<List<u8>> {
@@ -99,4 +136,10 @@ test "feedback can be told from frames" {
   expect nevertwice.is_feedback(receiver.request(Span { start: 0, end: 1 }))
   expect not nevertwice.is_feedback(sender.encode(receiver.report()))
   expect not nevertwice.is_feedback("")
+}
+
+test "feedback that's refused says why in words" {
+  expect "{BadFeedback.damaged}" == "the feedback is damaged"
+  expect "{BadFeedback.never_sent}" == "the feedback is about bytes that were never sent"
+  expect "{BadFeedback.overwritten}" == "the requested packets are no longer in the history"
 }

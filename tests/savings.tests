@@ -1,7 +1,7 @@
 // Bytes that the receiver has confirmed aren't sent again.
 
 import random
-import ./helpers { Fetch, Link, noise }
+import ./helpers { Fetch, Link, a, noise }
 
 test "a page is only replaced once it's confirmed, and then however it's cut into packets" {
   var link = Link.new(1 << 16, 1 << 16)
@@ -74,6 +74,14 @@ test "short packets and runs of one byte are replaced too" {
     link.report()
     expect link.deliver_page(packet, 1400) <= 10
   }
+}
+
+test "a packet of under 32 bytes goes in full, even if it's a repeat" {
+  (packet_size, frame_size) = each((31, 47), (32, 23))
+  var link = Link.new()
+  link.deliver(a[..packet_size])
+  link.report()
+  expect link.deliver(a[..packet_size]).size == frame_size
 }
 
 test "what either end has overwritten is sent in full" {
