@@ -18,7 +18,7 @@ const reference_size = 6
 
 // Returns none if the packet should go now. Otherwise it's the earliest position that a good deal
 // depends on, and the answer holds until that's out of reach or a report comes.
-pub fn worth_waiting(
+pub fn position_counted_on(
   edit matcher: Matcher,
   known: Known,
   boundaries: Boundaries,

@@ -45,7 +45,7 @@ fn Stream.forecast(self, packet: [u8], flow: Flow, reachable_from: Position = 0)
   var matcher = copy @matcher
   reachable = Span { start: reachable_from, end: @history.end }
   known = Known { ..@known(packet, flow), reachable }
-  worth_waiting(edit matcher, known, @boundaries, anchors.scan(packet))
+  position_counted_on(edit matcher, known, @boundaries, anchors.scan(packet))
 }
 
 test "only another flow's copy is worth waiting for, whether or not it was the first" {

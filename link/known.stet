@@ -1,5 +1,6 @@
-// Decides which runs of a packet a reference may stand for. Every repeat is made here, from the
-// bytes themselves, so nothing that suggests where to look can make one wrong.
+// Decides which runs of a new packet a reference may stand for. A first frame's repeats are all
+// made here, and an answer's in lost.stet. Each is made from the bytes themselves, so nothing that
+// suggests where to look can make one wrong.
 
 import ./flows { Flow, Flows }
 import ./history { History }

@@ -46,16 +46,16 @@ pub fn Matcher.find_repeats(
   }
 
   size = known.packet.size
-  waiting = if known.purpose == :encoding {
+  open_trail = if known.purpose == :encoding {
     @trails.add(known.packet, boundaries.count)
   } else {
-    @trails.waiting_for(known.packet)
+    @trails.leading_to(known.packet)
   }
 
   var repeats = List<Repeat>(), done: Size = 0
   if size < anchors.min_window_size { return repeats }
 
-  if waiting is some(trail) and known.repeat_at(0, trail.position, 0, size) is some(first) {
+  if open_trail is some(trail) and known.repeat_at(0, trail.position, 0, size) is some(first) {
     repeats.reserve_exact(8)
     done = @trails.follow(known, boundaries, first, trail.number, edit repeats)
     @major.add(known, found, :major, 0, done)

@@ -27,7 +27,12 @@ pub fn Sender.offer(edit self, packet: [u8], flow: Flow, now: Int) -> List<List<
   is_behind = @room.first_of(flow) is not none
   if is_behind and not may_wait { agenda_is_wrong() }
 
-  counts_on = if may_wait and not is_behind { @worth_waiting(packet, found, flow) } else { none }
+  counts_on = if may_wait and not is_behind {
+    @position_counted_on(packet, found, flow)
+  } else {
+    none
+  }
+
   if is_behind or counts_on is not none {
     @release(:space(space_for(packet)), edit frames)
     is_first = @room.first_of(flow) is none
@@ -120,7 +125,7 @@ fn Sender.next_to_leave(edit self, demand: Demand) -> Flow? {
 
     first = @room.first_of(flow) else agenda_is_wrong()
     ticket = first.ticket
-    counts_on = @worth_waiting(first.packet, first.anchors, flow) else return flow
+    counts_on = @position_counted_on(first.packet, first.anchors, flow) else return flow
     @agenda.hold(ticket, flow, counts_on)
   }
 }
@@ -140,7 +145,9 @@ fn agenda_is_wrong() -> never {
   panic("the agenda lists the first packet of each waiting flow")
 }
 
-fn Sender.worth_waiting(edit self, packet: [u8], found: Anchors, flow: Flow) -> Position? {
+// Returns the earliest position that a packet would count on if it waited for a report, or none if
+// it should go now.
+fn Sender.position_counted_on(edit self, packet: [u8], found: Anchors, flow: Flow) -> Position? {
   // No report could help a packet that's too large for a history, or for the rest of the session.
   if packet.size > @reach or Position.of(@history.end + packet.size) is none { return none }
 
@@ -155,7 +162,7 @@ fn Sender.worth_waiting(edit self, packet: [u8], found: Anchors, flow: Flow) -> 
     flows: @flows,
   }
 
-  forecast.worth_waiting(edit @matcher, known, @boundaries, found)
+  forecast.position_counted_on(edit @matcher, known, @boundaries, found)
 }
 
 // The claims above are written in terms of these definitions.

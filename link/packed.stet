@@ -111,10 +111,18 @@ pub spec fn is_origin_of(origin: Origin, packet: [u8], offset: Int, repeats: [Re
   }
 }
 
+// What a body takes for one repeat, besides its literal bytes, in a packet of under 16 KiB whose
+// source is under 256 MiB back: 4 for the checksum, 4 for the distance, and 2 each for the sizes of
+// the repeat and the literals on either side. Further repeats take less.
+const repeat_allowance = 14
+
 // Returns a size that the body seldom passes, so that its frame is only allocated once.
 pub fn expected_size(packet: [u8], repeats: [Repeat]) -> Size {
   var size = packet.size
-  for repeat in repeats { size = max(0, size - max(0, repeat.source.size() - 14)) }
+  for repeat in repeats {
+    size = max(0, size - max(0, repeat.source.size() - repeat_allowance))
+  }
+
   size
 }
 

@@ -289,12 +289,12 @@ pub fn Receiver.request(self, wanted: Span) -> List<u8> {
     and Request.parse(message) is some(read_back)
     and read_back.wanted == wanted
     and read_back.in_full == (if @held.is_full() { wanted } else { @refused })
-    and @held.has_all(read_back.held)
+    and @held.has_all(read_back.earliest_held)
     and read_back.max_risks <= @spare_spans()
 
   request = Request {
     wanted,
-    held: @held.spans.first() else Span { start: @history.end, end: @history.end },
+    earliest_held: @held.spans.first() else Span { start: @history.end, end: @history.end },
     max_risks: @spans_to_spare_for(wanted),
     // Any frame could make a full receiver forget the bytes that the next refers to.
     in_full: if @held.is_full() { wanted } else { @refused },

@@ -74,11 +74,11 @@ test "a packet that would end past the last position is refused" {
   expect receiver.decode(literal((1 << 56) - 4, "uno")) == "uno".bytes
 }
 
-// Returns where a request's held span starts, and the start and end of what it wants in full.
+// Returns where a request's earliest span starts, and the start and end of what it wants in full.
 fn Receiver.limits(self) -> (Int, Int, Int)? {
   message = @request(Span { start: 0, end: 5000 })
   request = try Request.parse(try wire.open(message))
-  (request.held.start, request.in_full.start, request.in_full.end)
+  (request.earliest_held.start, request.in_full.start, request.in_full.end)
 }
 
 test "a request rules out what's too old, and wants the refused packets in full" {

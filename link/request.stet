@@ -2,7 +2,7 @@
 // refer to, since a receiver can lose what it once confirmed, and its reports may not get through.
 //
 // Its header has the span's start as its position. Its body is LEB128 numbers: the span's size, the
-// start and size of held, max_risks, and the start and size of in_full.
+// start and size of earliest_held, max_risks, and the start and size of in_full.
 
 import leb128
 import ./spans { Position, Span }
@@ -11,7 +11,7 @@ import ./wire { Header, Message }
 pub data Request {
   wanted: Span,
   // The receiver holds all of this, and nothing before it.
-  held: Span,
+  earliest_held: Span,
   // How many of the answer's first frames may refer to later bytes, and so risk being refused.
   max_risks: Size,
   // The packets that begin in this may have no references.
@@ -27,8 +27,8 @@ pub fn Request.may_risk(self, packet_end: Int, earlier_frames: Int) -> Bool {
 // The body of a request's message.
 spec fn Request.body(self) -> [u8] {
   leb128.encoding(@wanted.size())
-    + leb128.encoding(@held.start)
-    + leb128.encoding(@held.size())
+    + leb128.encoding(@earliest_held.start)
+    + leb128.encoding(@earliest_held.size())
     + leb128.encoding(@max_risks)
     + leb128.encoding(@in_full.start)
     + leb128.encoding(@in_full.size())
@@ -42,7 +42,7 @@ pub fn Request.seal(self, session: u32) -> List<u8> {
 
   var body = List<u8>()
   leb128.put(edit body, u64(@wanted.size()))
-  put_span(edit body, @held)
+  put_span(edit body, @earliest_held)
   leb128.put(edit body, u64(@max_risks))
   put_span(edit body, @in_full)
   wire.seal(Header { kind: :request, session, position: @wanted.start }, body)
@@ -59,11 +59,11 @@ pub fn Request.parse(message: Message) -> Request? {
   Message { header, body } = message
   var at = 0
   wanted = try read_span_from(header.position, body, edit at)
-  held = try read_span(body, edit at)
+  earliest_held = try read_span(body, edit at)
   max_risks = try wire.read_number(body, edit at, Size.largest())
   in_full = try read_span(body, edit at)
   if at < body.size { return none }
-  Request { wanted, held, max_risks, in_full }
+  Request { wanted, earliest_held, max_risks, in_full }
 }
 
 fn put_span(edit body: List<u8>, span: Span) {

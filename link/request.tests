@@ -5,7 +5,7 @@ fn parse_body(start: Position, body: [u8]) -> Request? {
 test "a request, worked by hand" {
   request = Request {
     wanted: Span { start: 10, end: 310 },
-    held: Span { start: 7, end: 9 },
+    earliest_held: Span { start: 7, end: 9 },
     max_risks: 3,
     in_full: Span { start: 15, end: 20 },
   }

@@ -324,7 +324,12 @@ fn Sender.resend(self, request: Request) -> List<List<u8>> fails BadFeedback {
 
     end = @boundaries.first_in(Span { start: start + 1, end: window.end })
     space = if frames.is_empty() { Int.max_value() } else { max_answer_size - answer_size }
-    until = if request.may_risk(end, frames.size) { start } else { min(start, request.held.end) }
+    until = if request.may_risk(end, frames.size) {
+      start
+    } else {
+      min(start, request.earliest_held.end)
+    }
+
     frame = @frame_again(Span { start, end }, request, until, space) else break
     answer_size += frame.size
     frames.push(frame)
@@ -352,7 +357,7 @@ fn Sender.frame_again(
       and @matches_history(frame)
       and frame.size <= space
       and (is_literal(frame) or not request.in_full.has(span.start))
-      and refers_between(frame, request.held.start, until)
+      and refers_between(frame, request.earliest_held.start, until)
   } else {
     wire.header_size + span.size() > space
   }
@@ -366,7 +371,7 @@ fn Sender.frame_again(
       history: @history,
       confirmed: @confirmed,
       sources: @sources,
-      earliest: max(@reachable().start, request.held.start),
+      earliest: max(@reachable().start, request.earliest_held.start),
       until,
     }
 
@@ -495,7 +500,7 @@ spec fn keep_to(request: Request, frames: [List<u8>]) -> Bool {
     (is_literal(frame) or not request.in_full.has(position_of(frame)))
       and (i < request.max_risks
         or end_of(frame) >= request.wanted.end
-        or refers_between(frame, request.held.start, request.held.end))
+        or refers_between(frame, request.earliest_held.start, request.earliest_held.end))
   }
 }
 
@@ -510,9 +515,9 @@ spec fn refers_between(frame: [u8], start: Int, end: Int) -> Bool {
 // Whether an answer ends by a position, and has no room for the next packet in full.
 spec fn Sender.is_full_before(self, frames: [List<u8>], position: Int) -> Bool {
   last = frames.last() else return false
-  room = 65_536 - frames.sum(frame => frame.size) - wire.header_size
+  space_left = 65_536 - frames.sum(frame => frame.size) - wire.header_size
   end_of(last) <= position
-    and every edge in @boundaries.edges { not (0 < edge - end_of(last) <= room) }
+    and every edge in @boundaries.edges { not (0 < edge - end_of(last) <= space_left) }
 }
 
 internal spec fn position_of(frame: [u8]) -> Int { wire.open(frame)?.header.position else -1 }

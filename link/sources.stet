@@ -44,7 +44,10 @@ pub fn Sources.add(edit self, packet: Span, repeats: [Repeat]) {
 
 // If the bytes just before a position were in a repeat, returns the same place in its source.
 pub fn Sources.source_of(self, position: Position) -> Int? {
-  distance = @cells[@slot_of(position / cell_size - 1)]
+  // The position's own cell may run past the repeat's end, and then needn't have its distance. The
+  // one before lies within the last 32 bytes, which an anchor's window covers.
+  cell_before = position / cell_size - 1
+  distance = @cells[@slot_of(cell_before)]
   if distance == 0 { none } else { position - distance }
 }
 

@@ -31,7 +31,8 @@ pub spec fn are_apart(spans: [Span]) -> Bool {
 pub const max_spans = 4096
 
 // A set of positions, in a fixed amount of memory. When it's full, it forgets its earliest span.
-// That's always safe here, since a position that isn't in a set is only sent again.
+// That never makes a packet wrong, and only costs a sender some savings. But a receiver also loses
+// the gaps before that span, and may deliver its packets again.
 pub type SpanSet { pub readonly spans: List<Span> }
   // The spans are in order, and don't touch.
   claim every j in 0..@spans.size {

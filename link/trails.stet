@@ -34,7 +34,7 @@ data Expected { head: u64, trail: Trail }
 pub type Trails {
   // A ring of the latest packets' heads, by number. Its size is a power of two.
   heads: List<u16>,
-  // The trails that are waiting for another packet, by the head that it would have.
+  // The trails that expect another packet, by the head that it would have.
   expected: List<Expected>,
 } where heads.size > 0 and expected.size == 1 << slot_bits
 
@@ -50,16 +50,16 @@ pub fn Trails.new(listed_packets: Size) -> Trails {
   }
 }
 
-// Records the stream's next packet, and returns the trail that was waiting for it, if any.
+// Records the stream's next packet, and returns the trail that leads to it, if any.
 pub fn Trails.add(edit self, packet: [u8], number: PacketNumber) -> Trail? {
   head = try head_at(packet, 0)
   at = number & (@heads.size - 1)
   @heads[at] = u16(head >> 48)
-  @waiting_for(packet)
+  @leading_to(packet)
 }
 
-// Returns the trail that's waiting for a packet, and records nothing.
-pub inline fn Trails.waiting_for(self, packet: [u8]) -> Trail? {
+// Returns the trail that leads to a packet, and records nothing.
+pub inline fn Trails.leading_to(self, packet: [u8]) -> Trail? {
   head = try head_at(packet, 0)
   expected = @expected[slot_of(head)]
   if expected.head == head { expected.trail } else { none }
@@ -93,7 +93,7 @@ pub fn Trails.follow(
     left = known.packet.size - done
     if left < min_repeat_size {
       if Position.of(repeat.source.end + left) is some(position) {
-        @wait_at(known, Trail { position, number })
+        @expect_next(known, Trail { position, number })
       }
 
       return done
@@ -111,7 +111,7 @@ pub fn Trails.follow(
   }
 }
 
-fn Trails.wait_at(edit self, known: Known, trail: Trail) {
+fn Trails.expect_next(edit self, known: Known, trail: Trail) {
   if known.purpose != :encoding { return }
   head = head_at(known.history.peek(trail.position), 0) else return
   @expected[slot_of(head)] = Expected { head, trail }

@@ -44,7 +44,7 @@ fn Sent.follow(edit self, packet: [u8]) -> List<(Int, Int, Int)> {
   repeats.map(repeat => (Int(repeat.offset), Int(repeat.source.start), Int(repeat.source.end)))
 }
 
-test "a trail goes on past other people's packets, and waits for its next one" {
+test "a trail goes on past other people's packets, and expects its next one" {
   (page, other) = (noise(1, 600), noise(2, 100))
   var sent = Sent.of([page[..200], other, page[200..400], other, other, page[400..]])
   expect sent.follow(page[..450]) == [(0, 0, 200), (200, 300, 500), (400, 700, 750)]
