@@ -43,7 +43,6 @@ fn Sender.send(edit self, packet: [u8], found: Anchors, flow: Flow?) -> List<u8>
 fn Sender.encode_scanned(edit self, packet: [u8], found: Anchors, flow: Flow?) -> List<u8> {
   claim never panics except [Sender.encode_scanned]
   claim terminates
-  claim terminates
 
   claim result.size <= packet.size + wire.header_size
 
@@ -95,18 +94,9 @@ fn Sender.encode_scanned(edit self, packet: [u8], found: Anchors, flow: Flow?) -
   start = @history.end
   end = Position.of(start + packet.size) else panic("a session can't carry 2^56 bytes")
 
-  known = Known {
-    packet,
-    flow,
-    history: @history,
-    confirmed: @confirmed,
-    sources: @sources,
-    reachable: @reachable(),
-    reported_end: @reported_end,
-    flows: @flows,
-  }
-
-  repeats = @matcher.find_repeats(known, @boundaries, found)
+  repeats = @with_matcher(packet, flow, (matcher, known, boundaries) => {
+    matcher.find_repeats(known, boundaries, found)
+  })
 
   // This comes after the search, since the packet may overwrite the bytes that it repeats.
   @history.write(start, packet)

@@ -151,18 +151,9 @@ fn Sender.position_counted_on(edit self, packet: [u8], found: Anchors, flow: Flo
   // No report could help a packet that's too large for a history, or for the rest of the session.
   if packet.size > @reach or Position.of(@history.end + packet.size) is none { return none }
 
-  known = Known {
-    packet,
-    flow,
-    history: @history,
-    confirmed: @confirmed,
-    sources: @sources,
-    reachable: @reachable(),
-    reported_end: @reported_end,
-    flows: @flows,
-  }
-
-  forecast.position_counted_on(edit @matcher, known, @boundaries, found)
+  @with_matcher(packet, flow, (matcher, known, boundaries) => {
+    forecast.position_counted_on(edit matcher, known, boundaries, found)
+  })
 }
 
 // The claims above are written in terms of these definitions.

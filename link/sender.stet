@@ -103,6 +103,30 @@ pub fn Sender.new(
   }
 }
 
+// Lends the matcher to a search, along with what's known about a packet that would go next. A Known
+// that was returned would borrow the whole sender, so the search couldn't change the matcher.
+inline fn Sender.with_matcher<T: Owned>(
+  edit self,
+  packet: [u8],
+  flow: Flow?,
+  search: fn(edit Matcher, Known, Boundaries) -> T,
+) -> T {
+  require @history.end + packet.size < 1 << 56
+
+  known = Known {
+    packet,
+    flow,
+    history: @history,
+    confirmed: @confirmed,
+    sources: @sources,
+    reachable: @reachable(),
+    reported_end: @reported_end,
+    flows: @flows,
+  }
+
+  search(edit @matcher, known, @boundaries)
+}
+
 // Returns the positions that both ends' histories still have room for.
 fn Sender.reachable(self) -> Span {
   Span { start: max(0, @history.end - @reach), end: @history.end }
