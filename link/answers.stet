@@ -47,13 +47,8 @@ fn Sender.resend(self, request: Request) -> List<List<u8>> fails BadFeedback {
 
     end = @boundaries.first_in(Span { start: start + 1, end: window.end })
     space = if frames.is_empty() { Int.max_value() } else { max_answer_size - answer_size }
-    until = if request.may_risk(end, frames.size) {
-      start
-    } else {
-      min(start, request.earliest_held.end)
-    }
-
-    frame = @frame_again(Span { start, end }, request, until, space) else break
+    packet = Span { start, end }
+    frame = @frame_again(packet, @referable(packet, request, frames.size), space) else break
     answer_size += frame.size
     frames.push(frame)
     start = end
@@ -63,41 +58,54 @@ fn Sender.resend(self, request: Request) -> List<List<u8>> fails BadFeedback {
   frames
 }
 
+// Returns the part of the stream whose confirmed bytes a packet may refer to, after so many other
+// frames of an answer. It's empty if the packet has to go in full.
+fn Sender.referable(self, packet: Span, request: Request, earlier_frames: Size) -> Span {
+  require @history.window().covers(packet)
+
+  claim @history.window().start <= result.start and result.end <= packet.start
+  claim result.size() == 0
+    or (not request.in_full.has(packet.start)
+      and (request.may_risk(packet.end, earlier_frames) or request.earliest_held.covers(result))
+      and request.earliest_held.start <= result.start)
+
+  nothing = Span { start: packet.start, end: packet.start }
+  is_wanted_in_full = request.in_full.start <= packet.start < request.in_full.end
+  if is_wanted_in_full or not (anchors.min_window_size <= packet.size() <= @reach) {
+    return nothing
+  }
+
+  // The receiver has nothing before its earliest span, and may have lost anything after it.
+  start = max(@reachable().start, request.earliest_held.start)
+  end = if request.may_risk(packet.end, earlier_frames) {
+    packet.start
+  } else {
+    min(packet.start, request.earliest_held.end)
+  }
+
+  if start < end { Span { start, end } } else { nothing }
+}
+
 // Returns the frame for a packet in the history, or none if that would take more than some space.
-// Its references all end by `until`.
-fn Sender.frame_again(
-  self,
-  span: Span,
-  request: Request,
-  until: Position,
-  space: Int,
-) -> List<u8>? {
-  require @history.window().covers(span) and until <= span.start
+fn Sender.frame_again(self, span: Span, referable: Span, space: Int) -> List<u8>? {
+  require @history.window().covers(span)
+  require @history.window().start <= referable.start and referable.end <= span.start
 
   claim if result is some(frame) {
     position_of(frame) == span.start
       and end_of(frame) == span.end
       and @matches_history(frame)
       and frame.size <= space
-      and (is_literal(frame) or not request.in_full.has(span.start))
-      and refers_between(frame, request.earliest_held.start, until)
+      and (is_literal(frame) or referable.size() > 0)
+      and refers_between(frame, referable.start, referable.end)
   } else {
     wire.header_size + span.size() > space
   }
 
   (front, back) = @history.parts(span)
   prove front + back == @history.bytes_at(span.start, span.size())
-  is_wanted_in_full = request.in_full.start <= span.start < request.in_full.end
-  if not is_wanted_in_full and anchors.min_window_size <= span.size() <= @reach {
-    lost = Lost {
-      span,
-      history: @history,
-      confirmed: @confirmed,
-      sources: @sources,
-      earliest: max(@reachable().start, request.earliest_held.start),
-      until,
-    }
-
+  if referable.size() > 0 {
+    lost = Lost { span, history: @history, confirmed: @confirmed, sources: @sources, referable }
     body_size = lost.packed_size()
     if body_size < span.size() {
       if wire.header_size + body_size > space { return none }

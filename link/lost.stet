@@ -14,15 +14,17 @@ pub data Lost {
   history: read History,
   confirmed: read SpanSet,
   sources: read Sources,
-  // Every reference has to lie between these.
-  earliest: Position,
-  until: Position,
-} where history.window().covers(span) and history.window().start <= earliest and until <= span.start
+  // Every reference has to lie within this.
+  referable: Span,
+}
+  where history.window().covers(span)
+    and history.window().start <= referable.start
+    and referable.end <= span.start
 
-// Whether a reference can stand for a repeat: its bytes are the packet's, they're within those
-// limits, and the receiver has confirmed each of them.
+// Whether a reference can stand for a repeat: its bytes are the packet's, they're within that
+// span, and the receiver has confirmed each of them.
 pub spec fn Lost.allows(self, repeat: Repeat) -> Bool {
-  @earliest <= repeat.source.start < repeat.source.end <= @until
+  @referable.start <= repeat.source.start < repeat.source.end <= @referable.end
     and repeat.end() <= @span.size()
     and @history.repeats(@span.start + repeat.offset, repeat.source.start, repeat.source.size())
     and @confirmed.has_all(repeat.source)
@@ -74,16 +76,16 @@ fn Lost.repeat_near(self, place: Size, distance: Size, done: Size) -> Repeat? {
   if place + 2 * cell_size <= from { return none }
   here = max(place, from)
   there = here - distance
-  if here >= @span.end or not (@earliest <= there < @until) { return none }
+  if here >= @span.end or not (@referable.start <= there < @referable.end) { return none }
 
   around = try @confirmed.around(there)
   behind = @history.shared_suffix_size(
-    Span { start: max(around.start, @earliest), end: there },
+    Span { start: max(around.start, @referable.start), end: there },
     Span { start: from, end: here },
   )
 
   ahead = @history.shared_prefix_size(
-    Span { start: there, end: min(around.end, @until) },
+    Span { start: there, end: min(around.end, @referable.end) },
     Span { start: here, end: @span.end },
   )
 

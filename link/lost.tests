@@ -37,8 +37,7 @@ fn Sent.lost(self) -> Lost {
     history: @history,
     confirmed: @confirmed,
     sources: @sources,
-    earliest: @history.window().start,
-    until: @history.end - @packet.size,
+    referable: Span { ..@history.window(), end: @history.end - @packet.size },
   }
 }
 
@@ -64,7 +63,7 @@ test "a repeat loses the bytes that are too early or too late, or are no longer 
   left = Span { start: first.source.start + 30, end: first.source.end - 50 }
   (confirmed_until, until) = each((left.end, first.source.end), (first.source.end, left.end))
   sent.confirmed.keep_within(Span { start: 0, end: confirmed_until })
-  lost = Lost { ..sent.lost(), earliest: left.start, until }
+  lost = Lost { ..sent.lost(), referable: Span { start: left.start, end: until } }
   expect lost.repeats() == [Repeat { offset: first.offset + 30, source: left }]
 }
 
