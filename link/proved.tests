@@ -26,7 +26,7 @@ test "the proved link recovers from a loss" {
   for word in ["uno", "dos", "tres"] { link.send(word) }
   _ = link.deliver(copy link.frames[2])
   expect link.gaps() == [Span { start: 0, end: 6 }]
-  link.recover(Span { start: 0, end: 6 })
+  link.recover_span(Span { start: 0, end: 6 })
   expect link.gaps().is_empty() and link.record.delivered.size == 3
 }
 
@@ -35,7 +35,7 @@ test "the proved link recovers from a loss that takes three answers" {
   for size in [40_000, 40_000, 40_000, 0] { link.send(List.filled(size, u8(0))) }
   _ = link.deliver(copy link.frames[3])
   gap = link.gaps()[0]
-  if each(true, false) { link.recover(gap) } else { link.fill_gaps() }
+  if each(true, false) { link.recover_span(gap) } else { link.fill_gaps() }
   expect link.gaps().is_empty() and link.record.delivered.size == 4
 }
 
@@ -57,9 +57,9 @@ test "the proved link recovers with a short frame, or in full if that's refused"
   for n in [0, 3] { _ = link.deliver(copy link.frames[n]) }
   lost = Span { start: 4 + page.size, end: 4 + 2 * page.size }
   if each(true, false) {
-    link.recover(lost)
+    link.recover_span(lost)
   } else {
-    for _ in 0..=Int(restarts) { _ = link.ask_for_gap(lost) }
+    for _ in 0..=Int(restarts) { _ = link.try_to_fill_gap(lost) }
   }
 
   expect link.frames[4].size < page.size and link.frames.size == 5 + Int(restarts)
