@@ -1,6 +1,6 @@
 // The end of a link that turns frames back into packets.
 
-part proofs/receiver
+part receiver_terms, proofs/receiver
 
 import ./history { History, HistorySize }
 import ./origins
@@ -68,133 +68,73 @@ pub fn Receiver.new(history_size: HistorySize) -> Receiver {
 
 // Returns the packet that a frame stands for. Frames may be lost, repeated or out of order.
 pub fn Receiver.decode(edit self, frame: [u8]) -> List<u8> fails Undelivered {
+  // Where its packet lies in the stream. It's none unless a sender could have made the frame.
+  spec place = span_of(frame)
+  spec was_in_session = (old self).is_in_session_of(frame)
+
   claim never panics
   claim terminates
 
-  claim if succeeds {
-    wire.open(frame) is some(message) and @session == message.header.session
-  }
-
-  // A damaged frame changes nothing, and a literal one is delivered unless it's a repeat.
+  // Damage: a damaged frame changes nothing, and a sender's frame is never called damaged.
   claim if wire.open(frame) is none { fails :damaged and identical(self, old self) }
-  claim if wire.open(frame) is some(message)
-      and message.header.kind is :opening | :literal
-      and message.header.position + message.body.size < 1 << 56 {
-    fails :duplicate or (succeeds and result == message.body)
+  claim if fails :damaged { place is none }
+
+  // Sessions: the receiver follows the session of any frame that it takes notice of.
+  claim if succeeds or place is not none or not identical(self, old self) {
+    @is_in_session_of(frame)
   }
 
-  // A packet is exactly what its frame stands for, read against the bytes that the receiver held.
-  claim if succeeds
-      and wire.open(frame) is some(message)
-      and origins.of_frame(message) is some(meant) {
-    origins.give(meant, result, old @history) and origins.copy_only(meant, old @held)
+  // Exact delivery: a packet is just what its frame stands for. Unless it's a repeat, it's
+  // delivered if it came in full or the receiver can rebuild it.
+  claim if succeeds {
+    (old self).reads_as(frame, result) and (old self).can_follow_all(frame)
   }
 
-  // A sender's frame is never called damaged, and one that needs a literal names its own packet,
-  // which the next request wants in full.
-  claim if wire.open(frame) is some(message) and origins.of_frame(message) is some(meant) {
-    not fails :damaged
-      and if fails :needs_literal(span, _) {
-        span.start == message.header.position
-          and span.size() == meant.size
-          and @refused.covers(span)
-      }
-  }
-
-  // Nor is it refused when the receiver has all that it refers to, unless it's a repeat.
+  claim if is_in_full(frame) { succeeds or fails :duplicate }
   claim every packet: List<u8> {
-    if wire.open(frame) is some(message)
-        and old @session == message.header.session
-        and origins.checksum_fits(message, packet)
-        and origins.of_frame(message) is some(meant)
-        and origins.give(meant, packet, old @history)
-        and origins.copy_only(meant, old @held)
-        and packet.size <= @history.size {
-      succeeds or fails :duplicate
-    }
+    if (old self).can_rebuild(frame, packet) { succeeds or fails :duplicate }
   }
 
-  // A packet is only rebuilt from bytes of its own session that the receiver still held.
-  claim if succeeds
-      and wire.open(frame) is some(message)
-      and message.header.kind == :packed
-      and packed.parse(message.header.position, message.body) is some(parsed) {
-    every piece in parsed.pieces {
-      if piece is :reference(source) and source.start < source.end {
-        old @session == message.header.session and (old self).can_follow(piece)
-      }
-    }
-  }
-
-  // Whatever the receiver holds afterward is either this packet, in its place, or something that it
-  // held before, from the same session, and hasn't overwritten.
-  claim every position: Position {
-    if @held.has(position) {
-      if succeeds
-          and wire.open(frame) is some(message)
-          and 0 <= position - message.header.position < result.size {
-        @history.byte_at(position) == result[position - message.header.position]
-      } else {
-        @session == old @session and @still_holds(old self, position)
-      }
-    }
-  }
-
-  // A frame shows how far the stream has got, so that what's missing before its end is a gap. Its
-  // packet is no longer awaited if it was delivered, and is only a repeat if it wasn't awaited.
-  claim if wire.open(frame) is some(message) and origins.of_frame(message) is some(meant) {
-    start = message.header.position
-    @session == message.header.session
-      and @history.end >= start + meant.size
-      and (not fails :duplicate or (meant.size > 0 and old @session == @session))
-      and every position in start..start + meant.size {
-        (fails :needs_literal(_, _) or not @awaits(position))
-          and (not fails :duplicate or (old @held).has(position))
-      }
-  }
-
-  // A packet that's sent again leaves the gaps after it, however many spans there are to remember.
-  claim if wire.open(frame) is some(message)
-      and origins.of_frame(message) is some(meant)
-      and old @session == message.header.session {
-    @still_awaits(old self, message.header.position + meant.size)
-  }
-
-  // A packet that the receiver still holds is neither delivered nor asked for again.
+  // Repeats: a packet that's still held is neither delivered nor asked for again, and no other is
+  // called a repeat.
   claim every packet: List<u8> {
     if wire.open(frame) is some(message) and (old self).is_repeat(message, packet) {
       fails :duplicate and identical(self, old self)
     }
   }
 
-  // While a sender's frames agree with each other, the receiver keeps track of what it has had.
-  claim every packet: List<u8> {
-    if wire.open(frame) is some(message) and (old self).agrees_with(message, packet) {
-      @follows_on(old self)
-    }
+  claim if fails :duplicate and place is some(span) {
+    was_in_session and span.size() > 0 and (old @held).has_all(span)
   }
 
-  // It only starts over if it has compared some bytes, and found that they differ.
-  claim if wire.open(frame) is some(message)
-      and old @session == message.header.session
-      and origins.of_frame(message) is some(meant) {
-    if fails :needs_literal(_, :different) {
-      origins.copy_only(meant, old @held) and meant.size <= @history.size
-    } else if fails or (old self).holds_nothing_but(message.header.position, result) {
-      @follows_on(old self)
-        and @keeps_its_spans(old self, message.header.position)
-        and (succeeds or @gaps_from == old @gaps_from)
-    }
+  // Refusals: a refusal names its own packet, which the next request wants in full. The histories
+  // are only said to differ if there were bytes to compare.
+  claim if fails :needs_literal(named, _) and place is some(span) {
+    named == span and @refused.covers(span)
   }
 
-  // Its history only ever ends where a frame's packet does.
-  claim if wire.open(frame) is some(message) {
-    identical(self, old self)
-      or (@session == message.header.session
-        and if origins.of_frame(message) is some(meant) {
-          @history.end == message.header.position + meant.size
-            or (@session == old @session and @history.end == old @history.end)
-        })
+  claim if fails :needs_literal(_, :different) and was_in_session and place is not none {
+    (old self).can_expand(frame)
+  }
+
+  // The history: it gains nothing but this packet, and only ever ends where a packet does.
+  claim @has_only_gained(old self, frame, if succeeds { result } else { [] })
+  claim if place is some(span) { @has_reached(old self, span.end) }
+
+  // Gaps: a packet is no longer awaited unless it's refused, and it leaves the gaps after it. Those
+  // before it are kept track of too, unless the two ends' bytes turn out to differ.
+  claim if place is some(span) and not fails :needs_literal(_, _) {
+    every position in span.start..span.end { not @awaits(position) }
+  }
+
+  claim if was_in_session and place is some(span) { @still_awaits(old self, span.end) }
+  claim if was_in_session
+      and place is some(span)
+      and not fails :needs_literal(_, :different)
+      and (fails or (old self).holds_nothing_but(span.start, result)) {
+    @follows_on(old self)
+      and @keeps_its_spans(old self, span.start)
+      and (succeeds or @gaps_from == old @gaps_from)
   }
 
   wire.Message { header, body } = wire.open(frame) else fail :damaged
@@ -440,8 +380,11 @@ fn Receiver.accept(edit self, start: Position, packet: [u8]) fails Undelivered {
   require start + packet.size < 1 << 56
   proved require @session is not none
 
-  claim @session == old @session
+  claim @session == old @session and @history.size == old @history.size
+  claim @has_reached(old self, start + packet.size)
   claim if succeeds { @has_stored(old self, start, packet) } else { identical(self, old self) }
+
+  // Repeats: it only fails for a packet that it already holds, and always does for the same one.
   claim if fails {
     fails :duplicate
       and packet.size > 0
@@ -454,9 +397,8 @@ fn Receiver.accept(edit self, start: Position, packet: [u8]) fails Undelivered {
     fails :duplicate
   }
 
-  claim @history.end >= start + packet.size and @history.size == old @history.size
+  // Gaps: as for decode.
   claim every position in start..start + packet.size { not @awaits(position) }
-  claim @history.end == start + packet.size or @history.end == old @history.end
   claim if (old self).holds_nothing_but(start, packet) {
     @follows_on(old self) and @keeps_its_spans(old self, start)
   }
@@ -478,6 +420,14 @@ fn Receiver.read_held(self, span: Span) -> List<u8>? {
   claim (result is not none) == (span.size() > 0 and @held.has_all(span))
   claim if result is some(bytes) {
     bytes.size == span.size() and @history.has_at(span.start, bytes)
+  }
+
+  claim every packet: List<u8> {
+    if result is some(bytes)
+        and packet.size == span.size()
+        and @holds_nothing_but(span.start, packet) {
+      bytes == packet
+    }
   }
 
   if span.size() == 0 or not @held.covers(span) { return none }
@@ -503,96 +453,4 @@ fn Receiver.store(edit self, start: Position, bytes: [u8]) {
   }
 
   @held.keep_within(@history.window())
-}
-
-// The claims above are written in terms of these definitions.
-
-// Whether the byte at a position is missing, and would be reported as a gap once a later one came.
-internal spec fn Receiver.awaits(self, position: Int) -> Bool {
-  position >= max(@gaps_from, @history.window().start) and not @held.has(position)
-}
-
-// Whether no gap has been filled or given up on, from a position on.
-internal spec fn Receiver.still_awaits(self, earlier: Receiver, from: Int) -> Bool {
-  every position: Position {
-    if position >= from and earlier.awaits(position) { @awaits(position) }
-  }
-}
-
-// Whether nothing that had arrived has become a gap, no gap was given up on while it was in the
-// history and there was room to remember it, and no awaited packet's refusal has been forgotten.
-internal spec fn Receiver.follows_on(self, earlier: Receiver) -> Bool {
-  @history.size == earlier.history.size
-    and @history.end >= earlier.history.end
-    and (@gaps_from == earlier.gaps_from or earlier.held.spans.size == max_spans)
-    and every position: Position {
-      if @awaits(position) {
-        earlier.awaits(position) and (@refused.has(position) or not earlier.refused.has(position))
-      }
-    }
-}
-
-// Whether the packet at a position added a span only if it didn't join the one before it, and
-// nothing was forgotten unless there was no room for that.
-internal spec fn Receiver.keeps_its_spans(self, earlier: Receiver, start: Int) -> Bool {
-  @held.spans.size <= earlier.held.spans.size + 1
-    and (@held.spans.size <= earlier.held.spans.size or not earlier.held.has(start - 1))
-    and if earlier.has_room_for(start) {
-      @gaps_from == earlier.gaps_from and every position: Position {
-        if earlier.held.has(position) and @history.window().has(position) { @held.has(position) }
-      }
-    }
-}
-
-internal spec fn Receiver.has_room_for(self, start: Int) -> Bool {
-  @held.spans.size < max_spans or @held.has(start - 1)
-}
-
-// Whether a frame could stand for a packet, for all that the receiver knows of its session.
-internal spec fn Receiver.agrees_with(self, frame: wire.Message, packet: [u8]) -> Bool {
-  @session == frame.header.session
-    and origins.checksum_fits(frame, packet)
-    and origins.of_frame(frame) is some(meant)
-    and (origins.give(meant, packet, @history) or not origins.copy_only(meant, @held))
-    and @holds_nothing_but(frame.header.position, packet)
-}
-
-// Whether a frame stands for a packet that isn't empty, and all of which the receiver holds.
-spec fn Receiver.is_repeat(self, frame: wire.Message, packet: [u8]) -> Bool {
-  @agrees_with(frame, packet)
-    and origins.of_frame(frame)?.size == packet.size
-    and packet.size > 0
-    and every position in frame.header.position..frame.header.position + packet.size {
-      @held.has(position)
-    }
-}
-
-internal spec fn Receiver.holds_nothing_but(self, start: Int, bytes: [u8]) -> Bool {
-  every offset, byte in bytes {
-    if @held.has(start + offset) { @history.byte_at(start + offset) == byte }
-  }
-}
-
-spec fn Receiver.can_follow(self, piece: packed.Piece) -> Bool {
-  if piece is :reference(source) {
-    @history.window().covers(source) and @held.has_all(source)
-  } else {
-    true
-  }
-}
-
-spec fn Receiver.still_holds(self, earlier: Receiver, position: Int) -> Bool {
-  earlier.held.has(position) and @history.byte_at(position) == earlier.history.byte_at(position)
-}
-
-spec fn Receiver.has_stored(self, earlier: Receiver, start: Int, bytes: [u8]) -> Bool {
-  every position: Position {
-    if @held.has(position) {
-      if 0 <= position - start < bytes.size {
-        @history.byte_at(position) == bytes[position - start]
-      } else {
-        @still_holds(earlier, position)
-      }
-    }
-  }
 }
