@@ -17,34 +17,30 @@ None.
 11. A report with no limit from the caller is at most 1,200 bytes.
 
 ## Other rules
-- Packets are delivered as their frames arrive, and aren't put back in order.
-- Nothing is sent again unasked.
-- The line is taken to damage messages only at random, so each has a CRC-32C.
-- An offered packet only waits behind an earlier one of its flow, or because a report could shrink it a good deal, by covering bytes that another flow has sent. Bytes that were given to `encode` count as another flow's.
-- A good deal is half of what the packet would take now, apart from its header, and at least 24 bytes.
-- Waiting packets leave oldest first: when neither reason holds, when they're due, or when the room would overflow. Each takes its place in the stream as it leaves.
-- An offer collects first, so only the packets that still have a reason to wait can overflow the room. Those that it pushes out come after those that it collects, and then come any that this frees. A packet whose awaited bytes are overwritten is freed by the offer or collection that overwrites them, or by the next one after an `encode`. What's left of a repeat counts towards a good deal, even if it has no anchor.
+README.md gives the rest.
+
+**Requests and answers**
+- A request is answered with the whole packets that begin in its span and are still in the sender's history, up to the first whose frame would take the answer over its limit, headers included. The span may run past the stream's end. The sender keeps no note of what it has answered.
+- An undamaged request of the sender's session fails with `:never_sent` if its span begins past the stream's end, and with `:overwritten` if it gets no packet and its span begins before the sender's history. Any other succeeds, even with no frames.
+- The sender ignores feedback for another session, and a report that ends before the last one did. A receiver that has had no frame uses session 0, so a sender with that session does answer its requests.
+- A packet that first went with references goes again about as short, while the bytes that it referred to are confirmed and in both histories. No other copy of them is looked for, and any other packet may go in full. Of two references in a row that add up to under 32 bytes, the first may go again as literal bytes.
+- Rule 5 outranks that, so a request names one span whose packets go in full. It grows with each refusal until none of it is missing. For a receiver that has all 4,096 spans, it's the whole of what's requested.
+- The sender too remembers at most 4,096 separate spans, and forgets the earliest. Refusals mustn't make a receiver forget a gap, so the gaps share its spare spans by their sizes. An answer's frames beyond that number only refer to the receiver's earliest span, unless they end the gap.
+
+**Reports and restarts**
+- Bytes before a gap that's too old for a report to list stay unconfirmed, if no earlier report confirmed them.
+- After a receiver restarts, the sender may still refer to bytes in such a gap. That frame is refused, and later reports take back those bytes and any unlisted ones before them.
+- A restarted receiver doesn't count the packets before its first frame as gaps, unless that frame was sent before the sender had any report.
+- If a new sender reuses a session, a packet that's rebuilt from the wrong bytes is refused. The receiver empties its history when it sees that their bytes differ. Until then it may take a new packet for a repeat, if it has the same bytes at the same position.
+
+**Finding repeats**
+- A sender may choose any references, so long as it saves about as much. Savings outrank speed.
+- Not every repeat is found: a short one may have no anchor, and the index forgets some as it fills. Data with only a handful of different runs of 64 bytes, such as two 8-byte words in any order, is mostly replaced in short runs.
+- While a page's first copy is confirmed and in both histories, its later copies refer to that, even if it's nearly the oldest thing there. The page then costs at most about a tenth more for being popular, or a fifth if it's mostly the same few phrases. Its last copy is still found once the others have gone.
+- Copies that are sent while an earlier one is unreported aren't indexed, except that a sender with a waiting room also indexes the latest from a different flow. If the indexed ones are lost and aren't requested, the bytes go in full for one more round trip.
+
+**The waiting room**
+- An offer collects first, so only the packets that still have a reason to wait can overflow the room. Those that it pushes out come after those that it collects, and then come any that this frees. A packet that's too large for an empty room goes at once, after its flow's.
+- A packet whose awaited bytes are overwritten is freed by the offer or collection that overwrites them, or by the next one after an `encode`. What's left of a repeat still counts towards its saving, even if it has no anchor.
 - A room's size and longest wait are fixed when its sender is made. A wait that would end after the largest Int ends then.
 - A sender remembers the flows of at least the latest 1,024 unreported bursts, or one for each 32 bytes of its room if that's more. A burst is one flow's packets in a row. No packet starts to wait for an older one's bytes.
-- Messages have no signatures, so a line that strangers can write to needs a tunnel. One forged frame with a far position ends the savings and the gaps until either end restarts.
-- A packet of under 32 bytes, or one that's larger than either history, is always sent in full. A repeat inside one packet isn't replaced, since its first copy isn't confirmed.
-- A sender may choose any references, so long as it saves about as much. Savings outrank speed.
-- Not every repeat is found: a short one may have no anchor, and the index forgets some as it fills. But while a page's first copy is confirmed and in both histories, it costs at most about a tenth more for being popular, or a fifth if it's mostly the same few phrases. Its last copy is still found once the others have gone.
-- A page's later copies refer to its first, even if that's nearly the oldest thing in the history.
-- Copies that are sent while an earlier one is unreported aren't indexed, except that a sender with a waiting room also indexes the latest from a different flow. If the indexed ones are lost and aren't requested, the bytes go in full for one more round trip.
-- Data with only a handful of different runs of 64 bytes, such as two 8-byte words in any order, is mostly replaced in short runs, since an anchor can't tell its copies apart.
-- A repeated frame is refused while its packet is in the receiver's history. It's delivered again if the packet has left it, if the receiver has restarted, or if the packet is empty.
-- An empty packet takes no room in the stream, so its loss leaves no gap.
-- A lost packet only shows as a gap once a later frame arrives. An empty packet's frame will do. A request may also run past the end. A receiver that has had no frame asks as session 0, so a sender with that session answers it, and any other ignores it.
-- A gap whose packet has left either history can't be filled, so don't wait for the gaps to run out.
-- A gap is dropped once it's older than the receiver's history. Each end also remembers at most 4,096 separate spans, and forgets the earliest.
-- A request is answered with the whole packets that begin in its span and are still in the sender's history, in order, up to the first whose frame would take the answer over its limit, headers included. The sender keeps no note of what it has answered. An undamaged request fails with `:never_sent` if its span begins past the stream's end, and with `:overwritten` if there are no such packets and its span begins before that history. Any other succeeds, even with no frames.
-- A packet that first went with references goes again about as short, while the bytes that it referred to are confirmed and in both histories. No other copy of them is looked for. Any other packet may go in full. Of two references in a row that add up to under 32 bytes, the first may go again as literal bytes.
-- Rule 5 outranks that. A packet whose frame was refused goes again in full. A request names only one such span, which grows with each refusal until none of it is missing, so the lost packets between two refused ones go in full too.
-- Refusals mustn't make a receiver forget a gap. So the gaps share its spare spans by their sizes, and an answer's frames beyond that number only refer to the receiver's earliest span, unless they end the gap. A receiver with 4,096 spans gets its answers in full.
-- Bytes that arrived before a gap that's too old for a report to list stay unconfirmed if no earlier report confirmed them.
-- After a receiver restarts, the sender may still refer to bytes in a gap that's too old for a report to list. That frame is refused, and later reports take back those bytes and any unlisted ones before them.
-- A restarted receiver doesn't count the packets before its first frame as gaps, unless that frame was sent before the sender had any report.
-- The receiver follows whichever session it saw last. A frame from another session empties its history and its gaps, even if it's a late one from an old sender. The sender ignores feedback for another session, and a report that ends before the last one did.
-- The caller picks the session, and is advised to pick it at random.
-- If a new sender reuses a session, a packet that's rebuilt from the wrong bytes is refused as needing its literal bytes. The receiver empties its history when it sees that their bytes differ. Until then it may take a new packet for a repeat, if it has the same bytes at the same position.
