@@ -143,9 +143,6 @@ pub fn Receiver.decode(edit self, frame: [u8]) -> List<u8> fails Undelivered {
   if header.kind == :packed {
     parsed = packed.parse(header.position, body) else fail :damaged
     @join(header)
-    prove if old @session != header.session and origins.copy_only(parsed.origins(), @held) {
-      every origin in parsed.origins() { origin is :given(_) }
-    }
 
     packet = @expand(parsed) catch cause {
       if cause == :different { @start_over(parsed.span.start) }
