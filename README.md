@@ -34,7 +34,7 @@ fn main() {
   round_trip(edit sender, edit receiver)
 }
 
-// Stands in for the line. A frame that fails can be skipped, since it's as good as lost.
+// Stands in for the line. A frame that fails can be skipped: if it's needed, it shows as a gap.
 fn carry(frame: [u8], edit receiver: Receiver) {
   packet = receiver.decode(frame) catch _ { return }
   if not packet.is_empty() { Console.print("{packet.size} bytes took {frame.size}") }
@@ -79,7 +79,7 @@ Encode each packet as it comes, and decode each frame as it arrives. Nothing is 
 | `receiver.report(max_gaps)` | Lists up to that many, however long that makes it. With fewer than a round trip has, much of what arrives is never confirmed. |
 | `receiver.gaps()` | Lists the gaps, oldest first. |
 | `receiver.request(span)` | Returns a request for the packets that begin in the span. An answer is at most 65,536 bytes, or one frame, so a long gap takes several. |
-| `sender.handle_feedback(message)` | Takes a report or a request, and returns any frames to send. It fails with `:damaged`, with `:never_sent` if the message is about a later place than the stream's end, or with `:overwritten` if the packets have left the history. |
+| `sender.handle_feedback(message)` | Takes a report or a request, and returns any frames to send. It fails with `:damaged`, with `:never_sent` if a report ends or a request begins past the stream's end, or with `:overwritten` if the packets have left the history. |
 | `is_feedback(message)` | Says whether a message is for the sender, on a line that has a link in each direction. |
 
 A history's size is a power of two from 1 KiB to 4 GiB, and the smaller end's counts. Have it hold several round trips of packets at their full size, or a lost one may be overwritten before it's requested. A sender takes 1.43 times its history in memory, or 1.55 times if packets average under 512 bytes, and up to 400 KB more. A receiver takes its history and about 100 KB. An answer takes about 40 bytes for each frame, besides the frames themselves.
@@ -127,7 +127,7 @@ Make `max_wait` about three round trips, counting the time between reports and i
 - A reused session can hide losses and stop the savings until the new stream nears the old one's end.
 
 ## What's proved
-The proofs suppose that a damaged message fails its checksum, that nobody forges one, and that each new sender has a new session. link/proved.stet joins a real sender to a real receiver. These hold however its messages are lost, repeated, reordered, damaged or mixed with other sessions', and whenever the receiver restarts:
+link/proved.stet joins a real sender to a real receiver. These hold however its messages are lost, repeated, reordered, damaged or mixed with other sessions', and whenever the receiver restarts:
 - A packet that's delivered is one whole packet that the sender was given, byte for byte.
 - A frame only refers to bytes that a receiver has delivered and a report has confirmed, though that may have been before a restart.
 - A frame in full delivers its packet, unless it's a repeat. So does one with references, if the receiver holds all that it refers to and has room for the packet.
@@ -136,6 +136,8 @@ The proofs suppose that a damaged message fails its checksum, that nobody forges
   - If you keep requesting the oldest gap that gets an answer, each packet that was in a gap is delivered in the end.
   - Whichever gap you request, each such packet comes or stays in a gap. Only a receiver that already has 4,096 spans may forget some, from before that gap.
   - If you keep requesting what's left of any span, and each packet that's refused, each packet that begins in it and isn't empty is delivered in the end.
+
+Those proofs suppose that a damaged message fails its checksum, that nobody forges one, and that each new sender has a new session.
 
 These hold for each call, whatever messages came before it:
 - A frame is at most 16 bytes longer than its packet, a report with no `max_gaps` is at most 1,200 bytes, and an answer is at most 65,536 bytes or one frame.
@@ -157,14 +159,14 @@ These hold of the waiting room, whatever is called and whether or not reports co
 - Those three calls never loop forever.
 
 ## What's only tested
-- **The savings are only tested.** A sender that replaced nothing would meet every claim. Tests show that reports confirm what arrived and list as many gaps as fit, and that repeats are found however a page is cut. On whole pages, and on short pieces of random ones, the savings are within 2% of the traffic's size of a plain, slow matcher's. A popular page is still found after many laps of the history. While its first copy is there, a page of random bytes costs at most a tenth more for being popular, though a very repetitive one has cost 18% more.
+- **The savings are only tested.** A sender that replaced nothing would meet every claim. Tests show that reports confirm what arrived and list as many gaps as fit, that the scanner agrees with a plain version, and that repeats are found however a page is cut. On pages that come in order in mostly full packets, and on short pieces of random ones, the savings are within 2% of the traffic's size of a plain, slow matcher's. A popular page is still found after many laps of the history. While its first copy is there, a page of random bytes costs at most a tenth more for being popular, though a very repetitive one has cost 18% more.
 - **Short answers are only tested.** So is that each lost packet comes once if all the gaps are requested before any answer comes, or if answers are lost.
-- **The reasons to wait are only tested,** against a plain model and by examples. A room in which nothing waited would meet every claim. The tests also cover the order in which different flows leave, what `waiting_count` and `next_due` say, that `offer` with no room gives the frames that `encode` does, and that `offer`, `collect` and `empty_room` don't panic, even after forged feedback.
+- **The reasons to wait are only tested,** against a plain model and by examples. A room in which nothing waited would meet every claim. The tests also cover the order in which different flows leave, what `waiting_count` and `next_due` say, that `offer` with no room gives the frames that `encode` does, and that `offer`, `collect` and `empty_room` don't panic, even after forged feedback. Those three check their own bookkeeping as they run.
 - **The bytes on the wire are only tested** against the documented format. The proofs just show that the two ends agree.
 - **Which part of its history a receiver keeps track of is only tested.** So is that the sender keeps its references within a smaller receiver's history, and stops referring to missing bytes once a refusal has been reported.
 - **Memory and speed are only tested.** Each end is weighed under five kinds of traffic, as is a full room, leaving out lists' spare room and what a call frees before it returns. Other tests check that an answer only takes memory for its frames, and that a full room or a packet as large as the history isn't slow.
 
-**Two checks are made as it runs.** Each message is checked against its CRC-32C, and each rebuilt packet against 32 bits of the original's XXH64. If a new sender reuses a session, the second is all that keeps a wrong packet from being delivered, or a new one from passing for a repeat. Each misses about one in 2^32, and neither is cryptographic. The second is tested on packets that carry eight kinds of checksum of their own.
+**Checksums are checked as it runs.** Each message is checked against its CRC-32C, and each rebuilt packet against 32 bits of the original's XXH64. If a new sender reuses a session, the second is all that keeps a wrong packet from being delivered, or a new one from passing for a repeat. Each misses about one in 2^32, and neither is cryptographic. The second is tested on packets that carry eight kinds of checksum of their own.
 
 ## Changing it
 Callers import nevertwice.stet, and the code behind it is in link/. Start with sender.stet and receiver.stet there. The messages' format is at the top of wire.stet, packed.stet, report.stet and request.stet.
